@@ -1,0 +1,203 @@
+// Decides what to do next for one program. It's told of changes and of processes that end, and
+// answers with one step at a time. It uses no ports, and leaves the timing to its caller.
+must only panic explicitly
+
+// What a changed file calls for. Each action does all that the weaker ones would have done.
+pub table Action | strength: Int {
+  reload         | 1
+  restart        | 2
+  rebuild        | 3
+}
+
+pub type Cause = startup | file(Text)
+
+// Changes that the program hasn't seen yet, each with the action that it still requires.
+pub type Changes = Map<Cause, Action>
+
+pub type Process = down | up | stopping
+
+pub type Build =
+  | idle
+  | running
+  | outdated  // It's running, but a source has changed since it began.
+  | stopping
+  | failed  // The last one failed, and nothing has changed since.
+
+pub type BuildOutcome = built | failed | superseded
+
+// A restart is a stop and then a start, and a rebuild is a build and then a restart.
+pub type Step = reload | stop | start | build | stop_build
+
+// A step for the caller to carry out, with the changes that were pending when it was chosen.
+pub data Order { step: Step, changes: Changes }
+
+pub type Plan {
+  pub readonly pending: Changes = Map(),
+  pub readonly process: Process = :down,
+  pub readonly build: Build = :idle,
+}
+  // Changes stay pending for as long as their build is under way or has failed.
+  claim @build is :idle or calls_for(@pending, :rebuild)
+
+spec fn calls_for(changes: Changes, action: Action) -> Bool {
+  any _, required in changes { required == action }
+}
+
+pub fn strongest(changes: Changes) -> Action? {
+  claim (result is none) == changes.is_empty()
+  claim if result is some(action) {
+    calls_for(changes, action)
+      and every _, required in changes { required.strength <= action.strength }
+  }
+
+  if changes.any((_, required) => required is :rebuild) { return :rebuild }
+  if changes.any((_, required) => required is :restart) { return :restart }
+  if changes.is_empty() { none } else { :reload }
+}
+
+// A program is first built, if it has a build, and then started.
+pub fn Plan.new(has_build: Bool) -> Plan {
+  var plan = Plan {}
+  plan.add(:startup, if has_build { :rebuild } else { :restart })
+  plan
+}
+
+pub fn Plan.add(edit self, cause: Cause, action: Action) {
+  // The change is pending, and no other is lost or weakened.
+  claim @pending.get(cause) is some(required) and required.strength >= action.strength
+  claim every other, before in old @pending {
+    @pending.get(other) is some(required) and required.strength >= before.strength
+  }
+
+  // Nothing is pending that wasn't asked for.
+  claim every other, required in @pending {
+    (old @pending).get(other) == required or (other == cause and required == action)
+  }
+
+  claim @process == old @process
+  claim @build is not :failed
+  claim if action is :rebuild { @build is not :running }
+
+  is_covered = @pending.get(cause) is some(required) and required.strength >= action.strength
+  if not is_covered { @pending[cause] = action }
+  if @build is :failed { @build = :idle }
+  if @build is :running and action is :rebuild { @build = :outdated }
+}
+
+// The first row that matches wins, and none means that there's nothing to do but wait.
+table next_step(build: Build, action: Action, process: Process) -> Step? {
+  :outdated                        | _        | _         => :stop_build
+  :running or :stopping or :failed | _        | _         => none
+  :idle                            | :rebuild | _         => :build
+  :idle                            | _        | :stopping => none
+  :idle                            | _        | :down     => :start
+  :idle                            | :restart | :up       => :stop
+  :idle                            | :reload  | :up       => :reload
+}
+
+// Returns the next step, and takes it as begun. Call it until it returns none.
+pub fn Plan.advance(edit self) -> Order? {
+  // The strongest action is taken, and no weaker or stronger one.
+  claim is_step(result, :build) == (old @build is :idle and calls_for(old @pending, :rebuild))
+  claim is_step(result, :stop)
+    == (old @process is :up
+      and calls_for(old @pending, :restart)
+      and not calls_for(old @pending, :rebuild))
+  claim is_step(result, :reload)
+    == (old @process is :up
+      and calls_for(old @pending, :reload)
+      and not calls_for(old @pending, :restart)
+      and not calls_for(old @pending, :rebuild))
+
+  // A copy is only started once the last one has ended, and never from sources that aren't built.
+  claim is_step(result, :start)
+    == (old @process is :down
+      and not (old @pending).is_empty()
+      and not calls_for(old @pending, :rebuild))
+  claim @process
+    == if is_step(result, :start) {
+      Process.up
+    } else if is_step(result, :stop) {
+      Process.stopping
+    } else {
+      old @process
+    }
+
+  // A build is only stopped if it's outdated, and counts as under way until its end is reported.
+  claim is_step(result, :stop_build) == (old @build is :outdated)
+  claim @build
+    == if is_step(result, :build) {
+      Build.running
+    } else if is_step(result, :stop_build) {
+      Build.stopping
+    } else {
+      old @build
+    }
+
+  // A change stays pending until a start or a reload delivers it.
+  claim if is_step(result, :start) or is_step(result, :reload) {
+    @pending.is_empty()
+  } else {
+    identical(@pending, old @pending)
+  }
+
+  claim if result is some(order) { identical(order.changes, old @pending) }
+
+  step = try next_step(@build, try strongest(@pending), @process)
+  order = Order { step, changes: @pending }
+  match step {
+    :build => @build = :running
+    :stop_build => @build = :stopping
+    :stop => @process = :stopping
+    :reload => @pending.clear()
+    :start => {
+      @process = :up
+      @pending.clear()
+    }
+  }
+
+  order
+}
+
+spec fn is_step(order: Order?, step: Step) -> Bool { order is some(given) and given.step == step }
+
+// The program has ended, along with all that it started, whether or not it was asked to.
+pub fn Plan.process_ended(edit self) {
+  claim identical(self, Plan { ..old self, process: :down })
+
+  @process = :down
+}
+
+pub fn Plan.build_ended(edit self, succeeded: Bool) -> BuildOutcome {
+  require @build is :running | :outdated | :stopping
+  claim @process == old @process
+  claim (result is :built) == (succeeded and old @build is :running)
+  claim (@build is :failed) == (not succeeded and old @build is :running)
+  claim @build is :idle | :failed
+
+  // Once they're built, changes still require a restart. Otherwise they stay as they were.
+  claim if result is :built {
+    @pending.size == (old @pending).size and every cause, before in old @pending {
+      @pending.get(cause) == if before is :rebuild { Action.restart } else { before }
+    }
+  } else {
+    identical(@pending, old @pending)
+  }
+
+  if @build is not :running {
+    @build = :idle
+    return :superseded
+  }
+
+  if not succeeded {
+    @build = :failed
+    return :failed
+  }
+
+  @build = :idle
+  for _, edit required in @pending {
+    if required is :rebuild { required = :restart }
+  }
+
+  :built
+}
