@@ -1,0 +1,43 @@
+// The runner's own messages.
+import exec
+import printf
+import unix { SignalKind }
+import ./plan { Cause, Order, strongest }
+
+// Names the step and the files that caused it, and then the lighter changes that it takes care of.
+// Each list is cut short after `max_files`.
+pub fn order(order: Order, max_files: Size) -> Text {
+  action = strongest(order.changes)
+  causes =
+    order.changes.filter_map((cause, required) => if required == action { cause } else { none })
+  covered =
+    order.changes.filter_map((cause, required) => if required != action { cause } else { none })
+  verb = if order.step is :stop_build { "stop the outdated build" } else { order.step.name }
+  also = if covered.is_empty() { "" } else { "; also covers {list(covered, max_files)}" }
+  "{verb} ({list(causes, max_files)}{also})"
+}
+
+fn list(causes: [Cause], max_files: Size) -> Text {
+  shown = causes.first_items(max_files)
+    .map(cause => match cause {
+      :startup => "first run"
+      :file(path) => printf.replace_control_chars(path)
+    })
+    .join(", ")
+  if causes.size > max_files { "{shown} and {causes.size - max_files} more" } else { shown }
+}
+
+pub fn ending(status: exec.ExitStatus) -> Text {
+  match status {
+    :exited(code) => "exit code {code}"
+    :killed(number) => if SignalKind.of_number(number) is some(signal) {
+      "killed by SIG{signal.name.upper_ascii()}"
+    } else {
+      "killed by signal {number}"
+    }
+    :failed(reason) => "couldn't start /bin/sh: {reason}"
+    :not_runnable => "couldn't start /bin/sh"
+    :needs_terminal => "it tried to use the terminal"
+    :canceled | :timed_out | :too_large => "stopped"
+  }
+}

@@ -1,0 +1,17 @@
+import ./plan { Action }
+
+fn build_for(files: [(Text, Action)]) -> Order {
+  Order { step: :build, changes: Map.of(files, ((path, action)) => (Cause.file(path), action)) }
+}
+
+test "an order names its causes apart from the lighter changes" {
+  build = build_for([("a.html", :reload), ("a.c", :rebuild), ("b.c", :rebuild), ("c.c", :rebuild)])
+  expect order(build, 3) == "build (a.c, b.c, c.c; also covers a.html)"
+  expect order(build, 1) == "build (a.c and 2 more; also covers a.html)"
+}
+
+test "a file's name can't forge a line or control the terminal" {
+  expect order(build_for([("a\nb\u{1b}.c", :rebuild)]), 1) == "build (a\u{fffd}b\u{fffd}.c)"
+}
+
+expect ending(:killed(11)) == "killed by SIGSEGV"
