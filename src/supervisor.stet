@@ -1,0 +1,173 @@
+// Carries out each program's plan with real processes, and reports what happens.
+import children { Children }
+import exec
+import io
+import tasks
+import ./config { Program }
+import ./plan { Order, Plan }
+import ./transcript { Transcript }
+import ./wording
+
+const own_label = "nudge"
+
+type Role = run | build
+
+// A program has at most one process in each role.
+type Job { program: Size, role: Role }
+
+type Supervised { program: Program, plan: Plan }
+
+pub type Supervisor {
+  programs: List<Supervised>,
+  children: Children<Job>,
+  // Builds that have ended, and that their plans haven't been told of yet.
+  ended_builds: List<(Size, exec.ExitStatus)> = [],
+  transcript: Transcript,
+  max_files_shown: Size,
+}
+
+pub fn Supervisor.new(programs: [Program], max_files_shown: Size) -> Supervisor {
+  var width = own_label.size
+  for program in programs {
+    width = max(width, label(program, if program.build is none { :run } else { :build }).size)
+  }
+
+  Supervisor {
+    programs: programs.map(program => Supervised {
+      program,
+      plan: Plan(program.build is not none),
+    }),
+    children: Children<Job>.new(max_queued_bytes: 0),  // They get no input.
+    transcript: Transcript(width),
+    max_files_shown,
+  }
+}
+
+fn label(program: Program, role: Role) -> Text {
+  if role is :build { "{program.name} build" } else { program.name }
+}
+
+pub fn Supervisor.say(edit self, message: Str) { @transcript.add_line(own_label, message) }
+
+fn Supervisor.say_of(edit self, index: Size, message: Str) {
+  @say("{@programs[index].program.name}: {message}")
+}
+
+pub fn Supervisor.print(edit self) {
+  lines = @transcript.take_ready()
+  if not lines.is_empty() { io.write_stdout(lines) }
+}
+
+// Takes every step that the plans allow now.
+pub fn Supervisor.advance(edit self) {
+  for (index, status) in replace(edit @ended_builds, []) { @conclude_build(index, status) }
+  for index in 0..@programs.size {
+    while @programs[index].plan.advance() is some(order) { @carry_out(index, order) }
+  }
+}
+
+fn Supervisor.conclude_build(edit self, index: Size, status: exec.ExitStatus) {
+  match @programs[index].plan.build_ended(status is :exited(0)) {
+    :built => @say_of(index, "built")
+    :superseded => {}
+    :failed => {
+      state = if @programs[index].plan.process is :up { "left running" } else { "not running" }
+      @say_of(
+        index,
+        "build failed ({wording.ending(status)}); {state}, and its changes stay pending",
+      )
+    }
+  }
+}
+
+fn Supervisor.carry_out(edit self, index: Size, order: Order) {
+  @say_of(index, wording.order(order, @max_files_shown))
+  match order.step {
+    :build => @start(Job { program: index, role: :build })
+    :stop_build => @children.stop(Job { program: index, role: :build })
+    :start => @start(Job { program: index, role: :run })
+    :stop => @children.stop(Job { program: index, role: :run })
+    :reload => @send_reload(index)
+  }
+}
+
+fn Supervisor.start(edit self, job: Job) {
+  // The plan is proved never to ask for a second copy. This checks that it was told the truth.
+  require not @children.has(job)
+
+  program = @programs[job.program].program
+  line = match job.role {
+    :run => program.run
+    :build => program.build else panic("the config has a build wherever it has rebuild patterns")
+  }
+
+  options = exec.Start {
+    output: :pipe,
+    error: :same_as_output,
+    // A tree only counts as ended once all its descendants have, even those that left its group.
+    group: :tree(0s),
+    ends_group: :after(program.grace),
+    parent_death_signal: :term,
+  }
+
+  // With any shorter `after_kill`, a process that's stuck in the kernel would be reported as ended.
+  stop = exec.StopOptions { grace: program.grace, after_kill: forever }
+  _ = @children.add(job, exec.start(exec.any_shell("/bin/sh", line), options), stop: stop)
+}
+
+// Only the main process is signaled, since its workers may not expect it.
+fn Supervisor.send_reload(edit self, index: Size) {
+  child = @children.child(Job { program: index, role: :run }) else return
+  _ = Exec.signal(child, @programs[index].program.reload_signal, false)
+}
+
+// Waits until a process prints or ends. A cancel loses nothing.
+pub fn Supervisor.wait(edit self) { @children.wait() }
+
+// Handles what `wait` found.
+pub fn Supervisor.collect(edit self) {
+  while @children.next() is some(event) {
+    match event {
+      :output(job, chunk) | :error(job, chunk) => @transcript.add_chunk(@label_of(job), chunk)
+      :writable(_) => {}
+      :exited(job, result) => {
+        @transcript.finish(@label_of(job))
+        match job.role {
+          :build => @ended_builds.push((job.program, result.status))
+          :run => @program_ended(job.program, result)
+        }
+      }
+    }
+  }
+}
+
+fn Supervisor.label_of(self, job: Job) -> Text { label(@programs[job.program].program, job.role) }
+
+fn Supervisor.program_ended(edit self, index: Size, result: exec.RunResult) {
+  @programs[index].plan.process_ended()
+  if result.status is not :canceled {
+    @say_of(index, "ended ({wording.ending(result.status)})")
+  } else if result.stop_result is some(:killed(9)) {
+    @say_of(
+      index,
+      "killed, since it was still running {@programs[index].program.grace} after SIGTERM",
+    )
+  }
+}
+
+// Stops every process and waits for them all, even in a canceled task.
+pub fn Supervisor.shut_down(edit self) {
+  tasks.uncanceled(forever, () => {
+    @say("stopping everything")
+    for program in 0..@programs.size {
+      for role in Role.all { @children.stop(Job { program, role }) }
+    }
+
+    loop {
+      @collect()
+      @print() catch _ {}  // Lost output may be the very reason for stopping.
+      if @children.is_empty() { return }
+      @wait()
+    }
+  })
+}
