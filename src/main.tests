@@ -92,6 +92,17 @@ test "a signal stops every program, by force if it has to" {
   })
 }
 
+test "of two runners in one folder, only one starts anything" {
+  with_project(() => {
+    runners = [start_command(""), start_command("")]
+    wait(1m)
+    expect runners.count(process => process.exit_code() is none) == 1
+    refused = runners.first_where(process => process.exit_code() == 1) else panic("one is refused")
+    expect refused.stdout() == "" and refused.stderr().contains("another nudge")
+    expect Exec.calls.size == 3
+  })
+}
+
 test "a missing or wrong config is refused" {
   with_project(() => {
     expect run_command("-c other")

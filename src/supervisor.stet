@@ -2,6 +2,7 @@
 import children { Children }
 import exec
 import io
+import net
 import tasks
 import ./config { Program }
 import ./plan { Order, Plan }
@@ -24,9 +25,17 @@ pub type Supervisor {
   ended_builds: List<(Size, exec.ExitStatus)> = [],
   transcript: Transcript,
   max_files_shown: Size,
+  // Every process shares the folder's lock, so it's held until they've all ended, even if the
+  // runner is killed first.
+  lock: net.Conn,
 }
 
-pub fn Supervisor.new(programs: [Program], max_files_shown: Size) -> Supervisor {
+pub fn Supervisor.new(programs: [Program], max_files_shown: Size, lock: io.Lock) -> Supervisor {
+  shared_lock = match Exec.from_file(lock.file, 0) {
+    :ok(conn) => conn
+    :failed(reason) => fail io.error(".", reason)
+  }
+
   var width = own_label.size
   for program in programs {
     width = max(width, label(program, if program.build is none { :run } else { :build }).size)
@@ -40,6 +49,7 @@ pub fn Supervisor.new(programs: [Program], max_files_shown: Size) -> Supervisor 
     children: Children<Job>.new(max_queued_bytes: 0),  // They get no input.
     transcript: Transcript(width),
     max_files_shown,
+    lock: shared_lock,
   }
 }
 
@@ -104,6 +114,8 @@ fn Supervisor.start(edit self, job: Job) {
   options = exec.Start {
     output: :pipe,
     error: :same_as_output,
+    extra_fds: [@lock.id()],
+    input_permit: exec.any_input(),  // The lock counts as input.
     // A tree only counts as ended once all its descendants have, even those that left its group.
     group: :tree(0s),
     ends_group: :after(program.grace),

@@ -18,6 +18,7 @@ printed() { test "$(grep -cF -- "$1" "$top/log")" = "${2:-1}"; }
 is_gone() { ! kill -0 "$1" 2> /dev/null; }
 
 top=$PWD
+: > log
 mkdir -p project/src project/views
 cd project
 echo v1 > src/version
@@ -50,6 +51,22 @@ END
 runner=$!
 trap 'kill $runner 2> /dev/null || true' EXIT
 eventually printed 'api       | serving v1'
+
+# A runner that's killed outright still has its programs stopped, and until they're gone no other
+# runner can start.
+worker=$(cat ../worker.pid)
+kill -KILL $runner
+wait $runner || true
+flock -n . true && ! is_gone "$worker" && give_up "the lock was released too soon"
+eventually flock -n . true
+is_gone "$worker" || give_up "the worker outlived the lock"
+printed 'two copies' 0 || give_up "two copies ran"
+
+: > ../log
+"$PROGRAM" > ../log 2>&1 &
+runner=$!
+eventually printed 'api       | serving'
+"$PROGRAM" 2>&1 | grep -q 'another nudge' || give_up "a second runner wasn't refused"
 
 # SIGTERM stops everything, and the last words are shown.
 kill -TERM $runner
