@@ -1,10 +1,11 @@
 // Reads the file that lists the programs and their rules.
 import time
 import unix { SignalKind }
+import ./burst { Timing }
 import ./patterns { InvalidPattern, Patterns }
 import ./plan { Action }
 
-pub data Config { ignored: Patterns, programs: List<Program> = [] }
+pub data Config { ignored: Patterns, timing: Timing = Timing {}, programs: List<Program> = [] }
 
 pub data Program {
   name: Text,
@@ -86,6 +87,9 @@ fn Config.add_program(edit self, name: Str) {
 fn Config.set(edit self, key: Str, value: Str) {
   match key {
     "ignore" => add_patterns(edit @ignored, value)
+    "settle" => @timing.settle = parse_duration(value)
+    "storm_settle" => @timing.storm_settle = parse_duration(value)
+    "storm_files" => @timing.storm_files = parse_count(value)
     else => fail BadLine { problem: "{key} isn't a setting that goes above the first [program]" }
   }
 }
@@ -139,4 +143,9 @@ fn parse_signal(value: Str) -> SignalKind {
 fn parse_duration(value: Str) -> Duration {
   if time.parse_duration(value) is some(duration) and duration >= 0s { return duration }
   fail BadLine { problem: "{value} isn't a length of time, such as 200ms or 5s" }
+}
+
+fn parse_count(value: Str) -> Int {
+  if value.to_int() is some(count) and count >= 1 { return count }
+  fail BadLine { problem: "{value} isn't a whole number above 0" }
 }

@@ -1,6 +1,9 @@
 const sample = """
   # Two programs.
   ignore = node_modules/
+  settle = 50ms
+  storm_files = 7
+  storm_settle = 3s
 
   [api]
   build = make api
@@ -22,6 +25,7 @@ test "settings are read, and have defaults" {
   expect api.name == "api" and api.run == "PORT=80 ./api  # the shell's comment"
   expect api.build == "make api" and api.reload_signal == :usr1 and api.grace == 1s
   expect web.build is none and web.reload_signal == :hup and web.grace == 5s
+  expect config.timing == Timing { settle: 50ms, storm_files: 7, storm_settle: 3s }
   expect config.ignored.has(each("a/node_modules/b.js", ".git/HEAD", "a.c~", "src/.a.c.swp"))
   expect not config.ignored.has(each(".env", ".gitignore"))
 }
@@ -52,6 +56,7 @@ expect refusal("[a]\nrun =") == "2: run has no value"
 expect refusal("[a]\nrun = a\nrun = b") == "3: run is set twice"
 expect refusal("run = a") == "1: run isn't a setting that goes above the first [program]"
 expect refusal("[a]\nignore = b") == "2: ignore isn't a setting of a program"
+expect refusal("storm_files = 0") == "1: 0 isn't a whole number above 0"
 expect refusal("ignore = a # why") == "1: a comment needs a line of its own"
 expect refusal("ignore = ../a") == "1: ../a isn't a pattern for paths inside this folder"
 expect refusal("[a]\nsignal = KILL") == "2: KILL isn't a signal to reload by, such as HUP or USR1"

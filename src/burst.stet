@@ -1,0 +1,46 @@
+// Gathers changes that come close together, and says when they're over.
+
+pub data Timing {
+  settle: Duration = 200ms,     // how long a burst has to be quiet
+  storm_files: Int = 20,        // how many files make it a storm
+  storm_settle: Duration = 2s,  // how long a storm has to be quiet
+}
+
+// A file that's rewritten without end mustn't hold everything up for good. So once a burst has had
+// no new file for this long, changes to its old ones stop extending it. A storm gets longer, since
+// a rebase rewrites the same files many times.
+const patience = 5s
+const storm_patience = 1m
+
+pub type Burst {
+  timing: Timing,
+  pub readonly files: Set<Text> = Set(),
+  pub readonly is_storm: Bool = false,
+  last_change: MonotonicTime,
+  last_news: MonotonicTime,
+}
+
+pub fn Burst.new(timing: Timing, now: MonotonicTime) -> Burst {
+  Burst { timing, last_change: now, last_news: now }
+}
+
+pub fn Burst.add(edit self, path: Str, now: MonotonicTime) {
+  claim @files.has(path) and @files.has_all(old @files)
+  claim @is_storm == (old @is_storm or @files.size >= @timing.storm_files)
+
+  // A new file always gets its full quiet time.
+  claim if not (old @files).has(path) { @ends_at() >= now + @timing.settle }
+  claim if not (old @files).has(path) and @is_storm { @ends_at() >= now + @timing.storm_settle }
+
+  @last_change = now
+  if @files.add(path) { @last_news = now }
+  if @files.size >= @timing.storm_files { @is_storm = true }
+}
+
+pub fn Burst.ends_at(self) -> MonotonicTime {
+  if @is_storm {
+    min(@last_change, @last_news + storm_patience) + max(@timing.settle, @timing.storm_settle)
+  } else {
+    min(@last_change, @last_news + patience) + @timing.settle
+  }
+}
