@@ -1,0 +1,105 @@
+// Watches the files below the current folder that some rule is about.
+import file_watch { TreeWatch }
+import io
+import sorted { SortedMap }
+import system
+import unix
+import ./config { Config }
+
+pub type Tree {
+  config: Config,
+  top: io.Folder,
+  watch: TreeWatch,
+  // The watched files as of the last burst. The kernel doesn't say what was in a folder that has
+  // moved away, nor what changed while its queue was full, so those are worked out from this.
+  known: SortedMap<Text, io.Stat> = SortedMap.new(),
+}
+
+pub fn Tree.open(config: Config) -> Tree {
+  // The watch begins before the listing, so that nothing can change unseen between the two.
+  watch = file_watch.watch_tree_filtered(
+    ".",
+    [],
+    (name, is_folder) => is_ignored(config, name, is_folder),
+  )
+  var tree = Tree { config, top: io.Folder.open_to_read("."), watch }
+  tree.known = tree.list()
+  tree
+}
+
+fn is_ignored(config: Config, name: [u8], is_folder: Bool) -> Bool {
+  config.ignored.has(system.decode_file_name(name), is_folder)
+}
+
+fn Tree.is_watched(self, path: Str) -> Bool {
+  @config.programs.any(program => program.action_for(path) is not none)
+    and not @config.ignored.has(path)
+}
+
+fn Tree.list(self) -> SortedMap<Text, io.Stat> {
+  entries = @top.walk(
+    enter: folder => not @config.ignored.has(folder, is_folder: true),
+    on_failure: (folder, _) => warn_unreadable(folder),
+  )
+  var files = SortedMap<Text, io.Stat>.new()
+  for entry in entries {
+    if entry.stat.kind is not :folder and @is_watched(entry.name) {
+      _ = files.put(entry.name, entry.stat)
+    }
+  }
+
+  files
+}
+
+fn warn_unreadable(folder: Str) { Log.line("nudge: can't read {folder}, so it isn't watched") }
+
+// Returns none if there's no file that can be reached by this path without following a link.
+fn Tree.look_at(self, path: Str) -> io.Stat? {
+  stat = try (@top.stat(path) catch io.Error { reason: :link | :denied, .. } { none })
+  if stat.kind is :folder { none } else { stat }
+}
+
+pub fn Tree.file_count(self) -> Int { @known.size }
+
+// Waits for events. A cancel or a time limit loses none.
+pub fn Tree.wait(edit self) -> List<unix.Change> {
+  @watch.next_skipping((name, is_folder) => is_ignored(@config, name, is_folder)) else []
+}
+
+// Returns the watched files that an event has changed.
+pub fn Tree.touched_by(self, event: unix.Change) -> List<Text> {
+  path = system.decode_file_name(event.name)
+  match event.kind {
+    :watch_ended => fail io.error(".", :missing)
+    :events_lost => return @differences()
+    :unreadable => warn_unreadable(path)
+    :removed | :moved_away if event.is_folder => {
+      return sorted.with_prefix(@known.iter(), "{path}/").map((file, _) => copy file)
+    }
+    // A write through a memory mapping shows only as a close. But so does opening a file to write
+    // and writing nothing, which isn't a change.
+    :closed_after_write => if @is_watched(path) and @look_at(path) != @known.get(path) {
+      return [path]
+    }
+    :created | :written | :metadata_changed | :moved_here | :removed | :moved_away => {
+      if not event.is_folder and @is_watched(path) { return [path] }
+    }
+  }
+
+  []
+}
+
+fn Tree.differences(self) -> List<Text> {
+  found = @list()
+  changed =
+    found.iter().filter_map((path, stat) => if @known.get(path) != stat { copy path } else { none })
+  changed + @known.keys().filter(path => not found.has(path))
+}
+
+// Takes note of a file's state at the end of a burst that touched it. Returns false if it came and
+// went within the burst, as an editor's temporary file does.
+pub fn Tree.confirm(edit self, path: Str) -> Bool {
+  stat = @look_at(path) else return @known.remove(path) is not none
+  _ = @known.put(path, stat)
+  true
+}
