@@ -37,6 +37,14 @@ pub fn Burst.add(edit self, path: Str, now: MonotonicTime) {
   if @files.size >= @timing.storm_files { @is_storm = true }
 }
 
+// Starts the quiet time again, because more changes may be on their way.
+pub fn Burst.extend(edit self, now: MonotonicTime) {
+  claim @ends_at() >= now + @timing.settle
+
+  @last_change = now
+  @last_news = now
+}
+
 pub fn Burst.ends_at(self) -> MonotonicTime {
   if @is_storm {
     min(@last_change, @last_news + storm_patience) + max(@timing.settle, @timing.storm_settle)

@@ -17,6 +17,9 @@ const two_programs = """
 
 const server = Script { steps: [:sleep(1000h)] }
 
+// It survives a reload, and takes its whole grace period to stop.
+const stubborn_server = Script { ..server, ignores_signals: true }
+
 with scenarios
 
 fn with_project(scene: fn()) {
@@ -30,7 +33,7 @@ fn with_project(scene: fn()) {
   ]
   scenarios.run(main, autostart: false, files: files, () => {
     set_command("make", Script { steps: [:sleep(3s)] })
-    set_command("api", server)
+    set_command("api", stubborn_server)
     set_command("web", server)
     scene()
   })
@@ -61,6 +64,7 @@ test "programs are built and started, and their output is labeled" {
     set_command("web", Script { steps: [:stdout("hello\nbye"), :sleep(1s)], code: 3 })
     var session = Session { process: start_command("") }
     expect session.after(10s) == [
+      "watching 5 files",
       "api: build (first run)",
       "web: start (first run)",
       "web       | hello",
@@ -81,13 +85,114 @@ test "a program whose first build fails isn't started" {
   })
 }
 
+fn save(paths: [Text]) {
+  for path in paths { write_file(path, "edited") }
+}
+
+const api_killed = "api: killed, since it was still running 5s after SIGTERM"
+
+test "a reload only signals the program that it's for" {
+  with_project(() => {
+    var session = started()
+    save(["views/a.html", "README"])
+    expect session.after(1m) == ["plan: reload api", "api: reload (views/a.html)"]
+    expect Exec.signals == [:hup] and Exec.calls.size == 3
+  })
+}
+
+test "a burst is one plan, with the strongest action for each program" {
+  with_project(() => {
+    var session = started()
+    for path in ["views/a.html", ".env", "src/b.c", "src/a.c"] {
+      save([path])
+      expect session.after(150ms) == []
+    }
+
+    expect session.after(1m) == [
+      "plan: rebuild api, restart web",
+      "api: build (src/a.c, src/b.c; also covers .env, views/a.html)",
+      "web: stop (.env)",
+      "web: start (.env)",
+      "api: built",
+      "api: stop (.env, src/a.c, src/b.c; also covers views/a.html)",
+      api_killed,
+      "api: start (.env, src/a.c, src/b.c; also covers views/a.html)",
+    ]
+    expect not Exec.signals.has(:hup)
+  })
+}
+
+test "a heavier change upgrades a restart that's under way" {
+  with_project(() => {
+    var session = started()
+    save(["bin/api"])
+    expect session.after(3s) == ["plan: restart api", "api: stop (bin/api)"]
+    save(["src/a.c"])
+    expect session.after(1m) == [
+      "plan: rebuild api (upgraded from restart)",
+      "api: build (src/a.c; also covers bin/api)",
+      api_killed,
+      "api: built",
+      "api: start (bin/api, src/a.c)",
+    ]
+  })
+}
+
+test "a failed build leaves the program alone, and its changes go into the next one" {
+  with_project(() => {
+    var session = started()
+    set_command("make", Script { steps: [:stdout("a.c:1: oops\n")], code: 2 })
+    save(["src/a.c", "views/a.html"])
+    expect session.after(1h) == [
+      "plan: rebuild api",
+      "api: build (src/a.c; also covers views/a.html)",
+      "api build | a.c:1: oops",
+      "api: build failed (exit code 2); left running, and its changes stay pending",
+    ]
+    expect Exec.signals == []
+
+    set_command("make", Script {})
+    save(["src/b.c"])
+    expect session.after(1m).last() == "api: start (src/a.c, src/b.c; also covers views/a.html)"
+  })
+}
+
+test "a build is begun again if its sources change" {
+  with_project(() => {
+    var session = started()
+    save(["src/a.c"])
+    _ = session.after(1s)
+    save(["src/b.c"])
+    expect session.after(3s) == [
+      "plan: rebuild api",
+      "api: stop the outdated build (src/a.c, src/b.c)",
+      "api: build (src/a.c, src/b.c)",
+    ]
+  })
+}
+
+test "nothing is begun until a storm has passed" {
+  with_project(() => {
+    var session = started(each("", "--all-files"))
+    save(List.filled_by(20, index => "views/{index.zero_pad(2)}"))
+    expect session.after(1s) == ["waiting out a storm of changes"]
+    for index in 20..50 {
+      save(["views/{index}"])
+      expect session.after(1900ms) == []
+    }
+
+    [_, action] = session.after(1s) else panic("there's a plan and one action")
+    shows_all = session.process.words().has("--all-files")
+    expect action.ends_with(if shows_all { "views/49)" } else { "views/09 and 40 more)" })
+  })
+}
+
 test "a signal stops every program, by force if it has to" {
   with_project(() => {
-    set_command("web", Script { ..server, ignores_signals: true })
     var session = started()
     session.process.signal(:term)
     expect session.after(4s) == ["stopping everything"]
-    expect session.after(2s) == ["web: killed, since it was still running 5s after SIGTERM"]
+    expect session.after(2s) == ["api: killed, since it was still running 5s after SIGTERM"]
     expect session.process.exit_code() == 143
   })
 }

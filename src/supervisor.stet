@@ -5,7 +5,7 @@ import io
 import net
 import tasks
 import ./config { Program }
-import ./plan { Order, Plan }
+import ./plan { Order, Plan, strongest }
 import ./transcript { Transcript }
 import ./wording
 
@@ -66,6 +66,26 @@ fn Supervisor.say_of(edit self, index: Size, message: Str) {
 pub fn Supervisor.print(edit self) {
   lines = @transcript.take_ready()
   if not lines.is_empty() { io.write_stdout(lines) }
+}
+
+// Merges a burst of changed files into the plans of the programs that they affect.
+pub fn Supervisor.add_changes(edit self, paths: [Text]) {
+  var summary = List<Text>()
+  for edit supervised in @programs {
+    before = strongest(supervised.plan.pending)
+    var is_affected = false
+    for path in paths {
+      action = supervised.program.action_for(path) else continue
+      supervised.plan.add(:file(path), action)
+      is_affected = true
+    }
+
+    if is_affected {
+      summary.push(wording.intent(supervised.program.name, supervised.plan, before))
+    }
+  }
+
+  if not summary.is_empty() { @say("plan: {summary.join(", ")}") }
 }
 
 // Takes every step that the plans allow now.
@@ -136,8 +156,9 @@ fn Supervisor.send_reload(edit self, index: Size) {
 // Waits until a process prints or ends. A cancel loses nothing.
 pub fn Supervisor.wait(edit self) { @children.wait() }
 
-// Handles what `wait` found.
-pub fn Supervisor.collect(edit self) {
+// Handles what `wait` found. Returns whether a build has just ended.
+pub fn Supervisor.collect(edit self) -> Bool {
+  builds_before = @ended_builds.size
   while @children.next() is some(event) {
     match event {
       :output(job, chunk) | :error(job, chunk) => @transcript.add_chunk(@label_of(job), chunk)
@@ -151,6 +172,8 @@ pub fn Supervisor.collect(edit self) {
       }
     }
   }
+
+  @ended_builds.size > builds_before
 }
 
 fn Supervisor.label_of(self, job: Job) -> Text { label(@programs[job.program].program, job.role) }
@@ -176,7 +199,7 @@ pub fn Supervisor.shut_down(edit self) {
     }
 
     loop {
-      @collect()
+      _ = @collect()
       @print() catch _ {}  // Lost output may be the very reason for stopping.
       if @children.is_empty() { return }
       @wait()

@@ -2,7 +2,21 @@
 import exec
 import printf
 import unix { SignalKind }
-import ./plan { Cause, Order, strongest }
+import ./plan { Action, Cause, Order, Plan, strongest }
+
+// Says what a plan with pending changes now comes to. `before` is what it came to until this burst.
+pub fn intent(name: Str, plan: Plan, before: Action?) -> Text {
+  action = strongest(plan.pending) else panic("a change has just been added")
+  if before is some(weaker) and weaker != action {
+    return "{action.name} {name} (upgraded from {weaker.name})"
+  }
+
+  if plan.process is :down and action is not :rebuild {
+    "start {name}"
+  } else {
+    "{action.name} {name}"
+  }
+}
 
 // Names the step and the files that caused it, and then the lighter changes that it takes care of.
 // Each list is cut short after `max_files`.

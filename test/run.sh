@@ -52,6 +52,28 @@ runner=$!
 trap 'kill $runner 2> /dev/null || true' EXIT
 eventually printed 'api       | serving v1'
 
+echo new > views/page.html
+eventually printed 'reloaded v1'
+
+# sed saves through a temporary file, which isn't a cause.
+sed -i s/v1/v2/ src/version
+eventually printed 'serving v2'
+printed 'api: build (src/version)' || give_up "the build's cause is wrong"
+
+worker=$(cat ../worker.pid)
+echo broken > src/version
+eventually printed 'build failed (exit code 1); left running'
+echo newer > views/page.html
+eventually printed 'build failed (exit code 1); left running' 2
+is_gone "$worker" && give_up "a failed build disturbed the program"
+echo v3 > src/version
+eventually printed 'serving v3'
+printed 'api: start (src/version; also covers views/page.html)' || give_up "a change was lost"
+printed reloaded 1 || give_up "there was a needless reload"
+
+mv views ../old-views
+eventually printed 'reloaded v3'
+
 # A runner that's killed outright still has its programs stopped, and until they're gone no other
 # runner can start.
 worker=$(cat ../worker.pid)
