@@ -100,6 +100,46 @@ test "a reload only signals the program that it's for" {
   })
 }
 
+test "a program that dies of its reload signal is started again" {
+  with_project(() => {
+    set_command("api", server)
+    var session = started()
+    save(["views/a.html"])
+    expect session.after(1m) == [
+      "plan: reload api",
+      "api: reload (views/a.html)",
+      "api: ended (killed by SIGHUP)",
+      "api: reload upgraded to restart, since it didn't handle the signal",
+      "api: start (views/a.html)",
+    ]
+  })
+}
+
+test "a program that can't be signaled is restarted" {
+  with_project(() => {
+    var session = started()
+    Exec.signal.answer_next(:failed(:denied))
+    save(["views/a.html"])
+    expect session.after(1m).last_items(4) == [
+      "api: reload upgraded to restart, since it couldn't be signaled",
+      "api: stop (views/a.html)",
+      api_killed,
+      "api: start (views/a.html)",
+    ]
+  })
+}
+
+test "a program that ends by itself stays down until it has a change" {
+  with_project(() => {
+    set_command("api", Script { code: 1 })
+    var session = started()
+    expect session.after(1h) == []
+    set_command("api", server)
+    save(["views/a.html"])
+    expect session.after(1m) == ["plan: start api", "api: start (views/a.html)"]
+  })
+}
+
 test "a burst is one plan, with the strongest action for each program" {
   with_project(() => {
     var session = started()

@@ -5,7 +5,7 @@ import io
 import net
 import tasks
 import ./config { Program }
-import ./plan { Order, Plan, strongest }
+import ./plan { Cause, Order, Plan, strongest }
 import ./transcript { Transcript }
 import ./wording
 
@@ -16,7 +16,11 @@ type Role = run | build
 // A program has at most one process in each role.
 type Job { program: Size, role: Role }
 
-type Supervised { program: Program, plan: Plan }
+type Supervised {
+  program: Program,
+  plan: Plan,
+  reloaded: List<Cause> = [],  // what the running copy was last sent a reload for
+}
 
 pub type Supervisor {
   programs: List<Supervised>,
@@ -117,7 +121,7 @@ fn Supervisor.carry_out(edit self, index: Size, order: Order) {
     :stop_build => @children.stop(Job { program: index, role: :build })
     :start => @start(Job { program: index, role: :run })
     :stop => @children.stop(Job { program: index, role: :run })
-    :reload => @send_reload(index)
+    :reload => @send_reload(index, order.changes.keys())
   }
 }
 
@@ -148,9 +152,18 @@ fn Supervisor.start(edit self, job: Job) {
 }
 
 // Only the main process is signaled, since its workers may not expect it.
-fn Supervisor.send_reload(edit self, index: Size) {
-  child = @children.child(Job { program: index, role: :run }) else return
-  _ = Exec.signal(child, @programs[index].program.reload_signal, false)
+fn Supervisor.send_reload(edit self, index: Size, causes: [Cause]) {
+  @programs[index].reloaded = causes
+  signal = @programs[index].program.reload_signal
+  child = @children.child(Job { program: index, role: :run })
+  if child is some(running) and Exec.signal(running, signal, false) is :done { return }
+  @restart_in_place_of_reload(index, "it couldn't be signaled")
+}
+
+fn Supervisor.restart_in_place_of_reload(edit self, index: Size, reason: Str) {
+  @say_of(index, "reload upgraded to restart, since {reason}")
+  edit supervised = @programs[index]
+  for cause in supervised.reloaded { supervised.plan.add(cause, :restart) }
 }
 
 // Waits until a process prints or ends. A cancel loses nothing.
@@ -188,6 +201,14 @@ fn Supervisor.program_ended(edit self, index: Size, result: exec.RunResult) {
       "killed, since it was still running {@programs[index].program.grace} after SIGTERM",
     )
   }
+
+  // It has no handler for the signal, or was too young to have set one up.
+  if not @programs[index].reloaded.is_empty()
+      and result.status == :killed(@programs[index].program.reload_signal.number) {
+    @restart_in_place_of_reload(index, "it didn't handle the signal")
+  }
+
+  @programs[index].reloaded.clear()
 }
 
 // Stops every process and waits for them all, even in a canceled task.
