@@ -2,7 +2,8 @@ stet 55 sha384:26ddffcae810c9e652173bd82c143449b901fbec22662ef3d37be99e9c436ea6b
 
 // All that this program may access. The commands that it starts have the user's own rights.
 limits src/main.stet
-  may read $--config
+  may read anything  // Git's folder may be above this one, or anywhere else.
   may edit .  // only to lock it
   may run /bin/sh -c *
   only src/supervisor may use programs
+  only src/git may use system.any_path

@@ -45,6 +45,14 @@ pub fn Burst.extend(edit self, now: MonotonicTime) {
   @last_news = now
 }
 
+// Makes it a storm however few files it has, and starts the quiet time again.
+pub fn Burst.extend_as_storm(edit self, now: MonotonicTime) {
+  claim @is_storm and @ends_at() >= now + @timing.storm_settle
+
+  @is_storm = true
+  @extend(now)
+}
+
 pub fn Burst.ends_at(self) -> MonotonicTime {
   if @is_storm {
     min(@last_change, @last_news + storm_patience) + max(@timing.settle, @timing.storm_settle)

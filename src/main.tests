@@ -1,6 +1,8 @@
 // These tests run the real main on a simulated machine, whose commands are scripts.
 import exec { Script }
-import server/scenarios { CommandResult, HostProcess, run_command, start_command, wait, write_file }
+import server/scenarios {
+  CommandResult, HostProcess, remove_file, run_command, start_command, wait, write_file,
+}
 
 const two_programs = """
   [api]
@@ -224,6 +226,17 @@ test "nothing is begun until a storm has passed" {
     [_, action] = session.after(1s) else panic("there's a plan and one action")
     shows_all = session.process.words().has("--all-files")
     expect action.ends_with(if shows_all { "views/49)" } else { "views/09 and 40 more)" })
+  })
+}
+
+test "a checkout that pauses is waited for" {
+  with_project(() => {
+    var session = started()
+    save([".git/index.lock", "views/a.html"])
+    expect session.after(20s) == ["waiting for git"]
+    save(["src/a.c"])
+    remove_file(".git/index.lock")
+    expect session.after(1m).first() == "plan: rebuild api"
   })
 }
 

@@ -4,6 +4,7 @@ import tasks
 import unix
 import ./burst { Burst, Timing }
 import ./config { Config }
+import ./git
 import ./supervisor { Supervisor }
 import ./tree { Tree }
 
@@ -77,8 +78,13 @@ fn Runner.add_to_burst(edit self, path: Str) {
 }
 
 fn Runner.end_burst_if_over(edit self) {
-  burst = @burst else return
+  edit burst = @burst else return
   if Clock.monotonic() < burst.ends_at() { return }
+  if not burst.files.is_empty() and git.is_busy() {
+    if not burst.is_storm { @supervisor.say("waiting for git") }
+    return burst.extend_as_storm(Clock.monotonic())
+  }
+
   var changed = List<Text>()
   for path in burst.files.keys().sorted() {
     if @tree.confirm(path) { changed.push(path) }
