@@ -1,0 +1,173 @@
+#!/usr/bin/env python3
+"""Runs the built program, $PROGRAM, against programs and trees that behave badly."""
+import contextlib
+import os
+import random
+import shutil
+import signal
+import subprocess
+import time
+from pathlib import Path
+
+TOP = Path.cwd()
+
+
+def sh(line):
+    subprocess.run(line, shell=True, check=True)
+
+
+def eventually(condition):
+    deadline = time.monotonic() + 30
+    while not condition():
+        assert time.monotonic() < deadline, "timed out"
+        time.sleep(0.02)
+
+
+def count(text):
+    return (TOP / "log").read_text().count(text)
+
+
+@contextlib.contextmanager
+def running(config, stdout=None):
+    (TOP / "config").write_text(config)
+    with open(TOP / "log", "w") as log:
+        runner = subprocess.Popen(
+            [os.environ["PROGRAM"], "-c", TOP / "config"], stdout=stdout or log, stderr=log
+        )
+    try:
+        yield runner
+    except BaseException:
+        print((TOP / "log").read_text()[-3000:])
+        raise
+    finally:
+        runner.terminate()
+        runner.wait(30)
+
+
+def rapid_edits_never_double_a_program_that_ignores_sigterm():
+    Path("serve").write_text("""
+        exec 9> ../server.lock
+        flock -n 9 || echo two copies
+        trap '' TERM HUP
+        setsid sleep 100 &
+        echo "serving $(cat built)."
+        wait
+    """)
+    config = """
+        settle = 10ms
+        [a]
+        build = v=$(cat source); sleep 0.03; echo $v > built
+        run = exec sh serve
+        rebuild = source
+        restart = settings
+        reload = page
+        grace = 50ms
+    """
+    choices = random.Random(1)
+    with running(config):
+        for version in range(100):
+            Path(choices.choice(["source", "settings", "page"])).write_text(str(version))
+            time.sleep(choices.random() * 0.08)
+        Path("source").write_text("last")
+        eventually(lambda: count("serving last."))
+    assert count("two copies") == 0
+    sh("flock -n ../server.lock true")
+
+
+def a_build_that_writes_watched_files_causes_no_extra_work():
+    config = """
+        [a]
+        build = cp source built; grep -q good built
+        run = echo serving; exec sleep 100
+        rebuild = source
+        restart = built
+    """
+    Path("source").write_text("good")
+    with running(config):
+        eventually(lambda: count("serving"))
+        Path("source").write_text("bad")
+        eventually(lambda: count("build failed"))
+        time.sleep(1)
+        assert (count("a: build ("), count("a: start ("), count("a: stop (")) == (2, 1, 0)
+
+
+def a_flood_of_output_delays_no_change():
+    config = """
+        [flood]
+        run = yes
+        [a]
+        run = echo >> ../starts; exec sleep 100
+        restart = settings
+    """
+    starts = TOP / "starts"
+    with running(config, stdout=subprocess.DEVNULL):
+        eventually(starts.exists)
+        Path("settings").touch()
+        eventually(lambda: starts.read_text() == "\n\n")
+
+
+def a_storm_that_overflows_the_kernels_queue_is_one_restart():
+    for folder in range(100):
+        os.makedirs(f"src/{folder}")
+    Path("src/0/old").touch()
+    with running("[a]\nrun = exec sleep 100\nrestart = src/") as runner:
+        eventually(lambda: count("a: start"))
+        runner.send_signal(signal.SIGSTOP)
+        try:
+            for file in range(20_000):
+                Path(f"src/{file % 100}/{file}").touch()
+            os.remove("src/0/old")
+        finally:
+            runner.send_signal(signal.SIGCONT)
+        eventually(lambda: count("a: start") == 2)
+        assert (count("plan:"), count(" and 19991 more)")) == (1, 2)
+
+
+def git_is_waited_for_from_a_subfolder_of_a_linked_work_tree():
+    sh("mkdir -p main/worktrees/a a/app; echo gitdir: ../main/worktrees/a > a/.git")
+    lock = Path("main/worktrees/a/index.lock").absolute()
+    os.chdir("a/app")
+    with running("storm_settle = 300ms\n[a]\nrun = exec sleep 100\nrestart = *"):
+        eventually(lambda: count("a: start"))
+        lock.touch()
+        Path("file").touch()
+        eventually(lambda: count("waiting for git"))
+        time.sleep(1)
+        assert count("plan:") == 0
+        lock.unlink()
+        eventually(lambda: count("a: start (file)"))
+
+
+def a_closed_output_stops_the_programs_gently():
+    config = """
+        [a]
+        run = trap 'touch ../stopped; exit' TERM; while :; do echo tick; sleep 0.05; done
+    """
+    with running(config, stdout=subprocess.PIPE) as runner:
+        next(line for line in runner.stdout if b"tick" in line)
+        runner.stdout.close()
+        assert runner.wait(30) == 1
+        assert (TOP / "stopped").exists()
+
+
+def removing_the_folder_ends_the_runner():
+    Path("file").touch()
+    with running("[a]\nrun = exec sleep 100\nrestart = *") as runner:
+        eventually(lambda: count("a: start"))
+        shutil.rmtree(Path.cwd())
+        assert runner.wait(30) == 1
+
+
+for case in [
+    rapid_edits_never_double_a_program_that_ignores_sigterm,
+    a_build_that_writes_watched_files_causes_no_extra_work,
+    a_flood_of_output_delays_no_change,
+    a_storm_that_overflows_the_kernels_queue_is_one_restart,
+    git_is_waited_for_from_a_subfolder_of_a_linked_work_tree,
+    a_closed_output_stops_the_programs_gently,
+    removing_the_folder_ends_the_runner,
+]:
+    print(case.__name__, flush=True)
+    (TOP / case.__name__).mkdir()
+    os.chdir(TOP / case.__name__)
+    case()
