@@ -16,6 +16,8 @@ pub AlreadyRunning is Shown {
   }
 }
 
+const catch_up_time = 10ms
+
 type Runner { timing: Timing, tree: Tree, supervisor: Supervisor, burst: Burst? = none }
 
 // Runs the programs until the task is canceled, and then stops them.
@@ -43,15 +45,14 @@ fn Runner.supervise(edit self) {
   while not tasks.is_canceled() {
     if @burst is none { @supervisor.advance() }
     @supervisor.print()
-    for event in @wait() {
-      for path in @tree.touched_by(event) { @add_to_burst(path) }
-    }
+    @handle(@wait())
 
     // A build's last writes may not have been reported yet. If they came after its result, they'd
     // restart the program a second time, or retry a failed build without end.
     has_build_ended = @supervisor.collect()
     if has_build_ended { @open_burst().extend(Clock.monotonic()) }
-    @end_burst_if_over()
+    if @is_burst_over() { @catch_up() }
+    if @is_burst_over() { @end_burst() }
   }
 }
 
@@ -63,6 +64,21 @@ fn Runner.wait(edit self) -> List<unix.Change> {
     () => tasks.limit_waits(time_left, () => @tree.wait()),
     (edit supervisor) => supervisor.wait(),
   )
+}
+
+// Reads the events that are queued. It may only seem quiet because the loop was held up, as by a
+// terminal that has stalled, since a wait that begins after its deadline reads nothing.
+fn Runner.catch_up(edit self) {
+  until = Clock.monotonic() + catch_up_time
+  while Clock.monotonic() < until and not tasks.is_canceled() {
+    @handle(tasks.limit_waits(until - Clock.monotonic(), () => @tree.wait()))
+  }
+}
+
+fn Runner.handle(edit self, events: [unix.Change]) {
+  for event in events {
+    for path in @tree.touched_by(event) { @add_to_burst(path) }
+  }
 }
 
 fn Runner.open_burst(edit self) -> edit Burst {
@@ -77,9 +93,13 @@ fn Runner.add_to_burst(edit self, path: Str) {
   if burst.is_storm and not was_storm { @supervisor.say("waiting out a storm of changes") }
 }
 
-fn Runner.end_burst_if_over(edit self) {
-  edit burst = @burst else return
-  if Clock.monotonic() < burst.ends_at() { return }
+fn Runner.is_burst_over(self) -> Bool {
+  @burst is some(burst) and Clock.monotonic() >= burst.ends_at()
+}
+
+// Hands the burst's changes to the plans, unless git has more to come.
+fn Runner.end_burst(edit self) {
+  edit burst = @burst else panic("only an open burst can be over")
   if not burst.files.is_empty() and git.is_busy() {
     if not burst.is_storm { @supervisor.say("waiting for git") }
     return burst.extend_as_storm(Clock.monotonic())

@@ -106,6 +106,27 @@ def a_flood_of_output_delays_no_change():
         eventually(lambda: starts.read_text() == "\n\n")
 
 
+def a_stalled_terminal_doesnt_split_a_burst():
+    config = """
+        settle = 2s
+        [flood]
+        run = yes
+        [a]
+        run = exec sleep 100
+        restart = first second
+    """
+    with running(config, stdout=subprocess.PIPE) as runner:
+        next(line for line in runner.stdout if b"a: start" in line)
+        Path("first").touch()
+        runner.stdout.read(4 << 20)  # The runner sees that change, and then can't print.
+        time.sleep(0.3)
+        Path("second").touch()
+        time.sleep(2.2)
+        stop = next(line for line in runner.stdout if b"a: stop" in line)
+        runner.stdout.close()
+        assert b"(first, second)" in stop, stop
+
+
 def a_storm_that_overflows_the_kernels_queue_is_one_restart():
     for folder in range(100):
         os.makedirs(f"src/{folder}")
@@ -162,6 +183,7 @@ for case in [
     rapid_edits_never_double_a_program_that_ignores_sigterm,
     a_build_that_writes_watched_files_causes_no_extra_work,
     a_flood_of_output_delays_no_change,
+    a_stalled_terminal_doesnt_split_a_burst,
     a_storm_that_overflows_the_kernels_queue_is_one_restart,
     git_is_waited_for_from_a_subfolder_of_a_linked_work_tree,
     a_closed_output_stops_the_programs_gently,
