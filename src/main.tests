@@ -35,8 +35,8 @@ fn with_project(scene: fn()) {
   ]
   scenarios.run(main, autostart: false, files: files, () => {
     set_command("make", Script { steps: [:sleep(3s)] })
-    set_command("api", stubborn_server)
-    set_command("web", server)
+    set_command("exec api", stubborn_server)
+    set_command("exec web", server)
     scene()
   })
 }
@@ -63,7 +63,7 @@ fn started(arguments: Str = "") -> Session {
 
 test "programs are built and started, and their output is labeled" {
   with_project(() => {
-    set_command("web", Script { steps: [:stdout("hello\nbye"), :sleep(1s)], code: 3 })
+    set_command("exec web", Script { steps: [:stdout("hello\nbye"), :sleep(1s)], code: 3 })
     var session = Session { process: start_command("") }
     expect session.after(10s) == [
       "watching 5 files",
@@ -104,7 +104,7 @@ test "a reload only signals the program that it's for" {
 
 test "a program that dies of its reload signal is started again" {
   with_project(() => {
-    set_command("api", server)
+    set_command("exec api", server)
     var session = started()
     save(["views/a.html"])
     expect session.after(1m) == [
@@ -133,10 +133,10 @@ test "a program that can't be signaled is restarted" {
 
 test "a program that ends by itself stays down until it has a change" {
   with_project(() => {
-    set_command("api", Script { code: 1 })
+    set_command("exec api", Script { code: 1 })
     var session = started()
     expect session.after(1h) == []
-    set_command("api", server)
+    set_command("exec api", server)
     save(["views/a.html"])
     expect session.after(1m) == ["plan: start api", "api: start (views/a.html)"]
   })

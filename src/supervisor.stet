@@ -6,6 +6,7 @@ import net
 import tasks
 import ./config { Program }
 import ./plan { Cause, Order, Plan, strongest }
+import ./shell_line
 import ./transcript { Transcript }
 import ./wording
 
@@ -127,11 +128,11 @@ fn Supervisor.carry_out(edit self, index: Size, order: Order) {
 
 fn Supervisor.start(edit self, job: Job) {
   // The plan is proved never to ask for a second copy. This checks that it was told the truth.
-  require not @children.has(job)
+  if @children.has(job) { panic("the last process in this role hasn't ended") }
 
   program = @programs[job.program].program
   line = match job.role {
-    :run => program.run
+    :run => shell_line.with_exec(program.run)
     :build => program.build else panic("the config has a build wherever it has rebuild patterns")
   }
 

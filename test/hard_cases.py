@@ -91,6 +91,20 @@ def a_build_that_writes_watched_files_causes_no_extra_work():
         assert (count("a: build ("), count("a: start ("), count("a: stop (")) == (2, 1, 0)
 
 
+def a_reload_reaches_the_program_and_not_its_shell():
+    Path("app").mkdir()
+    Path("app/serve").write_text("""
+        trap 'echo "reloaded on $PORT"' USR1
+        echo serving
+        while :; do sleep 100 & wait $!; done
+    """)
+    with running("[a]\nrun = cd app && PORT=80 sh serve\nreload = page\nsignal = USR1"):
+        eventually(lambda: count("serving"))
+        Path("page").touch()
+        eventually(lambda: count("reloaded on 80"))
+        assert count("a: start") == 1
+
+
 def a_flood_of_output_delays_no_change():
     config = """
         [flood]
@@ -182,6 +196,7 @@ def removing_the_folder_ends_the_runner():
 for case in [
     rapid_edits_never_double_a_program_that_ignores_sigterm,
     a_build_that_writes_watched_files_causes_no_extra_work,
+    a_reload_reaches_the_program_and_not_its_shell,
     a_flood_of_output_delays_no_change,
     a_stalled_terminal_doesnt_split_a_burst,
     a_storm_that_overflows_the_kernels_queue_is_one_restart,
