@@ -111,9 +111,19 @@ test "a program that dies of its reload signal is started again" {
       "plan: reload api",
       "api: reload (views/a.html)",
       "api: ended (killed by SIGHUP)",
-      "api: reload upgraded to restart, since it didn't handle the signal",
+      "api: reload upgraded to restart, since it didn't outlive the signal",
       "api: start (views/a.html)",
     ]
+  })
+}
+
+test "a crash long after a reload isn't blamed on it" {
+  with_project(() => {
+    set_command("exec api", Script { steps: [:sleep(1m)], code: 1, ignores_signals: true })
+    var session = started()
+    save(["views/a.html"])
+    expect session.after(1h).last() == "api: ended (exit code 1)"
+    expect Exec.calls.size == 3
   })
 }
 

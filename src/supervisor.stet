@@ -20,8 +20,10 @@ type Job { program: Size, role: Role }
 type Supervised {
   program: Program,
   plan: Plan,
-  reloaded: List<Cause> = [],  // what the running copy was last sent a reload for
+  last_reload: Reload? = none,  // the last one that the running copy was sent
 }
+
+type Reload { causes: List<Cause>, sent_at: MonotonicTime }
 
 pub type Supervisor {
   programs: List<Supervised>,
@@ -154,17 +156,16 @@ fn Supervisor.start(edit self, job: Job) {
 
 // Only the main process is signaled, since its workers may not expect it.
 fn Supervisor.send_reload(edit self, index: Size, causes: [Cause]) {
-  @programs[index].reloaded = causes
+  @programs[index].last_reload = Reload { causes, sent_at: Clock.monotonic() }
   signal = @programs[index].program.reload_signal
   child = @children.child(Job { program: index, role: :run })
   if child is some(running) and Exec.signal(running, signal, false) is :done { return }
-  @restart_in_place_of_reload(index, "it couldn't be signaled")
+  @restart_in_place_of_reload(index, causes, "it couldn't be signaled")
 }
 
-fn Supervisor.restart_in_place_of_reload(edit self, index: Size, reason: Str) {
+fn Supervisor.restart_in_place_of_reload(edit self, index: Size, causes: [Cause], reason: Str) {
   @say_of(index, "reload upgraded to restart, since {reason}")
-  edit supervised = @programs[index]
-  for cause in supervised.reloaded { supervised.plan.add(cause, :restart) }
+  for cause in causes { @programs[index].plan.add(cause, :restart) }
 }
 
 // Waits until a process prints or ends. A cancel loses nothing.
@@ -203,13 +204,23 @@ fn Supervisor.program_ended(edit self, index: Size, result: exec.RunResult) {
     )
   }
 
-  // It has no handler for the signal, or was too young to have set one up.
-  if not @programs[index].reloaded.is_empty()
-      and result.status == :killed(@programs[index].program.reload_signal.number) {
-    @restart_in_place_of_reload(index, "it didn't handle the signal")
+  reload = @programs[index].last_reload.take() else return
+  if reload.may_have_missed(@programs[index].program, result.status, Clock.monotonic()) {
+    @restart_in_place_of_reload(index, reload.causes, "it didn't outlive the signal")
   }
+}
 
-  @programs[index].reloaded.clear()
+// Whether a program that ended may never have acted on this reload. It may have no handler yet, or
+// take the signal as a request to quit. Or it had already crashed, which isn't reported until the
+// processes that it left behind have had their grace period.
+fn Reload.may_have_missed(
+  self,
+  program: Program,
+  status: exec.ExitStatus,
+  now: MonotonicTime,
+) -> Bool {
+  if status is :canceled { return false }  // It was stopped, for a restart that's already planned.
+  status == :killed(program.reload_signal.number) or now - @sent_at <= program.grace + 1s
 }
 
 // Stops every process and waits for them all, even in a canceled task.

@@ -105,6 +105,29 @@ def a_reload_reaches_the_program_and_not_its_shell():
         assert count("a: start") == 1
 
 
+def a_reload_isnt_lost_on_a_program_that_has_crashed_and_left_a_worker():
+    config = """
+        [a]
+        run = trap '' TERM; sleep 100 & echo crashing; exit 1
+        reload = page
+        grace = 1500ms
+    """
+    with running(config):
+        eventually(lambda: count("crashing"))
+        Path("page").touch()
+        eventually(lambda: count("a: start (page)"))
+
+
+def a_second_ctrl_c_leaves_nothing_running():
+    with running("[a]\nrun = trap '' TERM; echo serving; sleep 100\ngrace = 1s") as runner:
+        eventually(lambda: count("serving"))
+        runner.send_signal(signal.SIGINT)
+        time.sleep(0.4)
+        runner.send_signal(signal.SIGINT)
+        assert runner.wait(30) == -signal.SIGINT
+        sh("flock -w 30 . true")
+
+
 def a_flood_of_output_delays_no_change():
     config = """
         [flood]
@@ -197,6 +220,8 @@ for case in [
     rapid_edits_never_double_a_program_that_ignores_sigterm,
     a_build_that_writes_watched_files_causes_no_extra_work,
     a_reload_reaches_the_program_and_not_its_shell,
+    a_reload_isnt_lost_on_a_program_that_has_crashed_and_left_a_worker,
+    a_second_ctrl_c_leaves_nothing_running,
     a_flood_of_output_delays_no_change,
     a_stalled_terminal_doesnt_split_a_burst,
     a_storm_that_overflows_the_kernels_queue_is_one_restart,
