@@ -1,5 +1,6 @@
 // These tests run the real main on a simulated machine, whose commands are scripts.
 import exec { Script }
+import sim
 import server/scenarios {
   CommandResult, HostProcess, remove_file, run_command, start_command, wait, write_file,
 }
@@ -248,6 +249,54 @@ test "a checkout that pauses is waited for" {
     remove_file(".git/index.lock")
     expect session.after(1m).first() == "plan: rebuild api"
   })
+}
+
+table File | path: Str {
+  view     | "views/a.html"
+  setting  | ".env"
+  source   | "src/a.c"
+}
+
+table Pause   | time: Duration {
+  none_at_all | 0s
+  blink       | 209ms  // With the 1 ms below, the next save ties with the end of the burst.
+  second      | 1s
+  build       | 3s
+  long        | 20s
+}
+
+test "however edits and builds overlap, each edit is delivered by an action that's strong enough" (
+  edits: [(File, Pause, Bool); 5],
+) {
+  // With slow file calls, a save can land after a burst is over and before its action is printed.
+  // That rightly begins a new burst, but `cross_off` couldn't tell.
+  sim.set_max_delay(0ms)
+  with_project(() => {
+    var session = started(), owed = Set<File>()
+    for (file, pause, build_passes) in edits {
+      set_command("make", Script { steps: [:sleep(3s)], code: if build_passes { 0 } else { 2 } })
+      save([file.path])
+
+      // An action that's taken in the same instant as the save can't know of it.
+      for line in session.after(1ms) { cross_off(edit owed, line) }
+      owed.add(file)
+      for line in session.after(pause.time) { cross_off(edit owed, line) }
+    }
+
+    // Once a build that may yet fail is over, one more edit gets one that passes.
+    set_command("make", Script {})
+    for line in session.after(1m) { cross_off(edit owed, line) }
+    save(["views/a.html"])
+    for line in session.after(1m) { cross_off(edit owed, line) }
+    expect owed.is_empty() and session.process.exit_code() is none
+  })
+}
+
+fn cross_off(edit owed: Set<File>, line: Str) {
+  if line.starts_with("api: reload") { expect owed.all(file => file is :view) }
+  if line.starts_with("api: reload") or line.starts_with("api: start") {
+    owed.retain(file => not line.contains(file.path))
+  }
 }
 
 test "a signal stops every program, by force if it has to" {
