@@ -6,6 +6,18 @@ import system
 import unix
 import ./config { Config }
 
+pub type WatchError = folder_gone | too_many_folders
+
+pub WatchError is Shown {
+  fn text(self) -> LogLine {
+    match self {
+      :folder_gone => "the folder was removed or moved"
+      :too_many_folders =>
+        "out of inotify watches: ignore some folders, or raise the system's limit"
+    }
+  }
+}
+
 pub type Tree {
   config: Config,
   top: io.Folder,
@@ -21,7 +33,10 @@ pub fn Tree.open(config: Config) -> Tree {
     ".",
     [],
     (name, is_folder) => is_ignored(config, name, is_folder),
-  )
+  ) catch io.Error { reason: :too_many, .. } {
+    fail WatchError.too_many_folders
+  }
+
   var tree = Tree { config, top: io.Folder.open_to_read("."), watch }
   tree.known = tree.list()
   tree
@@ -63,14 +78,20 @@ pub fn Tree.file_count(self) -> Int { @known.size }
 
 // Waits for events. A cancel or a time limit loses none.
 pub fn Tree.wait(edit self) -> List<unix.Change> {
-  @watch.next_skipping((name, is_folder) => is_ignored(@config, name, is_folder)) else []
+  events = @watch.next_skipping(
+    (name, is_folder) => is_ignored(@config, name, is_folder)
+  ) catch io.Error { reason: :too_many, .. } {
+    fail WatchError.too_many_folders
+  }
+
+  events else []
 }
 
 // Returns the watched files that an event has changed.
 pub fn Tree.touched_by(self, event: unix.Change) -> List<Text> {
   path = system.decode_file_name(event.name)
   match event.kind {
-    :watch_ended => fail io.error(".", :missing)
+    :watch_ended => fail WatchError.folder_gone
     :events_lost => return @differences()
     :unreadable => warn_unreadable(path)
     :removed | :moved_away if event.is_folder => {

@@ -66,3 +66,8 @@ test "when events are lost, the changes are found by looking" {
   expect tree.touched_by(unix.Change { id: -1, kind: :events_lost })
     == ["src/a.c", "src/new.c", "src/lib/b.c"]
 }
+
+test "running out of watches is explained" {
+  Watch.add.answer_next(:failed(:too_many))
+  expect open() fails WatchError.too_many_folders
+}

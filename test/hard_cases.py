@@ -213,7 +213,7 @@ def removing_the_folder_ends_the_runner():
     with running("[a]\nrun = exec sleep 100\nrestart = *") as runner:
         eventually(lambda: count("a: start"))
         shutil.rmtree(Path.cwd())
-        assert runner.wait(30) == 1
+        assert runner.wait(30) == 1 and count("the folder was removed or moved")
 
 
 for case in [
