@@ -5,6 +5,8 @@
   the strongest action is still a rebuild. We try the build again, and send no reload meanwhile.
 - **What if the build fails after the program was already stopped?** That happens when a restart is
   upgraded halfway. Starting the old version would be a weaker action, so the program stays down.
+- **Must a storm's thousands of files all be printed?** We print ten and a count, and `--all-files`
+  prints the rest.
 
 ## Rules that must always hold
 1. Each of my programs gets the strongest action that any of its pending changes requires, and no
@@ -15,3 +17,25 @@
 5. Nothing is begun in the middle of a burst of edits or a storm.
 6. Each action is printed with the files that caused it.
 7. When the runner ends, nothing that it started is left running.
+
+## Other rules that a user would notice
+- A program that ends by itself stays down until one of its files changes, and is then started.
+- The exception is one that dies of its reload signal, ends within `grace` plus a second of a reload,
+  or can't be signaled. It may have missed the reload, so it's restarted once.
+- A change that calls for a rebuild stops a build that's under way, and a new one follows.
+- A failed build is tried again at the program's next change. Lighter changes from while it ran, or
+  from the burst in which it ended, don't count, since they may be its own output.
+- A build's result waits for the quiet time, so that the files it wrote cause no second restart.
+- Different programs build and restart at the same time, in no particular order.
+- A burst holds up every program, but only files that have a rule count toward it.
+- Files that keep changing hold up a burst for 5 s after its last new file, and a storm for a minute.
+- A burst becomes a storm, and doesn't end, while git's index.lock exists and is under 30 s old.
+- Any write, touch, change of mode, move or removal is a change, even if the contents are the same.
+  A file that's created and removed within one burst isn't.
+- Symbolic links aren't followed, and .gitignore isn't read.
+- When a program or a build ends, whatever it left running is stopped too, even a build's daemon.
+- One runner at a time can use a folder. It holds an flock on the folder, which its processes inherit
+  as descriptor 3, so the lock outlasts a runner that's killed until they've been stopped.
+- The config is read once. Its paths and commands are relative to the current folder.
+- An output line of over 64 KB may be shown in pieces.
+- If the folder is removed or the output is closed, the runner stops everything and exits with 1.
