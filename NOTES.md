@@ -1,12 +1,7 @@
 # Notes
 
 ## Open questions about the spec
-- **After a failed build, what does a lighter change do?** The failed changes are still pending, so
-  the strongest action is still a rebuild. We try the build again, and send no reload meanwhile.
-- **What if the build fails after the program was already stopped?** That happens when a restart is
-  upgraded halfway. Starting the old version would be a weaker action, so the program stays down.
-- **Must a storm's thousands of files all be printed?** We print ten and a count, and `--all-files`
-  prints the rest.
+None.
 
 ## Rules that must always hold
 1. Each of my programs gets the strongest action that any of its pending changes requires, and no
@@ -23,8 +18,12 @@
 - The exception is one that dies of its reload signal, ends within `grace` plus a second of a reload,
   or can't be signaled. It may have missed the reload, so it's restarted once.
 - A change that calls for a rebuild stops a build that's under way, and a new one follows.
-- A failed build is tried again at the program's next change. Lighter changes from while it ran, or
-  from the burst in which it ended, don't count, since they may be its own output.
+- A failed build is tried again at the program's next change, even a lighter one, and no reload is
+  sent meanwhile. Lighter changes from while it ran, or from the burst in which it ended, don't
+  count, since they may be its own output.
+- A program that was already stopped, as when a restart is upgraded halfway, stays down if its build
+  fails.
+- A list of files stops at ten, with a count of the rest, unless `--all-files` is given.
 - A build's result waits for the quiet time, so that the files it wrote cause no second restart.
 - Different programs build and restart at the same time, in no particular order.
 - A burst holds up every program, but only files that have a rule count toward it.
