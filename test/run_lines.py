@@ -3,17 +3,19 @@
 import contextlib
 import json
 import os
+import random
 import shutil
 import signal
 import subprocess
 import sys
 import tempfile
 import time
+from concurrent.futures import ThreadPoolExecutor
 from pathlib import Path
 
 ENVIRONMENT = {"PATH": "/usr/bin:/bin", "HOME": "/"}
 
-# It reports to a file, since a line may redirect its output.
+# It reports to a file, since a line may redirect its output. Under the name `step`, it then exits.
 SERVE = """#!{python} -IS
 import json, os, signal, sys
 
@@ -22,8 +24,10 @@ def report(event):
         events.write(json.dumps(event) + "\\n")
 
 signal.pthread_sigmask(signal.SIG_BLOCK, [signal.SIG{signal}])
-report(dict(command=sys.argv, folder=os.getcwd(), environment=dict(os.environ)))
-while signal.sigtimedwait([signal.SIG{signal}], 60):
+streams = [os.path.realpath(f"/proc/self/fd/{{fd}}") for fd in [0, 1, 2, 7]]
+files = [path if path.startswith(os.getcwd()) else None for path in streams]
+report(dict(command=sys.argv, folder=os.getcwd(), environment=dict(os.environ), files=files))
+while sys.argv[0] != "./step" and signal.sigtimedwait([signal.SIG{signal}], 60):
     report("reloaded")
 """
 
@@ -49,7 +53,8 @@ class Project:
         )
         for folder in [self.folder, self.folder / "my app"]:
             folder.mkdir()
-            (folder / "serve").symlink_to(self.top / "serve")
+            for name in ["serve", "step"]:
+                (folder / name).symlink_to(self.top / "serve")
         (self.top / "serve").write_text(serve)
         (self.top / "serve").chmod(0o755)
 
@@ -82,19 +87,28 @@ class Project:
         )
         return self.running([os.environ["PROGRAM"], "-c", self.top / "config"])
 
+    def is_serving(self):
+        return any(event["command"][0] != "./step" for event in self.events())
+
+    def starts_in_sh(self):
+        with self.running(["/bin/sh", "-c", self.line]) as shell:
+            eventually(lambda: self.is_serving() or shell.poll() is not None)
+            return self.events()
+
     def start_and_reload(self):
-        """Expects one start and then one reload, and returns what `serve` was started with."""
+        """Expects `serve` to start once and reload once. Returns each command that was started."""
         with self.running_nudge():
-            eventually(lambda: self.events() or "a: ended" in self.log())
+            eventually(lambda: self.is_serving() or "a: ended" in self.log())
+            starts = self.events()
             (self.folder / "page").touch()
             eventually(lambda: "reloaded" in self.events() or "a: ended" in self.log())
-            assert self.events()[1:] == ["reloaded"] and self.log().count("a: start") == 1
-            return self.events()[0]
+            assert self.events() == starts + ["reloaded"] and self.log().count("a: start") == 1
+            return starts
 
 
 def everyday_lines_are_reloaded():
     def check(line, arguments=[], folder="project", signal="HUP", A=None, B=None):
-        start = Project(line, signal).start_and_reload()
+        [start] = Project(line, signal).start_and_reload()
         settings = start["environment"]
         assert start["command"][1:] == arguments and Path(start["folder"]).name == folder, start
         assert (settings.get("A"), settings.get("B")) == (A, B), start
@@ -123,7 +137,99 @@ def a_program_with_no_handler_is_restarted_once():
         assert project.log().count("a: start") == 2
 
 
+# Text that would mean something to the shell if it weren't quoted.
+TEXT = [*"a1=é \t;|&()<>#!{}$`'\"\\", "&&", " && ", "||", " #", "$(a)", "${A", "A=", "exec "]
+
+
+class Lines(random.Random):
+    """Draws lines from the grammar of all that README.md says a reload gets through."""
+
+    def some(self, draw, least=0, most=3):
+        return [draw() for _ in range(self.randint(least, most))]
+
+    def text(self, without="", escaping=""):
+        text = "".join(self.some(lambda: self.choice(TEXT)))
+        return "".join("\\" + c if c in escaping else c for c in text if c not in without)
+
+    def single_quoted(self):
+        return "'" + self.text(without="'") + "'"
+
+    def double_quoted(self):
+        parts = [lambda: self.text(escaping='"$`\\')] * 2 + [lambda: self.expansion(True)]
+        return '"' + "".join(self.some(lambda: self.choice(parts)(), most=2)) + '"'
+
+    def expansion(self, in_quotes=False):
+        if self.random() < 0.3:
+            return self.choice(["$A", "$#", "${A}", "${#A}", "${#}", "${HOME}"])
+
+        operator = self.choice([":-", "-", ":=", ":+", "#", "%%"])
+        in_quotes = in_quotes and operator not in ["#", "%%"]
+        parts = [
+            lambda: self.text(escaping='"$`\\}' + ("" if in_quotes else "'")),
+            lambda: "'" if in_quotes else self.single_quoted(),
+            self.double_quoted,
+            lambda: self.expansion(in_quotes),
+        ]
+        inside = "".join(self.some(lambda: self.choice(parts)(), most=2))
+        return "${" + self.choice(["A", "B", "HOME"]) + operator + inside + "}"
+
+    def word(self):
+        parts = [
+            lambda: self.choice(["a", "a#b", "x=1", "2", "é", "{", "}", "!", "exec", "~"]),
+            lambda: "\\" + self.choice(TEXT)[0],
+            self.single_quoted,
+            self.double_quoted,
+            self.expansion,
+        ]
+        return "".join(self.some(lambda: self.choice(parts)(), least=1))
+
+    def setting(self):
+        return self.choice(["A=", "B=", "_c1="]) + self.choice(["", self.word(), self.word()])
+
+    def redirection(self):
+        opener = self.choice([">", ">>", ">|", "2>", "7>", "<>", "7<>"]) + self.choice(["", " "])
+        name = self.choice(["out", "A=1", "o\\ \\&", "'o;|'", '"o && p"', "${OUT:-o#}"])
+        others = ["2>&1", ">& 2", "<&0", "7<&-", "</dev/null", "<<END", "<<- END"]
+        return self.choice([opener + name, self.choice(others)])
+
+    def command(self, name):
+        before = self.some(lambda: self.choice([self.setting, self.setting, self.redirection])())
+        after = self.some(lambda: self.choice([self.word, self.word, self.redirection])())
+        return self.choice([" ", " ", " \t"]).join(before + [name] + after)
+
+    def line(self):
+        earlier = [
+            lambda: self.command("./step"),
+            lambda: "export " + self.setting(),
+            self.setting,
+        ]
+        commands = self.some(lambda: self.choice(earlier)(), most=2)
+        commands += self.some(lambda: self.choice(['cd "my app"', "cd my\\ app"]), most=1)
+        name = self.choice([
+            "./serve", "'./serve'", './s"er"\\ve', "${S:-./serve}", '"$PWD"/serve', "$S ./serve",
+            "env C=1 ./serve", "exec ./serve", "command ./serve", "command -- ./serve",
+        ])
+        commands.append(self.choice([""] * 9 + ["! "]) + self.command(name))
+        ending = self.choice(["", "", " \\", " #" + self.text() + self.text()])
+        return self.choice([" && ", "&&"]).join(commands) + ending
+
+
+def check_reloaded_and_same_as_sh(line):
+    project = Project(line)
+    expected, starts = project.starts_in_sh(), project.start_and_reload()
+    assert starts == expected, f"{line}\nstarted {starts}\nand not {expected}"
+
+
+def any_line_within_the_limit_starts_what_sh_would_and_is_reloaded():
+    lines = [Lines(seed).line().strip() for seed in range(300)]
+    with ThreadPoolExecutor(4) as pool:
+        runs = [pool.submit(check_reloaded_and_same_as_sh, line) for line in lines]
+    failures = [run.exception() for run in runs if run.exception()]
+    assert not failures, f"{len(failures)} of {len(lines)} lines failed, first:\n{failures[0]}"
+
+
 for case in [
+    any_line_within_the_limit_starts_what_sh_would_and_is_reloaded,
     everyday_lines_are_reloaded,
     a_program_with_no_handler_is_restarted_once,
 ]:
