@@ -1,30 +1,38 @@
 // Some shells, such as Debian's, stay on as the parent of the command that they run. The shell
 // would then get the reload signal in the program's place, and die of it.
-
-const operators = ascii_set(";&|(`")
-const quoting = ascii_set("\"'\\#\{")
+import shlex
+import ./shell_words { Word, name_chars }
 
 // Words that mean something to the shell, and so can't follow `exec`.
-const shell_words: List<Text> = [
-  "", "!", ".", ":", "command", "eval", "exec", "exit", "source", "time", "wait",
-]
+const shell_names: List<Text> = [".", ":", "eval", "exec", "exit", "source", "time", "wait"]
 
-// Puts `exec` before the last command of a line such as `cd api && PORT=80 ./serve`. A line that
-// would take a real parser to understand is returned as it is.
+// Puts `exec` before the program in the last command of a line such as `cd api && PORT=80 ./serve`.
+// A line that's more than commands joined by `&&` is returned as it is.
 pub fn with_exec(line: Str) -> Text {
-  if line.replace("&&", "").replace(">&", "").find_in(operators) is not none { return line }
-  var command = (line.split_text("&&").last() else line).trim_start()
-  while command.words().first() is some(word) and is_assignment(word) {
-    command = command[word.size..].trim_start()
+  words = shell_words.last_command(line) else return line
+  [name, ..] = from_name_on(words) else return line
+  if shell_names.any(word => word == name.text) or name.text.starts_with("-") { return line }
+  "{line[..name.start]}exec {line[name.start..]}"
+}
+
+// Skips what has to stay before `exec`, as in `! PORT=80 command -- ./serve`.
+fn from_name_on(words: [Word]) -> [Word] {
+  var rest = words
+  if rest.first()?.text == "!" { rest = rest[1..] }
+  while rest.first() is some(word) and is_assignment(word.text) { rest = rest[1..] }
+  while begins_with(rest, "command") {
+    rest = rest[1..]
+    if begins_with(rest, "--") { rest = rest[1..] }
   }
 
-  before = line[..line.size - command.size]
-  program = command.words().first() else ""
-  if before.find_in(quoting) is not none or shell_words.any(word => word == program) { return line }
-  "{before}exec {command}"
+  rest
+}
+
+fn begins_with(words: [Word], unquoted: Str) -> Bool {
+  words.first() is some(word) and shlex.split(word.text) is some([only]) and only == unquoted
 }
 
 fn is_assignment(word: Str) -> Bool {
   (name, some(_)) = word.cut('=') else return false
-  not name.is_empty() and name.bytes.all(c => c.is_letter() or c.is_digit() or c == '_')
+  name.get(0) is some(first) and not first.is_digit() and name.bytes.all(c => name_chars.has(c))
 }
