@@ -55,6 +55,7 @@ class Project:
             folder.mkdir()
             for name in ["serve", "step"]:
                 (folder / name).symlink_to(self.top / "serve")
+            (folder / "functions").write_text('start() { ./step && exec ./serve "$@"; }')
         (self.top / "serve").write_text(serve)
         (self.top / "serve").chmod(0o755)
 
@@ -220,6 +221,12 @@ def check_reloaded_and_same_as_sh(line):
     assert starts == expected, f"{line}\nstarted {starts}\nand not {expected}"
 
 
+def a_last_command_that_the_shell_runs_itself_still_runs():
+    check_reloaded_and_same_as_sh(". ./functions && start a")
+    check_reloaded_and_same_as_sh("${RUN:-exec} ./serve")
+    check_reloaded_and_same_as_sh("\\exec ./serve")
+
+
 def any_line_within_the_limit_starts_what_sh_would_and_is_reloaded():
     lines = [Lines(seed).line().strip() for seed in range(300)]
     with ThreadPoolExecutor(4) as pool:
@@ -229,6 +236,7 @@ def any_line_within_the_limit_starts_what_sh_would_and_is_reloaded():
 
 
 for case in [
+    a_last_command_that_the_shell_runs_itself_still_runs,
     any_line_within_the_limit_starts_what_sh_would_and_is_reloaded,
     everyday_lines_are_reloaded,
     a_program_with_no_handler_is_restarted_once,
