@@ -206,13 +206,25 @@ class Lines(random.Random):
         ]
         commands = self.some(lambda: self.choice(earlier)(), most=2)
         commands += self.some(lambda: self.choice(['cd "my app"', "cd my\\ app"]), most=1)
+        commands += self.some(lambda: self.choice(["set -a", "set -e", "IFS=:"]), most=1)
         name = self.choice([
             "./serve", "'./serve'", './s"er"\\ve', "${S:-./serve}", '"$PWD"/serve', "$S ./serve",
             "env C=1 ./serve", "exec ./serve", "command ./serve", "command -- ./serve",
+            "PATH=.:$PATH serve", "PATH=: ${S:-serve}", "'exec' ./serve", "${S:-exec} ./serve",
+            "start", "$S 'start'",
         ])
+        if "start" in name:
+            commands.append(". ./functions")
         commands.append(self.choice([""] * 9 + ["! "]) + self.command(name))
         ending = self.choice(["", "", " \\", " #" + self.text() + self.text()])
         return self.choice([" && ", "&&"]).join(commands) + ending
+
+
+def check_all(check, cases):
+    with ThreadPoolExecutor(4) as pool:
+        runs = [pool.submit(check, *case) for case in cases]
+    failures = [run.exception() for run in runs if run.exception()]
+    assert not failures, f"{len(failures)} of {len(cases)} lines failed, first:\n{failures[0]}"
 
 
 def check_reloaded_and_same_as_sh(line):
@@ -227,16 +239,33 @@ def a_last_command_that_the_shell_runs_itself_still_runs():
     check_reloaded_and_same_as_sh("\\exec ./serve")
 
 
+def no_name_of_the_shells_own_is_taken_for_a_program():
+    """Each name is also that of a program on the PATH, which /bin/sh may or may not prefer."""
+    def check(line, name):
+        project = Project(f"PATH=$PWD/../bin && {line}")
+        (project.top / "bin").mkdir()
+        (project.top / "bin" / name).symlink_to(project.top / "serve")
+        expected = project.starts_in_sh()
+        with project.running_nudge():
+            eventually(lambda: project.is_serving() or "a: ended" in project.log())
+            assert project.events() == expected
+
+    names = """
+        ! [ [[ : alias bg break case cd chdir command continue echo eval exec exit export false fc
+        fg getopts hash if jobs kill local printf pwd read readonly return set shift source start
+        test time times trap true type ulimit umask unalias unset wait { -p
+    """
+    forms = ["{} a", "'{}' a", "${{S:-'{}'}} a", "command {} a", ". ./functions && IFS=x && {} a"]
+    check_all(check, [(form.format(name), name) for name in names.split() for form in forms])
+
+
 def any_line_within_the_limit_starts_what_sh_would_and_is_reloaded():
-    lines = [Lines(seed).line().strip() for seed in range(300)]
-    with ThreadPoolExecutor(4) as pool:
-        runs = [pool.submit(check_reloaded_and_same_as_sh, line) for line in lines]
-    failures = [run.exception() for run in runs if run.exception()]
-    assert not failures, f"{len(failures)} of {len(lines)} lines failed, first:\n{failures[0]}"
+    check_all(check_reloaded_and_same_as_sh, [[Lines(seed).line().strip()] for seed in range(300)])
 
 
 for case in [
     a_last_command_that_the_shell_runs_itself_still_runs,
+    no_name_of_the_shells_own_is_taken_for_a_program,
     any_line_within_the_limit_starts_what_sh_would_and_is_reloaded,
     everyday_lines_are_reloaded,
     a_program_with_no_handler_is_restarted_once,
