@@ -8,13 +8,13 @@ import server/scenarios {
 const two_programs = """
   [api]
   build = make
-  run = api
+  run = ./api
   rebuild = src/
   restart = .env bin/
   reload = views/
 
   [web]
-  run = web
+  run = ./web
   restart = .env web/
   """
 
@@ -36,8 +36,8 @@ fn with_project(scene: fn()) {
   ]
   scenarios.run(main, autostart: false, files: files, () => {
     set_command("make", Script { steps: [:sleep(3s)] })
-    set_command("exec api", stubborn_server)
-    set_command("exec web", server)
+    set_command("exec ./api", stubborn_server)
+    set_command("exec ./web", server)
     scene()
   })
 }
@@ -64,7 +64,7 @@ fn started(arguments: Str = "") -> Session {
 
 test "programs are built and started, and their output is labeled" {
   with_project(() => {
-    set_command("exec web", Script { steps: [:stdout("hello\nbye"), :sleep(1s)], code: 3 })
+    set_command("exec ./web", Script { steps: [:stdout("hello\nbye"), :sleep(1s)], code: 3 })
     var session = Session { process: start_command("") }
     expect session.after(10s) == [
       "watching 5 files",
@@ -105,7 +105,7 @@ test "a reload only signals the program that it's for" {
 
 test "a program that dies of its reload signal is started again" {
   with_project(() => {
-    set_command("exec api", server)
+    set_command("exec ./api", server)
     var session = started()
     save(["views/a.html"])
     expect session.after(1m) == [
@@ -120,7 +120,7 @@ test "a program that dies of its reload signal is started again" {
 
 test "a crash long after a reload isn't blamed on it" {
   with_project(() => {
-    set_command("exec api", Script { steps: [:sleep(1m)], code: 1, ignores_signals: true })
+    set_command("exec ./api", Script { steps: [:sleep(1m)], code: 1, ignores_signals: true })
     var session = started()
     save(["views/a.html"])
     expect session.after(1h).last() == "api: ended (exit code 1)"
@@ -144,10 +144,10 @@ test "a program that can't be signaled is restarted" {
 
 test "a program that ends by itself stays down until it has a change" {
   with_project(() => {
-    set_command("exec api", Script { code: 1 })
+    set_command("exec ./api", Script { code: 1 })
     var session = started()
     expect session.after(1h) == []
-    set_command("exec api", server)
+    set_command("exec ./api", server)
     save(["views/a.html"])
     expect session.after(1m) == ["plan: start api", "api: start (views/a.html)"]
   })

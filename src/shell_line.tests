@@ -29,15 +29,33 @@ test "a line that isn't plainly safe to change is left alone" {
     "a 'b",
     "a $\{A",
     "a >",
-    "cd api && exec a",
-    ". ./script",
+    "cd api && time a",
     "A=1",
   )
   expect with_exec(line) == line
 }
 
-test "nothing but one exec is ever added" (line: Text) {
+test "the shell is asked about a name that isn't plainly a path" {
+  (name, arguments) =
+    each(("serve", " a"), ("exec", " a"), (".", " ./script"), (`$A ${B:-./b} c`, " d"))
+  changed = with_exec("cd api && {name}{arguments}")
+  expect changed.starts_with("cd api && $(") and changed.contains("set -- {name} '';")
+  expect changed.ends_with("echo exec) {name}{arguments}")
+}
+
+test "nothing but one exec, or the word that may expand to it, is ever added" (line: Text) {
   changed = with_exec(line)
-  expect changed == line
-    or changed.size == line.size + 5 and changed.replace("exec ", "") == line.replace("exec ", "")
+  expect changed == line or changed.size > line.size and adds_only_exec(line, changed)
+}
+
+fn adds_only_exec(line: Str, changed: Str) -> Bool {
+  for at in 0..line.size {
+    after = changed.bytes.strip_prefix(line.bytes[..at]) else continue
+    added = after.strip_suffix(line.bytes[at..])?.utf8() else continue
+    if added == "exec " or added.starts_with("$(exec 2>") and added.ends_with("echo exec) ") {
+      return true
+    }
+  }
+
+  false
 }
