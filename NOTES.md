@@ -1,7 +1,11 @@
 # Notes
 
 ## Open questions about the spec
-None.
+- **Which wins where a run line can't both be reloaded and run just as in `/bin/sh`?** If the last
+  command is `eval`, `.`, a function, `time`, `command -p` or a `command` that comes from a variable,
+  or if it isn't a plain path and `IFS` has c, e or x, we run it unchanged (rule 9), so a reload may
+  become a restart. If an earlier command set a `trap`, we let the program replace the shell (rule 8),
+  so the trap's commands never run.
 
 ## Rules that must always hold
 1. Each of my programs gets the strongest action that any of its pending changes requires, and no
@@ -12,11 +16,19 @@ None.
 5. Nothing is begun in the middle of a burst of edits or a storm.
 6. Each action is printed with the files that caused it.
 7. When the runner ends, nothing that it started is left running.
+8. If my run line is one command, or several joined by `&&`, a reload reaches the program that the last
+   command starts. If that handles its signal, it isn't restarted for a change that only calls for a
+   reload.
+9. My run line starts the same commands, with the same arguments, environment and folder, as it would
+   in `/bin/sh`.
 
 ## Other rules that a user would notice
 - A program that ends by itself stays down until one of its files changes, and is then started.
 - The exception is one that dies of its reload signal, ends within `grace` plus a second of a reload,
   or can't be signaled. It may have missed the reload, so it's restarted once.
+- A reload that comes before a run line has reached its last command goes to the shell, and so
+  becomes a restart.
+- The exit code that's shown is the program's own, even if its command begins with `!`.
 - A change that calls for a rebuild stops a build that's under way, and a new one follows.
 - A failed build is tried again at the program's next change, even a lighter one, and no reload is
   sent meanwhile. Lighter changes from while it ran, or from the burst in which it ended, don't

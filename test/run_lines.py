@@ -126,6 +126,13 @@ def everyday_lines_are_reloaded():
     check('A="x y" ./serve', signal="USR1", A="x y")
 
 
+def the_readmes_forms_for_other_lines_are_reloaded():
+    Project('cd "my app"; PORT=$(echo 80) exec ./serve').start_and_reload()
+    Project("sleep 100 & exec ./serve").start_and_reload()
+    Project("rm -f pipe; mkfifo pipe; tee log < pipe & exec ./serve > pipe").start_and_reload()
+    Project("eval 'A=1 exec ./serve'").start_and_reload()
+
+
 def a_program_with_no_handler_is_restarted_once():
     project = Project('A="x y" sleep 100')
     with project.running_nudge():
@@ -239,6 +246,10 @@ def a_last_command_that_the_shell_runs_itself_still_runs():
     check_reloaded_and_same_as_sh("\\exec ./serve")
 
 
+def a_line_near_the_longest_that_linux_allows_is_reloaded():
+    check_reloaded_and_same_as_sh('A="x y" env ./serve' + ' "a;"' * 26_000)
+
+
 def no_name_of_the_shells_own_is_taken_for_a_program():
     """Each name is also that of a program on the PATH, which /bin/sh may or may not prefer."""
     def check(line, name):
@@ -264,11 +275,13 @@ def any_line_within_the_limit_starts_what_sh_would_and_is_reloaded():
 
 
 for case in [
+    everyday_lines_are_reloaded,
+    the_readmes_forms_for_other_lines_are_reloaded,
+    a_program_with_no_handler_is_restarted_once,
     a_last_command_that_the_shell_runs_itself_still_runs,
+    a_line_near_the_longest_that_linux_allows_is_reloaded,
     no_name_of_the_shells_own_is_taken_for_a_program,
     any_line_within_the_limit_starts_what_sh_would_and_is_reloaded,
-    everyday_lines_are_reloaded,
-    a_program_with_no_handler_is_restarted_once,
 ]:
     print(case.__name__, flush=True)
     case()
