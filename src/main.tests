@@ -4,6 +4,7 @@ import sim
 import server/scenarios {
   CommandResult, HostProcess, remove_file, run_command, start_command, wait, write_file,
 }
+import ./referee { App, Behavior, Referee, Saved, three_programs }
 
 const two_programs = """
   [api]
@@ -297,6 +298,99 @@ fn cross_off(edit owed: Set<File>, line: Str) {
   if line.starts_with("api: reload") or line.starts_with("api: start") {
     owed.retain(file => not line.contains(file.path))
   }
+}
+
+// A session of three programs, in which a referee judges each line as it's printed.
+type Trial { session: Session, referee: Referee }
+
+const tick = 50ms
+
+fn with_trial(scene: fn(edit Trial)) {
+  sim.set_max_delay(0ms)  // The referee takes it that the runner learns of a save at once.
+  var files: List<(Str, [u8])> = [("nudge.conf", three_programs)]
+  for file in Saved.all { files.push((file.path, "")) }
+  scenarios.run(main, autostart: false, files: files, () => {
+    for app in App.all { set_behavior(app, Behavior {}) }
+    var trial = Trial { session: started(), referee: Referee() }
+    Exec.calls.clear()
+    scene(edit trial)
+  })
+}
+
+fn set_behavior(app: App, behavior: Behavior) {
+  if app.build_time is some(time) {
+    code = if behavior.build_passes { 0 } else { 2 }
+    set_command("make {app.name}", Script { steps: [:sleep(time)], code })
+  }
+
+  set_command("exec ./{app.name}", match behavior.temper {
+    :stubborn => stubborn_server
+    :fragile => server
+    :crashing => Script { ..stubborn_server, steps: [:sleep(1s)], code: 1 }
+  })
+}
+
+fn Trial.arrange(edit self, app: App, behavior: Behavior) {
+  set_behavior(app, behavior)
+  @referee.foresee(app, behavior)
+}
+
+fn Trial.save(edit self, file: Saved) {
+  save([file.path])
+  @referee.saved(file)
+}
+
+fn Trial.pass(edit self, ticks: Int) {
+  for _ in 0..ticks {
+    @referee.pass(tick)
+    for line in @session.after(tick) { @referee.judge(line) }
+
+    // All that's printed is done, and nothing else is.
+    expect Exec.calls.filter_map(words => copy words.last()) == @referee.commands
+    signals = Exec.signals.filter(signal => signal is not :kill | :cont)
+    expect signals.map(signal => copy signal.name).sorted() == @referee.signals.sorted()
+  }
+}
+
+// Every build, stop and crash has to be over within 10 s, and nothing may follow.
+fn Trial.come_to_rest(edit self) {
+  @pass(10s.ms() / tick.ms())
+  @referee.expect_nothing_left_to_do()
+  expect @session.after(1m) == [] and @session.process.exit_code() is none
+}
+
+table Gap      | ticks: Int {
+  same_burst   | 2
+  next_burst   | 5
+  same_instant | 0
+  half_a_build | 10
+  a_stop       | 15
+  a_build      | 26
+  a_rebuild    | 45
+}
+
+// A save, how one program behaves from then on, and the time until the next save.
+type Turn { file: Saved, app: App, behavior: Behavior, gap: Gap }
+
+fn Trial.play(edit self, turns: [Turn]) {
+  for turn in turns {
+    @arrange(turn.app, turn.behavior)
+    @save(turn.file)
+    @pass(turn.gap.ticks)
+  }
+
+  @come_to_rest()
+
+  // What a failed build has left pending is delivered once one passes.
+  for app in App.all { @arrange(app, Behavior {}) }
+  @save(:binary)
+  @come_to_rest()
+}
+
+test "whatever the saves, failures and crashes, each of three programs gets just what it needs" (
+  turns: [Turn; 12],
+) {
+  with_trial((edit trial) => trial.play(turns))
 }
 
 test "a signal stops every program, by force if it has to" {

@@ -1,0 +1,208 @@
+// Judges what the runner prints by the rules in NOTES.md. It's told of each save and of how each
+// process will behave, and shares no code with the runner.
+
+// No action falls in the same instant as a save, since saves are a multiple of 50 ms apart and the
+// quiet times aren't. Ties have a test of their own in main.tests.
+pub const three_programs = """
+  settle = 193ms
+  storm_files = 4
+  storm_settle = 593ms
+
+  [api]
+  build = make api
+  run = ./api
+  rebuild = api/ lib/
+  restart = .env bin/
+  reload = views/ api/
+  grace = 500ms
+
+  [web]
+  build = make web
+  run = ./web
+  rebuild = lib/
+  restart = .env web/
+  reload = bin/
+  signal = USR1
+  grace = 500ms
+
+  [docs]
+  run = ./docs
+  restart = web/
+  reload = views/*.md .env
+  signal = USR2
+  grace = 500ms
+  """
+
+pub table App | build_time: Duration? | signal: Str {
+  api         | 1s                    | "hup"
+  web         | 450ms                 | "usr1"
+  docs        | none                  | "usr2"
+}
+
+type Need = nothing | reload | restart | rebuild  // from weakest to strongest
+
+// What that config asks of each program, worked out by hand.
+pub table Saved | path: Str      | api: Need | web: Need | docs: Need {
+  page          | "views/a.html" | :reload   | :nothing  | :nothing
+  guide         | "views/b.md"   | :reload   | :nothing  | :reload
+  source        | "api/a.c"      | :rebuild  | :nothing  | :nothing
+  library       | "lib/b.c"      | :rebuild  | :rebuild  | :nothing
+  setting       | ".env"         | :restart  | :restart  | :reload
+  script        | "web/a.js"     | :nothing  | :restart  | :restart
+  binary        | "bin/tool"     | :restart  | :reload   | :nothing
+  unrelated     | "README"       | :nothing  | :nothing  | :nothing
+}
+
+fn Saved.need(self, app: App) -> Need {
+  match app {
+    :api => @api
+    :web => @web
+    :docs => @docs
+  }
+}
+
+pub type Temper =
+  | stubborn  // It survives a reload, and has to be killed.
+  | fragile   // It dies of any signal.
+  | crashing  // It's stubborn, but exits with 1 after a second.
+
+// How a program's next build and next copy will behave.
+pub data Behavior { build_passes: Bool = true, temper: Temper = :stubborn }
+
+type Copy {
+  temper: Temper,
+  age: Duration = 0s,
+  is_stopping: Bool = false,
+  last_reloaded: List<Text> = [],
+}
+
+// Nothing is printed when a copy that's being stopped ends within its grace period.
+fn Copy.has_ended_quietly(self) -> Bool {
+  @is_stopping and (@temper is :fragile or (@temper is :crashing and @age >= 1s))
+}
+
+type Attempt { passes: Bool, is_outdated: Bool = false }
+
+type Followed {
+  next: Behavior = Behavior {},
+  owed: Map<Text, Need> = Map(),  // the saves that it hasn't seen, by path
+  running: Copy? = Copy { temper: :stubborn },
+  missed: List<Text> = [],  // the saves behind a reload that the last copy may have missed
+  build: Attempt? = none,
+  has_failed: Bool = false,  // Its last build failed, and it has had no change since.
+}
+
+fn Followed.need(self) -> Need { @owed.values().max_by(need => Int(need)) else :nothing }
+
+fn Followed.owe(edit self, path: Str, need: Need) {
+  if need is :nothing { return }
+  if Int(need) > Int(@owed.get(path) else :nothing) { @owed[path] = need }
+  if need is :rebuild and edit @build is some(build) { build.is_outdated = true }
+  @has_failed = false
+}
+
+// Each action has to be just the one that's needed (rule 1). So there's none for a program that's
+// owed nothing, and only a build for one whose sources haven't been built (rule 2).
+fn Followed.judge_action(edit self, verb: Str) {
+  match verb {
+    "reload" => {
+      edit running = @running else panic("only a running program is reloaded")
+      expect not running.is_stopping
+      running.last_reloaded = @owed.keys()
+      expect @need() == :reload
+      @owed.clear()
+    }
+    "stop" => {
+      expect @need() == :restart
+      edit running = @running else panic("only a running program is stopped")
+      expect not running.is_stopping
+      running.is_stopping = true
+    }
+    "start" => {
+      expect @need() is :reload | :restart
+      expect @running?.has_ended_quietly() else true  // rule 3
+      @running = Copy { temper: @next.temper }
+      @owed.clear()
+    }
+    "build" => {
+      expect @need() == :rebuild and not @has_failed
+      expect @build is none or @build?.is_outdated == true
+      @build = Attempt { passes: @next.build_passes }
+    }
+    "stop the outdated build" => expect @build.take()?.is_outdated == true
+    else => panic("there's no action named {verb}")
+  }
+}
+
+fn Followed.judge(edit self, message: Str) {
+  if message == "built" {
+    expect @build.take() == Attempt { passes: true }
+    for _, edit need in @owed {
+      if need is :rebuild { need = :restart }
+    }
+  } else if message.starts_with("build failed") {
+    expect @build.take() == Attempt { passes: false }
+    @has_failed = true
+  } else if message.starts_with("killed") {
+    expect @running.take()?.is_stopping == true
+  } else if message.starts_with("ended") {
+    ended = @running.take() else panic("only a running program ends")
+    expect ended.temper is :crashing or (ended.temper is :fragile and ended.last_reloaded != [])
+
+    // Either way it ended soon after any reload, and may have missed it.
+    @missed = ended.last_reloaded
+  } else if message.starts_with("reload upgraded to restart") {
+    expect @missed != []
+    for path in replace(edit @missed, []) { @owe(path, :restart) }
+  } else {
+    @judge_action(message.cut_text(" (").0)
+  }
+}
+
+// It begins with every program built and running.
+pub type Referee {
+  programs: List<Followed> = App.all.map(_ => Followed {}),
+  // What the actions that were printed should have done to real processes.
+  pub readonly commands: List<Text> = [],
+  pub readonly signals: List<Text> = [],
+}
+
+pub fn Referee.new() -> Referee { Referee {} }
+
+pub fn Referee.foresee(edit self, app: App, next: Behavior) { @programs[Int(app)].next = next }
+
+pub fn Referee.pass(edit self, time: Duration) {
+  for edit program in @programs {
+    if edit program.running is some(running) { running.age += time }
+  }
+}
+
+pub fn Referee.saved(edit self, file: Saved) {
+  for app in App.all { @programs[Int(app)].owe(file.path, file.need(app)) }
+}
+
+pub fn Referee.judge(edit self, line: Str) {
+  if line.starts_with("plan: ") or line == "waiting out a storm of changes" { return }
+  (name, some(message)) = line.cut_text(": ") else panic("a line is about a program: {line}")
+  app = App.from_name(name) else panic("there's no program named {name}")
+  @programs[Int(app)].judge(message)
+  match message.cut_text(" (").0 {
+    "build" => @commands.push("make {name}")
+    "start" => @commands.push("exec ./{name}")
+    "reload" => @signals.push(app.signal)
+    "stop" | "stop the outdated build" => @signals.push("term")
+    else => {}
+  }
+}
+
+// Once things are quiet, only a failed build may keep a save from its program (rule 4).
+pub fn Referee.expect_nothing_left_to_do(self) {
+  for program in @programs {
+    expect program.build is none and program.missed == []
+    if program.running is some(running) {
+      expect running.is_stopping == running.has_ended_quietly()
+    }
+
+    expect program.owed.is_empty() or program.has_failed
+  }
+}
