@@ -5,7 +5,7 @@
 // quiet times aren't. Ties have a test of their own in main.tests.
 pub const three_programs = """
   settle = 193ms
-  storm_files = 4
+  storm_files = 3
   storm_settle = 593ms
 
   [api]
@@ -101,9 +101,21 @@ fn Followed.owe(edit self, path: Str, need: Need) {
   @has_failed = false
 }
 
+// An action names the saves that call for it, and then the lighter ones (rule 6).
+fn Followed.judge_files(self, printed: Str) {
+  (causes, covered) = printed.cut_text("; also covers ")
+  expect listed(causes) == @owed.keys().filter(path => @owed[path] == @need()).sorted()
+  expect (covered.map(text => listed(text)) else [])
+    == @owed.keys().filter(path => @owed[path] != @need()).sorted()
+}
+
+fn listed(paths: Str) -> List<Text> { paths.split_text(", ").map(path => copy path).sorted() }
+
 // Each action has to be just the one that's needed (rule 1). So there's none for a program that's
 // owed nothing, and only a build for one whose sources haven't been built (rule 2).
-fn Followed.judge_action(edit self, verb: Str) {
+fn Followed.judge_action(edit self, message: Str) {
+  (verb, some(files)) = message.cut_text(" (") else panic("an action has causes: {message}")
+  @judge_files(files.trim_suffix(")"))
   match verb {
     "reload" => {
       edit running = @running else panic("only a running program is reloaded")
@@ -155,13 +167,21 @@ fn Followed.judge(edit self, message: Str) {
     expect @missed != []
     for path in replace(edit @missed, []) { @owe(path, :restart) }
   } else {
-    @judge_action(message.cut_text(" (").0)
+    @judge_action(message)
   }
+}
+
+// The saves since it was last quiet for long enough, and how long ago the last one was.
+type Lull { files: Set<Saved> = Set(), length: Duration = 1h }
+
+fn Lull.is_long_enough(self) -> Bool {
+  @length > if @files.size >= 3 { 593ms } else { 193ms }
 }
 
 // It begins with every program built and running.
 pub type Referee {
   programs: List<Followed> = App.all.map(_ => Followed {}),
+  lull: Lull = Lull {},
   // What the actions that were printed should have done to real processes.
   pub readonly commands: List<Text> = [],
   pub readonly signals: List<Text> = [],
@@ -172,12 +192,17 @@ pub fn Referee.new() -> Referee { Referee {} }
 pub fn Referee.foresee(edit self, app: App, next: Behavior) { @programs[Int(app)].next = next }
 
 pub fn Referee.pass(edit self, time: Duration) {
+  @lull.length += time
   for edit program in @programs {
     if edit program.running is some(running) { running.age += time }
   }
 }
 
 pub fn Referee.saved(edit self, file: Saved) {
+  if file is :unrelated { return }
+  if @lull.is_long_enough() { @lull.files.clear() }
+  @lull.files.add(file)
+  @lull.length = 0s
   for app in App.all { @programs[Int(app)].owe(file.path, file.need(app)) }
 }
 
@@ -191,8 +216,10 @@ pub fn Referee.judge(edit self, line: Str) {
     "start" => @commands.push("exec ./{name}")
     "reload" => @signals.push(app.signal)
     "stop" | "stop the outdated build" => @signals.push("term")
-    else => {}
+    else => return
   }
+
+  expect @lull.is_long_enough()  // rule 5
 }
 
 // Once things are quiet, only a failed build may keep a save from its program (rule 4).
