@@ -6,6 +6,9 @@
   or if it isn't a plain path and `IFS` has c, e or x, we run it unchanged (rule 9), so a reload may
   become a restart. If an earlier command set a `trap`, we let the program replace the shell (rule 8),
   so the trap's commands never run.
+- **May a lighter change go without a retry of a failed build?** Nothing tells your save from another
+  program's build output. To make builds come to an end (rule 10) we cut long chains of retries, as
+  below, so a lighter save of yours that falls at the end of such a chain only stays pending.
 
 ## Rules that must always hold
 1. Each of my programs gets the strongest action that any of its pending changes requires, and no
@@ -21,6 +24,8 @@
    reload.
 9. My run line starts the same commands, with the same arguments, environment and folder, as it would
    in `/bin/sh`.
+10. Once my edits have stopped, builds and restarts come to an end, unless a build writes a `rebuild`
+    path or a running program writes a watched file.
 
 ## Other rules that a user would notice
 - A program that ends by itself stays down until one of its files changes, and is then started.
@@ -33,6 +38,9 @@
 - A failed build is tried again at the program's next change, even a lighter one, and no reload is
   sent meanwhile. Lighter changes from while it ran, or from the burst in which it ended, don't
   count, since they may be its own output.
+- Failed builds can set each other off by what they write. So when each retry is called for during the
+  one before, the chain stops after as many retries as there are programs, and the runner says so.
+  A change to a source, or one that comes while nothing is being built, always counts.
 - A program that was already stopped, as when a restart is upgraded halfway, stays down if its build
   fails.
 - A list of files stops at ten, with a count of the rest, unless `--all-files` is given.

@@ -343,7 +343,12 @@ fn Trial.save(edit self, file: Saved) {
 fn Trial.pass(edit self, ticks: Int) {
   for _ in 0..ticks {
     @referee.pass(tick)
+    outputs = @referee.outputs()
     for line in @session.after(tick) { @referee.judge(line) }
+
+    // The runner hears of a build's last write only after the build has ended, which is the worst
+    // case.
+    for file in outputs { @save(file) }
 
     // All that's printed is done, and nothing else is.
     expect Exec.calls.filter_map(words => copy words.last()) == @referee.commands
@@ -391,6 +396,37 @@ test "whatever the saves, failures and crashes, each of three programs gets just
   turns: [Turn; 12],
 ) {
   with_trial((edit trial) => trial.play(turns))
+}
+
+test "two failed builds that write each other's files don't set each other off without end" {
+  with_trial((edit trial) => {
+    for app in App.all {
+      trial.arrange(app, Behavior { build_passes: false, output: :binary })
+    }
+
+    trial.save(:library)
+    trial.come_to_rest()
+    expect trial.referee.commands.size == 2 + 3  // Each is built, and there are three retries.
+
+    // A save of mine still has both tried again.
+    for app in App.all { trial.arrange(app, Behavior {}) }
+    trial.save(:binary)
+    trial.come_to_rest()
+    expect trial.referee.commands.last_items(2).sorted() == ["exec ./api", "exec ./web"]
+  })
+}
+
+test "a build that keeps writing another program's files has that one's failed build retried each time" {
+  with_project(() => {
+    write_file("nudge.conf", "{two_programs}\nbuild = make web\nrebuild = *.ts")
+    set_command("make", Script { steps: [:sleep(1h)] })
+    set_command("make web", Script { steps: [:sleep(1s)], code: 2 })
+    var session = started()
+    for _ in 0..10 {
+      save(["web/library.js"])
+      expect session.after(5s).has("web: build (first run; also covers web/library.js)")
+    }
+  })
 }
 
 test "a signal stops every program, by force if it has to" {

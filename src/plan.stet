@@ -21,7 +21,7 @@ pub type Build =
   | running
   | outdated  // It's running, but a source has changed since it began.
   | stopping
-  | failed  // The last one failed, and nothing has changed since.
+  | failed  // The last one failed, and no change has called for another try.
 
 pub type BuildOutcome = built | failed | superseded
 
@@ -62,7 +62,8 @@ pub fn Plan.new(has_build: Bool) -> Plan {
   plan
 }
 
-pub fn Plan.add(edit self, cause: Cause, action: Action) {
+// A failed build is tried again, unless the change is a lighter one and `may_retry` is false.
+pub fn Plan.add(edit self, cause: Cause, action: Action, may_retry: Bool = true) {
   // The change is pending, and no other is lost or weakened.
   claim @pending.get(cause) is some(required) and required.strength >= action.strength
   claim every other, before in old @pending {
@@ -75,14 +76,17 @@ pub fn Plan.add(edit self, cause: Cause, action: Action) {
   }
 
   claim @process == old @process
-  claim @build is not :failed
+  claim (@build is :failed) == (old @build is :failed and not may_retry and action is not :rebuild)
   claim if action is :rebuild { @build is not :running }
 
   is_covered = @pending.get(cause) is some(required) and required.strength >= action.strength
   if not is_covered { @pending[cause] = action }
-  if @build is :failed { @build = :idle }
+  if @build is :failed and (may_retry or action is :rebuild) { @build = :idle }
   if @build is :running and action is :rebuild { @build = :outdated }
 }
+
+// A build is under way until its end has been reported.
+pub fn Plan.is_building(self) -> Bool { @build is :running | :outdated | :stopping }
 
 // The first row that matches wins, and none means that there's nothing to do but wait.
 table next_step(build: Build, action: Action, process: Process) -> Step? {

@@ -2,7 +2,11 @@
 // These functions are only here to be proved.
 import ./plan { Action, Cause, Plan, Step }
 
-pub type Event = changed(Cause, Action) | process_ended | build_ended(succeeded: Bool) | advanced
+pub type Event =
+  | changed(Cause, Action, may_retry: Bool)
+  | process_ended
+  | build_ended(succeeded: Bool)
+  | advanced
 
 // Counts the copies that are alive, from the orders alone.
 pub fn never_runs_two_copies(has_build: Bool, events: [Event]) -> Bool {
@@ -33,7 +37,7 @@ pub fn never_disturbs_for_unbuilt_sources(has_build: Bool, events: [Event]) -> B
 
     invariant is_build_current == (plan.build is :running)
 
-    if event is :changed(_, :rebuild) {
+    if event is :changed(_, :rebuild, _) {
       is_unbuilt = true
       is_build_current = false
     }
@@ -54,11 +58,9 @@ pub fn never_disturbs_for_unbuilt_sources(has_build: Bool, events: [Event]) -> B
 // Returns the step that the plan ordered, if any.
 fn play(edit plan: Plan, event: Event) -> Step? {
   match event {
-    :changed(cause, action) => plan.add(cause, action)
+    :changed(cause, action, may_retry) => plan.add(cause, action, may_retry)
     :process_ended => plan.process_ended()
-    :build_ended(succeeded) => if plan.build is :running | :outdated | :stopping {
-      _ = plan.build_ended(succeeded)
-    }
+    :build_ended(succeeded) => if plan.is_building() { _ = plan.build_ended(succeeded) }
     :advanced => return plan.advance()?.step
   }
 

@@ -66,8 +66,20 @@ pub type Temper =
   | fragile   // It dies of any signal.
   | crashing  // It's stubborn, but exits with 1 after a second.
 
+// What a build writes as it ends, whether or not it passes. README.md rules out writing a source.
+pub table Output | file: Saved? {
+  nothing        | none
+  binary         | some(:binary)
+  setting        | some(:setting)
+  page           | some(:page)
+}
+
 // How a program's next build and next copy will behave.
-pub data Behavior { build_passes: Bool = true, temper: Temper = :stubborn }
+pub data Behavior {
+  build_passes: Bool = true,
+  output: Output = :nothing,
+  temper: Temper = :stubborn,
+}
 
 type Copy {
   temper: Temper,
@@ -81,7 +93,10 @@ fn Copy.has_ended_quietly(self) -> Bool {
   @is_stopping and (@temper is :fragile or (@temper is :crashing and @age >= 1s))
 }
 
-type Attempt { passes: Bool, is_outdated: Bool = false }
+type Attempt { passes: Bool, output: Output, age: Duration = 0s, is_outdated: Bool = false }
+
+// A program's last build failed, and since then it has had no change, or only lighter ones.
+type Setback = failed | to_be_retried
 
 type Followed {
   next: Behavior = Behavior {},
@@ -89,7 +104,7 @@ type Followed {
   running: Copy? = Copy { temper: :stubborn },
   missed: List<Text> = [],  // the saves behind a reload that the last copy may have missed
   build: Attempt? = none,
-  has_failed: Bool = false,  // Its last build failed, and it has had no change since.
+  setback: Setback? = none,
 }
 
 fn Followed.need(self) -> Need { @owed.values().max_by(need => Int(need)) else :nothing }
@@ -98,7 +113,7 @@ fn Followed.owe(edit self, path: Str, need: Need) {
   if need is :nothing { return }
   if Int(need) > Int(@owed.get(path) else :nothing) { @owed[path] = need }
   if need is :rebuild and edit @build is some(build) { build.is_outdated = true }
-  @has_failed = false
+  @setback = if @setback is none or need is :rebuild { none } else { :to_be_retried }
 }
 
 // An action names the saves that call for it, and then the lighter ones (rule 6).
@@ -137,9 +152,9 @@ fn Followed.judge_action(edit self, message: Str) {
       @owed.clear()
     }
     "build" => {
-      expect @need() == :rebuild and not @has_failed
+      expect @need() == :rebuild and @setback.take() != :failed
       expect @build is none or @build?.is_outdated == true
-      @build = Attempt { passes: @next.build_passes }
+      @build = Attempt { passes: @next.build_passes, output: @next.output }
     }
     "stop the outdated build" => expect @build.take()?.is_outdated == true
     else => panic("there's no action named {verb}")
@@ -148,13 +163,15 @@ fn Followed.judge_action(edit self, message: Str) {
 
 fn Followed.judge(edit self, message: Str) {
   if message == "built" {
-    expect @build.take() == Attempt { passes: true }
+    expect @build.take() is some(Attempt { passes: true, is_outdated: false, .. })
     for _, edit need in @owed {
       if need is :rebuild { need = :restart }
     }
   } else if message.starts_with("build failed") {
-    expect @build.take() == Attempt { passes: false }
-    @has_failed = true
+    expect @build.take() is some(Attempt { passes: false, is_outdated: false, .. })
+    @setback = :failed
+  } else if message.starts_with("not built again") {
+    expect replace(edit @setback, :failed) == :to_be_retried
   } else if message.starts_with("killed") {
     expect @running.take()?.is_stopping == true
   } else if message.starts_with("ended") {
@@ -182,6 +199,7 @@ fn Lull.is_long_enough(self) -> Bool {
 pub type Referee {
   programs: List<Followed> = App.all.map(_ => Followed {}),
   lull: Lull = Lull {},
+  retries: Int = 0,  // since the last save that came while nothing was being built
   // What the actions that were printed should have done to real processes.
   pub readonly commands: List<Text> = [],
   pub readonly signals: List<Text> = [],
@@ -195,11 +213,23 @@ pub fn Referee.pass(edit self, time: Duration) {
   @lull.length += time
   for edit program in @programs {
     if edit program.running is some(running) { running.age += time }
+    if edit program.build is some(build) { build.age += time }
   }
 }
 
+// Returns the files that were written by builds that have just ended.
+pub fn Referee.outputs(self) -> List<Saved> {
+  App.all.filter_map(app => {
+    build = try @programs[Int(app)].build
+    if build.age == app.build_time { build.output.file } else { none }
+  })
+}
+
+fn Referee.is_building(self) -> Bool { @programs.any(program => program.build is not none) }
+
 pub fn Referee.saved(edit self, file: Saved) {
   if file is :unrelated { return }
+  if not @is_building() { @retries = 0 }
   if @lull.is_long_enough() { @lull.files.clear() }
   @lull.files.add(file)
   @lull.length = 0s
@@ -210,6 +240,8 @@ pub fn Referee.judge(edit self, line: Str) {
   if line.starts_with("plan: ") or line == "waiting out a storm of changes" { return }
   (name, some(message)) = line.cut_text(": ") else panic("a line is about a program: {line}")
   app = App.from_name(name) else panic("there's no program named {name}")
+  if message.starts_with("build (") and @programs[Int(app)].setback is not none { @retries += 1 }
+  if message.starts_with("not built again") { expect @is_building() and @retries >= App.all.size }
   @programs[Int(app)].judge(message)
   match message.cut_text(" (").0 {
     "build" => @commands.push("make {name}")
@@ -230,6 +262,6 @@ pub fn Referee.expect_nothing_left_to_do(self) {
       expect running.is_stopping == running.has_ended_quietly()
     }
 
-    expect program.owed.is_empty() or program.has_failed
+    expect program.owed.is_empty() or program.setback == :failed
   }
 }

@@ -21,6 +21,9 @@ type Supervised {
   program: Program,
   plan: Plan,
   last_reload: Reload? = none,  // the last one that the running copy was sent
+  // Its latest build's place in a chain of retries that each were called for during another build.
+  // It's 0 for a build that no other can have set off.
+  link: Size = 0,
 }
 
 type Reload { causes: List<Cause>, sent_at: MonotonicTime }
@@ -77,22 +80,43 @@ pub fn Supervisor.print(edit self) {
 
 // Merges a burst of changed files into the plans of the programs that they affect.
 pub fn Supervisor.add_changes(edit self, paths: [Text]) {
+  // Failed builds that write each other's files would set each other off without end. A chain with
+  // more links than there are programs has come round in a circle, so it's cut there.
+  link = @next_link()
+  may_retry = link <= @programs.size
   var summary = List<Text>()
-  for edit supervised in @programs {
+  for index in 0..@programs.size {
+    edit supervised = @programs[index]
     before = strongest(supervised.plan.pending)
-    var is_affected = false
-    for path in paths {
-      action = supervised.program.action_for(path) else continue
-      supervised.plan.add(:file(path), action)
-      is_affected = true
-    }
-
-    if is_affected {
+    if not supervised.add_changes(paths, link, may_retry) { continue }
+    if supervised.plan.build is :failed {
+      @say_of(index, "not built again, since builds may be setting each other off")
+    } else {
       summary.push(wording.intent(supervised.program.name, supervised.plan, before))
     }
   }
 
   if not summary.is_empty() { @say("plan: {summary.join(", ")}") }
+}
+
+// Any build that's under way may have made a burst's changes. The one that's earliest in its chain
+// is assumed to, so that a long build's output counts however many retries it has set off.
+fn Supervisor.next_link(self) -> Size {
+  links = @programs.filter_map(each => if each.plan.is_building() { each.link } else { none })
+  if links.min() is some(link) { link + 1 } else { 0 }
+}
+
+// Returns whether any of the paths affects this program.
+fn Supervised.add_changes(edit self, paths: [Text], link: Size, may_retry: Bool) -> Bool {
+  var is_affected = false
+  for path in paths {
+    action = @program.action_for(path) else continue
+    if action is :rebuild { @link = 0 } else if @plan.build is :failed { @link = link }
+    @plan.add(:file(path), action, may_retry)
+    is_affected = true
+  }
+
+  is_affected
 }
 
 // Takes every step that the plans allow now.

@@ -91,6 +91,20 @@ def a_build_that_writes_watched_files_causes_no_extra_work():
         assert (count("a: build ("), count("a: start ("), count("a: stop (")) == (2, 1, 0)
 
 
+def failed_builds_that_write_each_others_files_come_to_an_end():
+    # They take turns, so that their ends don't fall in one burst.
+    program = """
+        build = flock ../turn sleep 1; date > log; false
+        run = true
+        restart = log
+    """
+    with running(f"settle = 50ms\n[a]{program}[b]{program}"):
+        eventually(lambda: count("not built again"))
+        eventually(lambda: count("build failed") == count("build ("))
+        time.sleep(1.5)
+        assert count("build (") == 2 + 2
+
+
 def a_reload_reaches_the_program_and_not_its_shell():
     Path("app").mkdir()
     Path("app/serve").write_text("""
@@ -219,6 +233,7 @@ def removing_the_folder_ends_the_runner():
 for case in [
     rapid_edits_never_double_a_program_that_ignores_sigterm,
     a_build_that_writes_watched_files_causes_no_extra_work,
+    failed_builds_that_write_each_others_files_come_to_an_end,
     a_reload_reaches_the_program_and_not_its_shell,
     a_reload_isnt_lost_on_a_program_that_has_crashed_and_left_a_worker,
     a_second_ctrl_c_leaves_nothing_running,
