@@ -39,14 +39,15 @@ pub fn Program.action_for(self, path: Str) -> Action? {
 
 pub fn parse(text: Str) -> Config {
   var config = Config { ignored: Patterns() }, keys_seen = Set<Text>()
-  for pattern in always_ignored {
-    config.ignored.add(pattern) catch _ { panic("the built-in patterns are valid") }
-  }
-
   for index, line in text.lines() {
     config.read_line(line.trim(), edit keys_seen) catch e {
       fail Invalid { line_number: index + 1, problem: e.problem }
     }
+  }
+
+  // These come last, so that an exception such as `!src/` can't override them.
+  for pattern in always_ignored {
+    config.ignored.add(pattern) catch _ { panic("the built-in patterns are valid") }
   }
 
   if config.what_is_missing() is some(problem) { fail Invalid { line_number: none, problem } }

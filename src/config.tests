@@ -30,6 +30,12 @@ test "settings are read, and have defaults" {
   expect not config.ignored.has(each(".env", ".gitignore"))
 }
 
+test "no exception brings back git's files or an editor's" {
+  config = parse("ignore = {each("/* !/src/", "!*", "/* !src !src/**")}\n[a]\nrun = a")
+  expect not config.ignored.has("src/a.c")
+  expect config.ignored.has(each("src/.a.c.swp", "src/a.c~", "src/.#a.c", "src/.git/HEAD"))
+}
+
 test "a file calls for the strongest action that matches it" {
   [api, web] = parse(sample).programs else panic("there are two programs")
   expect api.action_for(each("main.c", "Makefile")) == :rebuild
