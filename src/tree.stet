@@ -1,4 +1,5 @@
 // Watches the files below the current folder that some rule is about.
+import file_details
 import file_watch { TreeWatch }
 import io
 import sorted { SortedMap }
@@ -18,13 +19,15 @@ pub WatchError is Shown {
   }
 }
 
+type Sighting { stat: io.Stat, at: Moment }
+
 pub type Tree {
   config: Config,
   top: io.Folder,
   watch: TreeWatch,
   // The watched files as of the last burst. The kernel doesn't say what was in a folder that has
   // moved away, nor what changed while its queue was full, so those are worked out from this.
-  known: SortedMap<Text, io.Stat> = SortedMap.new(),
+  known: SortedMap<Text, Sighting> = SortedMap.new(),
 }
 
 pub fn Tree.open(config: Config) -> Tree {
@@ -51,15 +54,16 @@ fn Tree.is_watched(self, path: Str) -> Bool {
     and not @config.ignored.has(path)
 }
 
-fn Tree.list(self) -> SortedMap<Text, io.Stat> {
+fn Tree.list(self) -> SortedMap<Text, Sighting> {
+  at = Clock.now()
   entries = @top.walk(
     enter: folder => not @config.ignored.has(folder, is_folder: true),
     on_failure: (folder, _) => warn_unreadable(folder),
   )
-  var files = SortedMap<Text, io.Stat>.new()
+  var files = SortedMap<Text, Sighting>.new()
   for entry in entries {
     if entry.stat.kind is not :folder and @is_watched(entry.name) {
-      _ = files.put(entry.name, entry.stat)
+      _ = files.put(entry.name, Sighting { stat: entry.stat, at })
     }
   }
 
@@ -99,7 +103,7 @@ pub fn Tree.touched_by(self, event: unix.Change) -> List<Text> {
     }
     // A write through a memory mapping shows only as a close. But so does opening a file to write
     // and writing nothing, which isn't a change.
-    :closed_after_write => if @is_watched(path) and @look_at(path) != @known.get(path) {
+    :closed_after_write => if @is_watched(path) and @look_at(path) != @known.get(path)?.stat {
       return [path]
     }
     :created | :written | :metadata_changed | :moved_here | :removed | :moved_away => {
@@ -112,15 +116,30 @@ pub fn Tree.touched_by(self, event: unix.Change) -> List<Text> {
 
 fn Tree.differences(self) -> List<Text> {
   found = @list()
-  changed =
-    found.iter().filter_map((path, stat) => if @known.get(path) != stat { copy path } else { none })
+  var changed = List<Text>()
+  for file in found.iter() {
+    if @has_changed(file.key, file.value.stat) { changed.push(file.key) }
+  }
+
   changed + @known.keys().filter(path => not found.has(path))
+}
+
+fn Tree.has_changed(self, path: Str, stat: io.Stat) -> Bool {
+  last = @known.get(path) else return true
+  if stat != last.stat { return true }
+
+  // A Stat doesn't show a change of mode, or a write that puts the time back, as `cp -p` does.
+  metadata = file_details.metadata_in(@top, path) catch io.Error { reason: :link | :denied, .. } {
+    none
+  }
+
+  metadata is some(file) and file.changed.moment() > last.at
 }
 
 // Takes note of a file's state at the end of a burst that touched it. Returns false if it came and
 // went within the burst, as an editor's temporary file does.
 pub fn Tree.confirm(edit self, path: Str) -> Bool {
   stat = @look_at(path) else return @known.remove(path) is not none
-  _ = @known.put(path, stat)
+  _ = @known.put(path, Sighting { stat, at: Clock.now() })
   true
 }

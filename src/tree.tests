@@ -1,3 +1,4 @@
+import file_details
 import system { Disks, FakeDisk }
 import tasks
 import unix { FakeWatch }
@@ -14,20 +15,23 @@ fn project() -> FakeDisk {
 with Fs, Disk, Disks, FileInfo, FileControl = project(), Watch = FakeWatch.new()
 
 fn open() -> Tree {
-  Tree.open(config.parse("ignore = vendor/\n[a]\nrun = a\nrestart = *.c"))
+  Tree.open(config.parse("ignore = vendor/ skip.c\n[a]\nrun = a\nrestart = *.c"))
 }
 
-// Returns the files that have changed since the last call.
-fn Tree.changes(edit self) -> List<Text> {
+// Returns the files that the queued events have touched.
+fn Tree.read_events(edit self) -> Set<Text> {
   var touched = Set<Text>()
   loop {
     events = tasks.limit_waits(1s, () => @wait())
-    if events.is_empty() {
-      return touched.keys().sorted().filter(path => @confirm(path))
-    }
-
+    if events.is_empty() { return touched }
     for event in events { touched.extend(@touched_by(event)) }
   }
+}
+
+// Ends a burst, and returns its changes. `earlier` is what the events that were already read
+// touched.
+fn Tree.changes(edit self, earlier: Set<Text> = Set()) -> List<Text> {
+  earlier.union(@read_events()).keys().sorted().filter(path => @confirm(path))
 }
 
 test "only files that have a rule and aren't ignored are changes" {
@@ -67,7 +71,148 @@ test "when events are lost, the changes are found by looking" {
     == ["src/a.c", "src/new.c", "src/lib/b.c"]
 }
 
+test "when events are lost, so is no change of mode, or write that keeps the size and time" {
+  check_changes([
+    (:write(:source), :ends_burst),
+    (each(Edit.change_mode(:source), :copy_over(:source)), :loses_events),
+  ])
+}
+
 test "running out of watches is explained" {
   Watch.add.answer_next(:failed(:too_many))
   expect open() fails WatchError.too_many_folders
+}
+
+// Any of these may come to be a file, a folder or a link.
+table Place | path: Str {
+  source    | "src/a.c"
+  folder    | "src/lib"
+  inner     | "src/lib/b.c"
+  similar   | "src/library.c"
+  top       | "src"
+  other     | "lib"
+  moved     | "lib/b.c"
+  ignored   | "src/vendor"
+  skipped   | "src/lib/skip.c"
+  no_rule   | "notes"
+}
+
+type Edit =
+  | write(Place)
+  | move(Place, Place)
+  | remove(Place)
+  | save(Place)  // through a temporary file
+  | swap(Place, Place)
+  | change_mode(Place)
+  | copy_over(Place)  // as `cp -p` does, with the same size and time
+  | link(Place)
+  | open_only(Place)
+
+// What the runner does after an edit.
+type Reaction = falls_behind | reads_events | ends_burst | loses_events
+
+fn has_rule(path: Str) -> Bool {
+  names = path.split('/').list()
+  names.any(name => name.ends_with(".c"))
+    and not names.has("skip.c")
+    and not names[..names.size - 1].has("vendor")
+}
+
+// The contents and mode of each file that has a rule.
+fn snapshot(top: io.Folder) -> Map<Text, (Text, Int)> {
+  var files = Map<Text, (Text, Int)>()
+  for entry in top.walk(enter: _ => true) {
+    if entry.stat.kind is :folder or not has_rule(entry.name) { continue }
+    contents = if entry.stat.kind is :file { top.read_text(entry.name) } else { "a link" }
+    files[entry.name] = (contents, file_details.metadata_in(top, entry.name)?.mode else 0)
+  }
+
+  files
+}
+
+fn make_parent(top: io.Folder, place: Place) {
+  if place.path.cut_last('/') is (parent, some(_)) { top.make_folders(parent) }
+}
+
+// Returns the places at and below which it has changed every file. It fails if it can't be made.
+fn Edit.make(self, top: io.Folder, contents: Str) -> List<Place> {
+  match self {
+    :write(place) | :save(place) | :link(place) | :move(_, place) => make_parent(top, place)
+    else => {}
+  }
+
+  match self {
+    :write(place) => top.open_to_write(place.path).write_at(0, contents)
+    :save(place) => top.save(place.path, contents)
+    :remove(place) => top.remove_tree(place.path)
+    :link(place) => file_details.make_symlink_below(top, place.path, "lib")
+    :change_mode(place) => {
+      stat = top.stat(place.path) else return []
+      if stat.kind is :link { return [] }
+      mode = file_details.metadata_in(top, place.path)?.mode else 0
+      file_details.set_metadata(top, place.path, mode: (mode ^ 1) & 0o777)
+      if stat.kind is :folder { return [] }
+    }
+    :copy_over(place) => {
+      stat = top.stat(place.path) else return []
+      top.open_to_write(place.path).write_at(0, contents)
+      file_details.set_metadata(top, place.path, modified: stat.modified)
+    }
+    :move(from, to) => if from != to { top.rename(from.path, to.path) }
+    :swap(first, second) => if first != second and not top.swap(first.path, second.path) {
+      return []
+    }
+    :open_only(place) => _ = top.open_to_write(place.path, create: false)
+  }
+
+  match self {
+    :open_only(_) => []
+    :move(from, to) | :swap(from, to) => if from == to { [] } else { [from, to] }
+    :write(place) | :save(place) | :remove(place) | :link(place) => [place]
+    :change_mode(place) | :copy_over(place) => [place]
+  }
+}
+
+fn Place.has(self, path: Str) -> Bool { path == @path or path.starts_with("{@path}/") }
+
+// Makes the edits, and checks the changes of each burst against snapshots of the disk.
+fn check_changes(edits: [(Edit, Reaction)]) {
+  top = io.Folder.open_to_edit(".")
+  var tree = open(), before = snapshot(top), are_events_lost = false
+  var edited = Set<Text>(), touched = Set<Text>()
+  for index, (change, reaction) in edits {
+    _ = tasks.sleep(10ms)  // a tick of the disk's clock
+    had = snapshot(top)
+    places = change.make(top, index.zero_pad(4)) catch _ { [] }
+    after = snapshot(top)
+    edited.extend((had.keys() + after.keys()).filter(path => places.any(place => place.has(path))))
+    if reaction is :reads_events { touched.add_all(tree.read_events()) }
+    if reaction is :loses_events {
+      _ = tree.read_events()
+      touched.extend(tree.touched_by(unix.Change { id: -1, kind: :events_lost }))
+      are_events_lost = true
+    }
+
+    if reaction is not :ends_burst and index < edits.size - 1 { continue }
+
+    // A file that came and went is no change. If events were lost, one that's as it was needn't be.
+    found = tree.changes(touched)
+    expect found == edited.keys().sorted().filter(path => {
+      is_hidden = are_events_lost and before.get(path) == after.get(path) and not found.has(path)
+      (before.has(path) or after.has(path)) and not is_hidden
+    })
+
+    expect tree.file_count() == after.size
+
+    before = after
+    are_events_lost = false
+    edited.clear()
+    touched.clear()
+  }
+}
+
+test "however files and folders come, go and move, a burst has just the files that were edited" (
+  edits: [(Edit, Reaction); 10],
+) {
+  check_changes(edits)
 }

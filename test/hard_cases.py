@@ -182,6 +182,7 @@ def a_storm_that_overflows_the_kernels_queue_is_one_restart():
     for folder in range(100):
         os.makedirs(f"src/{folder}")
     Path("src/0/old").touch()
+    Path("src/0/script").touch()
     with running("[a]\nrun = exec sleep 100\nrestart = src/") as runner:
         eventually(lambda: count("a: start"))
         runner.send_signal(signal.SIGSTOP)
@@ -189,10 +190,11 @@ def a_storm_that_overflows_the_kernels_queue_is_one_restart():
             for file in range(20_000):
                 Path(f"src/{file % 100}/{file}").touch()
             os.remove("src/0/old")
+            os.chmod("src/0/script", 0o755)
         finally:
             runner.send_signal(signal.SIGCONT)
         eventually(lambda: count("a: start") == 2)
-        assert (count("plan:"), count(" and 19991 more)")) == (1, 2)
+        assert (count("plan:"), count(" and 19992 more)")) == (1, 2)
 
 
 def git_is_waited_for_from_a_subfolder_of_a_linked_work_tree():
