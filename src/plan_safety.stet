@@ -1,6 +1,6 @@
 // Harm that must never come to a developer, stated over whole runs of a Plan and without its rules.
 // These functions are only here to be proved.
-import ./plan { Action, Cause, Plan, Step }
+import ./plan { Action, Cause, Order, Plan }
 
 pub type Event =
   | changed(Cause, Action, may_retry: Bool)
@@ -17,7 +17,7 @@ pub fn never_runs_two_copies(has_build: Bool, events: [Event]) -> Bool {
     invariant copies == if plan.process is :down { 0 } else { 1 }
 
     if event is :process_ended and copies > 0 { copies -= 1 }
-    if play(edit plan, event) is some(:start) { copies += 1 }
+    if play(edit plan, event)?.step is some(:start) { copies += 1 }
     if copies > 1 { return false }
   }
 
@@ -47,7 +47,7 @@ pub fn never_disturbs_for_unbuilt_sources(has_build: Bool, events: [Event]) -> B
       is_build_current = false
     }
 
-    step = play(edit plan, event)
+    step = play(edit plan, event)?.step
     if step is some(:build) { is_build_current = true }
     if is_unbuilt and step is some(:reload | :stop | :start) { return false }
   }
@@ -55,13 +55,88 @@ pub fn never_disturbs_for_unbuilt_sources(has_build: Bool, events: [Event]) -> B
   true
 }
 
-// Returns the step that the plan ordered, if any.
-fn play(edit plan: Plan, event: Event) -> Step? {
+// The program is only stopped if it has missed a change that a reload can't deliver, and only built
+// if a source has changed since its last good build.
+pub fn never_does_needless_work(has_build: Bool, events: [Event]) -> Bool {
+  claim result
+
+  var plan = Plan.new(has_build), is_stale = true, is_unbuilt = has_build
+  for event in events {
+    invariant is_stale or every _, required in plan.pending { required is :reload }
+    invariant is_unbuilt or every _, required in plan.pending { required is not :rebuild }
+
+    if event is :changed(_, :restart | :rebuild, _) { is_stale = true }
+    if event is :changed(_, :rebuild, _) { is_unbuilt = true }
+    if event is :build_ended(true) and plan.build is :running { is_unbuilt = false }
+    step = play(edit plan, event)?.step
+    if step is some(:stop) and not is_stale { return false }
+    if step is some(:build | :stop_build) and not is_unbuilt { return false }
+    if step is some(:start) { is_stale = false }
+  }
+
+  true
+}
+
+// Whichever file is followed, an order names it just when it has changed since the last start or
+// reload. There's no order that names nothing.
+pub fn names_just_what_is_unseen(has_build: Bool, path: Text, events: [Event]) -> Bool {
+  claim result
+
+  var plan = Plan.new(has_build), is_unseen = false
+  for event in events {
+    invariant is_unseen == plan.pending.has(:file(path))
+
+    if event is :changed(cause, _, _) and cause == :file(path) { is_unseen = true }
+    order = play(edit plan, event) else continue
+    if order.changes.is_empty() or order.changes.has(:file(path)) != is_unseen { return false }
+    if order.step is :start | :reload { is_unseen = false }
+  }
+
+  true
+}
+
+// Whatever state it's in when the changes stop, and however its processes end, four steps at most
+// are left: to stop an outdated build, to build, to stop and to start.
+pub fn comes_to_rest(take plan: Plan, events: [Event]) -> Bool {
+  claim result
+
+  var steps = 0
+  for event in events {
+    invariant 0 <= steps and steps + most_steps_left(plan) <= 4
+
+    if event is :changed(_, _, _) { continue }
+    if play(edit plan, event) is not none { steps += 1 }
+  }
+
+  steps <= 4
+}
+
+spec fn most_steps_left(plan: Plan) -> Int {
+  if plan.pending.is_empty() or plan.build is :failed { return 0 }
+  if plan.build is :outdated { return 4 }
+  if plan.build is :running { return 2 }
+  if plan.pending.any((_, required) => required is :rebuild) { return 3 }
+  if plan.process is :up { 2 } else { 1 }
+}
+
+// It doesn't come to rest too soon: a change only waits for a process to end, or for a failed
+// build.
+pub fn never_stalls(take plan: Plan) -> Bool {
+  claim result
+
+  plan.advance() is not none
+    or plan.pending.is_empty()
+    or plan.build is :running | :stopping | :failed
+    or plan.process is :stopping
+}
+
+// Returns what the plan ordered, if anything.
+fn play(edit plan: Plan, event: Event) -> Order? {
   match event {
     :changed(cause, action, may_retry) => plan.add(cause, action, may_retry)
     :process_ended => plan.process_ended()
     :build_ended(succeeded) => if plan.is_building() { _ = plan.build_ended(succeeded) }
-    :advanced => return plan.advance()?.step
+    :advanced => return plan.advance()
   }
 
   none
