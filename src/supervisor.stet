@@ -5,7 +5,7 @@ import io
 import net
 import tasks
 import ./config { Program }
-import ./plan { Cause, Order, Plan, strongest }
+import ./plan { Action, Cause, Order, Plan, strongest }
 import ./shell_line
 import ./transcript { Transcript }
 import ./wording
@@ -80,12 +80,23 @@ pub fn Supervisor.print(edit self) {
 
 // Merges a burst of changed files into the plans of the programs that they affect.
 pub fn Supervisor.add_changes(edit self, paths: [Text]) {
+  claim @programs.size == (old @programs).size
+  claim every index in 0..@programs.size {
+    has_taken_in(@programs[index], (old @programs)[index], paths)
+  }
+
   // Failed builds that write each other's files would set each other off without end. A chain with
   // more links than there are programs has come round in a circle, so it's cut there.
   link = @next_link()
   may_retry = link <= @programs.size
   var summary = List<Text>()
   for index in 0..@programs.size {
+    invariant @programs.size == (old @programs).size
+    invariant every done in 0..index { has_taken_in(@programs[done], (old @programs)[done], paths) }
+    invariant every later in index..@programs.size {
+      identical(@programs[later], (old @programs)[later])
+    }
+
     edit supervised = @programs[index]
     before = strongest(supervised.plan.pending)
     if not supervised.add_changes(paths, link, may_retry) { continue }
@@ -108,8 +119,12 @@ fn Supervisor.next_link(self) -> Size {
 
 // Returns whether any of the paths affects this program.
 fn Supervised.add_changes(edit self, paths: [Text], link: Size, may_retry: Bool) -> Bool {
+  claim has_taken_in(self, old self, paths)
+
   var is_affected = false
-  for path in paths {
+  for at, path in paths {
+    invariant has_taken_in(self, old self, paths[..at])
+
     action = @program.action_for(path) else continue
     if action is :rebuild { @link = 0 } else if @plan.build is :failed { @link = link }
     @plan.add(:file(path), action, may_retry)
@@ -117,6 +132,33 @@ fn Supervised.add_changes(edit self, paths: [Text], link: Size, may_retry: Bool)
   }
 
   is_affected
+}
+
+spec fn has_taken_in(after: Supervised, before: Supervised, paths: [Text]) -> Bool {
+  pending = after.plan.pending
+
+  // A program that none of the paths affects is left alone.
+  is_left_alone = identical(after, before)
+    or any path in paths { before.program.action_for(path) is not none }
+
+  // Each path is pending with the action that its rules call for, and nothing is lost or weakened.
+  has_new = every path in paths {
+    if before.program.action_for(path) is some(action) { covers(pending.get(:file(path)), action) }
+  }
+
+  has_old = every cause, action in before.plan.pending { covers(pending.get(cause), action) }
+
+  // Nothing else is pending, and nothing stronger.
+  has_no_more = every cause, action in pending {
+    before.plan.pending.get(cause) == action
+      or (cause is :file(path) and paths.has(path) and before.program.action_for(path) == action)
+  }
+
+  identical(after.program, before.program) and is_left_alone and has_new and has_old and has_no_more
+}
+
+spec fn covers(pending: Action?, action: Action) -> Bool {
+  pending is some(required) and required.strength >= action.strength
 }
 
 // Takes every step that the plans allow now.
