@@ -32,6 +32,14 @@ pub fn Burst.add(edit self, path: Str, now: MonotonicTime) {
   claim if not (old @files).has(path) { @ends_at() >= now + @timing.settle }
   claim if not (old @files).has(path) and @is_storm { @ends_at() >= now + @timing.storm_settle }
 
+  // So does an old one, for 5 s after the last new one, or for a minute in a storm.
+  claim if now <= old @last_news + 5s { @ends_at() >= now + @timing.settle }
+  claim if now <= old @last_news + 1m and @is_storm { @ends_at() >= now + @timing.storm_settle }
+
+  // It ends once it has been quiet for that long.
+  claim @ends_at()
+    <= now + if @is_storm { max(@timing.settle, @timing.storm_settle) } else { @timing.settle }
+
   @last_change = now
   if @files.add(path) { @last_news = now }
   if @files.size >= @timing.storm_files { @is_storm = true }

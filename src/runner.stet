@@ -22,6 +22,10 @@ type Runner { timing: Timing, tree: Tree, supervisor: Supervisor, burst: Burst? 
 
 // Runs the programs until the task is canceled, and then stops them.
 pub fn run(config: Config, max_files_shown: Size) {
+  // Whether it's canceled or fails, it stops what it has started.
+  claim after Runner.supervise(_) returned _ { Supervisor.shut_down called }
+  claim after Runner.supervise(_) failed _ { Supervisor.shut_down called }
+
   lock = io.lock("./", 0s) catch io.Error { reason: :busy, .. } { fail AlreadyRunning {} }
   var runner = Runner {
     timing: config.timing,
@@ -41,8 +45,18 @@ pub fn run(config: Config, max_files_shown: Size) {
 }
 
 fn Runner.supervise(edit self) {
+  proved require @burst is none
+
+  // No step is taken from a burst's first change until it has been handed over, which is only once
+  // its time is up.
+  claim before Supervisor.advance(_) { is_handed_over() }
+  claim before Supervisor.add_changes(_, _) { last Runner.is_burst_over(_) returned true }
+  claim never uses Supervisor.carry_out except [Supervisor.advance]
+
   @supervisor.say("watching {@tree.file_count().with_noun("file", "files")}")
   while not tasks.is_canceled() {
+    invariant if @burst is none { is_handed_over() }
+
     if @burst is none { @supervisor.advance() }
     @supervisor.print()
     @handle(@wait())
@@ -54,6 +68,10 @@ fn Runner.supervise(edit self) {
     if @is_burst_over() { @catch_up() }
     if @is_burst_over() { @end_burst() }
   }
+}
+
+spec fn is_handed_over() -> Bool {
+  after Burst.add(_, _, _) returned _ { Supervisor.add_changes called }
 }
 
 // Waits for a file, a process or the end of the burst.
@@ -69,6 +87,8 @@ fn Runner.wait(edit self) -> List<unix.Change> {
 // Reads the events that are queued. It may only seem quiet because the loop was held up, as by a
 // terminal that has stalled, since a wait that begins after its deadline reads nothing.
 fn Runner.catch_up(edit self) {
+  claim if @burst is none { old @burst is none and Burst.add never called }
+
   until = Clock.monotonic() + catch_up_time
   while Clock.monotonic() < until and not tasks.is_canceled() {
     @handle(tasks.limit_waits(until - Clock.monotonic(), () => @tree.wait()))
@@ -76,6 +96,8 @@ fn Runner.catch_up(edit self) {
 }
 
 fn Runner.handle(edit self, events: [unix.Change]) {
+  claim if @burst is none { old @burst is none and Burst.add never called }
+
   for event in events {
     for path in @tree.touched_by(event) { @add_to_burst(path) }
   }

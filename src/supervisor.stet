@@ -291,6 +291,8 @@ fn Reload.may_have_missed(
 
 // Stops every process and waits for them all, even in a canceled task.
 pub fn Supervisor.shut_down(edit self) {
+  claim if succeeds { @children.is_empty() }
+
   tasks.uncanceled(forever, () => {
     @say("stopping everything")
     for program in 0..@programs.size {
