@@ -33,6 +33,7 @@ pub fn Burst.add(edit self, path: Str, now: MonotonicTime) {
   claim if not (old @files).has(path) and @is_storm { @ends_at() >= now + @timing.storm_settle }
 
   // So does an old one, for 5 s after the last new one, or for a minute in a storm.
+  claim @last_news == if (old @files).has(path) { old @last_news } else { now }
   claim if now <= old @last_news + 5s { @ends_at() >= now + @timing.settle }
   claim if now <= old @last_news + 1m and @is_storm { @ends_at() >= now + @timing.storm_settle }
 

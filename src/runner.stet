@@ -116,11 +116,31 @@ fn Runner.add_to_burst(edit self, path: Str) {
 }
 
 fn Runner.is_burst_over(self) -> Bool {
+  claim result
+    == (@burst is some(burst) and last Clock.monotonic returned now and now >= burst.ends_at())
+
   @burst is some(burst) and Clock.monotonic() >= burst.ends_at()
 }
 
 // Hands the burst's changes to the plans, unless git has more to come.
 fn Runner.end_burst(edit self) {
+  // It hands over each of the burst's files that the tree confirms as changed, and no other.
+  claim before Supervisor.add_changes(_, paths) {
+    (old @burst) is some(burst)
+      and every path in burst.files { paths.has(path) or Tree.confirm(_, path) returned false }
+  }
+
+  claim before Supervisor.add_changes(_, paths) {
+    (old @burst) is some(burst) and every path in paths {
+      burst.files.has(path) and Tree.confirm(_, path) returned true
+    }
+  }
+
+  // A burst that has files waits for git.
+  claim before Supervisor.add_changes(_, _) {
+    (old @burst) is some(burst) and (burst.files.is_empty() or last git.is_busy returned false)
+  }
+
   edit burst = @burst else panic("only an open burst can be over")
   if not burst.files.is_empty() and git.is_busy() {
     if not burst.is_storm { @supervisor.say("waiting for git") }
