@@ -211,6 +211,31 @@ test "a failed build leaves the program alone, and its changes go into the next 
   })
 }
 
+test "a build has failed if it has any exit code but 0, or can't be started" {
+  with_project(() => {
+    var session = started()
+    set_command("make", each(Script { code: each(1, 127, 255) }, Script { runnable: false }))
+    save(["src/a.c"])
+    [_, _, ending] = session.after(1h) else panic("there's a plan, a build and its end")
+    expect ending.starts_with("api: build failed")
+    expect Exec.signals == []
+  })
+}
+
+test "a copy that outlasts SIGKILL is waited for, however long it takes" {
+  with_project(() => {
+    set_command("exec ./api", Script { ..stubborn_server, steps: [:sleep(2h)] })
+    var session = started()
+    save(["bin/api"])
+    expect session.after(1s) == ["plan: restart api", "api: stop (bin/api)"]
+
+    // The signal is sent and has no effect, as on a process that's stuck in a disk call.
+    Exec.signal.answer_next(:done)
+    expect session.after(1h) == []
+    expect session.after(1h).last() == "api: start (bin/api)"
+  })
+}
+
 test "a build is begun again if its sources change" {
   with_project(() => {
     var session = started()

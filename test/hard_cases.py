@@ -91,6 +91,21 @@ def a_build_that_writes_watched_files_causes_no_extra_work():
         assert (count("a: build ("), count("a: start ("), count("a: stop (")) == (2, 1, 0)
 
 
+def a_build_that_is_killed_has_failed():
+    config = """
+        [a]
+        build = grep -q good source || kill -KILL $$
+        run = echo serving; exec sleep 100
+        rebuild = source
+    """
+    Path("source").write_text("good")
+    with running(config):
+        eventually(lambda: count("serving"))
+        Path("source").write_text("too large")
+        eventually(lambda: count("build failed (killed by SIGKILL); left running"))
+        assert (count("a: start ("), count("a: stop (")) == (1, 0)
+
+
 def failed_builds_that_write_each_others_files_come_to_an_end():
     # They take turns, so that their ends don't fall in one burst.
     program = """
@@ -117,6 +132,20 @@ def a_reload_reaches_the_program_and_not_its_shell():
         Path("page").touch()
         eventually(lambda: count("reloaded on 80"))
         assert count("a: start") == 1
+
+
+def a_reload_spares_the_programs_workers():
+    Path("serve").write_text("""
+        trap 'echo reloaded' HUP
+        sh -c 'trap "echo worker signaled" HUP; echo working; sleep 100 & wait' &
+        while :; do sleep 100 & wait $!; done
+    """)
+    with running("[a]\nrun = sh serve\nreload = page"):
+        eventually(lambda: count("working"))
+        for reloads in [1, 2]:
+            Path("page").touch()
+            eventually(lambda: count("reloaded") >= reloads)
+        assert count("worker signaled") == 0
 
 
 def a_reload_isnt_lost_on_a_program_that_has_crashed_and_left_a_worker():
@@ -235,8 +264,10 @@ def removing_the_folder_ends_the_runner():
 for case in [
     rapid_edits_never_double_a_program_that_ignores_sigterm,
     a_build_that_writes_watched_files_causes_no_extra_work,
+    a_build_that_is_killed_has_failed,
     failed_builds_that_write_each_others_files_come_to_an_end,
     a_reload_reaches_the_program_and_not_its_shell,
+    a_reload_spares_the_programs_workers,
     a_reload_isnt_lost_on_a_program_that_has_crashed_and_left_a_worker,
     a_second_ctrl_c_leaves_nothing_running,
     a_flood_of_output_delays_no_change,
