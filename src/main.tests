@@ -4,6 +4,7 @@ import sim
 import server/scenarios {
   CommandResult, HostProcess, remove_file, run_command, start_command, wait, write_file,
 }
+import unix { SignalKind }
 import ./referee { App, Behavior, Referee, Saved, three_programs }
 
 const two_programs = """
@@ -408,19 +409,56 @@ fn Trial.play(edit self, turns: [Turn]) {
     @save(turn.file)
     @pass(turn.gap.ticks)
   }
-
-  @come_to_rest()
-
-  // What a failed build has left pending is delivered once one passes.
-  for app in App.all { @arrange(app, Behavior {}) }
-  @save(:binary)
-  @come_to_rest()
 }
 
 test "whatever the saves, failures and crashes, each of three programs gets just what it needs" (
   turns: [Turn; 12],
 ) {
-  with_trial((edit trial) => trial.play(turns))
+  with_trial((edit trial) => {
+    trial.play(turns)
+    trial.come_to_rest()
+
+    // What a failed build has left pending is delivered once one passes.
+    for app in App.all { trial.arrange(app, Behavior {}) }
+    trial.save(:binary)
+    trial.come_to_rest()
+  })
+}
+
+table Farewell | signal: SignalKind | exit_code: Int {
+  hangup       | :hup               | 129
+  ctrl_c       | :int               | 130
+  kill         | :term              | 143
+}
+
+// Each process has 500 ms of grace, and they're all stopped at once.
+fn Trial.end(edit self, farewell: Farewell) {
+  @session.process.signal(farewell.signal)
+
+  // A save just before the signal may still be the one that makes a storm.
+  lines = @session.after(550ms).filter(line => line != "waiting out a storm of changes")
+  expect lines.first() == "stopping everything"
+  expect lines[1..].all(line => line.contains(": killed, ") or line.contains(": ended ("))
+  expect Exec.calls.size == @referee.commands.size
+  expect @session.process.exit_code() == farewell.exit_code
+}
+
+test "whatever is under way, a signal stops it all within the grace period and begins nothing" (
+  turns: [Turn; 4],
+  farewell: Farewell,
+) {
+  with_trial((edit trial) => {
+    trial.play(turns)
+    trial.end(farewell)
+  })
+}
+
+test "a signal drops a burst that's open or just ending, and stops a build" {
+  with_trial((edit trial) => {
+    trial.save(:source)
+    trial.pass(each(3, 4, 5))  // The burst is over after 193 ms, and the build begins 10 ms later.
+    trial.end(each(Farewell.all))
+  })
 }
 
 test "two failed builds that write each other's files don't set each other off without end" {

@@ -66,7 +66,7 @@ fn Runner.supervise(edit self) {
     has_build_ended = @supervisor.collect()
     if has_build_ended { @open_burst().extend(Clock.monotonic()) }
     if @is_burst_over() { @catch_up() }
-    if @is_burst_over() { @end_burst() }
+    if not tasks.is_canceled() and @is_burst_over() { @end_burst() }
   }
 }
 
