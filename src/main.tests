@@ -471,6 +471,13 @@ test "two failed builds that write each other's files don't set each other off w
     trial.come_to_rest()
     expect trial.referee.commands.size == 2 + 3  // Each is built, and there are three retries.
 
+    // A change to a source begins the count again, even during the last retry.
+    trial.save(:library)
+    while trial.referee.commands.size < 2 * (2 + 3) { trial.pass(1) }
+    trial.save(:library)
+    trial.come_to_rest()
+    expect trial.referee.commands.size == 3 * (2 + 3)
+
     // A save of mine still has both tried again.
     for app in App.all { trial.arrange(app, Behavior {}) }
     trial.save(:binary)
@@ -488,6 +495,26 @@ test "a build that keeps writing another program's files has that one's failed b
     for _ in 0..10 {
       save(["web/library.js"])
       expect session.after(5s).has("web: build (first run; also covers web/library.js)")
+    }
+  })
+}
+
+test "a long build's output has failed builds retried even while they overlap" {
+  with_project(() => {
+    var config: Text = two_programs
+    for name in ["a", "b"] {
+      config += "\n[{name}]\nbuild = make {name}\nrun = ./{name}\nrestart = {name}.js"
+      set_command("make {name}", Script { steps: [:sleep(3s)], code: 2 })
+    }
+
+    write_file("nudge.conf", config)
+    set_command("make", Script { steps: [:sleep(1h)] })
+    var session = started()
+    for _ in 0..10 {
+      for name in ["a", "b"] {
+        save(["{name}.js"])
+        expect session.after(2s).has("{name}: build (first run; also covers {name}.js)")
+      }
     }
   })
 }
