@@ -1,4 +1,6 @@
 // The event loop. It gathers changes into bursts, and lets the supervisor act only between them.
+import children
+import exec
 import io
 import tasks
 import unix
@@ -52,6 +54,9 @@ fn Runner.supervise(edit self) {
   claim before Supervisor.advance(_) { is_handed_over() }
   claim before Supervisor.add_changes(_, _) { last Runner.is_burst_over(_) returned true }
   claim never uses Supervisor.carry_out except [Supervisor.advance]
+  claim never uses exec.start except [Supervisor.carry_out]
+  claim never uses Supervisor.send_reload except [Supervisor.carry_out]
+  claim never uses children.Children.stop except [Supervisor.carry_out]
 
   @supervisor.say("watching {@tree.file_count().with_noun("file", "files")}")
   while not tasks.is_canceled() {
