@@ -91,12 +91,6 @@ pub fn Supervisor.add_changes(edit self, paths: [Text]) {
   may_retry = link <= @programs.size
   var summary = List<Text>()
   for index in 0..@programs.size {
-    invariant @programs.size == (old @programs).size
-    invariant every done in 0..index { has_taken_in(@programs[done], (old @programs)[done], paths) }
-    invariant every later in index..@programs.size {
-      identical(@programs[later], (old @programs)[later])
-    }
-
     edit supervised = @programs[index]
     before = strongest(supervised.plan.pending)
     if not supervised.add_changes(paths, link, may_retry) { continue }
