@@ -267,6 +267,21 @@ test "nothing is begun until a storm has passed" {
   })
 }
 
+test "a file that keeps being rewritten through temporary files holds up a save for just 5 s" {
+  with_project(() => {
+    var session = started()
+    save(["web/a.js"])
+    for index in 0..55 {
+      save(["views/temporary-{index}", "views/a.html"])
+      wait(50ms)
+      remove_file("views/temporary-{index}")
+      wait(50ms)
+    }
+
+    expect session.after(0s).first() == "plan: reload api, restart web"
+  })
+}
+
 test "a checkout that pauses is waited for" {
   with_project(() => {
     var session = started()

@@ -226,6 +226,16 @@ def a_storm_that_overflows_the_kernels_queue_is_one_restart():
         assert (count("plan:"), count(" and 19992 more)")) == (1, 2)
 
 
+def the_temporary_files_of_sed_make_no_storm():
+    for file in range(15):
+        Path(f"{file}.c").write_text("old")
+    with running("[a]\nrun = exec sleep 100\nrestart = *"):
+        eventually(lambda: count("a: start"))
+        sh("sed -i s/old/new/ *.c")
+        eventually(lambda: count("a: start") >= 2)
+        assert count("storm") == 0
+
+
 def git_is_waited_for_from_a_subfolder_of_a_linked_work_tree():
     sh("mkdir -p main/worktrees/a a/app; echo gitdir: ../main/worktrees/a > a/.git")
     lock = Path("main/worktrees/a/index.lock").absolute()
@@ -273,6 +283,7 @@ for case in [
     a_flood_of_output_delays_no_change,
     a_stalled_terminal_doesnt_split_a_burst,
     a_storm_that_overflows_the_kernels_queue_is_one_restart,
+    the_temporary_files_of_sed_make_no_storm,
     git_is_waited_for_from_a_subfolder_of_a_linked_work_tree,
     a_closed_output_stops_the_programs_gently,
     removing_the_folder_ends_the_runner,
