@@ -1,5 +1,6 @@
 // These tests run the real main on a simulated machine, whose commands are scripts.
 import exec { Script }
+import io
 import sim
 import server/scenarios {
   CommandResult, HostProcess, remove_file, run_command, start_command, wait, write_file,
@@ -279,6 +280,58 @@ test "a file that keeps being rewritten through temporary files holds up a save 
     }
 
     expect session.after(0s).first() == "plan: reload api, restart web"
+  })
+}
+
+// The ways in which a busy program may write to a watched folder, and leave no new file behind.
+type Chatter = in_place | through_file | through_folder | scratch_file | scratch_pair | journal
+
+fn Chatter.make(self, id: Int, time: Duration) {
+  top = io.Folder.open_to_edit("views")
+  names: List<Text> = match self {
+    :in_place => ["a.html"]
+    :through_file | :scratch_file => ["{id}"]
+    :through_folder => ["{id}/a.html"]
+    :scratch_pair => ["{id}", "{id}.lock"]
+    :journal => ["journal"]
+  }
+
+  for name in names { save(["views/{name}"]) }
+  wait(time)
+  match self {
+    :in_place => {}
+    :through_file => top.rename("{id}", "a.html")
+    :through_folder => {
+      top.remove_tree("site")
+      top.rename("{id}", "site")
+    }
+    :scratch_file | :scratch_pair | :journal => for name in names { top.remove(name) }
+  }
+}
+
+test "however a program keeps rewriting files, a save is held up for just the limit" (
+  chatters: [Chatter; 3],
+  is_storm: Bool,
+) {
+  sim.set_max_delay(0ms)
+  with_project(() => {
+    var session = started()
+    saved_at = Clock.monotonic()
+    save(["web/a.js", "views/a.html", "views/site/a.html", "views/journal"])
+    if is_storm { save(List.filled_by(20, index => "web/{index}.js")) }
+
+    // It never pauses for as long as the quiet time.
+    (pause, limit) = if is_storm { (1500ms, 1m + 2s) } else { (150ms, 5s + 200ms) }
+    var id = 0, lines = List<Text>()
+    while not lines.any(line => line.starts_with("web: stop")) {
+      expect Clock.monotonic() - saved_at <= limit + pause
+      chatters[id % 3].make(id, pause / 2)
+      lines += session.after(pause / 2)
+      id += 1
+    }
+
+    expect Clock.monotonic() - saved_at >= limit
+    expect lines.has("waiting out a storm of changes") == is_storm
   })
 }
 
