@@ -48,6 +48,7 @@
 - Different programs build and restart at the same time, in no particular order.
 - A burst holds up every program, but only files that have a rule count toward it.
 - Files that keep changing hold up a burst for 5 s after its last new file, and a storm for a minute.
+  A temporary file stops counting as new, and toward a storm, once it and all newer files have gone.
 - A burst becomes a storm, and doesn't end, while git's index.lock exists and is under 30 s old.
 - Any write, touch, change of mode, move or removal is a change, even if the contents are the same.
   A file that's created and removed within one burst isn't.

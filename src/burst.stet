@@ -12,38 +12,62 @@ pub data Timing {
 const patience = 5s
 const storm_patience = 1m
 
+type Arrival { path: Text, at: MonotonicTime }
+
 pub type Burst {
   timing: Timing,
   pub readonly files: Set<Text> = Set(),
   pub readonly is_storm: Bool = false,
   last_change: MonotonicTime,
-  last_news: MonotonicTime,
+  extended_at: MonotonicTime,
+  // When each of the files first changed, oldest first, less those that have been discounted.
+  arrivals: List<Arrival> = [],
 }
 
 pub fn Burst.new(timing: Timing, now: MonotonicTime) -> Burst {
-  Burst { timing, last_change: now, last_news: now }
+  Burst { timing, last_change: now, extended_at: now }
 }
 
 pub fn Burst.add(edit self, path: Str, now: MonotonicTime) {
   claim @files.has(path) and @files.has_all(old @files)
-  claim @is_storm == (old @is_storm or @files.size >= @timing.storm_files)
+  claim @arrivals.size == (old @arrivals).size + if (old @files).has(path) { 0 } else { 1 }
+  claim @is_storm == (old @is_storm or @arrivals.size >= @timing.storm_files)
 
   // A new file always gets its full quiet time.
   claim if not (old @files).has(path) { @ends_at() >= now + @timing.settle }
   claim if not (old @files).has(path) and @is_storm { @ends_at() >= now + @timing.storm_settle }
 
   // So does an old one, for 5 s after the last new one, or for a minute in a storm.
-  claim @last_news == if (old @files).has(path) { old @last_news } else { now }
-  claim if now <= old @last_news + 5s { @ends_at() >= now + @timing.settle }
-  claim if now <= old @last_news + 1m and @is_storm { @ends_at() >= now + @timing.storm_settle }
+  claim @last_news()
+    == if (old @files).has(path) { old @last_news() } else { max(@extended_at, now) }
+  claim @extended_at == old @extended_at
+  claim if now <= (old @last_news()) + 5s { @ends_at() >= now + @timing.settle }
+  claim if now <= (old @last_news()) + 1m and @is_storm { @ends_at() >= now + @timing.storm_settle }
 
   // It ends once it has been quiet for that long.
   claim @ends_at()
     <= now + if @is_storm { max(@timing.settle, @timing.storm_settle) } else { @timing.settle }
 
   @last_change = now
-  if @files.add(path) { @last_news = now }
-  if @files.size >= @timing.storm_files { @is_storm = true }
+  if @files.add(path) { @arrivals.push(Arrival { path, at: now }) }
+  if @arrivals.size >= @timing.storm_files { @is_storm = true }
+}
+
+// Returns the newest file that still counts.
+pub fn Burst.newest(self) -> Str? { (try @arrivals.last()).path }
+
+// Stops counting the newest file as a new one, or toward a storm. It stays among the files.
+pub fn Burst.discount_newest(edit self) {
+  claim identical(@files, old @files) and @is_storm == old @is_storm
+  claim @arrivals == (old @arrivals).first_items(max((old @arrivals).size - 1, 0))
+
+  // The file before it keeps its quiet time, and so does the last extension.
+  claim @ends_at() >= min(old @ends_at(), @extended_at + @timing.settle)
+  claim if @arrivals.last() is some(newest) {
+    @ends_at() >= min(old @ends_at(), newest.at + 5s + @timing.settle)
+  }
+
+  _ = @arrivals.pop()
 }
 
 // Starts the quiet time again, because more changes may be on their way.
@@ -51,7 +75,7 @@ pub fn Burst.extend(edit self, now: MonotonicTime) {
   claim @ends_at() >= now + @timing.settle
 
   @last_change = now
-  @last_news = now
+  @extended_at = now
 }
 
 // Makes it a storm however few files it has, and starts the quiet time again.
@@ -62,10 +86,14 @@ pub fn Burst.extend_as_storm(edit self, now: MonotonicTime) {
   @extend(now)
 }
 
+fn Burst.last_news(self) -> MonotonicTime {
+  if @arrivals.last() is some(newest) { max(@extended_at, newest.at) } else { @extended_at }
+}
+
 pub fn Burst.ends_at(self) -> MonotonicTime {
   if @is_storm {
-    min(@last_change, @last_news + storm_patience) + max(@timing.settle, @timing.storm_settle)
+    min(@last_change, @last_news() + storm_patience) + max(@timing.settle, @timing.storm_settle)
   } else {
-    min(@last_change, @last_news + patience) + @timing.settle
+    min(@last_change, @last_news() + patience) + @timing.settle
   }
 }

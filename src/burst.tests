@@ -21,6 +21,18 @@ test "twenty files are a storm, which has to be quiet for longer" {
   expect length(different(5000)) == 499_900ms + 2s
 }
 
+test "a file that's discounted makes no storm, and isn't new when it comes back" {
+  start = Clock.monotonic()
+  var burst = Burst(Timing {}, start)
+  burst.add("status", start + 100ms)
+  for index, path in different(100) + different(100) {
+    burst.add(path, start + 100ms * (index + 2))
+    if burst.newest() == path { burst.discount_newest() }
+  }
+
+  expect burst.ends_at() - start == 100ms + 5s + 200ms and burst.files.size == 101
+}
+
 test "a file that never rests holds things up for a limited time" {
   expect length(same(1000)) == 5s + 200ms
   expect length(different(20) + same(1000)) == 2s + 1m + 2s

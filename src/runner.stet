@@ -105,7 +105,17 @@ fn Runner.handle(edit self, events: [unix.Change]) {
 
   for event in events {
     for path in @tree.touched_by(event) { @add_to_burst(path) }
+    if event.kind is :removed | :moved_away | :events_lost { @discount_temporary_files() }
   }
+}
+
+// A file that's rewritten through temporary files would otherwise keep its burst new for ever.
+fn Runner.discount_temporary_files(edit self) {
+  claim (@burst is none) == (old @burst is none)
+  claim before Burst.discount_newest(_) { last Tree.has_come_and_gone(_, _) returned true }
+
+  edit burst = @burst else return
+  while burst.newest() is some(path) and @tree.has_come_and_gone(path) { burst.discount_newest() }
 }
 
 fn Runner.open_burst(edit self) -> edit Burst {

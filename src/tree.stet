@@ -136,6 +136,11 @@ fn Tree.has_changed(self, path: Str, stat: io.Stat) -> Bool {
   metadata is some(file) and file.changed.moment() > last.at
 }
 
+// Whether a file that this burst has touched wasn't there before it, and isn't there now.
+pub fn Tree.has_come_and_gone(self, path: Str) -> Bool {
+  not @known.has(path) and @look_at(path) is none
+}
+
 // Takes note of a file's state at the end of a burst that touched it. Returns false if it came and
 // went within the burst, as an editor's temporary file does.
 pub fn Tree.confirm(edit self, path: Str) -> Bool {
