@@ -161,6 +161,24 @@ def a_reload_isnt_lost_on_a_program_that_has_crashed_and_left_a_worker():
         eventually(lambda: count("a: start (page)"))
 
 
+@contextlib.contextmanager
+def holding_output():
+    """Keeps open the output of the process that wrote ../pid, as a server that it calls may."""
+    eventually(lambda: (TOP / "pid").exists() and (TOP / "pid").read_text().endswith("\n"))
+    with open(f"/proc/{int((TOP / 'pid').read_text())}/fd/1", "w"):
+        (TOP / "pid").unlink()
+        yield
+
+
+# It ends once its output is held.
+LENDS_OUTPUT = "echo $$ > ../pid; while test -e ../pid; do sleep 0.01; done"
+
+
+def a_build_ends_though_another_server_holds_its_output():
+    with running(f"[a]\nbuild = {LENDS_OUTPUT}\nrun = exec sleep 100"), holding_output():
+        eventually(lambda: count("a: start"))
+
+
 def a_second_ctrl_c_leaves_nothing_running():
     with running("[a]\nrun = trap '' TERM; echo serving; sleep 100\ngrace = 1s") as runner:
         eventually(lambda: count("serving"))
@@ -279,6 +297,7 @@ for case in [
     a_reload_reaches_the_program_and_not_its_shell,
     a_reload_spares_the_programs_workers,
     a_reload_isnt_lost_on_a_program_that_has_crashed_and_left_a_worker,
+    a_build_ends_though_another_server_holds_its_output,
     a_second_ctrl_c_leaves_nothing_running,
     a_flood_of_output_delays_no_change,
     a_stalled_terminal_doesnt_split_a_burst,
