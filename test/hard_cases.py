@@ -1,6 +1,7 @@
 #!/usr/bin/env python3
 """Runs the built program, $PROGRAM, against programs and trees that behave badly."""
 import contextlib
+import itertools
 import os
 import random
 import shutil
@@ -179,6 +180,30 @@ def a_build_ends_though_another_server_holds_its_output():
         eventually(lambda: count("a: start"))
 
 
+def however_a_process_ends_its_end_and_last_words_are_shown():
+    endings = {
+        ("build", "true"): "a: built",
+        ("build", "exit 3"): "a: build failed (exit code 3)",
+        ("run", "true"): "a: ended (exit code 0)",
+        ("run", "kill -KILL $$"): "a: ended (killed by SIGKILL)",
+    }
+    for (role, ending), leftover in itertools.product(endings, ["", "setsid sleep 100 &"]):
+        line = f"{LENDS_OUTPUT}; {leftover} seq 30000; printf last; {ending}"
+        config = f"[a]\n{role} = {line}\n" + ("run = exec sleep 100" if role == "build" else "")
+        with running(config), holding_output():
+            eventually(lambda: count(endings[role, ending]))
+            assert count("| 30000\n") == count("| last\n") == 1
+
+
+def a_stalled_terminal_loses_no_last_words():
+    config = f"[a]\nrun = seq 10000; sleep 0.3; {LENDS_OUTPUT}; seq 10001 20000"
+    with running(config, stdout=subprocess.PIPE) as runner, holding_output():
+        time.sleep(1.5)
+        lines = itertools.takewhile(lambda line: b"a: ended" not in line, runner.stdout)
+        numbers = [int(line.split()[-1]) for line in lines if line.startswith(b"a ")]
+        assert numbers == list(range(1, 20001))
+
+
 def a_second_ctrl_c_leaves_nothing_running():
     with running("[a]\nrun = trap '' TERM; echo serving; sleep 100\ngrace = 1s") as runner:
         eventually(lambda: count("serving"))
@@ -298,6 +323,8 @@ for case in [
     a_reload_spares_the_programs_workers,
     a_reload_isnt_lost_on_a_program_that_has_crashed_and_left_a_worker,
     a_build_ends_though_another_server_holds_its_output,
+    however_a_process_ends_its_end_and_last_words_are_shown,
+    a_stalled_terminal_loses_no_last_words,
     a_second_ctrl_c_leaves_nothing_running,
     a_flood_of_output_delays_no_change,
     a_stalled_terminal_doesnt_split_a_burst,
