@@ -210,7 +210,8 @@ fn Supervisor.start(edit self, job: Job) {
   }
 
   // With any shorter `after_kill`, a process that's stuck in the kernel would be reported as ended.
-  stop = exec.StopOptions { grace: program.grace, after_kill: forever }
+  // Once a tree has ended, only a process that isn't ours can still hold its output open.
+  stop = exec.StopOptions { grace: program.grace, after_kill: forever, read_after: 200ms }
   _ = @children.add(job, exec.start(exec.any_shell("/bin/sh", line), options), stop: stop)
 }
 
