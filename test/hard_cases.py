@@ -214,6 +214,16 @@ def a_second_ctrl_c_leaves_nothing_running():
         sh("flock -w 30 . true")
 
 
+def ctrl_c_under_a_pager_leaves_nothing_running():
+    config = "[a]\nrun = trap '' TERM; echo serving; yes; exec sleep 100\ngrace = 1s"
+    with running(config, stdout=subprocess.PIPE) as runner:
+        next(line for line in runner.stdout if b"serving" in line)
+        time.sleep(0.3)
+        runner.send_signal(signal.SIGINT)
+        assert runner.wait(30) == -signal.SIGINT
+        sh("flock -n . true")
+
+
 def a_flood_of_output_delays_no_change():
     config = """
         [flood]
@@ -326,6 +336,7 @@ for case in [
     however_a_process_ends_its_end_and_last_words_are_shown,
     a_stalled_terminal_loses_no_last_words,
     a_second_ctrl_c_leaves_nothing_running,
+    ctrl_c_under_a_pager_leaves_nothing_running,
     a_flood_of_output_delays_no_change,
     a_stalled_terminal_doesnt_split_a_burst,
     a_storm_that_overflows_the_kernels_queue_is_one_restart,
