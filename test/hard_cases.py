@@ -7,6 +7,7 @@ import random
 import shutil
 import signal
 import subprocess
+import tempfile
 import time
 from pathlib import Path
 
@@ -224,6 +225,30 @@ def ctrl_c_under_a_pager_leaves_nothing_running():
         sh("flock -n . true")
 
 
+def whatever_the_reader_does_a_program_is_killed_before_the_runner_ends():
+    # It floods the output once it has been told to stop.
+    config = """
+        [a]
+        run = trap 'trap "" TERM; yes' TERM; echo $$; while :; do sleep 1 & wait; done
+        grace = 1s
+    """
+    for cause, reader in itertools.product(["signal", "failure"], ["stalls", "lags", "quits"]):
+        os.chdir(tempfile.mkdtemp(dir=TOP))
+        Path("file").touch()
+        with running(config, stdout=subprocess.PIPE) as runner:
+            pid = int(next(line for line in runner.stdout if line.startswith(b"a ")).split()[-1])
+            runner.terminate() if cause == "signal" else shutil.rmtree(Path.cwd())
+            next(line for line in runner.stdout if b"stopping everything" in line)
+            if reader == "quits":
+                runner.stdout.close()
+            eventually(lambda: runner.poll() is not None or not Path(f"/proc/{pid}").exists())
+            assert not Path(f"/proc/{pid}").exists(), (cause, reader)
+            if reader == "lags":
+                *output, last = runner.stdout.read().splitlines()
+                assert set(output) == {b"a     | y"} and b"a: killed" in last
+            assert runner.wait(30) == (-signal.SIGTERM if cause == "signal" else 1)
+
+
 def a_flood_of_output_delays_no_change():
     config = """
         [flood]
@@ -337,6 +362,7 @@ for case in [
     a_stalled_terminal_loses_no_last_words,
     a_second_ctrl_c_leaves_nothing_running,
     ctrl_c_under_a_pager_leaves_nothing_running,
+    whatever_the_reader_does_a_program_is_killed_before_the_runner_ends,
     a_flood_of_output_delays_no_change,
     a_stalled_terminal_doesnt_split_a_burst,
     a_storm_that_overflows_the_kernels_queue_is_one_restart,
