@@ -58,4 +58,6 @@
   as descriptor 3, so the lock outlasts a runner that's killed until they've been stopped.
 - The config is read once. Its paths and commands are relative to the current folder.
 - An output line of over 64 KB may be shown in pieces.
+- A reader of the output that stalls holds up every action, except stopping at the end. Output that
+  it hasn't taken 2 s after that is dropped.
 - If the folder is removed or the output is closed, the runner stops everything and exits with 1.

@@ -12,6 +12,9 @@ import ./wording
 
 const own_label = "nudge"
 
+// How long the reader gets for the last of the output, once everything has stopped.
+const last_print_time = 2s
+
 type Role = run | build
 
 // A program has at most one process in each role.
@@ -296,9 +299,23 @@ pub fn Supervisor.shut_down(edit self) {
 
     loop {
       _ = @collect()
-      @print() catch _ {}  // Lost output may be the very reason for stopping.
-      if @children.is_empty() { return }
+      if @children.is_empty() { return @print_within(last_print_time) }
+
+      // Only `wait` sends SIGKILL, so a reader that has stalled mustn't hold it up.
+      @print_within(100ms)
       @wait()
     }
   })
+}
+
+// Keeps what the reader hasn't taken in time. It never fails, since lost output may be the very
+// reason for stopping.
+fn Supervisor.print_within(edit self, time: Duration) {
+  lines = @transcript.take_ready()
+  if lines.is_empty() { return }
+  match tasks.limit_waits(time, () => Stdout.write_unbuffered(lines, 0)) {
+    :done | :failed(_) | :malformed => {}
+    :torn(size) => @transcript.put_back(lines[size..])
+    :timed_out | :canceled => @transcript.put_back(lines)
+  }
 }
