@@ -66,6 +66,7 @@ expect refusal("storm_files = 0") == "1: 0 isn't a whole number above 0"
 expect refusal("ignore = a # why") == "1: a comment needs a line of its own"
 expect refusal("ignore = ../a") == "1: ../a isn't a pattern for paths inside this folder"
 expect refusal("[a]\nsignal = KILL") == "2: KILL isn't a signal to reload by, such as HUP or USR1"
+expect refusal("[a]\nsignal = RT7") == "2: RT7 isn't a signal to reload by, such as HUP or USR1"
 expect refusal("[a]\ngrace = -1s") == "2: -1s isn't a length of time, such as 200ms or 5s"
 
 test "a damaged file is refused, or else gives programs that can be run" (at: u16, patch: Text) {
