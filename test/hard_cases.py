@@ -8,6 +8,7 @@ import shutil
 import signal
 import subprocess
 import tempfile
+import textwrap
 import time
 from pathlib import Path
 
@@ -134,6 +135,28 @@ def a_reload_reaches_the_program_and_not_its_shell():
         Path("page").touch()
         eventually(lambda: count("reloaded on 80"))
         assert count("a: start") == 1
+
+
+def every_signal_that_the_config_accepts_arrives_as_itself():
+    Path("serve").write_text(textwrap.dedent("""
+        import signal
+        signal.pthread_sigmask(signal.SIG_BLOCK, signal.valid_signals())
+        print("serving")
+        print(f"got {int(signal.sigwait(signal.valid_signals()))}.")
+    """))
+    numbers = {each.name: int(each) for each in signal.Signals}
+    numbers |= {f"RT{index}": signal.SIGRTMIN + index for index in range(31)}
+    accepted = set()
+    for name, number in numbers.items():
+        config = f"settle = 10ms\n[a]\nrun = python3 -u serve\nreload = page\nsignal = {name}"
+        with running(f"{config}\ngrace = 0s") as runner:
+            eventually(lambda: count("serving") or runner.poll() == 2)
+            if count("serving"):
+                accepted.add(name)
+                Path("page").touch()
+                eventually(lambda: count("got "))
+                assert count(f"got {number}.") == 1, name
+    assert accepted >= {"SIGHUP", "SIGUSR1", "SIGUSR2", "SIGWINCH", "SIGINT", "SIGQUIT"}
 
 
 def a_reload_spares_the_programs_workers():
@@ -355,6 +378,7 @@ for case in [
     a_build_that_is_killed_has_failed,
     failed_builds_that_write_each_others_files_come_to_an_end,
     a_reload_reaches_the_program_and_not_its_shell,
+    every_signal_that_the_config_accepts_arrives_as_itself,
     a_reload_spares_the_programs_workers,
     a_reload_isnt_lost_on_a_program_that_has_crashed_and_left_a_worker,
     a_build_ends_though_another_server_holds_its_output,
