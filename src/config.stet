@@ -135,7 +135,8 @@ fn add_patterns(edit patterns: Patterns, value: Str) {
 fn parse_signal(value: Str) -> SignalKind {
   name = value.lower_ascii()
   if SignalKind.from_name(name.trim_prefix("sig")) is some(signal) and signal.can_be_received {
-    return signal
+    // A real-time signal reaches a child in a tree as another signal, such as SIGINT or SIGKILL.
+    if signal.number < SignalKind.rt0.number { return signal }
   }
 
   fail BadLine { problem: "{value} isn't a signal to reload by, such as HUP or USR1" }
