@@ -337,6 +337,13 @@ def the_temporary_files_of_sed_make_no_storm():
         assert count("storm") == 0
 
 
+def the_runners_own_log_is_no_change():
+    with open("nohup.out", "w") as log, running("[a]\nrun = sleep 100\nrestart = *", stdout=log):
+        eventually(lambda: "a: start" in Path("nohup.out").read_text())
+        time.sleep(1)
+        assert "plan:" not in Path("nohup.out").read_text()
+
+
 def git_is_waited_for_from_a_subfolder_of_a_linked_work_tree():
     sh("mkdir -p main/worktrees/a a/app; echo gitdir: ../main/worktrees/a > a/.git")
     lock = Path("main/worktrees/a/index.lock").absolute()
@@ -391,6 +398,7 @@ for case in [
     a_stalled_terminal_doesnt_split_a_burst,
     a_storm_that_overflows_the_kernels_queue_is_one_restart,
     the_temporary_files_of_sed_make_no_storm,
+    the_runners_own_log_is_no_change,
     git_is_waited_for_from_a_subfolder_of_a_linked_work_tree,
     a_closed_output_stops_the_programs_gently,
     removing_the_folder_ends_the_runner,
