@@ -344,6 +344,20 @@ def the_runners_own_log_is_no_change():
         assert "plan:" not in Path("nohup.out").read_text()
 
 
+def wherever_the_log_is_one_save_is_one_plan():
+    config = "settle = 50ms\n[a]\nbuild = echo building\nrun = trap '' HUP; echo serving; sleep 100"
+    for action, path in itertools.product(["reload", "restart", "rebuild"], ["log", "a/b/log"]):
+        os.chdir(tempfile.mkdtemp(dir=TOP))
+        sh(f"mkdir -p a/b c; touch {path} c/log; ln -s {path} link")
+        log = Path(path)
+        with open("link", "a") as output, running(f"{config}\n{action} = *", stdout=output):
+            eventually(lambda: "serving" in log.read_text())
+            os.utime("c/log")
+            eventually(lambda: "(c/log)" in log.read_text())
+            time.sleep(0.5)
+            assert log.read_text().count("plan:") == 1, (action, path)
+
+
 def git_is_waited_for_from_a_subfolder_of_a_linked_work_tree():
     sh("mkdir -p main/worktrees/a a/app; echo gitdir: ../main/worktrees/a > a/.git")
     lock = Path("main/worktrees/a/index.lock").absolute()
@@ -399,6 +413,7 @@ for case in [
     a_storm_that_overflows_the_kernels_queue_is_one_restart,
     the_temporary_files_of_sed_make_no_storm,
     the_runners_own_log_is_no_change,
+    wherever_the_log_is_one_save_is_one_plan,
     git_is_waited_for_from_a_subfolder_of_a_linked_work_tree,
     a_closed_output_stops_the_programs_gently,
     removing_the_folder_ends_the_runner,
