@@ -25,7 +25,7 @@
 9. My run line starts the same commands, with the same arguments, environment and folder, as it would
    in `/bin/sh`.
 10. Once my edits have stopped, builds and restarts come to an end, unless a build writes a `rebuild`
-    path or a running program writes a watched file.
+    path, or a running program, or one that reads the runner's output, writes a watched file.
 
 ## Other rules that a user would notice
 - A program that ends by itself stays down until one of its files changes, and is then started.

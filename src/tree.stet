@@ -28,6 +28,8 @@ pub type Tree {
   // The watched files as of the last burst. The kernel doesn't say what was in a folder that has
   // moved away, nor what changed while its queue was full, so those are worked out from this.
   known: SortedMap<Text, Sighting> = SortedMap.new(),
+  // Where the runner's own output goes. If that were watched, each action would cause another.
+  own_logs: Set<Text> = Set(),
 }
 
 pub fn Tree.open(config: Config) -> Tree {
@@ -42,7 +44,16 @@ pub fn Tree.open(config: Config) -> Tree {
 
   var tree = Tree { config, top: io.Folder.open_to_read("."), watch }
   tree.known = tree.list()
+  if io.stat("/proc/self/fd/1") is some(output) { tree.leave_out(output) }
   tree
+}
+
+fn Tree.leave_out(edit self, log: io.Stat) {
+  for file in @known.iter() {
+    if file.value.stat.is_same_file(log) { @own_logs.add(file.key) }
+  }
+
+  for path in @own_logs { _ = @known.remove(path) }
 }
 
 fn is_ignored(config: Config, name: [u8], is_folder: Bool) -> Bool {
@@ -52,6 +63,7 @@ fn is_ignored(config: Config, name: [u8], is_folder: Bool) -> Bool {
 fn Tree.is_watched(self, path: Str) -> Bool {
   @config.programs.any(program => program.action_for(path) is not none)
     and not @config.ignored.has(path)
+    and not @own_logs.has(path)
 }
 
 fn Tree.list(self) -> SortedMap<Text, Sighting> {
