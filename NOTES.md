@@ -9,6 +9,23 @@
 - **May a lighter change go without a retry of a failed build?** Nothing tells your save from another
   program's build output. To make builds come to an end (rule 10) we cut long chains of retries, as
   below, so a lighter save of yours that falls at the end of such a chain only stays pending.
+  So does one that you make while the build runs, such as the mend to `.env` that it's failing for.
+  The runner then prints "plan: rebuild", but begins no new build.
+- **Should a file that comes and goes during a build count?** It doesn't, so if the build read it, what
+  runs has a source that's gone, against rule 4. Counting it would rebuild without end wherever a
+  build keeps temporary files among its sources.
+- **Should a storm have a longest length?** It has none, so a new watched file every second or two,
+  such as uploads, holds up every program for as long as they come. A limit would cut a long copy short.
+- **Should links be followed?** They aren't, so if `.env` or `src` is a symbolic link, edits through it
+  are missed without a word, as are edits through another hard link. We could follow them, or warn.
+- **Should git be waited for in more cases?** It isn't for a repository below the folder, for the
+  first build and start, or once its lock is 30 s old, so a program may get half of a checkout. Waiting
+  longer would let a stale lock, or a commit message that's being written, hold everything up.
+- **Should a program come back if its restart was upgraded halfway and the build fails?** It stays down.
+  Starting it would run whatever the failed build has left.
+- **Should a rule that looks mistaken be refused?** `*.c, *.h`, `"my dir/"` and `.git/HEAD` are accepted,
+  though the comma and the quotes count as part of a name, and .git is never watched. Nor is anything
+  said when the config is edited.
 
 ## Rules that must always hold
 1. Each of my programs gets the strongest action that any of its pending changes requires, and no
@@ -60,4 +77,5 @@
 - An output line of over 64 KB may be shown in pieces.
 - A reader of the output that stalls holds up every action, except stopping at the end. Output that
   it hasn't taken 2 s after that is dropped.
+- A second Ctrl-C, Ctrl-\ or SIGKILL ends the runner at once. Its programs still get their `grace`.
 - If the folder is removed or the output is closed, the runner stops everything and exits with 1.
