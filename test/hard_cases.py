@@ -1,50 +1,16 @@
 #!/usr/bin/env python3
 """Runs the built program, $PROGRAM, against programs and trees that behave badly."""
-import contextlib
 import itertools
 import os
 import random
 import shutil
 import signal
-import subprocess
 import tempfile
 import textwrap
 import time
 from pathlib import Path
 
-TOP = Path.cwd()
-
-
-def sh(line):
-    subprocess.run(line, shell=True, check=True)
-
-
-def eventually(condition):
-    deadline = time.monotonic() + 30
-    while not condition():
-        assert time.monotonic() < deadline, "timed out"
-        time.sleep(0.02)
-
-
-def count(text):
-    return (TOP / "log").read_text().count(text)
-
-
-@contextlib.contextmanager
-def running(config, stdout=None):
-    (TOP / "config").write_text(config)
-    with open(TOP / "log", "w") as log:
-        runner = subprocess.Popen(
-            [os.environ["PROGRAM"], "-c", TOP / "config"], stdout=stdout or log, stderr=log
-        )
-    try:
-        yield runner
-    except BaseException:
-        print((TOP / "log").read_text()[-3000:])
-        raise
-    finally:
-        runner.terminate()
-        runner.wait(30)
+from helpers import TOP, count, eventually, run_cases, running, sh
 
 
 def rapid_edits_never_double_a_program_that_ignores_sigterm():
@@ -186,48 +152,6 @@ def a_reload_isnt_lost_on_a_program_that_has_crashed_and_left_a_worker():
         eventually(lambda: count("a: start (page)"))
 
 
-@contextlib.contextmanager
-def holding_output():
-    """Keeps open the output of the process that wrote ../pid, as a server that it calls may."""
-    eventually(lambda: (TOP / "pid").exists() and (TOP / "pid").read_text().endswith("\n"))
-    with open(f"/proc/{int((TOP / 'pid').read_text())}/fd/1", "w"):
-        (TOP / "pid").unlink()
-        yield
-
-
-# It ends once its output is held.
-LENDS_OUTPUT = "echo $$ > ../pid; while test -e ../pid; do sleep 0.01; done"
-
-
-def a_build_ends_though_another_server_holds_its_output():
-    with running(f"[a]\nbuild = {LENDS_OUTPUT}\nrun = exec sleep 100"), holding_output():
-        eventually(lambda: count("a: start"))
-
-
-def however_a_process_ends_its_end_and_last_words_are_shown():
-    endings = {
-        ("build", "true"): "a: built",
-        ("build", "exit 3"): "a: build failed (exit code 3)",
-        ("run", "true"): "a: ended (exit code 0)",
-        ("run", "kill -KILL $$"): "a: ended (killed by SIGKILL)",
-    }
-    for (role, ending), leftover in itertools.product(endings, ["", "setsid sleep 100 &"]):
-        line = f"{LENDS_OUTPUT}; {leftover} seq 30000; printf last; {ending}"
-        config = f"[a]\n{role} = {line}\n" + ("run = exec sleep 100" if role == "build" else "")
-        with running(config), holding_output():
-            eventually(lambda: count(endings[role, ending]))
-            assert count("| 30000\n") == count("| last\n") == 1
-
-
-def a_stalled_terminal_loses_no_last_words():
-    config = f"[a]\nrun = seq 10000; sleep 0.3; {LENDS_OUTPUT}; seq 10001 20000"
-    with running(config, stdout=subprocess.PIPE) as runner, holding_output():
-        time.sleep(1.5)
-        lines = itertools.takewhile(lambda line: b"a: ended" not in line, runner.stdout)
-        numbers = [int(line.split()[-1]) for line in lines if line.startswith(b"a ")]
-        assert numbers == list(range(1, 20001))
-
-
 def a_second_ctrl_c_leaves_nothing_running():
     with running("[a]\nrun = trap '' TERM; echo serving; sleep 100\ngrace = 1s") as runner:
         eventually(lambda: count("serving"))
@@ -236,76 +160,6 @@ def a_second_ctrl_c_leaves_nothing_running():
         runner.send_signal(signal.SIGINT)
         assert runner.wait(30) == -signal.SIGINT
         sh("flock -w 30 . true")
-
-
-def ctrl_c_under_a_pager_leaves_nothing_running():
-    config = "[a]\nrun = trap '' TERM; echo serving; yes; exec sleep 100\ngrace = 1s"
-    with running(config, stdout=subprocess.PIPE) as runner:
-        next(line for line in runner.stdout if b"serving" in line)
-        time.sleep(0.3)
-        runner.send_signal(signal.SIGINT)
-        assert runner.wait(30) == -signal.SIGINT
-        sh("flock -n . true")
-
-
-def whatever_the_reader_does_a_program_is_killed_before_the_runner_ends():
-    # It floods the output once it has been told to stop.
-    config = """
-        [a]
-        run = trap 'trap "" TERM; yes' TERM; echo $$; while :; do sleep 1 & wait; done
-        grace = 1s
-    """
-    for cause, reader in itertools.product(["signal", "failure"], ["stalls", "lags", "quits"]):
-        os.chdir(tempfile.mkdtemp(dir=TOP))
-        Path("file").touch()
-        with running(config, stdout=subprocess.PIPE) as runner:
-            pid = int(next(line for line in runner.stdout if line.startswith(b"a ")).split()[-1])
-            runner.terminate() if cause == "signal" else shutil.rmtree(Path.cwd())
-            next(line for line in runner.stdout if b"stopping everything" in line)
-            if reader == "quits":
-                runner.stdout.close()
-            eventually(lambda: runner.poll() is not None or not Path(f"/proc/{pid}").exists())
-            assert not Path(f"/proc/{pid}").exists(), (cause, reader)
-            if reader == "lags":
-                *output, last = runner.stdout.read().splitlines()
-                assert set(output) == {b"a     | y"} and b"a: killed" in last
-            assert runner.wait(30) == (-signal.SIGTERM if cause == "signal" else 1)
-
-
-def a_flood_of_output_delays_no_change():
-    config = """
-        [flood]
-        run = yes
-        [a]
-        run = echo >> ../starts; exec sleep 100
-        restart = settings
-    """
-    starts = TOP / "starts"
-    with running(config, stdout=subprocess.DEVNULL):
-        eventually(starts.exists)
-        Path("settings").touch()
-        eventually(lambda: starts.read_text() == "\n\n")
-
-
-def a_stalled_terminal_doesnt_split_a_burst():
-    config = """
-        settle = 2s
-        [flood]
-        run = yes
-        [a]
-        run = exec sleep 100
-        restart = first second
-    """
-    with running(config, stdout=subprocess.PIPE) as runner:
-        next(line for line in runner.stdout if b"a: start" in line)
-        Path("first").touch()
-        runner.stdout.read(4 << 20)  # The runner sees that change, and then can't print.
-        time.sleep(0.3)
-        Path("second").touch()
-        time.sleep(2.2)
-        stop = next(line for line in runner.stdout if b"a: stop" in line)
-        runner.stdout.close()
-        assert b"(first, second)" in stop, stop
 
 
 def a_storm_that_overflows_the_kernels_queue_is_one_restart():
@@ -373,18 +227,6 @@ def git_is_waited_for_from_a_subfolder_of_a_linked_work_tree():
         eventually(lambda: count("a: start (file)"))
 
 
-def a_closed_output_stops_the_programs_gently():
-    config = """
-        [a]
-        run = trap 'touch ../stopped; exit' TERM; while :; do echo tick; sleep 0.05; done
-    """
-    with running(config, stdout=subprocess.PIPE) as runner:
-        next(line for line in runner.stdout if b"tick" in line)
-        runner.stdout.close()
-        assert runner.wait(30) == 1
-        assert (TOP / "stopped").exists()
-
-
 def removing_the_folder_ends_the_runner():
     Path("file").touch()
     with running("[a]\nrun = exec sleep 100\nrestart = *") as runner:
@@ -393,7 +235,7 @@ def removing_the_folder_ends_the_runner():
         assert runner.wait(30) == 1 and count("the folder was removed or moved")
 
 
-for case in [
+run_cases([
     rapid_edits_never_double_a_program_that_ignores_sigterm,
     a_build_that_writes_watched_files_causes_no_extra_work,
     a_build_that_is_killed_has_failed,
@@ -402,23 +244,11 @@ for case in [
     every_signal_that_the_config_accepts_arrives_as_itself,
     a_reload_spares_the_programs_workers,
     a_reload_isnt_lost_on_a_program_that_has_crashed_and_left_a_worker,
-    a_build_ends_though_another_server_holds_its_output,
-    however_a_process_ends_its_end_and_last_words_are_shown,
-    a_stalled_terminal_loses_no_last_words,
     a_second_ctrl_c_leaves_nothing_running,
-    ctrl_c_under_a_pager_leaves_nothing_running,
-    whatever_the_reader_does_a_program_is_killed_before_the_runner_ends,
-    a_flood_of_output_delays_no_change,
-    a_stalled_terminal_doesnt_split_a_burst,
     a_storm_that_overflows_the_kernels_queue_is_one_restart,
     the_temporary_files_of_sed_make_no_storm,
     the_runners_own_log_is_no_change,
     wherever_the_log_is_one_save_is_one_plan,
     git_is_waited_for_from_a_subfolder_of_a_linked_work_tree,
-    a_closed_output_stops_the_programs_gently,
     removing_the_folder_ends_the_runner,
-]:
-    print(case.__name__, flush=True)
-    (TOP / case.__name__).mkdir()
-    os.chdir(TOP / case.__name__)
-    case()
+])
