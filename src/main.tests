@@ -53,7 +53,8 @@ type Session { process: HostProcess, bytes_read: Size = 0 }
 fn Session.after(edit self, time: Duration) -> List<Text> {
   wait(time)
   output = @process.stdout()
-  lines = output[@bytes_read..].lines().map(line => copy line.trim_prefix("nudge     | "))
+  lines = output[@bytes_read..].lines()
+    .map(line => copy line.trim_prefix("nudge     | ").trim_prefix("nudge | "))
   @bytes_read = output.size
   lines
 }
@@ -605,6 +606,54 @@ test "of two runners in one folder, only one starts anything" {
     refused = runners.first_where(process => process.exit_code() == 1) else panic("one is refused")
     expect refused.stdout() == "" and refused.stderr().contains("another nudge")
     expect Exec.calls.size == 3
+  })
+}
+
+// A project whose one program, `a`, has these rules. `top` goes above it in the config.
+fn with_rules(rules: Str, top: Str, scene: fn()) {
+  config = "{top}\n[a]\nrun = ./a\n{rules}"
+  files: List<(Str, [u8])> = [("nudge.conf", config)]
+  scenarios.run(main, autostart: false, files: files, () => {
+    set_command("exec ./a", server)
+    scene()
+  })
+}
+
+test "a pattern that looks mistaken is refused, and nothing is started" {
+  (line, pattern) = each(
+    ("restart = *.c, *.h", "*.c,"),
+    ("restart = *.c,*.h", "*.c,*.h"),
+    (`restart = "my dir/"`, `"my`),
+    ("restart = '*.c'", "'*.c'"),
+    (`restart = src/*.{c, h}`, `src/*.{c,`),
+    ("restart = .git/HEAD", ".git/HEAD"),
+    ("ignore = dist/, tmp/", "dist/,"),
+  )
+  (rules, top, number) = if line.starts_with("ignore") { ("", line, 1) } else { (line, "", 4) }
+  with_rules(rules, top, () => {
+    process = start_command("")
+    wait(1s)
+    expect process.exit_code() == 2 and process.stdout() == "" and Exec.calls.is_empty()
+    expect process.stderr().starts_with("nudge: nudge.conf:{number}: {pattern} ")
+  })
+}
+
+test "git's folder may be ignored, or made an exception" {
+  with_rules("restart = * !.git/", "ignore = .git/", () => {
+    var session = started()
+    save([".git/HEAD", "a.c"])
+    expect session.after(1s) == ["plan: restart a", "a: stop (a.c)", "a: start (a.c)"]
+  })
+}
+
+test "a pattern that only resembles a mistake keeps its meaning" {
+  rules = `restart = *.{c,h} a\,b [,]* bob's.txt .github/ .gitignore`
+  with_rules(rules, "", () => {
+    var session = started()
+    for path in ["a,b", "a.h", ",a", "bob's.txt", ".github/ci", ".gitignore"] {
+      save([path])
+      expect session.after(1s) == ["plan: restart a", "a: stop ({path})", "a: start ({path})"]
+    }
   })
 }
 
