@@ -1,3 +1,5 @@
+import glob
+
 const sample = """
   # Two programs.
   ignore = node_modules/
@@ -75,5 +77,81 @@ test "a damaged file is refused, or else gives programs that can be run" (at: u1
   for program in config.programs {
     expect not program.run.is_empty()
     expect program.build is not none or program.action_for("main.c") != :rebuild
+  }
+}
+
+// A pattern by its pieces, so that the test knows what each character is without parsing it.
+type Kind = plain | quote | comma | open | close
+
+table Piece      | text: Str      | kind: Kind {
+  letter         | "a"            | :plain
+  star           | "*"            | :plain
+  accented       | "é"            | :plain
+  slash          | "/"            | :plain
+  double_quote   | `"`            | :quote
+  single_quote   | "'"            | :quote
+  comma          | ","            | :comma
+  open           | `{a`           | :open
+  close          | `a}`           | :close
+  choice         | `{a,{b,c}}`    | :plain
+  git            | ".git"         | :plain
+  escaped_git    | `\.git`        | :plain
+  git_or_hg      | `.{hg,git}`    | :plain
+  escaped_quote  | `\"`           | :plain
+  escaped_comma  | `\,`           | :plain
+  escaped_open   | `\{`           | :plain
+  escaped_close  | `\}`           | :plain
+  escaped_set    | `\[`           | :plain
+  escaped_accent | `\é`           | :plain
+  backslash      | `\\`           | :plain
+  set            | `[,{"]`        | :plain
+  set_with_end   | `[],}]`        | :plain
+  negated_set    | `[!],]`        | :plain
+  caret_set      | `[^]{]`        | :plain
+  set_with_class | `[[:digit:],]` | :plain
+  set_with_colon | `[[:,]`        | :plain
+  escaped_in_set | `[\],]`        | :plain
+}
+
+type Pieces = List<Piece> where 1 <= it.size <= 5
+
+fn has_stray_punctuation(kinds: [Kind]) -> Bool {
+  for at, kind in kinds {
+    depth = kinds[..at].count(each => each is :open) - kinds[..at].count(each => each is :close)
+    if kind is :comma | :close and depth == 0 { return true }
+    if kind is :quote and (at == 0 or at == kinds.size - 1) { return true }
+  }
+
+  kinds.count(kind => kind is :open) != kinds.count(kind => kind is :close)
+}
+
+fn is_in_git(pattern: Str) -> Bool {
+  alternatives = glob.expand_braces(pattern.trim_prefix("!"), 1024) else []
+  alternatives.any(path => path.split('/').any(name => name is ".git" | `\.git`))
+}
+
+fn check_pattern(key: Str, is_exception: Bool, pieces: [Piece]) {
+  pattern = "{if is_exception { "!" } else { "" }}{pieces.map(piece => copy piece.text).join("")}"
+  line = "{key} = first {pattern} last"
+  program = "[a]\nrun = a\nbuild = a"
+  (text, number) = if key == "ignore" { ("{line}\n{program}", 1) } else { ("{program}\n{line}", 4) }
+
+  kinds = pieces.map(piece => piece.kind)
+  var alone = Patterns()
+  var is_refused =
+    has_stray_punctuation(kinds) or (is_in_git(pattern) and key != "ignore" and not is_exception)
+  alone.add(pattern) catch _ { is_refused = true }
+  expect refusal(text).starts_with(if is_refused { "{number}: {pattern} " } else { "accepted" })
+}
+
+test "a drawn pattern is refused just if it has a mistake" (pieces: Pieces, is_exception: Bool) {
+  for key in ["ignore", "reload", "restart", "rebuild"] { check_pattern(key, is_exception, pieces) }
+}
+
+test "so is each pattern of three pieces" {
+  for first in Piece.all {
+    for second in Piece.all {
+      for third in Piece.all { check_pattern("restart", false, [first, second, third]) }
+    }
   }
 }
