@@ -55,6 +55,8 @@
 - When a program or a build ends, whatever it left running is stopped too, even a build's daemon.
 - One runner at a time can use a folder. It holds an flock on the folder, which its processes inherit
   as descriptor 3, so the lock outlasts a runner that's killed until they've been stopped.
+- The quote marks that a pattern may not begin or end with are `"` and `'`, and a `!` before one makes
+  no difference. A pattern is in .git if any name in any of its alternatives is just `.git`.
 - The config is read once, and nothing is said if it's edited. Its paths and commands are relative to
   the current folder.
 - An output line of over 64 KB may be shown in pieces.

@@ -2,6 +2,7 @@
 import time
 import unix { SignalKind }
 import ./burst { Timing }
+import ./pattern_mistakes
 import ./patterns { InvalidPattern, Patterns }
 import ./plan { Action }
 
@@ -87,7 +88,7 @@ fn Config.add_program(edit self, name: Str) {
 
 fn Config.set(edit self, key: Str, value: Str) {
   match key {
-    "ignore" => add_patterns(edit @ignored, value)
+    "ignore" => add_patterns(edit @ignored, value, selects: false)
     "settle" => @timing.settle = parse_duration(value)
     "storm_settle" => @timing.storm_settle = parse_duration(value)
     "storm_files" => @timing.storm_files = parse_count(value)
@@ -120,10 +121,14 @@ fn Config.what_is_missing(self) -> Text? {
   none
 }
 
-fn add_patterns(edit patterns: Patterns, value: Str) {
+fn add_patterns(edit patterns: Patterns, value: Str, selects: Bool = true) {
   for word in value.words() {
     if word.starts_with("#") {
       fail BadLine { problem: "a comment needs a line of its own" }
+    }
+
+    if pattern_mistakes.find(word, selects) is some(mistake) {
+      fail BadLine { problem: "{word} {mistake.advice}" }
     }
 
     patterns.add(word) catch InvalidPattern(e) {

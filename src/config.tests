@@ -67,6 +67,10 @@ expect refusal("[a]\nignore = b") == "2: ignore isn't a setting of a program"
 expect refusal("storm_files = 0") == "1: 0 isn't a whole number above 0"
 expect refusal("ignore = a # why") == "1: a comment needs a line of its own"
 expect refusal("ignore = ../a") == "1: ../a isn't a pattern for paths inside this folder"
+
+expect refusal("ignore = a, b")
+  == `1: a, has a comma; put just spaces between patterns, or write \, for a comma in a name`
+
 expect refusal("[a]\nsignal = KILL") == "2: KILL isn't a signal to reload by, such as HUP or USR1"
 expect refusal("[a]\nsignal = RT7") == "2: RT7 isn't a signal to reload by, such as HUP or USR1"
 expect refusal("[a]\ngrace = -1s") == "2: -1s isn't a length of time, such as 200ms or 5s"

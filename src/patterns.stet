@@ -8,7 +8,7 @@ type Pattern { glob: glob.GitPattern, is_exception: Bool }
 pub type Patterns { patterns: List<Pattern> = [] }
 
 // Each pair of braces multiplies the patterns, so there has to be some limit.
-const max_alternatives = 1024
+pub const max_alternatives = 1024
 
 pub fn Patterns.new() -> Patterns { Patterns {} }
 
