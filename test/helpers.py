@@ -1,4 +1,4 @@
-"""What hard_cases.py and output.py share."""
+"""What the scripts share."""
 import contextlib
 import os
 import subprocess
