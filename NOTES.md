@@ -51,7 +51,9 @@
   Git isn't waited for in a repository below the folder, or before the first build and start.
 - Any write, touch, change of mode, move or removal is a change, even if the contents are the same.
   A file that's created and removed within one burst isn't.
-- Symbolic links aren't followed, and .gitignore isn't read.
+- .gitignore isn't read.
+- A link to a folder isn't named at startup if a folder in its place would be ignored. Nothing is said
+  of a link that's made later, or of a hard link.
 - When a program or a build ends, whatever it left running is stopped too, even a build's daemon.
 - One runner at a time can use a folder. It holds an flock on the folder, which its processes inherit
   as descriptor 3, so the lock outlasts a runner that's killed until they've been stopped.

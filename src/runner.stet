@@ -9,6 +9,7 @@ import ./config { Config }
 import ./git
 import ./supervisor { Supervisor }
 import ./tree { Tree }
+import ./wording
 
 pub data AlreadyRunning {}
 
@@ -59,6 +60,12 @@ fn Runner.supervise(edit self) {
   claim never uses children.Children.stop except [Supervisor.carry_out]
 
   @supervisor.say("watching {@tree.file_count().with_noun("file", "files")}")
+  if not @tree.links.is_empty() {
+    @supervisor.say(
+      "not following links ({wording.files(@tree.links, @supervisor.max_files_shown)})"
+    )
+  }
+
   while not tasks.is_canceled() {
     invariant if @burst is none { is_handed_over() }
 

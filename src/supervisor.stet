@@ -37,7 +37,7 @@ pub type Supervisor {
   // Builds that have ended, and that their plans haven't been told of yet.
   ended_builds: List<(Size, exec.ExitStatus)> = [],
   transcript: Transcript,
-  max_files_shown: Size,
+  pub readonly max_files_shown: Size,
   // Every process shares the folder's lock, so it's held until they've all ended, even if the
   // runner is killed first.
   lock: net.Conn,

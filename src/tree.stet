@@ -20,6 +20,7 @@ pub WatchError is Shown {
 }
 
 type Sighting { stat: io.Stat, at: Moment }
+type Listing { entries: List<io.Entry>, at: Moment }
 
 pub type Tree {
   config: Config,
@@ -30,6 +31,8 @@ pub type Tree {
   known: SortedMap<Text, Sighting> = SortedMap.new(),
   // Where the runner's own output goes. If that were watched, each action would cause another.
   own_logs: Set<Text> = Set(),
+  // The links, as of the start, through which an edit would be missed. They're sorted.
+  pub readonly links: List<Text> = [],
 }
 
 pub fn Tree.open(config: Config) -> Tree {
@@ -43,7 +46,12 @@ pub fn Tree.open(config: Config) -> Tree {
   }
 
   var tree = Tree { config, top: io.Folder.open_to_read("."), watch }
-  tree.known = tree.list()
+  listing = tree.list()
+  tree.known = tree.watched_files(listing)
+  tree.links = listing.entries
+    .filter(entry => entry.stat.kind is :link and tree.hides_edits(entry.name))
+    .map(entry => copy entry.name)
+    .sorted()
   if io.stat("/proc/self/fd/1") is some(output) { tree.leave_out(output) }
   tree
 }
@@ -60,22 +68,40 @@ fn is_ignored(config: Config, name: [u8], is_folder: Bool) -> Bool {
   config.ignored.has(system.decode_file_name(name), is_folder)
 }
 
-fn Tree.is_watched(self, path: Str) -> Bool {
+fn Tree.has_rule(self, path: Str) -> Bool {
   @config.programs.any(program => program.action_for(path) is not none)
-    and not @config.ignored.has(path)
-    and not @own_logs.has(path)
 }
 
-fn Tree.list(self) -> SortedMap<Text, Sighting> {
+// A link to a folder is ignored just if that folder would be, as by `ignore = node_modules/`.
+fn Tree.hides_edits(self, link: Str) -> Bool {
+  is_folder = target_of(link)?.kind is some(:folder)
+  (is_folder or @has_rule(link)) and not @config.ignored.has(link, is_folder)
+}
+
+// Returns none if the link leads nowhere, in a circle, or to something that's out of reach.
+fn target_of(link: Str) -> io.Stat? {
+  top: Path = "."
+  io.stat((try top.inside(link)).any_links()) catch _ { none }
+}
+
+fn Tree.is_watched(self, path: Str) -> Bool {
+  @has_rule(path) and not @config.ignored.has(path) and not @own_logs.has(path)
+}
+
+fn Tree.list(self) -> Listing {
   at = Clock.now()
   entries = @top.walk(
     enter: folder => not @config.ignored.has(folder, is_folder: true),
     on_failure: (folder, _) => warn_unreadable(folder),
   )
+  Listing { entries, at }
+}
+
+fn Tree.watched_files(self, listing: Listing) -> SortedMap<Text, Sighting> {
   var files = SortedMap<Text, Sighting>.new()
-  for entry in entries {
+  for entry in listing.entries {
     if entry.stat.kind is not :folder and @is_watched(entry.name) {
-      _ = files.put(entry.name, Sighting { stat: entry.stat, at })
+      _ = files.put(entry.name, Sighting { stat: entry.stat, at: listing.at })
     }
   }
 
@@ -127,7 +153,7 @@ pub fn Tree.touched_by(self, event: unix.Change) -> List<Text> {
 }
 
 fn Tree.differences(self) -> List<Text> {
-  found = @list()
+  found = @watched_files(@list())
   var changed = List<Text>()
   for file in found.iter() {
     if @has_changed(file.key, file.value.stat) { changed.push(file.key) }

@@ -31,6 +31,10 @@ pub fn order(order: Order, max_files: Size) -> Text {
   "{verb} ({list(causes, max_files)}{also})"
 }
 
+pub fn files(paths: [Text], max_files: Size) -> Text {
+  list(paths.map(path => Cause.file(path)), max_files)
+}
+
 fn list(causes: [Cause], max_files: Size) -> Text {
   shown = causes.first_items(max_files)
     .map(cause => match cause {
