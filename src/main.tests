@@ -725,6 +725,26 @@ test "the list of links is cut like any other" {
   })
 }
 
+test "a long storm says what it's waiting for" {
+  sim.set_max_delay(0ms)
+  with_rules("restart = *.c\nreload = public/", "", () => {
+    var session = started()
+    save(["a.c"])
+    save(List.filled_by(25, index => "public/first-{index}"))
+    expect session.after(500ms) == ["waiting out a storm of changes"]
+    for second in 1..=25 {
+      save(["public/{second}"])
+      expect session.after(1s)
+        == if second is 10 | 20 { ["still waiting (last changed: public/{second})"] } else { [] }
+    }
+
+    expect session.after(900ms) == []
+    [plan, stop, start] = session.after(200ms) else panic("there's one restart")
+    expect plan == "plan: restart a" and stop.starts_with("a: stop (a.c;")
+    expect start.starts_with("a: start (a.c;") and session.after(1m) == []
+  })
+}
+
 test "a missing or wrong config is refused" {
   with_project(() => {
     expect run_command("-c other")
