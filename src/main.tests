@@ -55,10 +55,13 @@ type Session { process: HostProcess, bytes_read: Size = 0 }
 fn Session.after(edit self, time: Duration) -> List<Text> {
   wait(time)
   output = @process.stdout()
-  lines = output[@bytes_read..].lines()
-    .map(line => copy line.trim_prefix("nudge     | ").trim_prefix("nudge | "))
+  lines = output[@bytes_read..].lines().map(line => copy without_own_label(line))
   @bytes_read = output.size
   lines
+}
+
+fn without_own_label(line: Str) -> Str {
+  if line.starts_with("nudge ") and line.cut_text("| ") is (_, some(text)) { text } else { line }
 }
 
 // Returns once both programs are running.
@@ -742,6 +745,61 @@ test "a long storm says what it's waiting for" {
     [plan, stop, start] = session.after(200ms) else panic("there's one restart")
     expect plan == "plan: restart a" and stop.starts_with("a: stop (a.c;")
     expect start.starts_with("a: start (a.c;") and session.after(1m) == []
+  })
+}
+
+// What may happen in each second of a long burst.
+type Delay = new_file | old_file | unwatched_file | git_begins | git_ends | nothing
+
+test "whatever holds a burst up, its cause is printed each 10 s until the plan, and at no other time" (
+  delays: [Delay; 45],
+  is_settle_long: Bool,
+) {
+  // The odd quiet times keep a burst from ending in the same instant as a line is due.
+  sim.set_max_delay(0ms)
+  timing = "settle = {if is_settle_long { "15503ms" } else { "2503ms" }}\nstorm_settle = 3503ms"
+  with_rules("restart = *.c", timing, () => {
+    var session = started()
+    save(["earlier.c"])
+    _ = session.after(33s)
+
+    var last_changed: Text = "a.c", git_began: Int? = none
+    save(["a.c"])
+    wait(1ms)
+    for second, delay in delays {
+      match delay {
+        :new_file | :old_file => {
+          last_changed = if delay is :new_file { "{second}.c" } else { "a.c" }
+          save([last_changed])
+        }
+        :unwatched_file => save(["README"])
+        :git_begins => {
+          save([".git/index.lock"])
+          git_began = second
+        }
+        :git_ends => if git_began.take() is not none { remove_file(".git/index.lock") }
+        :nothing => {}
+      }
+
+      lines = session.after(998ms)
+      expect not lines.any(line => line.starts_with("still"))
+      if lines.has("plan: restart a") {
+        expect session.after(1m) == []
+        return
+      }
+
+      is_git_busy = git_began is some(began) and second - began < 30
+      cause = if is_git_busy { "for git" } else { "(last changed: {last_changed})" }
+      expect session.after(2ms) == if second % 10 == 9 { ["still waiting {cause}"] } else { [] }
+    }
+  })
+}
+
+test "a build's result that waits out a long quiet time isn't a burst of edits" {
+  with_rules("build = make", "settle = 25s", () => {
+    set_command("make", Script {})
+    var session = started()
+    expect session.after(1m) == ["a: built", "a: start (first run)"]
   })
 }
 
