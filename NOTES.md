@@ -22,6 +22,7 @@
    never run once the program has taken the shell's place.
 10. Once my edits have stopped, builds and restarts come to an end, unless a build writes a `rebuild`
     path, or a running program, or one that reads the runner's output, writes a watched file.
+11. A line that only says why an edit isn't being acted on changes no plan, and causes no action.
 
 ## Other rules that a user would notice
 - A program that ends by itself stays down until one of its files changes, and is then started.
@@ -45,6 +46,8 @@
 - Different programs build and restart at the same time, in no particular order.
 - A burst holds up every program, but only files that have a rule count toward it.
 - A storm has no longest length, so a steady stream of new files holds up every program while it lasts.
+- A burst's 10 s count from its first change, so a build's result that waits alone prints nothing. If
+  the output stalls for several of them, one `still waiting` stands for them all.
 - Files that keep changing hold up a burst for 5 s after its last new file, and a storm for a minute.
   A temporary file stops counting as new, and toward a storm, once it and all newer files have gone.
 - A burst becomes a storm, and doesn't end, while git's index.lock exists and is under 30 s old.

@@ -12,7 +12,11 @@ pub data Timing {
 const patience = 5s
 const storm_patience = 1m
 
+// How often a burst that goes on says why, counting from its first change.
+const reminder_interval = 10s
+
 type Arrival { path: Text, at: MonotonicTime }
+type Reminder { last_changed: Text, due_at: MonotonicTime }
 
 pub type Burst {
   timing: Timing,
@@ -22,6 +26,7 @@ pub type Burst {
   extended_at: MonotonicTime,
   // When each of the files first changed, oldest first, less those that have been discounted.
   arrivals: List<Arrival> = [],
+  reminder: Reminder? = none,  // none until a file has changed
 }
 
 pub fn Burst.new(timing: Timing, now: MonotonicTime) -> Burst {
@@ -49,6 +54,11 @@ pub fn Burst.add(edit self, path: Str, now: MonotonicTime) {
     <= now + if @is_storm { max(@timing.settle, @timing.storm_settle) } else { @timing.settle }
 
   @last_change = now
+  @reminder = Reminder {
+    last_changed: path,
+    due_at: @reminder?.due_at else (now + reminder_interval),
+  }
+
   if @files.add(path) { @arrivals.push(Arrival { path, at: now }) }
   if @arrivals.size >= @timing.storm_files { @is_storm = true }
 }
@@ -96,4 +106,20 @@ pub fn Burst.ends_at(self) -> MonotonicTime {
   } else {
     min(@last_change, @last_news() + patience) + @timing.settle
   }
+}
+
+// When it next needs looking at, if nothing changes until then.
+pub fn Burst.wakes_at(self) -> MonotonicTime {
+  if @reminder is some(reminder) { min(reminder.due_at, @ends_at()) } else { @ends_at() }
+}
+
+// Returns the file that changed last, if it's time to say that the burst is still going on.
+// Reminders that were missed, as while the terminal had stalled, come to just one.
+pub fn Burst.take_reminder(edit self, now: MonotonicTime) -> Text? {
+  claim identical(self, Burst { ..old self, reminder: @reminder })
+
+  edit reminder = @reminder else return none
+  if now < reminder.due_at { return none }
+  reminder.due_at += (now - reminder.due_at).round_down(reminder_interval) + reminder_interval
+  reminder.last_changed
 }

@@ -37,3 +37,12 @@ test "a file that never rests holds things up for a limited time" {
   expect length(same(1000)) == 5s + 200ms
   expect length(different(20) + same(1000)) == 2s + 1m + 2s
 }
+
+test "reminders that were missed come to one, and the next is on time" {
+  start = Clock.monotonic()
+  var burst = Burst(Timing {}, start)
+  burst.add("a", start)
+  expect burst.take_reminder(start + 35s) == "a"
+  expect burst.take_reminder(start + 39s) is none
+  expect burst.take_reminder(start + 40s) == "a"
+}

@@ -263,11 +263,14 @@ test "nothing is begun until a storm has passed" {
     var session = started(each("", "--all-files"))
     save(List.filled_by(20, index => "views/{index.zero_pad(2)}"))
     expect session.after(1s) == ["waiting out a storm of changes"]
+    var lines = List<Text>()
     for index in 20..50 {
       save(["views/{index}"])
-      expect session.after(1900ms) == []
+      lines += session.after(1900ms)
     }
 
+    expect lines.size == 5
+    expect lines.all(line => line.starts_with("still waiting (last changed: views/"))
     [_, action] = session.after(1s) else panic("there's a plan and one action")
     shows_all = session.process.words().has("--all-files")
     expect action.ends_with(if shows_all { "views/49)" } else { "views/09 and 40 more)" })
@@ -345,7 +348,8 @@ test "a checkout that pauses is waited for" {
   with_project(() => {
     var session = started()
     save([".git/index.lock", "views/a.html"])
-    expect session.after(20s) == ["waiting for git"]
+    expect session.after(25s)
+      == ["waiting for git", "still waiting for git", "still waiting for git"]
     save(["src/a.c"])
     remove_file(".git/index.lock")
     expect session.after(1m).first() == "plan: rebuild api"

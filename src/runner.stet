@@ -79,6 +79,7 @@ fn Runner.supervise(edit self) {
     if has_build_ended { @open_burst().extend(Clock.monotonic()) }
     if @is_burst_over() { @catch_up() }
     if not tasks.is_canceled() and @is_burst_over() { @end_burst() }
+    if not tasks.is_canceled() { @remind() }
   }
 }
 
@@ -86,9 +87,9 @@ spec fn is_handed_over() -> Bool {
   after Burst.add(_, _, _) returned _ { Supervisor.add_changes called }
 }
 
-// Waits for a file, a process or the end of the burst.
+// Waits for a file, a process, or the burst's next reminder or end.
 fn Runner.wait(edit self) -> List<unix.Change> {
-  time_left = if @burst is some(burst) { burst.ends_at() - Clock.monotonic() } else { forever }
+  time_left = if @burst is some(burst) { burst.wakes_at() - Clock.monotonic() } else { forever }
   tasks.cancel_when_with(
     edit @supervisor,
     () => tasks.limit_waits(time_left, () => @tree.wait()),
@@ -135,6 +136,18 @@ fn Runner.add_to_burst(edit self, path: Str) {
   was_storm = burst.is_storm
   burst.add(path, Clock.monotonic())
   if burst.is_storm and not was_storm { @supervisor.say("waiting out a storm of changes") }
+}
+
+// Says what a long burst is waiting for, if that's due.
+fn Runner.remind(edit self) {
+  // It only prints. The burst keeps its files and its end, and no plan is told of anything.
+  claim @burst?.ends_at() == (old @burst)?.ends_at() and @burst?.files == (old @burst)?.files
+  claim Supervisor.add_changes never called and Supervisor.advance never called
+
+  edit burst = @burst else return
+  path = burst.take_reminder(Clock.monotonic()) else return
+  cause = if git.is_busy() { "for git" } else { "(last changed: {wording.files([path], 1)})" }
+  @supervisor.say("still waiting {cause}")
 }
 
 fn Runner.is_burst_over(self) -> Bool {
