@@ -807,6 +807,34 @@ test "a build's result that waits out a long quiet time isn't a burst of edits" 
   })
 }
 
+test "a mend that's saved while its build is failing is named after the failure" {
+  with_rules("build = make\nrebuild = *.c\nrestart = .env", "", () => {
+    set_command("make", Script { steps: [:sleep(2s)] })
+    var session = started()
+    set_command("make", Script { steps: [:sleep(2s)], code: 1 })
+    save([".env", "a.c"])
+    expect session.after(700ms) == ["plan: rebuild a", "a: build (a.c; also covers .env)"]
+
+    set_command("make", Script { steps: [:sleep(2s)] })
+    save([".env"])
+    expect session.after(1m) == [
+      "plan: rebuild a",
+      "a: build failed (exit code 1); left running, and its changes stay pending",
+      "a: not built again for changes made while it ran (.env); save again to retry",
+    ]
+    expect Exec.signals == []
+
+    save([".env"])
+    expect session.after(1m) == [
+      "plan: rebuild a",
+      "a: build (a.c; also covers .env)",
+      "a: built",
+      "a: stop (.env, a.c)",
+      "a: start (.env, a.c)",
+    ]
+  })
+}
+
 test "a missing or wrong config is refused" {
   with_project(() => {
     expect run_command("-c other")
