@@ -93,7 +93,13 @@ fn Copy.has_ended_quietly(self) -> Bool {
   @is_stopping and (@temper is :fragile or (@temper is :crashing and @age >= 1s))
 }
 
-type Attempt { passes: Bool, output: Output, age: Duration = 0s, is_outdated: Bool = false }
+type Attempt {
+  passes: Bool,
+  output: Output,
+  age: Duration = 0s,
+  is_outdated: Bool = false,
+  unseen: Set<Text> = Set(),  // the program's saves since it began
+}
 
 // A program's last build failed, and since then it has had no change, or only lighter ones.
 type Setback = failed | to_be_retried
@@ -105,6 +111,7 @@ type Followed {
   missed: List<Text> = [],  // the saves behind a reload that the last copy may have missed
   build: Attempt? = none,
   setback: Setback? = none,
+  untold: List<Text> = [],  // the saves that a failed build didn't see, until they've been named
 }
 
 fn Followed.need(self) -> Need { @owed.values().max_by(need => Int(need)) else :nothing }
@@ -161,16 +168,23 @@ fn Followed.judge_action(edit self, message: Str) {
   }
 }
 
+const unseen_prefix = "not built again for changes made while it ran ("
+
 fn Followed.judge(edit self, message: Str) {
-  if message == "built" {
+  expect message.starts_with(unseen_prefix) == (@untold != [])
+  if message.strip_prefix(unseen_prefix)?.strip_suffix("); save again to retry") is some(files) {
+    expect listed(files) == replace(edit @untold, [])
+  } else if message == "built" {
     expect @build.take() is some(Attempt { passes: true, is_outdated: false, .. })
     for _, edit need in @owed {
       if need is :rebuild { need = :restart }
     }
   } else if message.starts_with("build failed") {
-    expect @build.take() is some(Attempt { passes: false, is_outdated: false, .. })
+    build = @build.take() else panic("only a build that has begun fails")
+    expect not build.passes and not build.is_outdated
+    @untold = build.unseen.keys().sorted()
     @setback = :failed
-  } else if message.starts_with("not built again") {
+  } else if message.starts_with("not built again, since") {
     expect replace(edit @setback, :failed) == :to_be_retried
   } else if message.starts_with("killed") {
     expect @running.take()?.is_stopping == true
@@ -233,7 +247,13 @@ pub fn Referee.saved(edit self, file: Saved) {
   if @lull.is_long_enough() { @lull.files.clear() }
   @lull.files.add(file)
   @lull.length = 0s
-  for app in App.all { @programs[Int(app)].owe(file.path, file.need(app)) }
+  for app in App.all {
+    edit program = @programs[Int(app)]
+    program.owe(file.path, file.need(app))
+    if file.need(app) is not :nothing and edit program.build is some(build) {
+      build.unseen.add(file.path)
+    }
+  }
 }
 
 pub fn Referee.judge(edit self, line: Str) {
@@ -241,7 +261,7 @@ pub fn Referee.judge(edit self, line: Str) {
   (name, some(message)) = line.cut_text(": ") else panic("a line is about a program: {line}")
   app = App.from_name(name) else panic("there's no program named {name}")
   if message.starts_with("build (") and @programs[Int(app)].setback is not none { @retries += 1 }
-  if message.starts_with("not built again") { expect @is_building() and @retries >= App.all.size }
+  if message.starts_with("not built again, since") { expect @is_building() and @retries >= App.all.size }
   @programs[Int(app)].judge(message)
   match message.cut_text(" (").0 {
     "build" => @commands.push("make {name}")
@@ -257,7 +277,7 @@ pub fn Referee.judge(edit self, line: Str) {
 // Once things are quiet, only a failed build may keep a save from its program (rule 4).
 pub fn Referee.expect_nothing_left_to_do(self) {
   for program in @programs {
-    expect program.build is none and program.missed == []
+    expect program.build is none and program.missed == [] and program.untold == []
     if program.running is some(running) {
       expect running.is_stopping == running.has_ended_quietly()
     }

@@ -83,7 +83,7 @@ def failed_builds_that_write_each_others_files_come_to_an_end():
         restart = log
     """
     with running(f"settle = 50ms\n[a]{program}[b]{program}"):
-        eventually(lambda: count("not built again"))
+        eventually(lambda: count("not built again, since"))
         eventually(lambda: count("build failed") == count("build ("))
         time.sleep(1.5)
         assert count("build (") == 2 + 2
