@@ -34,7 +34,7 @@
 - A change that calls for a rebuild stops a build that's under way, and a new one follows.
 - A failed build is tried again at the program's next change, even a lighter one, and no reload is
   sent meanwhile. Lighter changes from while it ran, or from the burst in which it ended, don't
-  count, since they may be its own output.
+  count, since they may be its own output. They're named after the failure, with `save again to retry`.
 - Failed builds can set each other off by what they write. So when each retry is called for during the
   one before, the chain stops after as many retries as there are programs, and the runner says so.
   A lighter save of mine that falls at the end of such a chain only stays pending.

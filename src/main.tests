@@ -835,6 +835,18 @@ test "a mend that's saved while its build is failing is named after the failure"
   })
 }
 
+test "the changes that a failed build didn't see are cut like any other list" {
+  with_project(() => {
+    var session = started()
+    set_command("make", Script { steps: [:sleep(3s)], code: 1 })
+    save(["src/a.c"])
+    wait(1s)
+    save(List.filled_by(12, index => "views/{index.zero_pad(2)}"))
+    expect session.after(1m).last()?.ends_with(", views/09 and 2 more); save again to retry")
+      == true
+  })
+}
+
 test "a missing or wrong config is refused" {
   with_project(() => {
     expect run_command("-c other")

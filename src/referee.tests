@@ -261,7 +261,10 @@ pub fn Referee.judge(edit self, line: Str) {
   (name, some(message)) = line.cut_text(": ") else panic("a line is about a program: {line}")
   app = App.from_name(name) else panic("there's no program named {name}")
   if message.starts_with("build (") and @programs[Int(app)].setback is not none { @retries += 1 }
-  if message.starts_with("not built again, since") { expect @is_building() and @retries >= App.all.size }
+  if message.starts_with("not built again, since") {
+    expect @is_building() and @retries >= App.all.size
+  }
+
   @programs[Int(app)].judge(message)
   match message.cut_text(" (").0 {
     "build" => @commands.push("make {name}")

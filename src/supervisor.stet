@@ -27,6 +27,8 @@ type Supervised {
   // Its latest build's place in a chain of retries that each were called for during another build.
   // It's 0 for a build that no other can have set off.
   link: Size = 0,
+  // The files that have changed since the build that's under way began.
+  changed_during_build: Set<Text> = Set(),
 }
 
 type Reload { causes: List<Cause>, sent_at: MonotonicTime }
@@ -124,6 +126,7 @@ fn Supervised.add_changes(edit self, paths: [Text], link: Size, may_retry: Bool)
 
     action = @program.action_for(path) else continue
     if action is :rebuild { @link = 0 } else if @plan.build is :failed { @link = link }
+    if @plan.is_building() { @changed_during_build.add(path) }
     @plan.add(:file(path), action, may_retry)
     is_affected = true
   }
@@ -167,6 +170,7 @@ pub fn Supervisor.advance(edit self) {
 }
 
 fn Supervisor.conclude_build(edit self, index: Size, status: exec.ExitStatus) {
+  unseen = replace(edit @programs[index].changed_during_build, Set())
   match @programs[index].plan.build_ended(status is :exited(0)) {
     :built => @say_of(index, "built")
     :superseded => {}
@@ -176,6 +180,11 @@ fn Supervisor.conclude_build(edit self, index: Size, status: exec.ExitStatus) {
         index,
         "build failed ({wording.ending(status)}); {state}, and its changes stay pending",
       )
+
+      // They're all lighter changes, since a source would have superseded the build.
+      if unseen.is_empty() { return }
+      files = wording.files(unseen.keys(), @max_files_shown)
+      @say_of(index, "not built again for changes made while it ran ({files}); save again to retry")
     }
   }
 }
