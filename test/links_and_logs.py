@@ -1,6 +1,7 @@
 #!/usr/bin/env python3
 """Runs the built program, $PROGRAM, among files whose edits it leaves alone."""
 import contextlib
+import itertools
 import os
 import subprocess
 import tempfile
@@ -47,7 +48,95 @@ def the_log_of_tee_is_no_change():
             assert (count("plan:"), count("a: start")) == (1, 2)
 
 
+# It prints without a pause, so a log that counted toward a burst would hold a save up for 5 s.
+CHATTY = """
+    settle = 100ms
+    [a]
+    run = echo >> ../starts; while :; do echo tick; sleep 0.01; done
+    restart = *
+"""
+QUIET = CHATTY.replace("echo tick;", "")
+
+
+def starts():
+    return (TOP / "starts").read_text().count("\n")
+
+
+def expect_restarts(line, expected):
+    """Runs a shell line, which has to be followed by just that many restarts, without delay."""
+    before, began = starts(), time.monotonic()
+    sh(line)
+    eventually(lambda: starts() >= before + expected)
+    assert time.monotonic() - began < 4, line
+    time.sleep(0.4)
+    assert starts() == before + expected, line
+
+
+@contextlib.contextmanager
+def logging_by(command, config=CHATTY):
+    """Starts in a new folder, which has an old log, and waits until the runner is at rest."""
+    enter_new_folder()
+    sh("mkdir -p a/b; echo old | tee old a/b/old kept > read; : > ../starts")
+    with piped_into(command, config):
+        eventually(lambda: starts() and Path("../reading").exists())
+        expect_restarts("rm ../reading", 0)
+        assert starts() == 1, command
+        yield
+
+
+def however_and_whenever_the_reader_opens_its_log_one_save_is_one_restart():
+    readers = [
+        "exec tee new",
+        "tee -a old a/b/old a/new",  # as a child of the shell
+        "cat > a/b/new",
+        "cat 1<> old",
+        "exec 3> new; cat",  # It never writes its log.
+    ]
+    for reader, delay, config in itertools.product(readers, [0, 0.3], [CHATTY, QUIET]):
+        with logging_by(f"sleep {delay}; touch ../reading; {reader}", config):
+            expect_restarts("echo saved > a/old", 1)
+
+
+def no_save_is_lost_for_the_readers_log():
+    with logging_by("touch ../reading; exec tee old new 3< read"):
+        expect_restarts("echo saved > read", 1)  # The reader only reads it.
+        expect_restarts("echo saved > ../file; mv ../file old", 1)
+        expect_restarts("echo again >> old", 1)
+        expect_restarts("mv new a/moved", 0)  # It's still the log.
+        expect_restarts("echo saved > new", 1)
+        expect_restarts("mv a/b ../b; mv a c", 1)  # for a/b/old
+        expect_restarts("rm c/moved", 0)
+        expect_restarts("echo saved > c/moved", 1)
+
+        with open("kept", "a") as kept:  # by a process that isn't the reader
+            expect_restarts(f"echo saved > /proc/{os.getpid()}/fd/{kept.fileno()}", 1)
+
+
+def a_file_that_the_reader_closes_is_watched_again():
+    # The reader saves a file as an editor might, and keeps its size and time.
+    editor = """
+        exec 3<> kept; touch ../reading; until test -e ../save; do sleep 0.01; done
+        touch -r kept ../time; echo new >&3; touch -r ../time kept; sleep 0.5; exec 3>&-; cat
+    """
+    with logging_by(editor, QUIET):
+        expect_restarts("touch ../save", 1)
+        expect_restarts("echo saved > kept", 1)
+        assert count("a: start (kept)") == 2
+
+
+def the_runners_own_log_is_followed_and_not_its_name():
+    sh(": > ../starts")
+    with open("log", "w") as log, running(CHATTY, stdout=log):
+        eventually(starts)
+        expect_restarts("mv log moved", 0)
+        expect_restarts("echo saved > log", 1)
+
+
 run_cases([
     links_that_would_hide_edits_are_named,
     the_log_of_tee_is_no_change,
+    however_and_whenever_the_reader_opens_its_log_one_save_is_one_restart,
+    no_save_is_lost_for_the_readers_log,
+    a_file_that_the_reader_closes_is_watched_again,
+    the_runners_own_log_is_followed_and_not_its_name,
 ])
