@@ -21,7 +21,7 @@
    in `/bin/sh`. The exception is an earlier `trap`, which doesn't outlive the shell, so its commands
    never run once the program has taken the shell's place.
 10. Once my edits have stopped, builds and restarts come to an end, unless a build writes a `rebuild`
-    path, or a running program, or one that reads the runner's output, writes a watched file.
+    path or a running program writes a watched file.
 11. A line that only says why an edit isn't being acted on changes no plan, and causes no action.
 
 ## Other rules that a user would notice
@@ -55,6 +55,8 @@
 - Any write, touch, change of mode, move or removal is a change, even if the contents are the same.
   A file that's created and removed within one burst isn't.
 - .gitignore isn't read.
+- A log is only left unwatched while it's open, whatever its name is by then. A file that takes its name
+  is watched. If the reader closes it, it counts as changed, since that may have been a save.
 - A link to a folder isn't named at startup if a folder in its place would be ignored. Nothing is said
   of a link that's made later, or of a hard link.
 - When a program or a build ends, whatever it left running is stopped too, even a build's daemon.

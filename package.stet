@@ -7,4 +7,4 @@ limits src/main.stet
   may run /bin/sh -c *
   only src/supervisor may use programs
   only src/git may use system.any_path
-  only src/tree may use system.Path.any_links  // only to see what a link leads to
+  only src/logs, src/tree may use system.Path.any_links  // only to see what a link leads to

@@ -111,6 +111,7 @@ fn Runner.catch_up(edit self) {
 fn Runner.handle(edit self, events: [unix.Change]) {
   claim if @burst is none { old @burst is none and Burst.add never called }
 
+  @tree.follow_logs(events)
   for event in events {
     for path in @tree.touched_by(event) { @add_to_burst(path) }
     if event.kind is :removed | :moved_away | :events_lost { @discount_temporary_files() }
@@ -182,6 +183,8 @@ fn Runner.end_burst(edit self) {
     return burst.extend_as_storm(Clock.monotonic())
   }
 
+  // A log's creation is reported before its writer is seen to have it open.
+  @tree.find_logs()
   var changed = List<Text>()
   for path in burst.files.keys().sorted() {
     if @tree.confirm(path) { changed.push(path) }

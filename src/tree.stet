@@ -6,6 +6,7 @@ import sorted { SortedMap }
 import system
 import unix
 import ./config { Config }
+import ./logs
 
 pub type WatchError = folder_gone | too_many_folders
 
@@ -19,6 +20,9 @@ pub WatchError is Shown {
   }
 }
 
+// Finding a pipe's readers looks at every process, which is too slow to do for every event.
+const log_search_interval = 200ms
+
 type Sighting { stat: io.Stat, at: Moment }
 type Listing { entries: List<io.Entry>, at: Moment }
 
@@ -30,7 +34,11 @@ pub type Tree {
   // moved away, nor what changed while its queue was full, so those are worked out from this.
   known: SortedMap<Text, Sighting> = SortedMap.new(),
   // Where the runner's own output goes. If that were watched, each action would cause another.
+  open_logs: List<io.Stat> = [],
+  // The names that those have been found under. They aren't in `known`, so a log that's closed
+  // counts as changed, in case it was really being saved.
   own_logs: Set<Text> = Set(),
+  next_log_search: MonotonicTime = MonotonicTime.distant_past(),
   // The links, as of the start, through which an edit would be missed. They're sorted.
   pub readonly links: List<Text> = [],
 }
@@ -47,21 +55,48 @@ pub fn Tree.open(config: Config) -> Tree {
 
   var tree = Tree { config, top: io.Folder.open_to_read("."), watch }
   listing = tree.list()
+  tree.find_logs()
+  for entry in listing.entries { _ = tree.leave_out_if_log(entry.name, entry.stat) }
   tree.known = tree.watched_files(listing)
   tree.links = listing.entries
     .filter(entry => entry.stat.kind is :link and tree.hides_edits(entry.name))
     .map(entry => copy entry.name)
     .sorted()
-  if io.stat("/proc/self/fd/1") is some(output) { tree.leave_out(output) }
   tree
 }
 
-fn Tree.leave_out(edit self, log: io.Stat) {
-  for file in @known.iter() {
-    if file.value.stat.is_same_file(log) { @own_logs.add(file.key) }
+// Finds the logs that are open now, and watches any name again that's no longer one of theirs.
+pub fn Tree.find_logs(edit self) {
+  @open_logs = logs.find()
+  for path in replace(edit @own_logs, Set()) {
+    if @look_at(path) is some(stat) { _ = @leave_out_if_log(path, stat) }
   }
+}
 
-  for path in @own_logs { _ = @known.remove(path) }
+// Returns whether it's a log.
+fn Tree.leave_out_if_log(edit self, path: Str, stat: io.Stat) -> Bool {
+  if not @open_logs.any(log => log.is_same_file(stat)) { return false }
+  @own_logs.add(path)
+  _ = @known.remove(path)
+  true
+}
+
+// Call this before `touched_by` for these events. A log that may have been closed or replaced is
+// looked at right away, so that no save is lost. A new one can wait, since it only holds up a
+// burst.
+pub fn Tree.follow_logs(edit self, events: [unix.Change]) {
+  may_have_gone = events.any(event => {
+    event.kind is :events_lost
+      or (event.kind is not :written and @own_logs.has(system.decode_file_name(event.name)))
+  })
+
+  if events.is_empty() or not (may_have_gone or Clock.monotonic() >= @next_log_search) { return }
+  @find_logs()
+  @next_log_search = Clock.monotonic() + log_search_interval
+  if @open_logs.is_empty() { return }
+  for path in Set.of(events.map(event => system.decode_file_name(event.name))) {
+    if @is_watched(path) and @look_at(path) is some(stat) { _ = @leave_out_if_log(path, stat) }
+  }
 }
 
 fn is_ignored(config: Config, name: [u8], is_folder: Bool) -> Bool {
@@ -180,9 +215,10 @@ pub fn Tree.has_come_and_gone(self, path: Str) -> Bool {
 }
 
 // Takes note of a file's state at the end of a burst that touched it. Returns false if it came and
-// went within the burst, as an editor's temporary file does.
+// went within the burst, as an editor's temporary file does, or has turned out to be a log.
 pub fn Tree.confirm(edit self, path: Str) -> Bool {
   stat = @look_at(path) else return @known.remove(path) is not none
+  if @leave_out_if_log(path, stat) { return false }
   _ = @known.put(path, Sighting { stat, at: Clock.now() })
   true
 }
