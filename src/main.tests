@@ -344,6 +344,60 @@ test "however a program keeps rewriting files, a save is held up for just the li
   })
 }
 
+// The ways in which a storm may change one of its files, src/N.c.
+table Gust        | needs_file: Bool {
+  create          | false
+  rewrite         | true
+  rename_new      | false
+  rename_over_old | true
+  remove          | true
+}
+
+fn Gust.make(self, index: Int) {
+  match self {
+    :create | :rewrite => save(["src/{index}.c"])
+    :remove => remove_file("src/{index}.c")
+    :rename_new | :rename_over_old => {
+      save(["src/{index}.tmp"])
+      io.Folder.open_to_edit("src").rename("{index}.tmp", "{index}.c")
+    }
+  }
+}
+
+// Changes 60 files, by each of the gusts in turn, and pauses for a second after the thirtieth.
+fn check_storm(rule: Str, gusts: [Gust], gap: Duration) {
+  with_rules(rule, "", () => {
+    io.make_folders("src")
+    for index in 0..60 {
+      if gusts[index % gusts.size].needs_file { save(["src/{index}.c"]) }
+    }
+
+    var session = started("--all-files")
+    for index in 0..60 {
+      gusts[index % gusts.size].make(index)
+      wait(if index == 29 { 1s } else { gap })
+    }
+
+    files = List.filled_by(60, index => "src/{index}.c").sorted().join(", ")
+    expect session.after(1m) == [
+      "waiting out a storm of changes",
+      "plan: restart a",
+      "a: stop ({files})",
+      "a: start ({files})",
+    ]
+  })
+}
+
+test "a slow removal of many files is one storm" { check_storm("restart = *.c", [:remove], 0s) }
+
+test "a slow copy through temporary names is one storm" {
+  check_storm("restart = src/", [:rename_new], 10ms)
+}
+
+test "a storm is one plan, however its files are changed" (gusts: [Gust; 3], is_slow: Bool) {
+  check_storm("restart = src/", gusts, if is_slow { 100ms } else { 0s })
+}
+
 test "a checkout that pauses is waited for" {
   with_project(() => {
     var session = started()

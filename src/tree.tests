@@ -195,6 +195,11 @@ fn check_changes(edits: [(Edit, Reaction)]) {
 
     if reaction is not :ends_burst and index < edits.size - 1 { continue }
 
+    // Only a file that was there neither before nor after may stop counting toward a storm.
+    for path in edited {
+      expect tree.has_come_and_gone(path) == not (before.has(path) or after.has(path))
+    }
+
     // A file that came and went is no change. If events were lost, one that's as it was needn't be.
     found = tree.changes(touched)
     expect found == edited.keys().sorted().filter(path => {
