@@ -56,7 +56,9 @@ class Project:
             for name in ["serve", "step"]:
                 (folder / name).symlink_to(self.top / "serve")
             (folder / "functions").write_text('start() { ./step && exec ./serve "$@"; }')
-        (self.top / "serve").write_text(serve)
+        # If this process wrote it, another thread's child could inherit the descriptor for a moment,
+        # and running it would then fail with "Text file busy".
+        subprocess.run(["sh", "-c", "cat > serve"], cwd=self.top, input=serve.encode(), check=True)
         (self.top / "serve").chmod(0o755)
 
     def events(self):
