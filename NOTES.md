@@ -1,5 +1,10 @@
 # Notes
 
+## Open question
+- Should every list of files be sorted? Files from different bursts have always been listed oldest
+  first, and a config without `needs` or `ready` has to print as it did. But the ticket that added them
+  has `gen, schema` where schema changed first. So only a program that has `needs` gets sorted lists.
+
 ## Rules that must always hold
 1. Each of my programs gets the strongest action that any of its pending changes requires, and no
    weaker one besides. A program that no change affects is left alone.
@@ -7,9 +12,11 @@
 3. Two copies of one program never run together.
 4. No edit of mine is lost: once things are quiet and the build passes, what runs has seen it. The
    exceptions are an edit through a symbolic link or another hard link, and a file that comes and goes
-   within one burst, even if a build has read it.
-5. Nothing is begun in the middle of a burst of edits or a storm. A storm is one plan, whether its
-   files are written, renamed into place or removed.
+   within one burst, even if a build has read it. Two waits are exceptions while they last, and keep the
+   edit pending: a start or a restart waits for the programs that it needs to be steady, and a reload
+   waits for its own program to be ready.
+5. Nothing but a try of a `ready` line is begun in the middle of a burst of edits or a storm. A storm is
+   one plan, whether its files are written, renamed into place or removed.
 6. Each action is printed with the files that caused it.
 7. When the runner ends, nothing that it started is left running.
 8. If my run line is one command, or several joined by `&&`, a reload reaches the program that the last
@@ -21,8 +28,17 @@
    in `/bin/sh`. The exception is an earlier `trap`, which doesn't outlive the shell, so its commands
    never run once the program has taken the shell's place.
 10. Once my edits have stopped, builds and restarts come to an end, unless a build writes a `rebuild`
-    path or a running program writes a watched file.
+    path or a running program writes a watched file. What a try writes counts as written by its program.
 11. A line that only says why an edit isn't being acted on changes no plan, and causes no action.
+12. A program is never started, or stopped for a restart, while one that it needs, directly or not,
+    isn't steady. Steady means ready, with no build or restart under way or due. Changes that are
+    pending behind a failed build aren't due.
+13. Only a try begun for the running copy can make that copy ready. A program has one try at a time.
+14. Waiting loses no change and adds no action. If builds and tries pass and programs stay up, every
+    wait ends. A program is never restarted or stopped because one that it needs has restarted or ended.
+15. When the runner is told to stop or fails, builds and tries are stopped at once. A program is told to
+    stop once all that need it have ended, and gets its whole `grace` from then.
+16. A config without `needs`, `ready` or `ready_timeout` acts and prints as it did before they existed.
 
 ## Other rules that a user would notice
 - A program that ends by itself stays down until one of its files changes, and is then started.
@@ -43,7 +59,16 @@
   fails.
 - A list of files stops at ten, with a count of the rest, unless `--all-files` is given.
 - A build's result waits for the quiet time, so that the files it wrote cause no second restart.
-- Different programs build and restart at the same time, in no particular order.
+- Different programs build at the same time. Those that don't need each other restart at the same time
+  too, in no particular order.
+- A build ends a program's wait for its needs. If it still has to wait once it's built, or once its old
+  copy has stopped, that's a new wait, with a new `waiting for` line.
+- `reload waits until it's ready` is printed again after each burst that changes the program's files.
+  If the copy ends while a reload waits, it's started for those files.
+- A copy has only ended once all that it started has. So one that crashes still counts as ready while
+  what it left behind has its `grace`.
+- The first try begins right after the start. A try gets no `grace`, nor does what it leaves running.
+- `still not ready` shows the last line that isn't blank, from the last 64 KB of a try's output and errors.
 - A burst holds up every program, but only files that have a rule count toward it.
 - A storm has no longest length, so a steady stream of new files holds up every program while it lasts.
 - A burst's 10 s count from its first change, so a build's result that waits alone prints nothing. If
@@ -67,7 +92,9 @@
 - The config is read once, and nothing is said if it's edited. Its paths and commands are relative to
   the current folder.
 - An output line of over 64 KB may be shown in pieces.
-- A reader of the output that stalls holds up every action, except stopping at the end. Output that
-  it hasn't taken 2 s after that is dropped.
-- A second Ctrl-C, Ctrl-\ or SIGKILL ends the runner at once. Its programs still get their `grace`.
+- A reader of the output that stalls holds up every action and try, except stopping at the end. Output
+  that it hasn't taken 2 s after that is dropped.
+- A second Ctrl-C, Ctrl-\ or SIGKILL ends the runner at once. Its programs still get their `grace`,
+  in no order.
+- A program that's already stopping for a restart when everything is stopped gets no new `grace`.
 - If the folder is removed or the output is closed, the runner stops everything and exits with 1.
