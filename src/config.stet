@@ -1,4 +1,5 @@
 // Reads the file that lists the programs and their rules.
+import graph
 import time
 import unix { SignalKind }
 import ./burst { Timing }
@@ -17,6 +18,11 @@ pub data Program {
   rebuild_on: Patterns = Patterns(),
   reload_signal: SignalKind = :hup,
   grace: Duration = 5s,  // between SIGTERM and SIGKILL
+  named_needs: List<Text> = [],
+  // The positions of all the programs that it needs, directly or not, nearest first.
+  needs: List<Size> = [],
+  ready: Text? = none,
+  ready_timeout: Duration? = none,
 }
 
 pub data Invalid { line_number: Int?, problem: Text }
@@ -52,6 +58,7 @@ pub fn parse(text: Str) -> Config {
   }
 
   if config.what_is_missing() is some(problem) { fail Invalid { line_number: none, problem } }
+  config.resolve_needs()
   config
 }
 
@@ -69,7 +76,7 @@ fn Config.read_line(edit self, line: Str, edit keys_seen: Set<Text>) {
   key = before.trim()
   value = after.trim()
   if value.is_empty() { fail BadLine { problem: "{key} has no value" } }
-  is_list = key is "ignore" | "reload" | "restart" | "rebuild"
+  is_list = key is "ignore" | "reload" | "restart" | "rebuild" | "needs"
   if not keys_seen.add(key) and not is_list { fail BadLine { problem: "{key} is set twice" } }
   if edit @programs.last() is some(program) { program.set(key, value) } else { @set(key, value) }
 }
@@ -105,6 +112,12 @@ fn Program.set(edit self, key: Str, value: Str) {
     "rebuild" => add_patterns(edit @rebuild_on, value)
     "signal" => @reload_signal = parse_signal(value)
     "grace" => @grace = parse_duration(value)
+    "needs" => for name in value.words() { @named_needs.push(name) }
+    "ready" => @ready = value
+    "ready_timeout" => {
+      @ready_timeout = parse_duration(value)
+      if @ready_timeout == 0s { fail BadLine { problem: "ready_timeout can't be zero" } }
+    }
     else => fail BadLine { problem: "{key} isn't a setting of a program" }
   }
 }
@@ -116,9 +129,38 @@ fn Config.what_is_missing(self) -> Text? {
     if program.build is none and not program.rebuild_on.is_empty() {
       return "{program.name} has rebuild patterns but no build command"
     }
+
+    if program.ready is none and program.ready_timeout is not none {
+      return "{program.name} has a ready_timeout but no ready command"
+    }
   }
 
   none
+}
+
+// Works out each program's `needs` from the names that were given.
+fn Config.resolve_needs(edit self) {
+  var direct = List<List<Size>>(), edges = List<(Text, Text)>()
+  for program in @programs {
+    direct.push(program.named_needs.map(name => @find_need(program, name)))
+    for name in program.named_needs { edges.push((program.name, name)) }
+  }
+
+  if graph.dependency_order(@programs.map(program => copy program.name), edges) is :cycle(names) {
+    problem = "the needs go in a circle: {names.join(" needs ")} needs {names[0]}"
+    fail Invalid { line_number: none, problem }
+  }
+
+  for index, edit program in @programs {
+    program.needs = graph.reachable(direct[index], need => direct[need]).keys()
+  }
+}
+
+fn Config.find_need(self, program: Program, name: Str) -> Size {
+  @programs.find_where(other => other.name == name) else fail Invalid {
+    line_number: none,
+    problem: "{program.name} needs {name}, but there's no such program",
+  }
 }
 
 fn add_patterns(edit patterns: Patterns, value: Str, selects: Bool = true) {

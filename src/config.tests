@@ -75,6 +75,54 @@ expect refusal("[a]\nsignal = KILL") == "2: KILL isn't a signal to reload by, su
 expect refusal("[a]\nsignal = RT7") == "2: RT7 isn't a signal to reload by, such as HUP or USR1"
 expect refusal("[a]\ngrace = -1s") == "2: -1s isn't a length of time, such as 200ms or 5s"
 
+expect refusal("[a]\nrun = a\nready = true\nready_timeout = 0s") == "4: ready_timeout can't be zero"
+expect refusal("[a]\nrun = a\nready_timeout = 1s") == "a has a ready_timeout but no ready command"
+expect refusal("[a]\nrun = a\nready_timeout = 1s\nready = true") == "accepted"
+expect refusal("[a]\nready = a\nready = b") == "3: ready is set twice"
+
+// Programs named a, b, c and so on, each with one of these lines.
+fn programs_with(lines: [Str]) -> Text {
+  var text = ""
+  for index, line in lines { text.add("[{"abcd"[index..=index]}]\nrun = a\n{line}\n") }
+  text
+}
+
+expect refusal(programs_with(["needs = dbb"])) == "a needs dbb, but there's no such program"
+expect refusal(programs_with(["needs = a"])) == "the needs go in a circle: a needs a"
+
+expect refusal(programs_with(["needs = b", "needs = c", "needs = a"]))
+  == "the needs go in a circle: a needs b needs c needs a"
+
+expect refusal(programs_with(["needs = b", "needs = c", "needs = b"]))
+  == "the needs go in a circle: b needs c needs b"
+
+test "a program needs whatever its needs do, and just a circle is refused" (pairs: [(u8, u8)?; 5]) {
+  var lines: List<Text> = ["", "", "", ""], reaches = [[false; 4]; 4]
+  for pair in pairs {
+    (from, to) = pair else continue
+    lines[from % 4].add("needs = {Char('a' + to % 4)}\n")
+    reaches[from % 4][to % 4] = true
+  }
+
+  for through in 0..4 {
+    for from in 0..4 {
+      for to in 0..4 {
+        if reaches[from][through] and reaches[through][to] { reaches[from][to] = true }
+      }
+    }
+  }
+
+  text = programs_with(lines.map(line => line[..]))
+  positions: List<Size> = [0, 1, 2, 3]
+  if positions.any(index => reaches[index][index]) {
+    expect refusal(text).starts_with("the needs go in a circle")
+  } else {
+    for from, program in parse(text).programs {
+      expect program.needs.sorted() == positions.filter(to => reaches[from][to])
+    }
+  }
+}
+
 test "a damaged file is refused, or else gives programs that can be run" (at: u16, patch: Text) {
   cut = Int(at) % sample.size
   config = parse("{sample[..cut]}{patch}{sample[cut + 1..]}") catch _ { return }
