@@ -3,12 +3,11 @@ import exec { Script }
 import file_details
 import io
 import sim
-import server/scenarios {
-  CommandResult, HostProcess, remove_file, run_command, start_command, wait, write_file,
-}
+import server/scenarios { CommandResult, remove_file, run_command, start_command, wait, write_file }
 import system
 import unix { SignalKind }
 import ./referee { App, Behavior, Referee, Saved, three_programs }
+import ./sessions { Session, save, server, set_command, started, stubborn_server }
 
 const two_programs = """
   [api]
@@ -22,11 +21,6 @@ const two_programs = """
   run = ./web
   restart = .env web/
   """
-
-const server = Script { steps: [:sleep(1000h)] }
-
-// It survives a reload, and takes its whole grace period to stop.
-const stubborn_server = Script { ..server, ignores_signals: true }
 
 with scenarios
 
@@ -45,30 +39,6 @@ fn with_project(scene: fn()) {
     set_command("exec ./web", server)
     scene()
   })
-}
-
-fn set_command(line: Text, script: Script) { Exec.register("/bin/sh", script, [line]) }
-
-type Session { process: HostProcess, bytes_read: Size = 0 }
-
-// Lets time pass, and returns what was printed since the last call, without the runner's own label.
-fn Session.after(edit self, time: Duration) -> List<Text> {
-  wait(time)
-  output = @process.stdout()
-  lines = output[@bytes_read..].lines().map(line => copy without_own_label(line))
-  @bytes_read = output.size
-  lines
-}
-
-fn without_own_label(line: Str) -> Str {
-  if line.starts_with("nudge ") and line.cut_text("| ") is (_, some(text)) { text } else { line }
-}
-
-// Returns once both programs are running.
-fn started(arguments: Str = "") -> Session {
-  var session = Session { process: start_command(arguments) }
-  _ = session.after(10s)
-  session
 }
 
 test "programs are built and started, and their output is labeled" {
@@ -95,10 +65,6 @@ test "a program whose first build fails isn't started" {
     expect session.after(1m).last()
       == "api: build failed (exit code 2); not running, and its changes stay pending"
   })
-}
-
-fn save(paths: [Text]) {
-  for path in paths { write_file(path, "edited") }
 }
 
 const api_killed = "api: killed, since it was still running 5s after SIGTERM"
