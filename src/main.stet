@@ -35,7 +35,7 @@ fn run_until_signal(settings: Config, max_files_shown: Size) -> u8 {
   exit_code
 }
 
-fn main() -> u8 {
+pub fn main() -> u8 {
   options = cli.read<Options>("nudge") catch e { return cli.report(e) }
   path = options.config?.path() else "nudge.conf"
   text = io.read_text(path) catch e { return report(2, e.unquoted()) }

@@ -3,9 +3,9 @@ import exec { Script }
 import file_details
 import io
 import sim
-import server/scenarios { CommandResult, remove_file, run_command, start_command, wait, write_file }
 import system
 import unix { SignalKind }
+import server/scenarios { CommandResult, remove_file, run_command, start_command, wait, write_file }
 import ./referee { App, Behavior, Referee, Saved, three_programs }
 import ./sessions { Session, save, server, set_command, started, stubborn_server }
 

@@ -14,7 +14,13 @@ pub type Cause = startup | file(Text)
 // Changes that the program hasn't seen yet, each with the action that it still requires.
 pub type Changes = Map<Cause, Action>
 
-pub type Process = down | up | stopping
+pub type Process = down | unready | ready | stopping
+
+// A try of the program's `ready` line.
+pub type Try =
+  | idle
+  | running
+  | outdated  // It's running, but its copy has been told to stop or has ended.
 
 pub type Build =
   | idle
@@ -28,16 +34,22 @@ pub type BuildOutcome = built | failed | superseded
 // A restart is a stop and then a start, and a rebuild is a build and then a restart.
 pub type Step = reload | stop | start | build | stop_build
 
+// Why a step that's due can't be taken yet.
+pub type Wait = | until_ready
+
 // A step for the caller to carry out, with the changes that were pending when it was chosen.
 pub data Order { step: Step, changes: Changes }
 
 pub type Plan {
+  pub readonly has_ready_line: Bool,
   pub readonly pending: Changes = Map(),
   pub readonly process: Process = :down,
   pub readonly build: Build = :idle,
+  pub readonly ready_try: Try = :idle,
 }
   // Changes stay pending for as long as their build is under way or has failed.
   claim @build is :idle or calls_for(@pending, :rebuild)
+  claim if @ready_try is :running { @process is :unready }
 
 spec fn calls_for(changes: Changes, action: Action) -> Bool {
   any _, required in changes { required == action }
@@ -56,8 +68,8 @@ pub fn strongest(changes: Changes) -> Action? {
 }
 
 // A program is first built, if it has a build, and then started.
-pub fn Plan.new(has_build: Bool) -> Plan {
-  var plan = Plan {}
+pub fn Plan.new(has_build: Bool, has_ready_line: Bool = false) -> Plan {
+  var plan = Plan { has_ready_line }
   plan.add(:startup, if has_build { :rebuild } else { :restart })
   plan
 }
@@ -88,6 +100,9 @@ pub fn Plan.add(edit self, cause: Cause, action: Action, may_retry: Bool = true)
 // A build is under way until its end has been reported.
 pub fn Plan.is_building(self) -> Bool { @build is :running | :outdated | :stopping }
 
+// Whether there's a copy that hasn't been told to stop.
+pub fn Plan.is_up(self) -> Bool { @process is :unready | :ready }
+
 // The first row that matches wins, and none means that there's nothing to do but wait.
 table next_step(build: Build, action: Action, process: Process) -> Step? {
   :outdated                        | _        | _         => :stop_build
@@ -95,20 +110,29 @@ table next_step(build: Build, action: Action, process: Process) -> Step? {
   :idle                            | :rebuild | _         => :build
   :idle                            | _        | :stopping => none
   :idle                            | _        | :down     => :start
-  :idle                            | :restart | :up       => :stop
-  :idle                            | :reload  | :up       => :reload
+  :idle                            | :restart | _         => :stop
+  :idle                            | :reload  | _         => :reload
 }
+
+table wait_before(step: Step, process: Process) -> Wait? {
+  :reload | :unready => :until_ready
+  _       | _        => none
+}
+
+fn Plan.due_step(self) -> Step? { next_step(@build, try strongest(@pending), @process) }
+
+pub fn Plan.wait(self) -> Wait? { wait_before(try @due_step(), @process) }
 
 // Returns the next step, and takes it as begun. Call it until it returns none.
 pub fn Plan.advance(edit self) -> Order? {
   // The strongest action is taken, and no weaker or stronger one.
   claim is_step(result, :build) == (old @build is :idle and calls_for(old @pending, :rebuild))
   claim is_step(result, :stop)
-    == (old @process is :up
+    == (old @is_up()
       and calls_for(old @pending, :restart)
       and not calls_for(old @pending, :rebuild))
   claim is_step(result, :reload)
-    == (old @process is :up
+    == (old @process is :ready
       and calls_for(old @pending, :reload)
       and not calls_for(old @pending, :restart)
       and not calls_for(old @pending, :rebuild))
@@ -120,7 +144,7 @@ pub fn Plan.advance(edit self) -> Order? {
       and not calls_for(old @pending, :rebuild))
   claim @process
     == if is_step(result, :start) {
-      Process.up
+      if @has_ready_line { Process.unready } else { Process.ready }
     } else if is_step(result, :stop) {
       Process.stopping
     } else {
@@ -138,6 +162,9 @@ pub fn Plan.advance(edit self) -> Order? {
       old @build
     }
 
+  // A try counts for nothing once its copy has been told to stop.
+  claim @ready_try == if is_step(result, :stop) { outdate(old @ready_try) } else { old @ready_try }
+
   // A change stays pending until a start or a reload delivers it.
   claim if is_step(result, :start) or is_step(result, :reload) {
     @pending.is_empty()
@@ -147,15 +174,19 @@ pub fn Plan.advance(edit self) -> Order? {
 
   claim if result is some(order) { identical(order.changes, old @pending) }
 
-  step = try next_step(@build, try strongest(@pending), @process)
+  step = try @due_step()
+  if wait_before(step, @process) is not none { return none }
   order = Order { step, changes: @pending }
   match step {
     :build => @build = :running
     :stop_build => @build = :stopping
-    :stop => @process = :stopping
+    :stop => {
+      @process = :stopping
+      @ready_try = outdate(@ready_try)
+    }
     :reload => @pending.clear()
     :start => {
-      @process = :up
+      @process = if @has_ready_line { :unready } else { :ready }
       @pending.clear()
     }
   }
@@ -167,9 +198,36 @@ spec fn is_step(order: Order?, step: Step) -> Bool { order is some(given) and gi
 
 // The program has ended, along with all that it started, whether or not it was asked to.
 pub fn Plan.process_ended(edit self) {
-  claim identical(self, Plan { ..old self, process: :down })
+  claim identical(self, Plan { ..old self, process: :down, ready_try: outdate(old @ready_try) })
 
   @process = :down
+  @ready_try = outdate(@ready_try)
+}
+
+fn outdate(ready_try: Try) -> Try {
+  if ready_try is :idle { :idle } else { :outdated }
+}
+
+// Even an outdated try has to end before the next is begun.
+pub fn Plan.wants_try(self) -> Bool { @process is :unready and @ready_try is :idle }
+
+pub fn Plan.begin_try(edit self) {
+  require @wants_try()
+  claim identical(self, Plan { ..old self, ready_try: :running })
+
+  @ready_try = :running
+}
+
+// Returns whether the try counted.
+pub fn Plan.try_ended(edit self, passed: Bool) -> Bool {
+  claim result == (old @ready_try is :running)
+  claim @process == if result and passed { Process.ready } else { old @process }
+  claim identical(self, Plan { ..old self, process: @process, ready_try: :idle })
+
+  counts = @ready_try is :running
+  @ready_try = :idle
+  if counts and passed { @process = :ready }
+  counts
 }
 
 pub fn Plan.build_ended(edit self, succeeded: Bool) -> BuildOutcome {

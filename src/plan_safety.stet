@@ -116,11 +116,11 @@ spec fn most_steps_left(plan: Plan) -> Int {
   if plan.build is :outdated { return 4 }
   if plan.build is :running { return 2 }
   if plan.pending.any((_, required) => required is :rebuild) { return 3 }
-  if plan.process is :up { 2 } else { 1 }
+  if plan.is_up() { 2 } else { 1 }
 }
 
-// It doesn't come to rest too soon: a change only waits for a process to end, or for a failed
-// build.
+// It doesn't come to rest too soon: a change only waits for a process to end, for a failed
+// build, or as a reload for its program to be ready.
 pub fn never_stalls(take plan: Plan) -> Bool {
   claim result
 
@@ -128,6 +128,7 @@ pub fn never_stalls(take plan: Plan) -> Bool {
     or plan.pending.is_empty()
     or plan.build is :running | :stopping | :failed
     or plan.process is :stopping
+    or (plan.process is :unready and plan.pending.all((_, required) => required is :reload))
 }
 
 // Returns what the plan ordered, if anything.

@@ -51,13 +51,13 @@ fn Runner.supervise(edit self) {
   proved require @burst is none
 
   // No step is taken from a burst's first change until it has been handed over, which is only once
-  // its time is up.
+  // its time is up. Tries are begun and killed at any time.
   claim before Supervisor.advance(_) { is_handed_over() }
   claim before Supervisor.add_changes(_, _) { last Runner.is_burst_over(_) returned true }
   claim never uses Supervisor.carry_out except [Supervisor.advance]
-  claim never uses exec.start except [Supervisor.carry_out]
+  claim never uses exec.start except [Supervisor.carry_out, Supervisor.keep_trying]
   claim never uses Supervisor.send_reload except [Supervisor.carry_out]
-  claim never uses children.Children.stop except [Supervisor.carry_out]
+  claim never uses children.Children.stop except [Supervisor.carry_out, Supervisor.kill_try]
 
   @supervisor.say("watching {@tree.file_count().with_noun("file", "files")}")
   if not @tree.links.is_empty() {
@@ -70,6 +70,7 @@ fn Runner.supervise(edit self) {
     invariant if @burst is none { is_handed_over() }
 
     if @burst is none { @supervisor.advance() }
+    @supervisor.keep_trying()
     @supervisor.print()
     @handle(@wait())
 
@@ -87,14 +88,22 @@ spec fn is_handed_over() -> Bool {
   after Burst.add(_, _, _) returned _ { Supervisor.add_changes called }
 }
 
-// Waits for a file, a process, or the burst's next reminder or end.
+// Waits for a file, a process, the next try, or the burst's next reminder or end.
 fn Runner.wait(edit self) -> List<unix.Change> {
-  time_left = if @burst is some(burst) { burst.wakes_at() - Clock.monotonic() } else { forever }
+  time_left = time_until(@burst?.wakes_at())
   tasks.cancel_when_with(
     edit @supervisor,
     () => tasks.limit_waits(time_left, () => @tree.wait()),
-    (edit supervisor) => supervisor.wait(),
+    // This limit isn't on the files' side, where tries that are always due would leave them unread.
+    (edit supervisor) => tasks.limit_waits(
+      time_until(supervisor.wakes_at()),
+      () => supervisor.wait(),
+    ),
   )
+}
+
+fn time_until(time: MonotonicTime?) -> Duration {
+  if time is some(then) { then - Clock.monotonic() } else { forever }
 }
 
 // Reads the events that are queued. It may only seem quiet because the loop was held up, as by a

@@ -5,9 +5,10 @@ import io
 import net
 import tasks
 import ./config { Program }
-import ./plan { Action, Cause, Order, Plan, strongest }
+import ./plan { Action, Cause, Order, Plan, Wait, strongest }
 import ./shell_line
 import ./transcript { Transcript }
+import ./tries { Tries }
 import ./wording
 
 const own_label = "nudge"
@@ -15,7 +16,7 @@ const own_label = "nudge"
 // How long the reader gets for the last of the output, once everything has stopped.
 const last_print_time = 2s
 
-type Role = run | build
+type Role = run | build | ready
 
 // A program has at most one process in each role.
 type Job { program: Size, role: Role }
@@ -29,6 +30,8 @@ type Supervised {
   link: Size = 0,
   // The files that have changed since the build that's under way began.
   changed_during_build: Set<Text> = Set(),
+  tries: Tries = Tries(MonotonicTime.distant_past()),  // those of its latest copy
+  explained_wait: Wait? = none,  // what it has been said to wait for, since its last change
 }
 
 type Reload { causes: List<Cause>, sent_at: MonotonicTime }
@@ -59,7 +62,7 @@ pub fn Supervisor.new(programs: [Program], max_files_shown: Size, lock: io.Lock)
   Supervisor {
     programs: programs.map(program => Supervised {
       program,
-      plan: Plan(program.build is not none),
+      plan: Plan(program.build is not none, program.ready is not none),
     }),
     children: Children<Job>.new(max_queued_bytes: 0),  // They get no input.
     transcript: Transcript(width),
@@ -128,6 +131,7 @@ fn Supervised.add_changes(edit self, paths: [Text], link: Size, may_retry: Bool)
     if action is :rebuild { @link = 0 } else if @plan.build is :failed { @link = link }
     if @plan.is_building() { @changed_during_build.add(path) }
     @plan.add(:file(path), action, may_retry)
+    @explained_wait = none
     is_affected = true
   }
 
@@ -166,7 +170,49 @@ pub fn Supervisor.advance(edit self) {
   for (index, status) in replace(edit @ended_builds, []) { @conclude_build(index, status) }
   for index in 0..@programs.size {
     while @programs[index].plan.advance() is some(order) { @carry_out(index, order) }
+    @explain_wait(index)
   }
+}
+
+fn Supervisor.explain_wait(edit self, index: Size) {
+  edit supervised = @programs[index]
+  wait = supervised.plan.wait()
+  if replace(edit supervised.explained_wait, wait) == wait or wait is none { return }
+  files = wording.reasons(supervised.plan.pending, @max_files_shown)
+  @say_of(index, "reload waits until it's ready ({files})")
+}
+
+// Begins the tries that are due.
+pub fn Supervisor.keep_trying(edit self) {
+  claim before Supervisor.start(_, job) { job.role is :ready }
+
+  for index in 0..@programs.size {
+    if @programs[index].next_try_at() is some(time) and time <= Clock.monotonic() {
+      @programs[index].plan.begin_try()
+      @start(Job { program: index, role: :ready })
+    }
+  }
+}
+
+fn Supervised.next_try_at(self) -> MonotonicTime? {
+  if @plan.wants_try() { @tries.next_at } else { none }
+}
+
+// When `keep_trying` next has something to do, if no process ends until then.
+pub fn Supervisor.wakes_at(self) -> MonotonicTime? {
+  @programs.filter_map(supervised => supervised.next_try_at()).min()
+}
+
+fn Supervisor.try_ended(edit self, index: Size, status: exec.ExitStatus) {
+  passed = status is :exited(0)
+  if not @programs[index].plan.try_ended(passed) { return }
+  if passed { @say_of(index, "ready") } else { @programs[index].tries.failed(Clock.monotonic()) }
+}
+
+fn Supervisor.kill_try(edit self, index: Size) {
+  claim before Children<Job>.stop(_, job) { job.role is :ready }
+
+  @children.stop(Job { program: index, role: :ready })
 }
 
 fn Supervisor.conclude_build(edit self, index: Size, status: exec.ExitStatus) {
@@ -175,7 +221,7 @@ fn Supervisor.conclude_build(edit self, index: Size, status: exec.ExitStatus) {
     :built => @say_of(index, "built")
     :superseded => {}
     :failed => {
-      state = if @programs[index].plan.process is :up { "left running" } else { "not running" }
+      state = if @programs[index].plan.is_up() { "left running" } else { "not running" }
       @say_of(
         index,
         "build failed ({wording.ending(status)}); {state}, and its changes stay pending",
@@ -194,8 +240,14 @@ fn Supervisor.carry_out(edit self, index: Size, order: Order) {
   match order.step {
     :build => @start(Job { program: index, role: :build })
     :stop_build => @children.stop(Job { program: index, role: :build })
-    :start => @start(Job { program: index, role: :run })
-    :stop => @children.stop(Job { program: index, role: :run })
+    :start => {
+      @start(Job { program: index, role: :run })
+      @programs[index].tries = Tries(Clock.monotonic())
+    }
+    :stop => {
+      @kill_try(index)
+      @children.stop(Job { program: index, role: :run })
+    }
     :reload => @send_reload(index, order.changes.keys())
   }
 }
@@ -208,6 +260,12 @@ fn Supervisor.start(edit self, job: Job) {
   line = match job.role {
     :run => shell_line.with_exec(program.run)
     :build => program.build else panic("the config has a build wherever it has rebuild patterns")
+    :ready => program.ready else panic("a program with no ready line is never unready")
+  }
+
+  (timeout, grace) = match job.role {
+    :run | :build => (forever, program.grace)
+    :ready => (program.ready_timeout else tries.usual_timeout, 0s)
   }
 
   options = exec.Start {
@@ -217,14 +275,14 @@ fn Supervisor.start(edit self, job: Job) {
     input_permit: exec.any_input(),  // The lock counts as input.
     // A tree only counts as ended once all its descendants have, even those that left its group.
     group: :tree(0s),
-    ends_group: :after(program.grace),
+    ends_group: :after(grace),
     parent_death_signal: :term,
   }
 
   // With any shorter `after_kill`, a process that's stuck in the kernel would be reported as ended.
   // Once a tree has ended, only a process that isn't ours can still hold its output open.
-  stop = exec.StopOptions { grace: program.grace, after_kill: forever, read_after: 200ms }
-  _ = @children.add(job, exec.start(exec.any_shell("/bin/sh", line), options), stop: stop)
+  stop = exec.StopOptions { grace, after_kill: forever, read_after: 200ms }
+  _ = @children.add(job, exec.start(exec.any_shell("/bin/sh", line), options), timeout, stop)
 }
 
 // Only the main process is signaled, since its workers may not expect it.
@@ -249,13 +307,16 @@ pub fn Supervisor.collect(edit self) -> Bool {
   builds_before = @ended_builds.size
   while @children.next() is some(event) {
     match event {
-      :output(job, chunk) | :error(job, chunk) => @transcript.add_chunk(@label_of(job), chunk)
+      :output(job, chunk) | :error(job, chunk) => if job.role is not :ready {
+        @transcript.add_chunk(@label_of(job), chunk)
+      }
       :writable(_) => {}
       :exited(job, result) => {
-        @transcript.finish(@label_of(job))
+        if job.role is not :ready { @transcript.finish(@label_of(job)) }
         match job.role {
           :build => @ended_builds.push((job.program, result.status))
           :run => @program_ended(job.program, result)
+          :ready => @try_ended(job.program, result.status)
         }
       }
     }
@@ -268,6 +329,7 @@ fn Supervisor.label_of(self, job: Job) -> Text { label(@programs[job.program].pr
 
 fn Supervisor.program_ended(edit self, index: Size, result: exec.RunResult) {
   @programs[index].plan.process_ended()
+  @kill_try(index)
   if result.status is not :canceled {
     @say_of(index, "ended ({wording.ending(result.status)})")
   } else if result.stop_result is some(:killed(9)) {

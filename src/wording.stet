@@ -2,7 +2,7 @@
 import exec
 import printf
 import unix { SignalKind }
-import ./plan { Action, Cause, Order, Plan, strongest }
+import ./plan { Action, Cause, Changes, Order, Plan, strongest }
 
 // Says what a plan with pending changes now comes to. `before` is what it came to until this burst.
 pub fn intent(name: Str, plan: Plan, before: Action?) -> Text {
@@ -18,17 +18,19 @@ pub fn intent(name: Str, plan: Plan, before: Action?) -> Text {
   }
 }
 
-// Names the step and the files that caused it, and then the lighter changes that it takes care of.
-// Each list is cut short after `max_files`.
 pub fn order(order: Order, max_files: Size) -> Text {
-  action = strongest(order.changes)
-  causes =
-    order.changes.filter_map((cause, required) => if required == action { cause } else { none })
-  covered =
-    order.changes.filter_map((cause, required) => if required != action { cause } else { none })
   verb = if order.step is :stop_build { "stop the outdated build" } else { order.step.name }
+  "{verb} ({reasons(order.changes, max_files)})"
+}
+
+// Names the files that call for an action, and then the lighter changes that it takes care of.
+// Each list is cut short after `max_files`.
+pub fn reasons(changes: Changes, max_files: Size) -> Text {
+  action = strongest(changes)
+  causes = changes.filter_map((cause, required) => if required == action { cause } else { none })
+  covered = changes.filter_map((cause, required) => if required != action { cause } else { none })
   also = if covered.is_empty() { "" } else { "; also covers {list(covered, max_files)}" }
-  "{verb} ({list(causes, max_files)}{also})"
+  "{list(causes, max_files)}{also}"
 }
 
 pub fn files(paths: [Text], max_files: Size) -> Text {
