@@ -182,31 +182,41 @@ fn Supervisor.explain_wait(edit self, index: Size) {
   @say_of(index, "reload waits until it's ready ({files})")
 }
 
-// Begins the tries that are due.
+// Begins the tries that are due, and says which copies have long been unready.
 pub fn Supervisor.keep_trying(edit self) {
   claim before Supervisor.start(_, job) { job.role is :ready }
 
   for index in 0..@programs.size {
-    if @programs[index].next_try_at() is some(time) and time <= Clock.monotonic() {
+    if @programs[index].plan.wants_try() and @programs[index].tries.next_at <= Clock.monotonic() {
       @programs[index].plan.begin_try()
       @start(Job { program: index, role: :ready })
+    }
+
+    edit supervised = @programs[index]
+    if supervised.plan.process is :unready and supervised.tries.take_reminder(Clock.monotonic()) {
+      @say_of(index, wording.still_not_ready(supervised.tries.last_failure))
     }
   }
 }
 
-fn Supervised.next_try_at(self) -> MonotonicTime? {
-  if @plan.wants_try() { @tries.next_at } else { none }
-}
-
 // When `keep_trying` next has something to do, if no process ends until then.
 pub fn Supervisor.wakes_at(self) -> MonotonicTime? {
-  @programs.filter_map(supervised => supervised.next_try_at()).min()
+  @programs.filter_map(supervised => supervised.wakes_at()).min()
+}
+
+fn Supervised.wakes_at(self) -> MonotonicTime? {
+  if @plan.process is not :unready { return none }
+  if @plan.wants_try() { min(@tries.next_at, @tries.reminder_at) } else { @tries.reminder_at }
 }
 
 fn Supervisor.try_ended(edit self, index: Size, status: exec.ExitStatus) {
   passed = status is :exited(0)
   if not @programs[index].plan.try_ended(passed) { return }
-  if passed { @say_of(index, "ready") } else { @programs[index].tries.failed(Clock.monotonic()) }
+  if passed {
+    @say_of(index, "ready")
+  } else {
+    @programs[index].tries.failed(status, Clock.monotonic())
+  }
 }
 
 fn Supervisor.kill_try(edit self, index: Size) {
@@ -307,9 +317,7 @@ pub fn Supervisor.collect(edit self) -> Bool {
   builds_before = @ended_builds.size
   while @children.next() is some(event) {
     match event {
-      :output(job, chunk) | :error(job, chunk) => if job.role is not :ready {
-        @transcript.add_chunk(@label_of(job), chunk)
-      }
+      :output(job, chunk) | :error(job, chunk) => @take_output(job, chunk)
       :writable(_) => {}
       :exited(job, result) => {
         if job.role is not :ready { @transcript.finish(@label_of(job)) }
@@ -323,6 +331,12 @@ pub fn Supervisor.collect(edit self) -> Bool {
   }
 
   @ended_builds.size > builds_before
+}
+
+fn Supervisor.take_output(edit self, job: Job, chunk: [u8]) {
+  if job.role is not :ready { return @transcript.add_chunk(@label_of(job), chunk) }
+  edit supervised = @programs[job.program]
+  if supervised.plan.ready_try is :running { supervised.tries.add_output(chunk) }
 }
 
 fn Supervisor.label_of(self, job: Job) -> Text { label(@programs[job.program].program, job.role) }

@@ -129,3 +129,35 @@ test "a copy that ends while a reload waits is started for those files" {
     expect times_run("check a") == 2
   })
 }
+
+test "a copy that isn't ready says why, each 10 s from its start" {
+  (check, timeout, cause) = each(
+    (Script { steps: [:stdout("a\nno socket\n")], code: 3 }, 5s, " (exit code 3: no socket)"),
+    (Script { steps: [:stderr("\u{1b}c")], code: 1 }, 5s, " (exit code 1: \u{fffd}c)"),
+    (Script { code: 1 }, 5s, " (exit code 1)"),
+    (server, 1s, " (timed out)"),
+    (Script { steps: [:stdout("dialing"), :sleep(1h)] }, 1s, " (timed out: dialing)"),
+    (Script { steps: [:stdout("dialing"), :sleep(1h)] }, 1m, ""),
+  )
+  with_config("{one_program}\nready_timeout = {timeout}", () => {
+    set_command("check a", check)
+    var session = starting()
+    expect session.after(1ms) == ["watching 0 files", "a: start (first run)"]
+    for _ in 0..2 {
+      expect session.after(9998ms) == []
+      expect session.after(2ms) == ["a: still not ready{cause}"]
+    }
+  })
+}
+
+test "a new copy has its own 10 s, and isn't blamed for the last one's tries" {
+  with_config("{one_program}\nready_timeout = 1m", () => {
+    set_command("check a", Script { steps: [:stdout("old"), :sleep(3s)], code: 1 })
+    var session = starting()
+    _ = session.after(5s)
+    set_command("check a", ends_after(15s, 2))
+    save([".env"])
+    expect session.after(10s).last() == "a: start (.env)"
+    expect session.after(11s) == ["a: still not ready", "a: still not ready (exit code 2)"]
+  })
+}

@@ -3,6 +3,7 @@ import exec
 import printf
 import unix { SignalKind }
 import ./plan { Action, Cause, Changes, Order, Plan, strongest }
+import ./tries
 
 // Says what a plan with pending changes now comes to. `before` is what it came to until this burst.
 pub fn intent(name: Str, plan: Plan, before: Action?) -> Text {
@@ -47,6 +48,17 @@ fn list(causes: [Cause], max_files: Size) -> Text {
   if causes.size > max_files { "{shown} and {causes.size - max_files} more" } else { shown }
 }
 
+pub fn still_not_ready(last_failure: tries.Failure?) -> Text {
+  failure = last_failure else return "still not ready"
+  output = if failure.last_line is some(line) {
+    ": {printf.replace_control_chars(line)}"
+  } else {
+    ""
+  }
+
+  "still not ready ({ending(failure.status)}{output})"
+}
+
 pub fn ending(status: exec.ExitStatus) -> Text {
   match status {
     :exited(code) => "exit code {code}"
@@ -58,6 +70,7 @@ pub fn ending(status: exec.ExitStatus) -> Text {
     :failed(reason) => "couldn't start /bin/sh: {reason}"
     :not_runnable => "couldn't start /bin/sh"
     :needs_terminal => "it tried to use the terminal"
-    :canceled | :timed_out | :too_large => "stopped"
+    :timed_out => "timed out"
+    :canceled | :too_large => "stopped"
   }
 }
