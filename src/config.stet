@@ -44,6 +44,11 @@ pub fn Program.action_for(self, path: Str) -> Action? {
   if @reload_on.has(path) { :reload } else { none }
 }
 
+// The programs' positions, each after all that it needs, since it has more needs than any of them.
+pub fn start_order(programs: [Program]) -> List<Size> {
+  List.filled_by(programs.size, index => Size(index)).sorted_by(index => programs[index].needs.size)
+}
+
 pub fn parse(text: Str) -> Config {
   var config = Config { ignored: Patterns() }, keys_seen = Set<Text>()
   for index, line in text.lines() {

@@ -117,8 +117,12 @@ test "a program needs whatever its needs do, and just a circle is refused" (pair
   if positions.any(index => reaches[index][index]) {
     expect refusal(text).starts_with("the needs go in a circle")
   } else {
-    for from, program in parse(text).programs {
-      expect program.needs.sorted() == positions.filter(to => reaches[from][to])
+    programs = parse(text).programs
+    order = start_order(programs)
+    expect order.sorted() == positions
+    for at, from in order {
+      expect programs[from].needs.sorted() == positions.filter(to => reaches[from][to])
+      expect programs[from].needs.all(need => order[..at].has(need))
     }
   }
 }

@@ -35,7 +35,7 @@ pub type BuildOutcome = built | failed | superseded
 pub type Step = reload | stop | start | build | stop_build
 
 // Why a step that's due can't be taken yet.
-pub type Wait = | until_ready
+pub type Wait = for_needs | until_ready
 
 // A step for the caller to carry out, with the changes that were pending when it was chosen.
 pub data Order { step: Step, changes: Changes }
@@ -103,6 +103,15 @@ pub fn Plan.is_building(self) -> Bool { @build is :running | :outdated | :stoppi
 // Whether there's a copy that hasn't been told to stop.
 pub fn Plan.is_up(self) -> Bool { @process is :unready | :ready }
 
+// Whether the programs that need this one may be started or restarted.
+pub fn Plan.is_steady(self) -> Bool {
+  // It's ready, with no build or restart under way or due. Nothing is due behind a failed build.
+  spec is_due = calls_for(@pending, :restart) or calls_for(@pending, :rebuild)
+  claim result == (@process is :ready and not @is_building() and (@build is :failed or not is_due))
+
+  @process is :ready and (@build is :failed or strongest(@pending) is none | some(:reload))
+}
+
 // The first row that matches wins, and none means that there's nothing to do but wait.
 table next_step(build: Build, action: Action, process: Process) -> Step? {
   :outdated                        | _        | _         => :stop_build
@@ -114,21 +123,26 @@ table next_step(build: Build, action: Action, process: Process) -> Step? {
   :idle                            | :reload  | _         => :reload
 }
 
-table wait_before(step: Step, process: Process) -> Wait? {
-  :reload | :unready => :until_ready
-  _       | _        => none
+table wait_before(step: Step, process: Process, are_needs_steady: Bool) -> Wait? {
+  :start or :stop | _        | false => :for_needs
+  :reload         | :unready | _     => :until_ready
+  _               | _        | _     => none
 }
 
 fn Plan.due_step(self) -> Step? { next_step(@build, try strongest(@pending), @process) }
 
-pub fn Plan.wait(self) -> Wait? { wait_before(try @due_step(), @process) }
+pub fn Plan.wait(self, are_needs_steady: Bool) -> Wait? {
+  wait_before(try @due_step(), @process, are_needs_steady)
+}
 
 // Returns the next step, and takes it as begun. Call it until it returns none.
-pub fn Plan.advance(edit self) -> Order? {
-  // The strongest action is taken, and no weaker or stronger one.
+pub fn Plan.advance(edit self, are_needs_steady: Bool) -> Order? {
+  // The strongest action is taken, and no weaker or stronger one. A stop and a start wait for the
+  // program's needs, a reload only for the program itself, and a build for neither.
   claim is_step(result, :build) == (old @build is :idle and calls_for(old @pending, :rebuild))
   claim is_step(result, :stop)
     == (old @is_up()
+      and are_needs_steady
       and calls_for(old @pending, :restart)
       and not calls_for(old @pending, :rebuild))
   claim is_step(result, :reload)
@@ -140,6 +154,7 @@ pub fn Plan.advance(edit self) -> Order? {
   // A copy is only started once the last one has ended, and never from sources that aren't built.
   claim is_step(result, :start)
     == (old @process is :down
+      and are_needs_steady
       and not (old @pending).is_empty()
       and not calls_for(old @pending, :rebuild))
   claim @process
@@ -175,7 +190,7 @@ pub fn Plan.advance(edit self) -> Order? {
   claim if result is some(order) { identical(order.changes, old @pending) }
 
   step = try @due_step()
-  if wait_before(step, @process) is not none { return none }
+  if wait_before(step, @process, are_needs_steady) is not none { return none }
   order = Order { step, changes: @pending }
   match step {
     :build => @build = :running

@@ -1,13 +1,13 @@
 // A plan whose program has been built and is running.
 fn running() -> Plan {
   var plan = Plan.new(has_build: false)
-  _ = plan.advance()
+  _ = plan.advance(are_needs_steady: true)
   plan
 }
 
 fn Plan.steps(edit self) -> List<Step> {
   var steps = List<Step>()
-  while @advance() is some(order) { steps.push(order.step) }
+  while @advance(are_needs_steady: true) is some(order) { steps.push(order.step) }
   steps
 }
 

@@ -6,7 +6,7 @@ pub type Event =
   | changed(Cause, Action, may_retry: Bool)
   | process_ended
   | build_ended(succeeded: Bool)
-  | advanced
+  | advanced(are_needs_steady: Bool)
 
 // Counts the copies that are alive, from the orders alone.
 pub fn never_runs_two_copies(has_build: Bool, events: [Event]) -> Bool {
@@ -119,12 +119,12 @@ spec fn most_steps_left(plan: Plan) -> Int {
   if plan.is_up() { 2 } else { 1 }
 }
 
-// It doesn't come to rest too soon: a change only waits for a process to end, for a failed
-// build, or as a reload for its program to be ready.
+// It doesn't come to rest too soon. Once its needs are steady, a change only waits for a process to
+// end, for a failed build, or as a reload for its program to be ready.
 pub fn never_stalls(take plan: Plan) -> Bool {
   claim result
 
-  plan.advance() is not none
+  plan.advance(are_needs_steady: true) is not none
     or plan.pending.is_empty()
     or plan.build is :running | :stopping | :failed
     or plan.process is :stopping
@@ -137,7 +137,7 @@ fn play(edit plan: Plan, event: Event) -> Order? {
     :changed(cause, action, may_retry) => plan.add(cause, action, may_retry)
     :process_ended => plan.process_ended()
     :build_ended(succeeded) => if plan.is_building() { _ = plan.build_ended(succeeded) }
-    :advanced => return plan.advance()
+    :advanced(are_needs_steady) => return plan.advance(are_needs_steady)
   }
 
   none

@@ -38,6 +38,7 @@ type Reload { causes: List<Cause>, sent_at: MonotonicTime }
 
 pub type Supervisor {
   programs: List<Supervised>,
+  start_order: List<Size>,
   children: Children<Job>,
   // Builds that have ended, and that their plans haven't been told of yet.
   ended_builds: List<(Size, exec.ExitStatus)> = [],
@@ -64,6 +65,7 @@ pub fn Supervisor.new(programs: [Program], max_files_shown: Size, lock: io.Lock)
       program,
       plan: Plan(program.build is not none, program.ready is not none),
     }),
+    start_order: config.start_order(programs),
     children: Children<Job>.new(max_queued_bytes: 0),  // They get no input.
     transcript: Transcript(width),
     max_files_shown,
@@ -168,19 +170,46 @@ spec fn covers(pending: Action?, action: Action) -> Bool {
 // Takes every step that the plans allow now.
 pub fn Supervisor.advance(edit self) {
   for (index, status) in replace(edit @ended_builds, []) { @conclude_build(index, status) }
-  for index in 0..@programs.size {
-    while @programs[index].plan.advance() is some(order) { @carry_out(index, order) }
+  for index in copy @start_order {
+    if @programs[index].plan.pending.is_empty() { continue }
+    while @next_order(index) is some(order) { @carry_out(index, order) }
     @explain_wait(index)
   }
 }
 
-fn Supervisor.explain_wait(edit self, index: Size) {
-  edit supervised = @programs[index]
-  wait = supervised.plan.wait()
-  if replace(edit supervised.explained_wait, wait) == wait or wait is none { return }
-  files = wording.reasons(supervised.plan.pending, @max_files_shown)
-  @say_of(index, "reload waits until it's ready ({files})")
+fn Supervisor.next_order(edit self, index: Size) -> Order? {
+  are_needs_steady = @are_needs_steady(index)
+  @programs[index].plan.advance(are_needs_steady)
 }
+
+fn Supervisor.are_needs_steady(self, index: Size) -> Bool {
+  @programs[index].program.needs.all(need => @is_steady(need))
+}
+
+// A plan only hears at the next `collect` that its copy couldn't be started.
+fn Supervisor.is_steady(self, index: Size) -> Bool {
+  @programs[index].plan.is_steady() and @children.has(Job { program: index, role: :run })
+}
+
+fn Supervisor.explain_wait(edit self, index: Size) {
+  wait = @programs[index].plan.wait(@are_needs_steady(index))
+  if replace(edit @programs[index].explained_wait, wait) == wait { return }
+  supervised = @programs[index]
+  what: Text = match wait {
+    none => return
+    some(:until_ready) => "reload waits until it's ready"
+    some(:for_needs) => {
+      unsteady = supervised.program.needs.filter(need => not @is_steady(need))
+      "waiting for {unsteady.map(need => copy @programs[need].program.name).sorted().join(", ")}"
+    }
+  }
+
+  files = wording.reasons(supervised.plan.pending, @max_files_shown, supervised.sorts_files())
+  @say_of(index, "{what} ({files})")
+}
+
+// See the open question in NOTES.md.
+fn Supervised.sorts_files(self) -> Bool { not @program.needs.is_empty() }
 
 // Begins the tries that are due, and says which copies have long been unready.
 pub fn Supervisor.keep_trying(edit self) {
@@ -246,7 +275,7 @@ fn Supervisor.conclude_build(edit self, index: Size, status: exec.ExitStatus) {
 }
 
 fn Supervisor.carry_out(edit self, index: Size, order: Order) {
-  @say_of(index, wording.order(order, @max_files_shown))
+  @say_of(index, wording.order(order, @max_files_shown, @programs[index].sorts_files()))
   match order.step {
     :build => @start(Job { program: index, role: :build })
     :stop_build => @children.stop(Job { program: index, role: :build })

@@ -161,3 +161,231 @@ test "a new copy has its own 10 s, and isn't blamed for the last one's tries" {
     expect session.after(11s) == ["a: still not ready", "a: still not ready (exit code 2)"]
   })
 }
+
+// A config with these programs, each with these settings besides its run line.
+fn config_of(programs: [(Str, Str)]) -> Text {
+  programs.map(((name, settings)) => "[{name}]\nrun = ./{name}\n{settings}\n").join("")
+}
+
+test "bad needs or a bad ready_timeout are refused, and nothing is started" {
+  settings = each(
+    "needs = dbb",
+    "needs = a",
+    "needs = b",
+    "ready = true\nready_timeout = 0s",
+    "ready_timeout = 1s",
+  )
+  with_config(config_of([("a", settings), ("b", "needs = c"), ("c", "needs = a")]), () => {
+    expect start_command("").wait_for_exit(1s) == 2 and Exec.calls.is_empty()
+  })
+}
+
+test "without ready lines, each program starts once, right after those that it needs" {
+  config =
+    config_of([("a", "needs = b c\nneeds = b"), ("b", "needs = d"), ("c", "needs = d"), ("d", "")])
+  with_config(config, () => {
+    var session = starting()
+    expect session.after(1m)[1..] == ["d", "b", "c", "a"].map(name => "{name}: start (first run)")
+  })
+}
+
+test "a program that couldn't be started is waited for" {
+  with_config(config_of([("a", "needs = b"), ("b", "")]), () => {
+    set_command("exec ./b", Script { runnable: false })
+    _ = started()
+    expect times_run("exec ./a") == 0
+  })
+}
+
+const stack = """
+  [web]
+  run = ./web
+  needs = api
+  ready = check web
+  restart = .env web.src
+  reload = page
+  grace = 4s
+
+  [api]
+  run = ./api
+  needs = db
+  ready = check api
+  restart = .env api.src lib/
+  grace = 4s
+
+  [db]
+  run = ./db
+  ready = check db
+  restart = .env db.src
+  grace = 4s
+  """
+
+fn restart_of(name: Str, files: Str) -> List<Text> {
+  ["{name}: stop ({files})", "{name}: start ({files})", "{name}: ready"]
+}
+
+test "the stack is started and restarted from the bottom up, and only for its own files" {
+  with_config(stack, () => {
+    var session = starting()
+    expect session.after(1m)[1..] == [
+      "db: start (first run)",
+      "api: waiting for db (first run)",
+      "web: waiting for api, db (first run)",
+      "db: ready",
+      "api: start (first run)",
+      "api: ready",
+      "web: start (first run)",
+      "web: ready",
+    ]
+
+    save([".env"])
+    expect session.after(1s) == [
+      "plan: restart web, restart api, restart db",
+      "db: stop (.env)",
+      "api: waiting for db (.env)",
+      "web: waiting for api, db (.env)",
+      "db: start (.env)",
+    ]
+    expect session.after(1m)
+      == ["db: ready"] + restart_of("api", ".env") + restart_of("web", ".env")
+
+    save(["db.src"])
+    expect session.after(1m) == ["plan: restart db"] + restart_of("db", "db.src")
+  })
+}
+
+test "while a need is down, a reload goes ahead, and a restart waits and merges with later changes" {
+  with_config(stack, () => {
+    set_command("exec ./web", stubborn_server)
+    set_command("exec ./db", ends_after(20s, 1))
+    var session = started()
+    expect session.after(1m) == ["db: ended (exit code 1)"]
+    save(["page"])
+    expect session.after(1m) == ["plan: reload web", "web: reload (page)"]
+    save(["web.src"])
+    expect session.after(1m) == ["plan: restart web", "web: waiting for db (web.src)"]
+    save(["page"])
+    files = "web.src; also covers page"
+    expect session.after(1m) == ["plan: restart web", "web: waiting for db ({files})"]
+    expect Exec.signals == [:hup]
+
+    set_command("exec ./db", server)
+    save(["db.src"])
+    expect session.after(1m).filter(line => not line.starts_with("web: killed"))
+      == ["plan: start db", "db: start (db.src)", "db: ready"] + restart_of("web", files)
+  })
+}
+
+test "a start waits for a need that became unsteady while the old copy was stopping" {
+  with_config(stack, () => {
+    set_command("exec ./api", stubborn_server)
+    var session = started()
+    save(["api.src"])
+    _ = session.after(3500ms)
+    save(["db.src"])
+    expect session.after(1m)[3..] == [
+      "api: killed, since it was still running 4s after SIGTERM",
+      "api: waiting for db (api.src)",
+      "db: ready",
+      "api: start (api.src)",
+      "api: ready",
+    ]
+  })
+}
+
+test "nothing that needs a program is started while that's never ready" {
+  with_config(stack, () => {
+    set_command("check db", Script { steps: [:stdout("no socket\n")], code: 3 })
+    var session = starting()
+    expect session.after(25s)[4..] == ["db: still not ready (exit code 3: no socket)"; 2]
+  })
+}
+
+test "tries go on during a storm, and what they release waits for its end" {
+  with_config(stack, () => {
+    set_command("check db", Script { code: 1 })
+    var session = starting()
+    _ = session.after(500ms)
+    save(List.filled_by(25, index => "lib/{index}"))
+    expect session.after(450ms) == ["waiting out a storm of changes"]
+    set_command("check db", Script {})
+    expect session.after(51ms) == ["db: ready"]
+    expect session.after(1499ms) == []
+    expect session.after(20ms).last()?.starts_with("api: start (first run, lib/0, ") == true
+    expect session.after(1m) == ["api: ready", "web: start (first run)", "web: ready"]
+  })
+}
+
+const generator_and_user = """
+  [a]
+  build = make
+  run = ./a
+  rebuild = schema
+
+  [b]
+  run = ./b
+  needs = a
+  restart = gen schema
+  """
+
+test "a program waits for the build of one that it needs, and is restarted once however that ends" {
+  with_config(generator_and_user, () => {
+    set_command("make", ends_after(1s))
+    var session = starting()
+    expect session.after(1s)[1..] == ["a: build (first run)", "b: waiting for a (first run)"]
+    save(["gen"])
+    expect session.after(1m)
+      == ["plan: start b", "a: built", "a: start (first run)", "b: start (first run, gen)"]
+
+    save(["schema"])
+    expect session.after(1210ms)[1..] == ["a: build (schema)", "b: waiting for a (schema)"]
+    save(["gen"])
+    expect session.after(1m) == [
+      "plan: restart b",
+      "a: built",
+      "a: stop (schema)",
+      "b: waiting for a (gen, schema)",
+      "a: start (schema)",
+      "b: stop (gen, schema)",
+      "b: start (gen, schema)",
+    ]
+
+    set_command("make", ends_after(1s, 2))
+    save(["schema"])
+    expect session.after(1m)[2..] == [
+      "b: waiting for a (schema)",
+      "a: build failed (exit code 2); left running, and its changes stay pending",
+      "b: stop (schema)",
+      "b: start (schema)",
+    ]
+  })
+}
+
+test "a build waits for no other program, but a start waits for a first build that has failed" {
+  with_config("{generator_and_user}\nbuild = make b", () => {
+    set_command("make", ends_after(1s, 2))
+    set_command("make b", Script {})
+    var session = starting()
+    expect session.after(1m)[2..] == [
+      "b: build (first run)",
+      "b: built",
+      "b: waiting for a (first run)",
+      "a: build failed (exit code 2); not running, and its changes stay pending",
+    ]
+    set_command("make", ends_after(1s))
+    save(["schema"])
+    expect session.after(1m).last_items(3)
+      == ["a: built", "a: start (first run, schema)", "b: start (first run, schema)"]
+  })
+}
+
+test "a program without needs still lists its oldest change first" {
+  with_config(config_of([("a", "restart = gen schema")]), () => {
+    set_command("exec ./a", stubborn_server)
+    var session = started()
+    save(["schema"])
+    _ = session.after(1s)
+    save(["gen"])
+    expect session.after(1m).last() == "a: start (schema, gen)"
+  })
+}

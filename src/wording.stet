@@ -19,17 +19,22 @@ pub fn intent(name: Str, plan: Plan, before: Action?) -> Text {
   }
 }
 
-pub fn order(order: Order, max_files: Size) -> Text {
+pub fn order(order: Order, max_files: Size, is_sorted: Bool = false) -> Text {
   verb = if order.step is :stop_build { "stop the outdated build" } else { order.step.name }
-  "{verb} ({reasons(order.changes, max_files)})"
+  "{verb} ({reasons(order.changes, max_files, is_sorted)})"
 }
 
 // Names the files that call for an action, and then the lighter changes that it takes care of.
-// Each list is cut short after `max_files`.
-pub fn reasons(changes: Changes, max_files: Size) -> Text {
+// Each list has the oldest first unless it `is_sorted`, and is cut short after `max_files`.
+pub fn reasons(changes: Changes, max_files: Size, is_sorted: Bool) -> Text {
   action = strongest(changes)
-  causes = changes.filter_map((cause, required) => if required == action { cause } else { none })
-  covered = changes.filter_map((cause, required) => if required != action { cause } else { none })
+  var listed = changes.keys()
+  if is_sorted {
+    listed.sort_by(cause => if cause is :file(path) { path[..] } else { "" })
+  }
+
+  causes = listed.filter(cause => changes[cause] == action)
+  covered = listed.filter(cause => changes[cause] != action)
   also = if covered.is_empty() { "" } else { "; also covers {list(covered, max_files)}" }
   "{list(causes, max_files)}{also}"
 }
