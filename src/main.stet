@@ -21,12 +21,22 @@ fn report(exit_code: u8, message: Str) -> u8 {
   io.report(exit_code, "nudge: {system.unquoted_line(message)}")
 }
 
+// Programs stop one after another along a chain of needs. Each has its grace, and 5 s to spare.
+fn time_to_stop(programs: [config.Program]) -> Duration {
+  var chains = List.filled(programs.size, 0s)
+  for index in config.start_order(programs) {
+    afterward = programs[index].needs.map(need => chains[need]).max() else 0s
+    chains[index] = programs[index].grace + 5s + afterward
+  }
+
+  chains.max() else panic("a config has a program")
+}
+
 fn run_until_signal(settings: Config, max_files_shown: Size) -> u8 {
   // If even that isn't enough, the runner dies, and the processes that track its children end them.
-  var time_to_stop = 5s
-  for program in settings.programs { time_to_stop = max(time_to_stop, program.grace + 5s) }
+  time_limit = time_to_stop(settings.programs)
 
-  (exit_code, received) = sockets.until_signal([:int, :term, :hup], time_to_stop, () => {
+  (exit_code, received) = sockets.until_signal([:int, :term, :hup], time_limit, () => {
     runner.run(settings, max_files_shown) catch e { return report(1, "{e}") }
     0
   })

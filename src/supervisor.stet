@@ -401,18 +401,30 @@ fn Reload.may_have_missed(
   status == :killed(program.reload_signal.number) or now - @sent_at <= program.grace + 1s
 }
 
-// Stops every process and waits for them all, even in a canceled task.
+// Stops every process and waits for them all, even in a canceled task. Builds and tries are stopped
+// at once, and each program once all that need it have ended.
 pub fn Supervisor.shut_down(edit self) {
   claim if succeeds { @children.is_empty() }
 
   tasks.uncanceled(forever, () => {
     @say("stopping everything")
     for program in 0..@programs.size {
-      for role in Role.all { @children.stop(Job { program, role }) }
+      @children.stop(Job { program, role: :build })
+      @kill_try(program)
+      @programs[program].last_reload = none  // There's no restart for one that's missed now.
     }
 
+    var untold = copy @start_order
     loop {
       _ = @collect()
+      for program in replace(edit untold, []) {
+        if @is_needed(program) {
+          untold.push(program)
+        } else {
+          @children.stop(Job { program, role: :run })
+        }
+      }
+
       if @children.is_empty() { return @print_within(last_print_time) }
 
       // Only `wait` sends SIGKILL, so a reader that has stalled mustn't hold it up.
@@ -420,6 +432,11 @@ pub fn Supervisor.shut_down(edit self) {
       @wait()
     }
   })
+}
+
+// Whether a program that needs this one has yet to end.
+fn Supervisor.is_needed(self, index: Size) -> Bool {
+  @programs.any(other => other.plan.process is not :down and other.program.needs.has(index))
 }
 
 // Keeps what the reader hasn't taken in time. It never fails, since lost output may be the very

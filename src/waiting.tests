@@ -389,3 +389,72 @@ test "a program without needs still lists its oldest change first" {
     expect session.after(1m).last() == "a: start (schema, gen)"
   })
 }
+
+fn with_stubborn_stack(scene: fn()) {
+  with_config("{stack}\n[docs]\nrun = ./docs\ngrace = 4s", () => {
+    for name in ["web", "api", "db", "docs"] { set_command("exec ./{name}", stubborn_server) }
+    scene()
+  })
+}
+
+fn killed(name: Str) -> Text {
+  "{name}: killed, since it was still running 4s after SIGTERM"
+}
+
+fn times_told_to_stop() -> Int { Exec.signals.count(signal => signal is :term) }
+
+test "the stack is stopped from the top down, and each program gets its whole grace" {
+  with_stubborn_stack(() => {
+    var session = started()
+    session.process.signal(:int)
+    expect session.after(3999ms) == ["stopping everything"] and times_told_to_stop() == 2
+    expect session.after(4s).sorted() == [killed("docs"), killed("web")]
+    expect times_told_to_stop() == 3
+    expect session.after(4s) == [killed("api")] and times_told_to_stop() == 4
+    expect session.after(10ms) == [killed("db")] and session.process.exit_code() == 130
+  })
+}
+
+test "a program is stopped after one that needs it through another, which has already ended" {
+  with_stubborn_stack(() => {
+    set_command("exec ./api", ends_after(5s))
+    var session = started()
+    session.process.signal(:int)
+    expect session.after(3999ms) == ["stopping everything"] and times_told_to_stop() == 2
+    expect session.after(4010ms).last() == killed("db") and session.process.exit_code() == 130
+  })
+}
+
+test "a runner that fails stops the stack in order too" {
+  with_stubborn_stack(() => {
+    var session = started()
+    session.process.close_output()
+    save(["page"])
+    for told in 2..=4 {
+      _ = session.after(4s)
+      expect times_told_to_stop() == told
+    }
+
+    expect session.process.wait_for_exit(1s) == 1
+  })
+}
+
+test "a needed program's build and try are stopped at once, and nothing that waits is begun" {
+  with_config("{stack}\nbuild = make\nrebuild = db.c", () => {
+    set_command("exec ./web", stubborn_server)
+    set_command("make", ends_after(3s))
+    var session = started()
+    set_command("check db", ends_after(3s))
+    for path in [".env", "db.c"] {
+      save([path])
+      _ = session.after(500ms)
+    }
+
+    Exec.signals.clear()
+    Exec.calls.clear()
+    session.process.signal(:int)
+    expect session.after(10ms) == ["stopping everything"]
+    expect times_told_to_stop() == 2 and Exec.signals.has(:kill)
+    expect session.after(1m) == [killed("web")] and Exec.calls.is_empty()
+  })
+}
