@@ -6,7 +6,7 @@ import sim
 import system
 import unix { SignalKind }
 import server/scenarios { CommandResult, remove_file, run_command, start_command, wait, write_file }
-import ./referee { App, Behavior, Referee, Saved, three_programs }
+import ./referee { App, Behavior, Referee, Saved, three_in_a_stack, three_programs, try_time }
 import ./sessions { Session, save, server, set_command, started, stubborn_server }
 
 const two_programs = """
@@ -429,13 +429,15 @@ type Trial { session: Session, referee: Referee }
 
 const tick = 50ms
 
-fn with_trial(scene: fn(edit Trial)) {
+fn with_trial(scene: fn(edit Trial)) { with_trial_of(three_programs, scene) }
+
+fn with_trial_of(config: Str, scene: fn(edit Trial)) {
   sim.set_max_delay(0ms)  // The referee takes it that the runner learns of a save at once.
-  var files: List<(Str, [u8])> = [("nudge.conf", three_programs)]
+  var files: List<(Str, [u8])> = [("nudge.conf", config)]
   for file in Saved.all { files.push((file.path, "")) }
   scenarios.run(main, autostart: false, files: files, () => {
     for app in App.all { set_behavior(app, Behavior {}) }
-    var trial = Trial { session: started(), referee: Referee() }
+    var trial = Trial { session: started(), referee: Referee(config == three_in_a_stack) }
     Exec.calls.clear()
     scene(edit trial)
   })
@@ -447,6 +449,8 @@ fn set_behavior(app: App, behavior: Behavior) {
     set_command("make {app.name}", Script { steps: [:sleep(time)], code })
   }
 
+  try_code = if behavior.try_passes { 0 } else { 1 }
+  set_command("check {app.name}", Script { steps: [:sleep(try_time)], code: try_code })
   set_command("exec ./{app.name}", match behavior.temper {
     :stubborn => stubborn_server
     :fragile => server
@@ -474,18 +478,25 @@ fn Trial.pass(edit self, ticks: Int) {
     // case.
     for file in outputs { @save(file) }
 
-    // All that's printed is done, and nothing else is.
-    expect Exec.calls.filter_map(words => copy words.last()) == @referee.commands
+    // All that's printed is done, and nothing else is but tries.
+    commands = Exec.calls.filter_map(words => copy words.last())
+    expect commands.filter(line => not line.starts_with("check ")) == @referee.commands
     signals = Exec.signals.filter(signal => signal is not :kill | :cont)
     expect signals.map(signal => copy signal.name).sorted() == @referee.signals.sorted()
   }
 }
 
-// Every build, stop and crash has to be over within 10 s, and nothing may follow.
+// Every build, stop and crash has to be over within 10 s, and nothing may follow but reminders of a
+// copy that isn't ready.
 fn Trial.come_to_rest(edit self) {
   @pass(10s.ms() / tick.ms())
   @referee.expect_nothing_left_to_do()
-  expect @session.after(1m) == [] and @session.process.exit_code() is none
+  for line in @session.after(1m) {
+    expect line.contains("still not ready")
+    @referee.judge(line)
+  }
+
+  expect @session.process.exit_code() is none
 }
 
 table Gap      | ticks: Int {
@@ -523,6 +534,21 @@ test "whatever the saves, failures and crashes, each of three programs gets just
   })
 }
 
+test "in a stack too, each gets just what it needs, in its turn, and every wait ends" (
+  turns: [Turn; 12],
+) {
+  with_trial_of(three_in_a_stack, (edit trial) => {
+    trial.play(turns)
+    trial.come_to_rest()
+
+    // This starts whatever has crashed, and retries whatever has failed.
+    for app in App.all { trial.arrange(app, Behavior {}) }
+    trial.save(:setting)
+    trial.come_to_rest()
+    expect trial.referee.is_all_delivered()
+  })
+}
+
 table Farewell | signal: SignalKind | exit_code: Int {
   hangup       | :hup               | 129
   ctrl_c       | :int               | 130
@@ -548,6 +574,31 @@ test "whatever is under way, a signal stops it all within the grace period and b
   with_trial((edit trial) => {
     trial.play(turns)
     trial.end(farewell)
+  })
+}
+
+test "whatever is under way in a stack, a signal stops it from the top down and begins nothing" (
+  turns: [Turn; 4],
+  farewell: Farewell,
+) {
+  with_trial_of(three_in_a_stack, (edit trial) => {
+    trial.play(turns)
+    calls = Exec.calls.size
+    trial.session.process.signal(farewell.signal)
+    var printed_at = Map<Text, Duration>()
+    for ticks in 0..=30 {
+      for line in trial.session.after(tick) { printed_at[line] = tick * (ticks + 1) }
+    }
+
+    // Each has its whole grace after the one above it has gone.
+    var last_kill = 0s
+    for app in trial.referee.stubborn_ones() {
+      kill = printed_at["{app.name}: killed, since it was still running 500ms after SIGTERM"]
+      expect kill >= last_kill + 500ms
+      last_kill = kill
+    }
+
+    expect Exec.calls.size == calls and trial.session.process.exit_code() == farewell.exit_code
   })
 }
 

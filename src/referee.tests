@@ -33,10 +33,18 @@ pub const three_programs = """
   grace = 500ms
   """
 
-pub table App | build_time: Duration? | signal: Str {
-  api         | 1s                    | "hup"
-  web         | 450ms                 | "usr1"
-  docs        | none                  | "usr2"
+// The same, but each program needs the next, and two have to get ready.
+pub const three_in_a_stack = three_programs
+  .replace("[api]", "[api]\nneeds = web\nready = check api")
+  .replace("[web]", "[web]\nneeds = docs")
+  .replace("[docs]", "[docs]\nready = check docs")
+
+pub const try_time = 300ms
+
+pub table App | build_time: Duration? | signal: Str | is_tried_in_stack: Bool {
+  api         | 1s                    | "hup"       | true
+  web         | 450ms                 | "usr1"      | false
+  docs        | none                  | "usr2"      | true
 }
 
 type Need = nothing | reload | restart | rebuild  // from weakest to strongest
@@ -74,11 +82,12 @@ pub table Output | file: Saved? {
   page           | some(:page)
 }
 
-// How a program's next build and next copy will behave.
+// How a program's next build, copy and try will behave.
 pub data Behavior {
   build_passes: Bool = true,
   output: Output = :nothing,
   temper: Temper = :stubborn,
+  try_passes: Bool = true,
 }
 
 type Copy {
@@ -86,6 +95,8 @@ type Copy {
   age: Duration = 0s,
   is_stopping: Bool = false,
   last_reloaded: List<Text> = [],
+  is_ready: Bool = true,
+  passable_from: Duration? = none,  // the first age at which a try that was begun would pass
 }
 
 // Nothing is printed when a copy that's being stopped ends within its grace period.
@@ -112,6 +123,33 @@ type Followed {
   build: Attempt? = none,
   setback: Setback? = none,
   untold: List<Text> = [],  // the saves that a failed build didn't see, until they've been named
+  has_ready_line: Bool,
+  wait: Wait? = none,  // the one that has been printed since its last save or action
+}
+
+type Wait = for_needs | until_ready
+
+fn Followed.is_steady(self) -> Bool {
+  @running is some(Copy { is_ready: true, is_stopping: false, .. })
+    and @build is none
+    and (@need() is :nothing | :reload or @setback == :failed)
+}
+
+fn Followed.is_unready(self) -> Bool {
+  @running is some(Copy { is_ready: false, is_stopping: false, .. })
+}
+
+// What keeps it from the action that it's owed, given its needs that aren't steady (rule 4).
+fn Followed.rightful_wait(self, unsteady: [Text]) -> Wait? {
+  if @need() is :nothing | :rebuild { return none }
+  if @running is some(running) and not running.has_ended_quietly() {
+    if running.is_stopping { return none }
+    if @need() is :reload {
+      return if running.is_ready { none } else { :until_ready }
+    }
+  }
+
+  if unsteady.is_empty() { none } else { :for_needs }
 }
 
 fn Followed.need(self) -> Need { @owed.values().max_by(need => Int(need)) else :nothing }
@@ -135,13 +173,21 @@ fn listed(paths: Str) -> List<Text> { paths.split_text(", ").map(path => copy pa
 
 // Each action has to be just the one that's needed (rule 1). So there's none for a program that's
 // owed nothing, and only a build for one whose sources haven't been built (rule 2).
-fn Followed.judge_action(edit self, message: Str) {
+fn Followed.judge_action(edit self, message: Str, unsteady: [Text]) {
   (verb, some(files)) = message.cut_text(" (") else panic("an action has causes: {message}")
   @judge_files(files.trim_suffix(")"))
+  if verb is "stop" | "start" { expect unsteady.is_empty() }  // rule 12
+  printed_wait = @wait.take()
+  if verb == "reload waits until it's ready" or verb == "waiting for {unsteady.join(", ")}" {
+    @wait = if verb.starts_with("reload") { :until_ready } else { :for_needs }
+    expect @wait == @rightful_wait(unsteady) and @wait != printed_wait
+    return
+  }
+
   match verb {
     "reload" => {
       edit running = @running else panic("only a running program is reloaded")
-      expect not running.is_stopping
+      expect not running.is_stopping and running.is_ready
       running.last_reloaded = @owed.keys()
       expect @need() == :reload
       @owed.clear()
@@ -155,7 +201,12 @@ fn Followed.judge_action(edit self, message: Str) {
     "start" => {
       expect @need() is :reload | :restart
       expect @running?.has_ended_quietly() else true  // rule 3
-      @running = Copy { temper: @next.temper }
+      @running = Copy {
+        temper: @next.temper,
+        is_ready: not @has_ready_line,
+        passable_from: if @next.try_passes { 0s } else { none },
+      }
+
       @owed.clear()
     }
     "build" => {
@@ -170,7 +221,7 @@ fn Followed.judge_action(edit self, message: Str) {
 
 const unseen_prefix = "not built again for changes made while it ran ("
 
-fn Followed.judge(edit self, message: Str) {
+fn Followed.judge(edit self, message: Str, unsteady: [Text]) {
   expect message.starts_with(unseen_prefix) == (@untold != [])
   if message.strip_prefix(unseen_prefix)?.strip_suffix("); save again to retry") is some(files) {
     expect listed(files) == replace(edit @untold, [])
@@ -197,8 +248,15 @@ fn Followed.judge(edit self, message: Str) {
   } else if message.starts_with("reload upgraded to restart") {
     expect @missed != []
     for path in replace(edit @missed, []) { @owe(path, :restart) }
+  } else if message == "ready" {
+    expect @is_unready()
+    edit running = @running else panic("only a running program is unready")
+    expect running.passable_from is some(age) and running.age >= age + try_time  // rule 13
+    running.is_ready = true
+  } else if message == "still not ready (exit code 1)" {
+    expect @is_unready()
   } else {
-    @judge_action(message)
+    @judge_action(message, unsteady)
   }
 }
 
@@ -211,7 +269,8 @@ fn Lull.is_long_enough(self) -> Bool {
 
 // It begins with every program built and running.
 pub type Referee {
-  programs: List<Followed> = App.all.map(_ => Followed {}),
+  is_stack: Bool,
+  programs: List<Followed>,
   lull: Lull = Lull {},
   retries: Int = 0,  // since the last save that came while nothing was being built
   // What the actions that were printed should have done to real processes.
@@ -219,14 +278,37 @@ pub type Referee {
   pub readonly signals: List<Text> = [],
 }
 
-pub fn Referee.new() -> Referee { Referee {} }
+pub fn Referee.new(is_stack: Bool) -> Referee {
+  programs = App.all.map(app => Followed { has_ready_line: is_stack and app.is_tried_in_stack })
+  Referee { is_stack, programs }
+}
+
+fn Referee.unsteady_needs(self, app: App) -> List<Text> {
+  App.all
+    .filter(other => @is_stack and Int(other) > Int(app) and not @programs[Int(other)].is_steady())
+    .map(other => copy other.name)
+    .sorted()
+}
+
+// The programs that would have to be killed if they were told to stop now, from the top down.
+pub fn Referee.stubborn_ones(self) -> List<App> {
+  App.all.filter(app => {
+    @programs[Int(app)].running is some(Copy { temper: :stubborn, is_stopping: false, .. })
+  })
+}
 
 pub fn Referee.foresee(edit self, app: App, next: Behavior) { @programs[Int(app)].next = next }
 
 pub fn Referee.pass(edit self, time: Duration) {
   @lull.length += time
   for edit program in @programs {
-    if edit program.running is some(running) { running.age += time }
+    if edit program.running is some(running) {
+      running.age += time
+      if program.next.try_passes {
+        running.passable_from = running.passable_from else running.age
+      }
+    }
+
     if edit program.build is some(build) { build.age += time }
   }
 }
@@ -250,6 +332,7 @@ pub fn Referee.saved(edit self, file: Saved) {
   for app in App.all {
     edit program = @programs[Int(app)]
     program.owe(file.path, file.need(app))
+    if file.need(app) is not :nothing { program.wait = none }
     if file.need(app) is not :nothing and edit program.build is some(build) {
       build.unseen.add(file.path)
     }
@@ -265,7 +348,8 @@ pub fn Referee.judge(edit self, line: Str) {
     expect @is_building() and @retries >= App.all.size
   }
 
-  @programs[Int(app)].judge(message)
+  unsteady = @unsteady_needs(app)
+  @programs[Int(app)].judge(message, unsteady)
   match message.cut_text(" (").0 {
     "build" => @commands.push("make {name}")
     "start" => @commands.push("exec ./{name}")
@@ -277,14 +361,22 @@ pub fn Referee.judge(edit self, line: Str) {
   expect @lull.is_long_enough()  // rule 5
 }
 
-// Once things are quiet, only a failed build may keep a save from its program (rule 4).
+// Once things are quiet, only a failed build or a wait that has been printed may keep a save from
+// its program (rule 4).
 pub fn Referee.expect_nothing_left_to_do(self) {
-  for program in @programs {
+  for app in App.all {
+    program = @programs[Int(app)]
     expect program.build is none and program.missed == [] and program.untold == []
     if program.running is some(running) {
       expect running.is_stopping == running.has_ended_quietly()
     }
 
-    expect program.owed.is_empty() or program.setback == :failed
+    expect not (program.is_unready() and program.next.try_passes)
+    expect program.wait == program.rightful_wait(@unsteady_needs(app))
+    expect program.owed.is_empty() or program.setback == :failed or program.wait is not none
   }
+}
+
+pub fn Referee.is_all_delivered(self) -> Bool {
+  @programs.all(program => program.owed.is_empty() and program.is_steady())
 }
