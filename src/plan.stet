@@ -87,7 +87,7 @@ pub fn Plan.add(edit self, cause: Cause, action: Action, may_retry: Bool = true)
     (old @pending).get(other) == required or (other == cause and required == action)
   }
 
-  claim @process == old @process
+  claim identical(self, Plan { ..old self, pending: @pending, build: @build })
   claim (@build is :failed) == (old @build is :failed and not may_retry and action is not :rebuild)
   claim if action is :rebuild { @build is not :running }
 
@@ -247,7 +247,7 @@ pub fn Plan.try_ended(edit self, passed: Bool) -> Bool {
 
 pub fn Plan.build_ended(edit self, succeeded: Bool) -> BuildOutcome {
   require @build is :running | :outdated | :stopping
-  claim @process == old @process
+  claim identical(self, Plan { ..old self, pending: @pending, build: @build })
   claim (result is :built) == (succeeded and old @build is :running)
   claim (@build is :failed) == (not succeeded and old @build is :running)
   claim @build is :idle | :failed

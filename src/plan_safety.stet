@@ -6,13 +6,15 @@ pub type Event =
   | changed(Cause, Action, may_retry: Bool)
   | process_ended
   | build_ended(succeeded: Bool)
+  | try_due
+  | try_ended(passed: Bool)
   | advanced(are_needs_steady: Bool)
 
 // Counts the copies that are alive, from the orders alone.
-pub fn never_runs_two_copies(has_build: Bool, events: [Event]) -> Bool {
+pub fn never_runs_two_copies(has_build: Bool, has_ready_line: Bool, events: [Event]) -> Bool {
   claim result
 
-  var plan = Plan.new(has_build), copies = 0
+  var plan = Plan.new(has_build, has_ready_line), copies = 0
   for event in events {
     invariant copies == if plan.process is :down { 0 } else { 1 }
 
@@ -26,10 +28,14 @@ pub fn never_runs_two_copies(has_build: Bool, events: [Event]) -> Bool {
 
 // From the moment that a source changes, the program is neither signaled, stopped nor started until
 // a build that began after that change has succeeded.
-pub fn never_disturbs_for_unbuilt_sources(has_build: Bool, events: [Event]) -> Bool {
+pub fn never_disturbs_for_unbuilt_sources(
+  has_build: Bool,
+  has_ready_line: Bool,
+  events: [Event],
+) -> Bool {
   claim result
 
-  var plan = Plan.new(has_build), is_unbuilt = has_build, is_build_current = false
+  var plan = Plan.new(has_build, has_ready_line), is_unbuilt = has_build, is_build_current = false
   for event in events {
     invariant if is_unbuilt {
       any _, required in plan.pending { required is :rebuild }
@@ -57,10 +63,10 @@ pub fn never_disturbs_for_unbuilt_sources(has_build: Bool, events: [Event]) -> B
 
 // The program is only stopped if it has missed a change that a reload can't deliver, and only built
 // if a source has changed since its last good build.
-pub fn never_does_needless_work(has_build: Bool, events: [Event]) -> Bool {
+pub fn never_does_needless_work(has_build: Bool, has_ready_line: Bool, events: [Event]) -> Bool {
   claim result
 
-  var plan = Plan.new(has_build), is_stale = true, is_unbuilt = has_build
+  var plan = Plan.new(has_build, has_ready_line), is_stale = true, is_unbuilt = has_build
   for event in events {
     invariant is_stale or every _, required in plan.pending { required is :reload }
     invariant is_unbuilt or every _, required in plan.pending { required is not :rebuild }
@@ -79,10 +85,15 @@ pub fn never_does_needless_work(has_build: Bool, events: [Event]) -> Bool {
 
 // Whichever file is followed, an order names it just when it has changed since the last start or
 // reload. There's no order that names nothing.
-pub fn names_just_what_is_unseen(has_build: Bool, path: Text, events: [Event]) -> Bool {
+pub fn names_just_what_is_unseen(
+  has_build: Bool,
+  has_ready_line: Bool,
+  path: Text,
+  events: [Event],
+) -> Bool {
   claim result
 
-  var plan = Plan.new(has_build), is_unseen = false
+  var plan = Plan.new(has_build, has_ready_line), is_unseen = false
   for event in events {
     invariant is_unseen == plan.pending.has(:file(path))
 
@@ -93,6 +104,61 @@ pub fn names_just_what_is_unseen(has_build: Bool, path: Text, events: [Event]) -
   }
 
   true
+}
+
+// A copy is ready just from when a try passes that was begun for it, until it's told to stop or
+// ends. No try is begun while another is under way.
+pub fn is_only_ready_by_its_own_try(has_build: Bool, events: [Event]) -> Bool {
+  claim result
+
+  var plan = Plan.new(has_build, has_ready_line: true)
+  var is_up = false, is_trying = false, is_own_try = false, has_passed = false
+  for event in events {
+    invariant plan.has_ready_line and is_up == plan.is_up()
+    invariant is_trying == (plan.ready_try is not :idle)
+    invariant is_own_try == (plan.ready_try is :running)
+    invariant has_passed == (plan.process is :ready)
+
+    if event is :try_due and plan.wants_try() {
+      if is_trying or not is_up { return false }
+      is_trying = true
+      is_own_try = true
+    }
+
+    if event is :try_ended(passed) {
+      if passed and is_own_try { has_passed = true }
+      is_trying = false
+      is_own_try = false
+    }
+
+    step = play(edit plan, event)?.step
+    if event is :process_ended or step is some(:stop | :start) {
+      is_up = step is some(:start)
+      is_own_try = false
+      has_passed = false
+    }
+
+    if (plan.process is :ready) != has_passed { return false }
+    if not has_passed and (plan.is_steady() or step is some(:reload)) { return false }
+  }
+
+  true
+}
+
+// Whoever was let go ahead by a steady program doesn't then have it taken away. Short of a new
+// change or its own end, it's neither built nor stopped, and stays ready.
+pub fn stays_once_steady(take plan: Plan, events: [Event]) -> Bool {
+  claim result
+
+  if not plan.is_steady() { return true }
+  for event in events {
+    invariant plan.is_steady()
+
+    if event is :changed(_, _, _) | :process_ended { continue }
+    if play(edit plan, event)?.step is some(:build | :stop | :start) { return false }
+  }
+
+  plan.process is :ready
 }
 
 // Whatever state it's in when the changes stop, and however its processes end, four steps at most
@@ -137,6 +203,8 @@ fn play(edit plan: Plan, event: Event) -> Order? {
     :changed(cause, action, may_retry) => plan.add(cause, action, may_retry)
     :process_ended => plan.process_ended()
     :build_ended(succeeded) => if plan.is_building() { _ = plan.build_ended(succeeded) }
+    :try_due => if plan.wants_try() { plan.begin_try() }
+    :try_ended(passed) => _ = plan.try_ended(passed)
     :advanced(are_needs_steady) => return plan.advance(are_needs_steady)
   }
 

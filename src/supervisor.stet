@@ -191,7 +191,14 @@ fn Supervisor.is_steady(self, index: Size) -> Bool {
   @programs[index].plan.is_steady() and @children.has(Job { program: index, role: :run })
 }
 
+// Says what a program waits for, unless that has been said since its last change.
 fn Supervisor.explain_wait(edit self, index: Size) {
+  // It only prints.
+  claim never uses programs
+  claim @programs.size == (old @programs).size and every other in 0..@programs.size {
+    identical(@programs[other].plan, (old @programs)[other].plan)
+  }
+
   wait = @programs[index].plan.wait(@are_needs_steady(index))
   if replace(edit @programs[index].explained_wait, wait) == wait { return }
   supervised = @programs[index]
@@ -275,6 +282,13 @@ fn Supervisor.conclude_build(edit self, index: Size, status: exec.ExitStatus) {
 }
 
 fn Supervisor.carry_out(edit self, index: Size, order: Order) {
+  // A program is only started, or stopped for a restart, while all that it needs are steady.
+  proved require if order.step is :start | :stop {
+    index < @programs.size and every need in @programs[index].program.needs {
+      need < @programs.size and @programs[need].plan.is_steady()
+    }
+  }
+
   @say_of(index, wording.order(order, @max_files_shown, @programs[index].sorts_files()))
   match order.step {
     :build => @start(Job { program: index, role: :build })
@@ -405,6 +419,10 @@ fn Reload.may_have_missed(
 // at once, and each program once all that need it have ended.
 pub fn Supervisor.shut_down(edit self) {
   claim if succeeds { @children.is_empty() }
+  claim never uses exec.start
+  claim before Children<Job>.stop(_, job) {
+    job.role is not :run or last Supervisor.is_needed(_, job.program) returned false
+  }
 
   tasks.uncanceled(forever, () => {
     @say("stopping everything")
