@@ -68,7 +68,8 @@
 - A copy has only ended once all that it started has. So one that crashes still counts as ready while
   what it left behind has its `grace`.
 - The first try begins right after the start. A try gets no `grace`, nor does what it leaves running.
-- `still not ready` shows the last line that isn't blank, from the last 64 KB of a try's output and errors.
+- `still not ready` shows the last line that isn't blank, from the last 64 KB of a try's output
+  and errors.
 - A burst holds up every program, but only files that have a rule count toward it.
 - A storm has no longest length, so a steady stream of new files holds up every program while it lasts.
 - A burst's 10 s count from its first change, so a build's result that waits alone prints nothing. If
