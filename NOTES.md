@@ -1,9 +1,11 @@
 # Notes
 
 ## Open question
-- Should every list of files be sorted? Files from different bursts have always been listed oldest
-  first, and a config without `needs` or `ready` has to print as it did. But the ticket that added them
-  has `gen, schema` where schema changed first. So only a program that has `needs` gets sorted lists.
+- Should a file that's changed and put back within one burst count while a build is reading it? The
+  ticket on unchanged files says no, but the build may have read the other bytes, and rule 4 says that
+  no edit is lost. So a *restored* file (see below) counts for a program if it's a source of a build
+  that's under way, or if the program wasn't ready yet when the burst began. There's no telling when a
+  ready program reads its files, and the ticket has it left alone, so that's a new exception to rule 4.
 
 ## Rules that must always hold
 1. Each of my programs gets the strongest action that any of its pending changes requires, and no
@@ -12,12 +14,14 @@
 3. Two copies of one program never run together.
 4. No edit of mine is lost: once things are quiet and the build passes, what runs has seen it. The
    exceptions are an edit through a symbolic link or another hard link, and a file that comes and goes
-   within one burst, even if a build has read it. Two waits are exceptions while they last, and keep the
-   edit pending: a start or a restart waits for the programs that it needs to be steady, and a reload
-   waits for its own program to be ready.
+   within one burst, even if a build has read it. So is an unchanged file that a ready program reads in
+   mid-burst, or that anything reads in the instant that it's rewritten. Two waits are exceptions while
+   they last, and keep the edit pending: a start or a restart waits for the programs that it needs to be
+   steady, and a reload waits for its own program to be ready.
 5. Nothing but a try of a `ready` line is begun in the middle of a burst of edits or a storm. A storm is
    one plan, whether its files are written, renamed into place or removed.
-6. Each action is printed with the files that caused it.
+6. Each action is printed with the files that caused it. Every list of files is sorted, with `first run`
+   first.
 7. When the runner ends, nothing that it started is left running.
 8. If my run line is one command, or several joined by `&&`, a reload reaches the program that the last
    command starts. If that handles its signal, it isn't restarted for a change that only calls for a
@@ -38,7 +42,15 @@
     wait ends. A program is never restarted or stopped because one that it needs has restarted or ended.
 15. When the runner is told to stop or fails, builds and tries are stopped at once. A program is told to
     stop once all that need it have ended, and gets its whole `grace` from then.
-16. A config without `needs`, `ready` or `ready_timeout` acts and prints as it did before they existed.
+16. A config without `needs`, `ready` or `ready_timeout` acts and prints as it did before they existed,
+    but for rules 6 and 17.
+17. A file is unchanged if it ends a burst with the bytes and permissions that it had before it. It then
+    calls for no action and isn't named as a cause, and what was pending stays pending. But any save
+    counts for a program that has ended by itself or whose last build failed, and rule 4 comes first.
+18. A file whose bytes or permissions differ is never taken as unchanged, even with the same size and
+    time. Nor is one that's empty, is over 16 MiB, can't be read or isn't a regular file.
+19. Leaving out an unchanged file makes no difference to what the burst's other files cause, or to how
+    bursts and storms are timed.
 
 ## Other rules that a user would notice
 - A program that ends by itself stays down until one of its files changes, and is then started.
@@ -78,8 +90,14 @@
   A temporary file stops counting as new, and toward a storm, once it and all newer files have gone.
 - A burst becomes a storm, and doesn't end, while git's index.lock exists and is under 30 s old.
   Git isn't waited for in a repository below the folder, or before the first build and start.
-- Any write, touch, change of mode, move or removal is a change, even if the contents are the same.
-  A file that's created and removed within one burst isn't.
+- A file that's created and removed within one burst is no change, and isn't listed as unchanged.
+- Permissions are the bits that `chmod` sets. A file's owner, group and ACL aren't compared.
+- A file is compared with how it was at startup, or at the end of the last burst that it was in. An edit
+  through another hard link isn't seen, so undoing that one through the watched name is no change.
+- An unchanged file is *restored* if its bytes were saved more than once in the burst, if it was gone or
+  half written for over 50 ms, or if the kernel lost its events. A touch or a `chmod` isn't such a save.
+- Whether any save counts for a program goes by its state at the end of the burst. It has ended by itself
+  until it's next started. Its last build has failed from `build failed` until another build begins.
 - .gitignore isn't read.
 - A log is only left unwatched while it's open, whatever its name is by then. A file that takes its name
   is watched. If the reader closes it, it counts as changed, since that may have been a save.
