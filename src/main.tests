@@ -906,6 +906,24 @@ test "a mend that's saved while its build is failing is named after the failure"
   })
 }
 
+test "changes from different bursts are sorted, in a build and after its failure" {
+  with_rules("build = make\nrebuild = *.c\nreload = *.html", "", () => {
+    set_command("make", Script {})
+    var session = started()
+    set_command("make", Script { steps: [:sleep(3s)], code: 1 })
+    save(["z.c"])
+    _ = session.after(1m)
+    save(["a.c"])
+    expect session.after(1s) == ["plan: rebuild a", "a: build (a.c, z.c)"]
+    for path in ["z.html", "a.html"] {
+      save([path])
+      wait(500ms)
+    }
+
+    expect session.after(1m).last()?.contains("while it ran (a.html, z.html);") == true
+  })
+}
+
 test "the changes that a failed build didn't see are cut like any other list" {
   with_project(() => {
     var session = started()

@@ -211,12 +211,9 @@ fn Supervisor.explain_wait(edit self, index: Size) {
     }
   }
 
-  files = wording.reasons(supervised.plan.pending, @max_files_shown, supervised.sorts_files())
+  files = wording.reasons(supervised.plan.pending, @max_files_shown)
   @say_of(index, "{what} ({files})")
 }
-
-// See the open question in NOTES.md.
-fn Supervised.sorts_files(self) -> Bool { not @program.needs.is_empty() }
 
 // Begins the tries that are due, and says which copies have long been unready.
 pub fn Supervisor.keep_trying(edit self) {
@@ -289,7 +286,7 @@ fn Supervisor.carry_out(edit self, index: Size, order: Order) {
     }
   }
 
-  @say_of(index, wording.order(order, @max_files_shown, @programs[index].sorts_files()))
+  @say_of(index, wording.order(order, @max_files_shown))
   match order.step {
     :build => @start(Job { program: index, role: :build })
     :stop_build => @children.stop(Job { program: index, role: :build })

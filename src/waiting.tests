@@ -379,14 +379,14 @@ test "a build waits for no other program, but a start waits for a first build th
   })
 }
 
-test "a program without needs still lists its oldest change first" {
+test "a program without needs sorts its changes too" {
   with_config(config_of([("a", "restart = gen schema")]), () => {
     set_command("exec ./a", stubborn_server)
     var session = started()
     save(["schema"])
     _ = session.after(1s)
     save(["gen"])
-    expect session.after(1m).last() == "a: start (schema, gen)"
+    expect session.after(1m).last() == "a: start (gen, schema)"
   })
 }
 

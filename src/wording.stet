@@ -19,20 +19,15 @@ pub fn intent(name: Str, plan: Plan, before: Action?) -> Text {
   }
 }
 
-pub fn order(order: Order, max_files: Size, is_sorted: Bool = false) -> Text {
+pub fn order(order: Order, max_files: Size) -> Text {
   verb = if order.step is :stop_build { "stop the outdated build" } else { order.step.name }
-  "{verb} ({reasons(order.changes, max_files, is_sorted)})"
+  "{verb} ({reasons(order.changes, max_files)})"
 }
 
 // Names the files that call for an action, and then the lighter changes that it takes care of.
-// Each list has the oldest first unless it `is_sorted`, and is cut short after `max_files`.
-pub fn reasons(changes: Changes, max_files: Size, is_sorted: Bool) -> Text {
+pub fn reasons(changes: Changes, max_files: Size) -> Text {
   action = strongest(changes)
-  var listed = changes.keys()
-  if is_sorted {
-    listed.sort_by(cause => if cause is :file(path) { path[..] } else { "" })
-  }
-
+  listed = changes.keys()
   causes = listed.filter(cause => changes[cause] == action)
   covered = listed.filter(cause => changes[cause] != action)
   also = if covered.is_empty() { "" } else { "; also covers {list(covered, max_files)}" }
@@ -43,7 +38,9 @@ pub fn files(paths: [Text], max_files: Size) -> Text {
   list(paths.map(path => Cause.file(path)), max_files)
 }
 
-fn list(causes: [Cause], max_files: Size) -> Text {
+// Every list is sorted, with the first run first, and is cut short after `max_files`.
+fn list(take causes: List<Cause>, max_files: Size) -> Text {
+  causes.sort_by(cause => if cause is :file(path) { path[..] } else { "" })
   shown = causes.first_items(max_files)
     .map(cause => match cause {
       :startup => "first run"

@@ -10,6 +10,13 @@ test "an order names its causes apart from the lighter changes" {
   expect order(build, 1) == "build (a.c and 2 more; also covers a.html)"
 }
 
+test "a list is sorted before it's cut short, with the first run first" {
+  var build = build_for([("z.c", :rebuild), ("z", :reload), (".a.c", :rebuild), ("a", :reload)])
+  build.changes[:startup] = :rebuild
+  expect order(build, 2) == "build (first run, .a.c and 1 more; also covers a, z)"
+  expect files(["b", "c", "a"], 2) == "a, b and 1 more"
+}
+
 test "a file's name can't forge a line or control the terminal" {
   expect order(build_for([("a\nb\u{1b}.c", :rebuild)]), 1) == "build (a\u{fffd}b\u{fffd}.c)"
 }
