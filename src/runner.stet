@@ -172,12 +172,12 @@ fn Runner.end_burst(edit self) {
   // It hands over each of the burst's files that the tree confirms as changed, and no other.
   claim before Supervisor.add_changes(_, paths) {
     (old @burst) is some(burst)
-      and every path in burst.files { paths.has(path) or Tree.confirm(_, path) returned false }
+      and every path in burst.files { paths.has(path) or Tree.confirm(_, path) returned none }
   }
 
   claim before Supervisor.add_changes(_, paths) {
     (old @burst) is some(burst) and every path in paths {
-      burst.files.has(path) and Tree.confirm(_, path) returned true
+      burst.files.has(path) and Tree.confirm(_, path) returned some(_)
     }
   }
 
@@ -196,7 +196,7 @@ fn Runner.end_burst(edit self) {
   @tree.find_logs()
   var changed = List<Text>()
   for path in burst.files.keys().sorted() {
-    if @tree.confirm(path) { changed.push(path) }
+    if @tree.confirm(path) is not none { changed.push(path) }
   }
 
   @supervisor.add_changes(changed)

@@ -6,7 +6,9 @@ import sorted { SortedMap }
 import system
 import unix
 import ./config { Config }
+import ./fingerprint { Fingerprint }
 import ./logs
+import ./saves { Outcome }
 
 pub type WatchError = folder_gone | too_many_folders
 
@@ -23,7 +25,7 @@ pub WatchError is Shown {
 // Finding a pipe's readers looks at every process, which is too slow to do for every event.
 const log_search_interval = 200ms
 
-type Sighting { stat: io.Stat, at: Moment }
+type Sighting { stat: io.Stat, at: Moment, fingerprint: Fingerprint? }
 type Listing { entries: List<io.Entry>, at: Moment }
 
 pub type Tree {
@@ -57,7 +59,10 @@ pub fn Tree.open(config: Config) -> Tree {
   listing = tree.list()
   tree.find_logs()
   for entry in listing.entries { _ = tree.leave_out_if_log(entry.name, entry.stat) }
-  tree.known = tree.watched_files(listing)
+  for file in tree.watched_files(listing).iter() {
+    _ = tree.known.put(file.key, tree.sight(file.key, file.value, listing.at))
+  }
+
   tree.links = listing.entries
     .filter(entry => entry.stat.kind is :link and tree.hides_edits(entry.name))
     .map(entry => copy entry.name)
@@ -132,15 +137,19 @@ fn Tree.list(self) -> Listing {
   Listing { entries, at }
 }
 
-fn Tree.watched_files(self, listing: Listing) -> SortedMap<Text, Sighting> {
-  var files = SortedMap<Text, Sighting>.new()
+fn Tree.watched_files(self, listing: Listing) -> SortedMap<Text, io.Stat> {
+  var files = SortedMap<Text, io.Stat>.new()
   for entry in listing.entries {
     if entry.stat.kind is not :folder and @is_watched(entry.name) {
-      _ = files.put(entry.name, Sighting { stat: entry.stat, at: listing.at })
+      _ = files.put(entry.name, entry.stat)
     }
   }
 
   files
+}
+
+fn Tree.sight(self, path: Str, stat: io.Stat, at: Moment) -> Sighting {
+  Sighting { stat, at, fingerprint: fingerprint.of(@top, path, stat) }
 }
 
 fn warn_unreadable(folder: Str) { Log.line("nudge: can't read {folder}, so it isn't watched") }
@@ -191,7 +200,7 @@ fn Tree.differences(self) -> List<Text> {
   found = @watched_files(@list())
   var changed = List<Text>()
   for file in found.iter() {
-    if @has_changed(file.key, file.value.stat) { changed.push(file.key) }
+    if @has_changed(file.key, file.value) { changed.push(file.key) }
   }
 
   changed + @known.keys().filter(path => not found.has(path))
@@ -214,11 +223,14 @@ pub fn Tree.has_come_and_gone(self, path: Str) -> Bool {
   not @known.has(path) and @look_at(path) is none
 }
 
-// Takes note of a file's state at the end of a burst that touched it. Returns false if it came and
+// Takes note of a file's state at the end of a burst that touched it. Returns none if it came and
 // went within the burst, as an editor's temporary file does, or has turned out to be a log.
-pub fn Tree.confirm(edit self, path: Str) -> Bool {
-  stat = @look_at(path) else return @known.remove(path) is not none
-  if @leave_out_if_log(path, stat) { return false }
-  _ = @known.put(path, Sighting { stat, at: Clock.now() })
-  true
+pub fn Tree.confirm(edit self, path: Str) -> Outcome? {
+  stat = @look_at(path) else return if @known.remove(path) is none { none } else { :changed }
+  if @leave_out_if_log(path, stat) { return none }
+  sighting = @sight(path, stat, Clock.now())
+  before = @known.get(path)?.fingerprint
+  is_unchanged = before is not none and before == sighting.fingerprint
+  _ = @known.put(path, sighting)
+  if is_unchanged { :unchanged } else { :changed }
 }

@@ -5,9 +5,11 @@ import unix { FakeWatch }
 
 fn project() -> FakeDisk {
   var disk = FakeDisk.new()
-  for path in ["src/a.c", "src/lib/b.c", "src/library.c", "src/vendor/v.c", "notes"] {
-    disk.files[path] = []
+  for path in ["src/a.c", "src/lib/b.c", "src/vendor/v.c", "notes"] {
+    disk.files[path] = copy "same".bytes
   }
+
+  disk.files["src/library.c"] = []
 
   disk
 }
@@ -28,10 +30,20 @@ fn Tree.read_events(edit self) -> Set<Text> {
   }
 }
 
-// Ends a burst, and returns its changes. `earlier` is what the events that were already read
-// touched.
-fn Tree.changes(edit self, earlier: Set<Text> = Set()) -> List<Text> {
-  earlier.union(@read_events()).keys().sorted().filter(path => @confirm(path))
+// Ends a burst. `earlier` is what the events that were already read touched.
+fn Tree.outcomes(edit self, earlier: Set<Text> = Set()) -> Map<Text, Outcome> {
+  var outcomes = Map<Text, Outcome>()
+  for path in earlier.union(@read_events()).keys().sorted() {
+    if @confirm(path) is some(outcome) { outcomes[path] = outcome }
+  }
+
+  outcomes
+}
+
+fn Tree.changes(edit self) -> List<Text> {
+  outcomes = @outcomes()
+  expect outcomes.all((_, outcome) => outcome is :changed)
+  outcomes.keys()
 }
 
 test "only files that have a rule and aren't ignored are changes" {
@@ -78,6 +90,19 @@ test "when events are lost, so is no change of mode, or write that keeps the siz
   ])
 }
 
+test "a file is unchanged if it's as the last burst left it, however it got there" {
+  check_changes([
+    (:write(:inner), :ends_burst),
+    each(
+      (Edit.resave(:inner), Reaction.reads_events),
+      (:change_mode(:inner), :falls_behind),
+      (:move(:folder, :other), :reads_events),
+    ),
+    (each(Edit.copy_over(:inner), :change_mode(:inner), :move(:other, :folder)), :ends_burst),
+    (:resave(:inner), each(Reaction.all)),
+  ])
+}
+
 test "running out of watches is explained" {
   Watch.add.answer_next(:failed(:too_many))
   expect open() fails WatchError.too_many_folders
@@ -101,7 +126,8 @@ type Edit =
   | write(Place)
   | move(Place, Place)
   | remove(Place)
-  | save(Place)  // through a temporary file
+  | save(Place)    // through a temporary file
+  | resave(Place)  // the same way, with the bytes that it has
   | swap(Place, Place)
   | change_mode(Place)
   | copy_over(Place)  // as `cp -p` does, with the same size and time
@@ -118,12 +144,12 @@ fn has_rule(path: Str) -> Bool {
     and not names[..names.size - 1].has("vendor")
 }
 
-// The contents and mode of each file that has a rule.
-fn snapshot(top: io.Folder) -> Map<Text, (Text, Int)> {
-  var files = Map<Text, (Text, Int)>()
+// The contents and mode of each file that has a rule. A link has no contents.
+fn snapshot(top: io.Folder) -> Map<Text, (Text?, Int)> {
+  var files = Map<Text, (Text?, Int)>()
   for entry in top.walk(enter: _ => true) {
     if entry.stat.kind is :folder or not has_rule(entry.name) { continue }
-    contents = if entry.stat.kind is :file { top.read_text(entry.name) } else { "a link" }
+    contents: Text? = if entry.stat.kind is :file { top.read_text(entry.name) } else { none }
     files[entry.name] = (contents, file_details.metadata_in(top, entry.name)?.mode else 0)
   }
 
@@ -144,6 +170,7 @@ fn Edit.make(self, top: io.Folder, contents: Str) -> List<Place> {
   match self {
     :write(place) => top.open_to_write(place.path).write_at(0, contents)
     :save(place) => top.save(place.path, contents)
+    :resave(place) => top.save(place.path, top.read(place.path))
     :remove(place) => top.remove_tree(place.path)
     :link(place) => file_details.make_symlink_below(top, place.path, "lib")
     :change_mode(place) => {
@@ -169,7 +196,7 @@ fn Edit.make(self, top: io.Folder, contents: Str) -> List<Place> {
     :open_only(_) => []
     :move(from, to) | :swap(from, to) => if from == to { [] } else { [from, to] }
     :write(place) | :save(place) | :remove(place) | :link(place) => [place]
-    :change_mode(place) | :copy_over(place) => [place]
+    :change_mode(place) | :copy_over(place) | :resave(place) => [place]
   }
 }
 
@@ -201,11 +228,16 @@ fn check_changes(edits: [(Edit, Reaction)]) {
     }
 
     // A file that came and went is no change. If events were lost, one that's as it was needn't be.
-    found = tree.changes(touched)
-    expect found == edited.keys().sorted().filter(path => {
+    found = tree.outcomes(touched)
+    expect found.keys() == edited.keys().sorted().filter(path => {
       is_hidden = are_events_lost and before.get(path) == after.get(path) and not found.has(path)
       (before.has(path) or after.has(path)) and not is_hidden
     })
+
+    for path, outcome in found {
+      has_bytes = after.get(path) is some((some(contents), _)) and contents != ""
+      expect (outcome is :unchanged) == (has_bytes and before.get(path) == after.get(path))
+    }
 
     expect tree.file_count() == after.size
 
