@@ -324,7 +324,7 @@ fn Gust.make(self, index: Int) {
     :create | :rewrite => save(["src/{index}.c"])
     :remove => remove_file("src/{index}.c")
     :rename_new | :rename_over_old => {
-      save(["src/{index}.tmp"])
+      write_file("src/{index}.tmp", "renamed")
       io.Folder.open_to_edit("src").rename("{index}.tmp", "{index}.c")
     }
   }

@@ -46,6 +46,7 @@ pub type Plan {
   pub readonly process: Process = :down,
   pub readonly build: Build = :idle,
   pub readonly ready_try: Try = :idle,
+  pub readonly has_ended_by_itself: Bool = false,  // It hasn't been started since.
 }
   // Changes stay pending for as long as their build is under way or has failed.
   claim @build is :idle or calls_for(@pending, :rebuild)
@@ -202,6 +203,7 @@ pub fn Plan.advance(edit self, are_needs_steady: Bool) -> Order? {
     :reload => @pending.clear()
     :start => {
       @process = if @has_ready_line { :unready } else { :ready }
+      @has_ended_by_itself = false
       @pending.clear()
     }
   }
@@ -213,8 +215,14 @@ spec fn is_step(order: Order?, step: Step) -> Bool { order is some(given) and gi
 
 // The program has ended, along with all that it started, whether or not it was asked to.
 pub fn Plan.process_ended(edit self) {
-  claim identical(self, Plan { ..old self, process: :down, ready_try: outdate(old @ready_try) })
+  claim identical(self, Plan {
+    ..old self,
+    process: :down,
+    ready_try: outdate(old @ready_try),
+    has_ended_by_itself: old @has_ended_by_itself or old @is_up(),
+  })
 
+  if @is_up() { @has_ended_by_itself = true }
   @process = :down
   @ready_try = outdate(@ready_try)
 }

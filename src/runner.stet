@@ -7,6 +7,7 @@ import unix
 import ./burst { Burst, Timing }
 import ./config { Config }
 import ./git
+import ./saves { Save }
 import ./supervisor { Supervisor }
 import ./tree { Tree }
 import ./wording
@@ -169,15 +170,20 @@ fn Runner.is_burst_over(self) -> Bool {
 
 // Hands the burst's changes to the plans, unless git has more to come.
 fn Runner.end_burst(edit self) {
-  // It hands over each of the burst's files that the tree confirms as changed, and no other.
-  claim before Supervisor.add_changes(_, paths) {
-    (old @burst) is some(burst)
-      and every path in burst.files { paths.has(path) or Tree.confirm(_, path) returned none }
+  // It hands over each of the burst's files that the tree confirms, as the tree found it, and no
+  // other.
+  claim before Supervisor.add_changes(_, saves) {
+    (old @burst) is some(burst) and every path in burst.files {
+      saves.any(save => save.path == path) or Tree.confirm(_, path) returned none
+    }
   }
 
-  claim before Supervisor.add_changes(_, paths) {
-    (old @burst) is some(burst) and every path in paths {
-      burst.files.has(path) and Tree.confirm(_, path) returned some(_)
+  claim before Supervisor.add_changes(_, saves) {
+    (old @burst) is some(burst) and every save in saves {
+      burst.files.has(save.path)
+        and any Tree.confirm(_, path) returned outcome {
+          path == save.path and outcome == save.outcome
+        }
     }
   }
 
@@ -194,11 +200,11 @@ fn Runner.end_burst(edit self) {
 
   // A log's creation is reported before its writer is seen to have it open.
   @tree.find_logs()
-  var changed = List<Text>()
+  var saves = List<Save>()
   for path in burst.files.keys().sorted() {
-    if @tree.confirm(path) is not none { changed.push(path) }
+    if @tree.confirm(path) is some(outcome) { saves.push(Save { path, outcome }) }
   }
 
-  @supervisor.add_changes(changed)
+  @supervisor.add_changes(saves)
   @burst = none
 }

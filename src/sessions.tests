@@ -1,6 +1,6 @@
 // What the tests that run the real main on a simulated machine share.
 import exec { Script }
-import server/scenarios { HostProcess, start_command, wait, write_file }
+import server/scenarios { HostProcess, read_file, start_command, wait, write_file }
 
 pub const server = Script { steps: [:sleep(1000h)] }
 
@@ -33,6 +33,9 @@ pub fn started(arguments: Str = "") -> Session {
   session
 }
 
+// Gives each file bytes that it didn't have.
 pub fn save(paths: [Text]) {
-  for path in paths { write_file(path, "edited") }
+  for path in paths {
+    write_file(path, concat([read_file(path) else "", "edited\n"]))
+  }
 }

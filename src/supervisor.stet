@@ -6,6 +6,7 @@ import net
 import tasks
 import ./config { Program }
 import ./plan { Action, Cause, Order, Plan, Wait, strongest }
+import ./saves { Interest, Save, counts }
 import ./shell_line
 import ./transcript { Transcript }
 import ./tries { Tries }
@@ -88,11 +89,16 @@ pub fn Supervisor.print(edit self) {
   if not lines.is_empty() { io.write_stdout(lines) }
 }
 
-// Merges a burst of changed files into the plans of the programs that they affect.
-pub fn Supervisor.add_changes(edit self, paths: [Text]) {
+// Merges a burst's saves into the plans of the programs that they count for.
+pub fn Supervisor.add_changes(edit self, saves: [Save]) {
   claim @programs.size == (old @programs).size
   claim every index in 0..@programs.size {
-    has_taken_in(@programs[index], (old @programs)[index], paths)
+    has_taken_in(@programs[index], (old @programs)[index], saves)
+  }
+
+  unchanged = saves.filter_map(save => if @counts_for_any(save) { none } else { copy save.path })
+  if not unchanged.is_empty() {
+    @say("unchanged ({wording.files(unchanged, @max_files_shown)})")
   }
 
   // Failed builds that write each other's files would set each other off without end. A chain with
@@ -103,7 +109,7 @@ pub fn Supervisor.add_changes(edit self, paths: [Text]) {
   for index in 0..@programs.size {
     edit supervised = @programs[index]
     before = strongest(supervised.plan.pending)
-    if not supervised.add_changes(paths, link, may_retry) { continue }
+    if not supervised.add_changes(saves, link, may_retry) { continue }
     if supervised.plan.build is :failed {
       @say_of(index, "not built again, since builds may be setting each other off")
     } else {
@@ -114,6 +120,21 @@ pub fn Supervisor.add_changes(edit self, paths: [Text]) {
   if not summary.is_empty() { @say("plan: {summary.join(", ")}") }
 }
 
+fn Supervisor.counts_for_any(self, save: Save) -> Bool {
+  save.outcome is :changed
+    or @programs.any(each => action_for(each.program, each.interest(), save) is not none)
+}
+
+fn Supervised.interest(self) -> Interest {
+  if @plan.has_ended_by_itself or @plan.build is :failed { :any_save } else { :changes }
+}
+
+// Returns none if the save doesn't count for this program.
+fn action_for(program: Program, interest: Interest, save: Save) -> Action? {
+  action = try program.action_for(save.path)
+  if counts(interest, save.outcome) { action } else { none }
+}
+
 // Any build that's under way may have made a burst's changes. The one that's earliest in its chain
 // is assumed to, so that a long build's output counts however many retries it has set off.
 fn Supervisor.next_link(self) -> Size {
@@ -121,18 +142,19 @@ fn Supervisor.next_link(self) -> Size {
   if links.min() is some(link) { link + 1 } else { 0 }
 }
 
-// Returns whether any of the paths affects this program.
-fn Supervised.add_changes(edit self, paths: [Text], link: Size, may_retry: Bool) -> Bool {
-  claim has_taken_in(self, old self, paths)
+// Returns whether any of the saves counts for this program.
+fn Supervised.add_changes(edit self, saves: [Save], link: Size, may_retry: Bool) -> Bool {
+  claim has_taken_in(self, old self, saves)
 
+  interest = @interest()  // The first save may change it, which mustn't affect the others.
   var is_affected = false
-  for at, path in paths {
-    invariant has_taken_in(self, old self, paths[..at])
+  for at, save in saves {
+    invariant has_taken_in(self, old self, saves[..at])
 
-    action = @program.action_for(path) else continue
+    action = action_for(@program, interest, save) else continue
     if action is :rebuild { @link = 0 } else if @plan.build is :failed { @link = link }
-    if @plan.is_building() { @changed_during_build.add(path) }
-    @plan.add(:file(path), action, may_retry)
+    if @plan.is_building() { @changed_during_build.add(save.path) }
+    @plan.add(:file(save.path), action, may_retry)
     @explained_wait = none
     is_affected = true
   }
@@ -140,24 +162,32 @@ fn Supervised.add_changes(edit self, paths: [Text], link: Size, may_retry: Bool)
   is_affected
 }
 
-spec fn has_taken_in(after: Supervised, before: Supervised, paths: [Text]) -> Bool {
+// What a save calls for. It doesn't depend on the burst's other saves.
+spec fn called_for(before: Supervised, save: Save) -> Action? {
+  is_retry = before.plan.has_ended_by_itself or before.plan.build is :failed
+  if save.outcome is :changed or is_retry { before.program.action_for(save.path) } else { none }
+}
+
+spec fn has_taken_in(after: Supervised, before: Supervised, saves: [Save]) -> Bool {
   pending = after.plan.pending
 
-  // A program that none of the paths affects is left alone.
+  // A program that none of the saves counts for is left alone.
   is_left_alone = identical(after, before)
-    or any path in paths { before.program.action_for(path) is not none }
+    or any save in saves { called_for(before, save) is not none }
 
-  // Each path is pending with the action that its rules call for, and nothing is lost or weakened.
-  has_new = every path in paths {
-    if before.program.action_for(path) is some(action) { covers(pending.get(:file(path)), action) }
+  // Each one that counts is pending with the action that it calls for, and nothing is lost or
+  // weakened.
+  has_new = every save in saves {
+    if called_for(before, save) is some(action) { covers(pending.get(:file(save.path)), action) }
   }
 
   has_old = every cause, action in before.plan.pending { covers(pending.get(cause), action) }
 
   // Nothing else is pending, and nothing stronger.
   has_no_more = every cause, action in pending {
-    before.plan.pending.get(cause) == action
-      or (cause is :file(path) and paths.has(path) and before.program.action_for(path) == action)
+    before.plan.pending.get(cause) == action or any save in saves {
+      cause == :file(save.path) and called_for(before, save) == action
+    }
   }
 
   identical(after.program, before.program) and is_left_alone and has_new and has_old and has_no_more

@@ -44,15 +44,21 @@ def paused(runner):
 
 
 def changes(runner, programs):
-    """Returns each program's changes since the last call, which have all come once a mark has."""
+    """Returns each program's changes since the last call, and the files that were unchanged.
+
+    They have all come once a mark has.
+    """
     mark = next(marks)
     os.symlink("nowhere", mark)
-    found = [set() for _ in range(programs)]
+    found, unchanged = [set() for _ in range(programs)], set()
     while not all(mark in files for files in found):
-        index, is_reload, files = next(runner.stdout).partition(" | ")[2].partition(": reload (")
+        line = next(runner.stdout).partition(" | ")[2]
+        if line.startswith("unchanged ("):
+            unchanged.update(line.removeprefix("unchanged (").removesuffix(")\n").split(", "))
+        index, is_reload, files = line.partition(": reload (")
         if is_reload and index.isdigit():
             found[int(index)].update(files.removesuffix(")\n").split(", "))
-    return [{file for file in files if not file.startswith("mark-")} for files in found]
+    return [{file for file in files if not file.startswith("mark-")} for files in found], unchanged
 
 
 def files_with_a_rule():
@@ -62,6 +68,14 @@ def files_with_a_rule():
         found.update(f"{folder}/{name}"[2:] for name in files + links)
         folders[:] = [name for name in folders if name != "vendor"]
     return {path for path in found if any(name.endswith(".c") for name in path.split("/"))}
+
+
+def snapshot():
+    """Returns the bytes and mode of each file with a rule. For a link it's equal to nothing else."""
+    return {
+        path: object() if os.path.islink(path) else (Path(path).read_bytes(), os.stat(path).st_mode)
+        for path in files_with_a_rule()
+    }
 
 
 def draw_place():
@@ -86,7 +100,7 @@ def edit():
         place.symlink_to(choices.choice([TOP, os.path.relpath(other, place.parent)]))
     elif kind == "write" and not place.is_symlink():
         place.parent.mkdir(parents=True, exist_ok=True)
-        place.write_text("edited")
+        place.write_text(choices.choice(["one", "two"]))
     elif kind == "change mode" and place.is_file() and not place.is_symlink():
         place.chmod(place.stat().st_mode ^ 1)
     else:
@@ -107,23 +121,29 @@ def make_edits():
 
 
 def a_burst_has_just_the_files_that_were_edited():
-    total = 0
+    total = total_unchanged = 0
     with running(["*.c"], ignore="vendor/") as runner:
         for burst in range(200):
             # The runner either follows the edits as they're made, or falls behind them all.
             is_behind = burst % 2 == 0
-            before = files_with_a_rule()
+            before = snapshot()
             with paused(runner) if is_behind else contextlib.nullcontext():
                 edited = make_edits()
-            lasting = edited & (before | files_with_a_rule())
-            [found] = changes(runner, 1)
-            assert lasting <= found, f"burst {burst} lost {lasting - found}"
+            after = snapshot()
+            lasting = edited & (before.keys() | after.keys())
+            differing = {path for path in lasting if before.get(path) != after.get(path)}
+            [found], unchanged = changes(runner, 1)
+            assert differing <= found, f"burst {burst} lost {differing - found}"
+            assert lasting <= found | unchanged, f"burst {burst} left out {lasting - found - unchanged}"
 
             # On a busy machine a burst can be split, and a file that came and went then counts.
-            needless = found - (lasting if is_behind else edited)
+            needless = (found - differing) | (unchanged - lasting)
+            if not is_behind:
+                needless -= edited
             assert not needless, f"burst {burst} made up {needless}"
             total += len(found)
-    assert total > 200, "the edits are too few to show much"
+            total_unchanged += len(unchanged)
+    assert total > 200 and total_unchanged > 10, "the edits are too few to show much"
 
 
 def patterns_match_what_they_do_in_git():
@@ -145,7 +165,7 @@ def patterns_match_what_they_do_in_git():
         for path in paths:
             Path(path).parent.mkdir(parents=True, exist_ok=True)
             Path(path).touch()
-        found = changes(runner, len(rules))
+        found, _ = changes(runner, len(rules))
     for rule, files in zip(rules, found):
         listing = subprocess.check_output(["git", "ls-files", "-zoi", "-x", rule], text=True)
         expected = set(listing.split("\0")) & set(paths)

@@ -1,0 +1,220 @@
+// Files that are saved just as they were, on a simulated machine.
+import exec { Script }
+import file_details
+import io
+import sim
+import system
+import server/scenarios { remove_file, wait, write_file }
+import ./main as nudge
+import ./sessions { Session, save, server, set_command, started, stubborn_server }
+
+with scenarios
+
+const program_a = """
+  [a]
+  build = make
+  run = ./a
+  rebuild = *.c
+  restart = .env kick *.bin
+  reload = page
+  grace = 0s
+  """
+
+// `more` goes at the end of the config, and may have a program `b`.
+fn with_project(more: Str, scene: fn()) {
+  sim.set_max_delay(0ms)
+  config = "{program_a}\n{more}"
+  files: List<(Str, [u8])> = [
+    ("nudge.conf", config),
+    (".env", "A=1"),
+    ("a.c", "int a;"),
+    ("z.c", "int z;"),
+    ("page", "hello"),
+    ("gen", "generated"),
+    ("kick", ""),
+  ]
+  scenarios.run(nudge.main, autostart: false, files: files, () => {
+    set_build(passes: true)
+    set_command("exec ./a", stubborn_server)
+    set_command("exec ./b", server)
+    scene()
+  })
+}
+
+fn set_build(passes: Bool) {
+  set_command("make", Script { steps: [:sleep(1s)], code: if passes { 0 } else { 2 } })
+}
+
+// The ways to save a file and leave it as it was.
+type Resave = touch | rewrite | rename_copy | remove_and_write
+
+fn Resave.make(self, path: Str) {
+  top = io.Folder.open_to_edit(".")
+  bytes = top.read(path)
+  match self {
+    :touch => touch(path)
+    :rewrite => write_file(path, bytes)
+    :rename_copy => {
+      write_file("copy", bytes)
+      top.rename("copy", path)
+    }
+    :remove_and_write => {
+      remove_file(path)
+      write_file(path, bytes)
+    }
+  }
+}
+
+fn touch(path: Str) {
+  top = io.Folder.open_to_edit(".")
+  file_details.set_metadata(top, path, modified: system.FileTime.of(Clock.now()))
+}
+
+// What's printed until all is at rest, less the lines about killing `a`, which ignores SIGTERM.
+fn Session.until_rest(edit self) -> List<Text> {
+  @after(1m).filter(line => not line.starts_with("a: killed"))
+}
+
+fn restart_for(files: Str) -> List<Text> {
+  ["plan: restart a", "a: stop ({files})", "a: start ({files})"]
+}
+
+fn rebuild_for(files: Str) -> List<Text> {
+  ["plan: rebuild a", "a: build ({files})", "a: built", "a: stop ({files})", "a: start ({files})"]
+}
+
+test "a file that's touched, rewritten, replaced or put back as it was causes nothing" {
+  with_project("", () => {
+    var session = started()
+    for way in Resave.all {
+      way.make("a.c")
+      expect session.until_rest() == ["unchanged (a.c)"]
+    }
+
+    expect Exec.signals == [] and Exec.calls.size == 2
+  })
+}
+
+test "a burst's other files cause just what they would alone" {
+  with_project("", () => {
+    var session = started()
+    for path in ["a.c", ".env"] { Resave.rewrite.make(path) }
+    save(["page"])
+    expect session.until_rest() == ["unchanged (.env, a.c)", "plan: reload a", "a: reload (page)"]
+    expect Exec.signals == [:hup] and Exec.calls.size == 2
+  })
+}
+
+test "other bytes or permissions are a change, whatever the size and time, and so is a removal" {
+  with_project("", () => {
+    var session = started()
+    top = io.Folder.open_to_edit(".")
+    before = top.stat(".env") else panic("it's there")
+    top.open_to_write(".env").write_at(0, "A=2")
+    file_details.set_metadata(top, ".env", modified: before.modified)
+    expect top.stat(".env") == before and session.until_rest() == restart_for(".env")
+    write_file(".env", "A=1")
+    expect session.until_rest() == restart_for(".env")
+    write_file(".env", "A=1")
+    expect session.until_rest() == ["unchanged (.env)"]
+    file_details.chmod(".env", 0o600)
+    expect session.until_rest() == restart_for(".env")
+    remove_file(".env")
+    expect session.until_rest() == restart_for(".env")
+    write_file(".env", "A=1")
+    expect session.until_rest() == restart_for(".env")
+  })
+}
+
+test "switching branch and straight back is a storm that causes nothing" {
+  with_project("", () => {
+    paths = List.filled_by(300, index => "{100 + index}.c")
+    for path in paths { write_file(path, "main") }
+    var session = started()
+    for branch in ["other", "main"] {
+      for path in paths { write_file(path, branch) }
+      wait(100ms)
+    }
+
+    expect session.after(1899ms) == ["waiting out a storm of changes"]
+    expect session.until_rest() == [
+      "unchanged (100.c, 101.c, 102.c, 103.c, 104.c, 105.c, 106.c, 107.c, 108.c, 109.c and 290 more)",
+    ]
+  })
+}
+
+test "any save starts a program that has ended by itself, and no other program" {
+  with_project("[b]\nrun = ./b\nrestart = .env", () => {
+    set_command("exec ./a", Script { steps: [:sleep(20s)], code: each(0, 1) })
+    var session = started()
+    _ = session.until_rest()
+    set_command("exec ./a", stubborn_server)
+    touch(".env")
+    expect session.until_rest() == ["plan: start a", "a: start (.env)"]
+    touch(".env")
+    expect session.until_rest() == ["unchanged (.env)"]
+  })
+}
+
+test "any save retries a failed build, and each of the burst's saves is named" {
+  with_project("", () => {
+    var session = started()
+    set_build(passes: false)
+    save(["z.c"])
+    _ = session.until_rest()
+    touch("z.c")
+    expect session.until_rest()[..2] == ["plan: rebuild a", "a: build (z.c)"]
+    save([".env"])
+    for path in ["a.c", "page"] { touch(path) }
+    expect session.until_rest()[..2]
+      == ["plan: rebuild a", "a: build (a.c, z.c; also covers .env, page)"]
+  })
+}
+
+test "an empty file, one of over 16 MiB, a pipe and one that can't be read always count" {
+  with_project("", () => {
+    write_file("x.bin", List.filled(16_777_216, u8(1)))
+    write_file("y.bin", List.filled(16_777_217, u8(1)))
+    file_details.make_pipe("p.bin", 0o644)
+    save(["secret.bin"])
+    file_details.chmod("secret.bin", 0o200)
+    var session = started()
+    for path in ["x.bin", "y.bin"] { touch(path) }
+    expect session.until_rest() == ["unchanged (x.bin)"] + restart_for("y.bin")
+    for path in ["kick", "p.bin", "secret.bin"] {
+      touch(path)
+      expect session.until_rest() == restart_for(path)
+    }
+  })
+}
+
+test "a build's output that's as it was leaves the program that uses it alone" {
+  with_project("[b]\nrun = ./b\nrestart = gen", () => {
+    var session = started()
+    save(["a.c"])
+    expect session.after(1210ms) == rebuild_for("a.c")[..2]
+    Resave.rewrite.make("gen")
+    expect session.until_rest() == ["unchanged (gen)"] + rebuild_for("a.c")[2..]
+  })
+}
+
+test "a save that changes nothing neither stops a build nor drops what's pending" {
+  with_project("", () => {
+    var session = started()
+    save(["a.c"])
+    _ = session.after(500ms)
+    each(Resave.all).make("a.c")
+    expect session.until_rest() == ["unchanged (a.c)"] + rebuild_for("a.c")[2..]
+  })
+}
+
+test "a program that's only down until its needs are steady takes no unchanged file" {
+  with_project("needs = b\n[b]\nrun = ./b\nready = check b", () => {
+    set_command("check b", Script { code: 1 })
+    var session = started()
+    for path in ["a.c", ".env"] { touch(path) }
+    set_command("check b", Script {})
+    expect session.until_rest().filter(line => not line.starts_with("b: "))
+      == ["unchanged (.env, a.c)", "a: start (first run)"]
+  })
+}
