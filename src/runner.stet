@@ -7,6 +7,7 @@ import unix
 import ./burst { Burst, Timing }
 import ./config { Config }
 import ./git
+import ./rewrites { Rewrites }
 import ./saves { Save }
 import ./supervisor { Supervisor }
 import ./tree { Tree }
@@ -22,7 +23,14 @@ pub AlreadyRunning is Shown {
 
 const catch_up_time = 10ms
 
-type Runner { timing: Timing, tree: Tree, supervisor: Supervisor, burst: Burst? = none }
+// those of the burst
+type Runner {
+  timing: Timing,
+  tree: Tree,
+  supervisor: Supervisor,
+  burst: Burst? = none,
+  rewrites: Rewrites = Rewrites(),
+}
 
 // Runs the programs until the task is canceled, and then stops them.
 pub fn run(config: Config, max_files_shown: Size) {
@@ -123,7 +131,9 @@ fn Runner.handle(edit self, events: [unix.Change]) {
 
   @tree.follow_logs(events)
   for event in events {
-    for path in @tree.touched_by(event) { @add_to_burst(path) }
+    touched = @tree.touched_by(event)
+    for path in touched { @add_to_burst(path) }
+    @rewrites.follow(event, touched, Clock.monotonic())
     if event.kind is :removed | :moved_away | :events_lost { @discount_temporary_files() }
   }
 }
@@ -174,14 +184,14 @@ fn Runner.end_burst(edit self) {
   // other.
   claim before Supervisor.add_changes(_, saves) {
     (old @burst) is some(burst) and every path in burst.files {
-      saves.any(save => save.path == path) or Tree.confirm(_, path) returned none
+      saves.any(save => save.path == path) or Tree.confirm(_, path, _) returned none
     }
   }
 
   claim before Supervisor.add_changes(_, saves) {
     (old @burst) is some(burst) and every save in saves {
       burst.files.has(save.path)
-        and any Tree.confirm(_, path) returned outcome {
+        and any Tree.confirm(_, path, _) returned outcome {
           path == save.path and outcome == save.outcome
         }
     }
@@ -202,9 +212,11 @@ fn Runner.end_burst(edit self) {
   @tree.find_logs()
   var saves = List<Save>()
   for path in burst.files.keys().sorted() {
-    if @tree.confirm(path) is some(outcome) { saves.push(Save { path, outcome }) }
+    outcome = @tree.confirm(path, @rewrites.has_strayed(path)) else continue
+    saves.push(Save { path, outcome })
   }
 
   @supervisor.add_changes(saves)
   @burst = none
+  @rewrites = Rewrites()
 }

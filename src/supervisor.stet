@@ -32,6 +32,7 @@ type Supervised {
   // The files that have changed since the build that's under way began.
   changed_during_build: Set<Text> = Set(),
   tries: Tries = Tries(MonotonicTime.distant_past()),  // those of its latest copy
+  was_unready: Bool = false,  // as of the last `advance`, which is just before any burst
   explained_wait: Wait? = none,  // what it has been said to wait for, since its last change
 }
 
@@ -126,13 +127,15 @@ fn Supervisor.counts_for_any(self, save: Save) -> Bool {
 }
 
 fn Supervised.interest(self) -> Interest {
-  if @plan.has_ended_by_itself or @plan.build is :failed { :any_save } else { :changes }
+  if @plan.has_ended_by_itself or @plan.build is :failed { return :any_save }
+  if @was_unready { return :restored_files }
+  if @plan.is_building() { :restored_sources } else { :only_changes }
 }
 
 // Returns none if the save doesn't count for this program.
 fn action_for(program: Program, interest: Interest, save: Save) -> Action? {
   action = try program.action_for(save.path)
-  if counts(interest, save.outcome) { action } else { none }
+  if counts(interest, save.outcome, action) { action } else { none }
 }
 
 // Any build that's under way may have made a burst's changes. The one that's earliest in its chain
@@ -164,8 +167,11 @@ fn Supervised.add_changes(edit self, saves: [Save], link: Size, may_retry: Bool)
 
 // What a save calls for. It doesn't depend on the burst's other saves.
 spec fn called_for(before: Supervised, save: Save) -> Action? {
+  action = before.program.action_for(save.path)
   is_retry = before.plan.has_ended_by_itself or before.plan.build is :failed
-  if save.outcome is :changed or is_retry { before.program.action_for(save.path) } else { none }
+  may_have_read = before.was_unready or (before.plan.is_building() and action == :rebuild)
+  is_misread = save.outcome is :restored and may_have_read
+  if save.outcome is :changed or is_retry or is_misread { action } else { none }
 }
 
 spec fn has_taken_in(after: Supervised, before: Supervised, saves: [Save]) -> Bool {
@@ -205,6 +211,8 @@ pub fn Supervisor.advance(edit self) {
     while @next_order(index) is some(order) { @carry_out(index, order) }
     @explain_wait(index)
   }
+
+  for edit supervised in @programs { supervised.was_unready = supervised.plan.process is :unready }
 }
 
 fn Supervisor.next_order(edit self, index: Size) -> Order? {

@@ -225,12 +225,12 @@ pub fn Tree.has_come_and_gone(self, path: Str) -> Bool {
 
 // Takes note of a file's state at the end of a burst that touched it. Returns none if it came and
 // went within the burst, as an editor's temporary file does, or has turned out to be a log.
-pub fn Tree.confirm(edit self, path: Str) -> Outcome? {
+pub fn Tree.confirm(edit self, path: Str, has_strayed: Bool = false) -> Outcome? {
   stat = @look_at(path) else return if @known.remove(path) is none { none } else { :changed }
   if @leave_out_if_log(path, stat) { return none }
   sighting = @sight(path, stat, Clock.now())
   before = @known.get(path)?.fingerprint
   is_unchanged = before is not none and before == sighting.fingerprint
   _ = @known.put(path, sighting)
-  if is_unchanged { :unchanged } else { :changed }
+  if not is_unchanged { :changed } else if has_strayed { :restored } else { :unchanged }
 }

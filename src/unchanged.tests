@@ -218,3 +218,62 @@ test "a program that's only down until its needs are steady takes no unchanged f
       == ["unchanged (.env, a.c)", "a: start (first run)"]
   })
 }
+
+// The ways in which a file may be something else for 100 ms.
+type Detour = other_bytes | emptied | removed
+
+fn Detour.make(self, path: Str) {
+  top = io.Folder.open_to_edit(".")
+  bytes = top.read(path)
+  match self {
+    :other_bytes => write_file(path, "other")
+    :emptied => top.open_to_write(path).resize(0)
+    :removed => remove_file(path)
+  }
+
+  wait(100ms)
+  write_file(path, bytes)
+}
+
+test "a build that may have read a source before it was put back is begun again" {
+  with_project("", () => {
+    var session = started()
+    save(["a.c"])
+    _ = session.after(each(500ms, 1200ms))  // The later burst outlasts the build.
+    detour = each(Detour.all)
+    for path in ["z.c", ".env"] { detour.make(path) }
+    lines = session.until_rest().filter(line => line != "a: stop the outdated build (a.c, z.c)")
+    expect lines == ["unchanged (.env)"] + rebuild_for("a.c, z.c")
+
+    detour.make("z.c")
+    expect session.until_rest() == ["unchanged (z.c)"]
+  })
+}
+
+test "saves in different bursts don't add up to a file that was put back" {
+  with_project("", () => {
+    var session = started()
+    save(["a.c"])
+    for _ in 0..2 {
+      _ = session.after(300ms)
+      Resave.rewrite.make("a.c")
+    }
+
+    expect session.until_rest() == ["unchanged (a.c)"] + rebuild_for("a.c")[2..]
+  })
+}
+
+test "a copy that may have read a file before it was put back, while getting ready, is restarted" {
+  with_project("[b]\nrun = ./b\nrestart = gen\nready = check b", () => {
+    set_command("check b", Script { steps: [:sleep(1s)] })
+    var session = started()
+    save(["gen"])
+    _ = session.after(each(500ms, 1200ms))  // It gets ready during the later burst.
+    Detour.other_bytes.make("gen")
+    expect session.until_rest().last_items(4)
+      == ["plan: restart b", "b: stop (gen)", "b: start (gen)", "b: ready"]
+
+    Detour.other_bytes.make("gen")
+    expect session.until_rest() == ["unchanged (gen)"]
+  })
+}

@@ -1,0 +1,53 @@
+// Follows a burst's events, to tell a file that was rewritten in one go from one that may have held
+// something else for a while. Looking at the file can't, since it may be back by the time it's
+// read.
+import system
+import unix
+
+// How long a file may be gone or half written, and still count as rewritten in one go.
+const one_go = 50ms
+
+type Stage =
+  | untouched
+  | gone
+  | being_written
+  | saved
+  | astray  // It may have held something else.
+
+type Rewrite { stage: Stage, began_at: MonotonicTime }
+
+pub type Rewrites { files: Map<Text, Rewrite> = Map() }
+
+pub fn Rewrites.new() -> Rewrites { Rewrites {} }
+
+// The first row that matches wins. `is_late` says whether it's been over `one_go` since it began.
+table next_stage(stage: Stage, event: unix.ChangeKind, is_late: Bool) -> Stage {
+  :being_written                        | :closed_after_write     | _     => :saved
+  _                                     | :closed_after_write     | _     => stage
+  :untouched                            | :removed or :moved_away | _     => :gone
+  :untouched or :gone or :being_written | :created or :written    | false => :being_written
+  :untouched or :gone                   | :moved_here             | false => :saved
+  _                                     | _                       | _     => :astray
+}
+
+// `touched` is the watched files that the event has changed.
+pub fn Rewrites.follow(edit self, event: unix.Change, touched: [Text], now: MonotonicTime) {
+  if event.kind is :metadata_changed { return }
+
+  // A close ends a save, even if it has changed nothing itself.
+  if event.kind is :closed_after_write {
+    edit rewrite = @files.get(system.decode_file_name(event.name)) else return
+    return rewrite.advance(event.kind, now)
+  }
+
+  for path in touched {
+    @files.get_or_insert(path, Rewrite { stage: :untouched, began_at: now })
+      .advance(event.kind, now)
+  }
+}
+
+fn Rewrite.advance(edit self, event: unix.ChangeKind, now: MonotonicTime) {
+  @stage = next_stage(@stage, event, now - @began_at > one_go)
+}
+
+pub fn Rewrites.has_strayed(self, path: Str) -> Bool { @files.get(path)?.stage is some(:astray) }

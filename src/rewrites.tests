@@ -1,0 +1,40 @@
+import unix { ChangeKind }
+
+// Whether a file has strayed after these events, which come this far apart.
+fn has_strayed(kinds: [ChangeKind], gap: Duration) -> Bool {
+  start = Clock.monotonic()
+  var rewrites = Rewrites()
+  for index, kind in kinds {
+    rewrites.follow(unix.Change { id: 1, kind, name: copy "a".bytes }, ["a"], start + gap * index)
+  }
+
+  rewrites.has_strayed("a")
+}
+
+// What the kernel reports of one save.
+fn events_of_save(way: Int) -> List<ChangeKind> {
+  match way {
+    0 => [:written, :written, :closed_after_write]
+    1 => [:moved_here]
+    2 => [:removed, :created, :written, :metadata_changed, :closed_after_write]
+    else => [:moved_away, :moved_here]
+  }
+}
+
+test "one quick save doesn't stray, but two do, however quick they are" {
+  first = events_of_save(each(0..4))
+  expect not has_strayed(first, 1ms)
+  expect has_strayed(first + events_of_save(each(0..4)), 0s)
+}
+
+test has_strayed {
+  [:written, :written], 50ms                                => false
+  [:written, :written], 51ms                                => true
+  [:removed, :created], 51ms                                => true
+  [:moved_away, :moved_here], 51ms                          => true
+  [:written, :closed_after_write], 1s                       => false
+  [:moved_here, :metadata_changed, :closed_after_write], 1s => false
+  [:metadata_changed, :closed_after_write, :metadata_changed], 1s => false
+  [:metadata_changed, :closed_after_write, :written], 1s    => false
+  [:events_lost], 0s                                        => true
+}
