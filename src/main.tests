@@ -5,8 +5,10 @@ import io
 import sim
 import system
 import unix { SignalKind }
-import server/scenarios { CommandResult, remove_file, run_command, start_command, wait, write_file }
-import ./referee { App, Behavior, Referee, Saved, three_in_a_stack, three_programs, try_time }
+import server/scenarios {
+  CommandResult, read_file, remove_file, run_command, start_command, wait, write_file,
+}
+import ./referee { App, Behavior, Referee, Saved, Way, three_in_a_stack, three_programs, try_time }
 import ./sessions { Session, save, server, set_command, started, stubborn_server }
 
 const two_programs = """
@@ -434,7 +436,7 @@ fn with_trial(scene: fn(edit Trial)) { with_trial_of(three_programs, scene) }
 fn with_trial_of(config: Str, scene: fn(edit Trial)) {
   sim.set_max_delay(0ms)  // The referee takes it that the runner learns of a save at once.
   var files: List<(Str, [u8])> = [("nudge.conf", config)]
-  for file in Saved.all { files.push((file.path, "")) }
+  for file in Saved.all { files.push((file.path, "first")) }
   scenarios.run(main, autostart: false, files: files, () => {
     for app in App.all { set_behavior(app, Behavior {}) }
     var trial = Trial { session: started(), referee: Referee(config == three_in_a_stack) }
@@ -463,9 +465,11 @@ fn Trial.arrange(edit self, app: App, behavior: Behavior) {
   @referee.foresee(app, behavior)
 }
 
-fn Trial.save(edit self, file: Saved) {
-  save([file.path])
-  @referee.saved(file)
+fn Trial.save(edit self, file: Saved, way: Way = :edit_it) {
+  before = read_file(file.path) else panic("a trial removes no file")
+  if way is not :rewrite { save([file.path]) }
+  if way is not :edit_it { write_file(file.path, before) }
+  @referee.saved(file, way)
 }
 
 fn Trial.pass(edit self, ticks: Int) {
@@ -510,12 +514,12 @@ table Gap      | ticks: Int {
 }
 
 // A save, how one program behaves from then on, and the time until the next save.
-type Turn { file: Saved, app: App, behavior: Behavior, gap: Gap }
+type Turn { file: Saved, way: Way, app: App, behavior: Behavior, gap: Gap }
 
 fn Trial.play(edit self, turns: [Turn]) {
   for turn in turns {
     @arrange(turn.app, turn.behavior)
-    @save(turn.file)
+    @save(turn.file, turn.way)
     @pass(turn.gap.ticks)
   }
 }

@@ -69,6 +69,12 @@ fn Saved.need(self, app: App) -> Need {
   }
 }
 
+// What a save does to its file. Each way is over in an instant.
+pub type Way =
+  | edit_it
+  | rewrite  // with the same bytes
+  | undo     // It's edited, and then put back.
+
 pub type Temper =
   | stubborn  // It survives a reload, and has to be killed.
   | fragile   // It dies of any signal.
@@ -124,7 +130,10 @@ type Followed {
   setback: Setback? = none,
   untold: List<Text> = [],  // the saves that a failed build didn't see, until they've been named
   has_ready_line: Bool,
-  wait: Wait? = none,  // the one that has been printed since its last save or action
+  has_quit: Bool = false,     // Its last copy ended without being told to.
+  has_failed: Bool = false,   // No build has begun since one failed.
+  was_unready: Bool = false,  // when the burst began
+  wait: Wait? = none,         // the one that has been printed since its last save or action
 }
 
 type Wait = for_needs | until_ready
@@ -161,6 +170,12 @@ fn Followed.owe(edit self, path: Str, need: Need) {
   @setback = if @setback is none or need is :rebuild { none } else { :to_be_retried }
 }
 
+// Whether a file that's as it was counts all the same (rules 4 and 17).
+fn Followed.wants_anyway(self, way: Way, need: Need) -> Bool {
+  may_have_read = @was_unready or (@build is not none and need is :rebuild)
+  need is not :nothing and (@has_quit or @has_failed or (way is :undo and may_have_read))
+}
+
 // An action names the saves that call for it, and then the lighter ones (rule 6).
 fn Followed.judge_files(self, printed: Str) {
   (causes, covered) = printed.cut_text("; also covers ")
@@ -169,7 +184,7 @@ fn Followed.judge_files(self, printed: Str) {
     == @owed.keys().filter(path => @owed[path] != @need()).sorted()
 }
 
-fn listed(paths: Str) -> List<Text> { paths.split_text(", ").map(path => copy path).sorted() }
+fn listed(paths: Str) -> List<Text> { paths.split_text(", ").map(path => copy path) }
 
 // Each action has to be just the one that's needed (rule 1). So there's none for a program that's
 // owed nothing, and only a build for one whose sources haven't been built (rule 2).
@@ -201,6 +216,7 @@ fn Followed.judge_action(edit self, message: Str, unsteady: [Text]) {
     "start" => {
       expect @need() is :reload | :restart
       expect @running?.has_ended_quietly() else true  // rule 3
+      @has_quit = false
       @running = Copy {
         temper: @next.temper,
         is_ready: not @has_ready_line,
@@ -212,6 +228,7 @@ fn Followed.judge_action(edit self, message: Str, unsteady: [Text]) {
     "build" => {
       expect @need() == :rebuild and @setback.take() != :failed
       expect @build is none or @build?.is_outdated == true
+      @has_failed = false
       @build = Attempt { passes: @next.build_passes, output: @next.output }
     }
     "stop the outdated build" => expect @build.take()?.is_outdated == true
@@ -235,6 +252,7 @@ fn Followed.judge(edit self, message: Str, unsteady: [Text]) {
     expect not build.passes and not build.is_outdated
     @untold = build.unseen.keys().sorted()
     @setback = :failed
+    @has_failed = true
   } else if message.starts_with("not built again, since") {
     expect replace(edit @setback, :failed) == :to_be_retried
   } else if message.starts_with("killed") {
@@ -242,6 +260,8 @@ fn Followed.judge(edit self, message: Str, unsteady: [Text]) {
   } else if message.starts_with("ended") {
     ended = @running.take() else panic("only a running program ends")
     expect ended.temper is :crashing or (ended.temper is :fragile and ended.last_reloaded != [])
+
+    @has_quit = not ended.is_stopping
 
     // Either way it ended soon after any reload, and may have missed it.
     @missed = ended.last_reloaded
@@ -272,7 +292,8 @@ pub type Referee {
   is_stack: Bool,
   programs: List<Followed>,
   lull: Lull = Lull {},
-  retries: Int = 0,  // since the last save that came while nothing was being built
+  burst: Map<Saved, Way> = Map(),  // what the saves that haven't been answered yet come to
+  retries: Int = 0,                // since the last save that came while nothing was being built
   // What the actions that were printed should have done to real processes.
   pub readonly commands: List<Text> = [],
   pub readonly signals: List<Text> = [],
@@ -323,23 +344,59 @@ pub fn Referee.outputs(self) -> List<Saved> {
 
 fn Referee.is_building(self) -> Bool { @programs.any(program => program.build is not none) }
 
-pub fn Referee.saved(edit self, file: Saved) {
+pub fn Referee.saved(edit self, file: Saved, way: Way) {
   if file is :unrelated { return }
+  if @burst.is_empty() {
+    for edit program in @programs { program.was_unready = program.is_unready() }
+  }
+
+  @burst[file] = match (@burst.get(file), way) {
+    (none, _) => way
+    (some(:edit_it), _) | (_, :edit_it) => :edit_it
+    else => :undo  // Two saves can't be told from that.
+  }
+
   if not @is_building() { @retries = 0 }
   if @lull.is_long_enough() { @lull.files.clear() }
   @lull.files.add(file)
   @lull.length = 0s
-  for app in App.all {
-    edit program = @programs[Int(app)]
-    program.owe(file.path, file.need(app))
-    if file.need(app) is not :nothing { program.wait = none }
-    if file.need(app) is not :nothing and edit program.build is some(build) {
-      build.unseen.add(file.path)
-    }
+  if way is :edit_it {
+    for app in App.all { @programs[Int(app)].take_save(file.path, file.need(app)) }
   }
 }
 
+fn Followed.take_save(edit self, path: Str, need: Need) {
+  if need is :nothing { return }
+  @owe(path, need)
+  @wait = none
+  if edit @build is some(build) { build.unseen.add(path) }
+}
+
+// Returns the files that are as they were, and count for no program.
+fn Referee.end_burst(edit self) -> List<Text> {
+  before = copy @programs
+  var unchanged = List<Text>()
+  for file, way in replace(edit @burst, Map()) {
+    if way is :edit_it { continue }
+    takers = App.all.filter(app => before[Int(app)].wants_anyway(way, file.need(app)))
+    for app in takers { @programs[Int(app)].take_save(file.path, file.need(app)) }
+    if takers.is_empty() { unchanged.push(file.path) }
+  }
+
+  unchanged.sorted()
+}
+
 pub fn Referee.judge(edit self, line: Str) {
+  // One of these is the first line after each burst.
+  if line.starts_with("unchanged") or line.starts_with("plan: ") or line.contains("again, since") {
+    unchanged = @end_burst()
+    expect line.starts_with("unchanged") == (unchanged != [])
+    if unchanged != [] {
+      expect line == "unchanged ({unchanged.join(", ")})"
+      return
+    }
+  }
+
   if line.starts_with("plan: ") or line == "waiting out a storm of changes" { return }
   (name, some(message)) = line.cut_text(": ") else panic("a line is about a program: {line}")
   app = App.from_name(name) else panic("there's no program named {name}")
@@ -364,6 +421,7 @@ pub fn Referee.judge(edit self, line: Str) {
 // Once things are quiet, only a failed build or a wait that has been printed may keep a save from
 // its program (rule 4).
 pub fn Referee.expect_nothing_left_to_do(self) {
+  expect @burst.is_empty()
   for app in App.all {
     program = @programs[Int(app)]
     expect program.build is none and program.missed == [] and program.untold == []

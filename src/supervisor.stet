@@ -129,7 +129,9 @@ fn Supervisor.counts_for_any(self, save: Save) -> Bool {
 fn Supervised.interest(self) -> Interest {
   if @plan.has_ended_by_itself or @plan.build is :failed { return :any_save }
   if @was_unready { return :restored_files }
-  if @plan.is_building() { :restored_sources } else { :only_changes }
+
+  // A build that has been told to stop is followed by another anyway.
+  if @plan.build is :running { :restored_sources } else { :only_changes }
 }
 
 // Returns none if the save doesn't count for this program.
@@ -169,7 +171,7 @@ fn Supervised.add_changes(edit self, saves: [Save], link: Size, may_retry: Bool)
 spec fn called_for(before: Supervised, save: Save) -> Action? {
   action = before.program.action_for(save.path)
   is_retry = before.plan.has_ended_by_itself or before.plan.build is :failed
-  may_have_read = before.was_unready or (before.plan.is_building() and action == :rebuild)
+  may_have_read = before.was_unready or (before.plan.build is :running and action == :rebuild)
   is_misread = save.outcome is :restored and may_have_read
   if save.outcome is :changed or is_retry or is_misread { action } else { none }
 }

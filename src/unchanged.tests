@@ -277,3 +277,17 @@ test "a copy that may have read a file before it was put back, while getting rea
     expect session.until_rest() == ["unchanged (gen)"]
   })
 }
+
+test "a source that's put back while an outdated build is stopping isn't a cause of the next one" {
+  with_project("[b]\nrun = ./b\nbuild = make b\nrebuild = gen page", () => {
+    set_command("make b", Script { steps: [:sleep(3s)], ignores_signals: true })
+    var session = started()
+    for _ in 0..2 {
+      save(["gen"])
+      _ = session.after(500ms)
+    }
+
+    Detour.other_bytes.make("page")
+    expect session.until_rest()[..2] == ["unchanged (page)", "b: build (gen)"]
+  })
+}
