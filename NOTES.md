@@ -82,6 +82,8 @@
 - The first try begins right after the start. A try gets no `grace`, nor does what it leaves running.
 - `still not ready` shows the last line that isn't blank, from the last 64 KB of a try's output
   and errors.
+- Each watched file is read at startup, and at the end of each burst that it's in. If that takes over
+  100 ms for a burst and another has begun meanwhile, its actions wait for that one too, but for no third.
 - A burst holds up every program, but only files that have a rule count toward it.
 - A storm has no longest length, so a steady stream of new files holds up every program while it lasts.
 - A burst's 10 s count from its first change, so a build's result that waits alone prints nothing. If

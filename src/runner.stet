@@ -23,13 +23,16 @@ pub AlreadyRunning is Shown {
 
 const catch_up_time = 10ms
 
-// those of the burst
+// If a burst's files take longer than this to read, another burst may well have begun meanwhile.
+const long_read = 100ms
+
 type Runner {
   timing: Timing,
   tree: Tree,
   supervisor: Supervisor,
   burst: Burst? = none,
-  rewrites: Rewrites = Rewrites(),
+  rewrites: Rewrites = Rewrites(),  // those of the burst
+  are_steps_put_off: Bool = false,  // for a burst that began while the last one's files were read
 }
 
 // Runs the programs until the task is canceled, and then stops them.
@@ -88,7 +91,12 @@ fn Runner.supervise(edit self) {
     has_build_ended = @supervisor.collect()
     if has_build_ended { @open_burst().extend(Clock.monotonic()) }
     if @is_burst_over() { @catch_up() }
-    if not tasks.is_canceled() and @is_burst_over() { @end_burst() }
+    if not tasks.is_canceled() and @is_burst_over() {
+      began_at = Clock.monotonic()
+      @end_burst()
+      if @burst is none { @catch_up_after(Clock.monotonic() - began_at) }
+    }
+
     if not tasks.is_canceled() { @remind() }
   }
 }
@@ -124,6 +132,14 @@ fn Runner.catch_up(edit self) {
   while Clock.monotonic() < until and not tasks.is_canceled() {
     @handle(tasks.limit_waits(until - Clock.monotonic(), () => @tree.wait()))
   }
+}
+
+// Steps are never put off twice in a row, or large files that never rest would hold them for good.
+fn Runner.catch_up_after(edit self, reading_time: Duration) {
+  claim if @burst is none { old @burst is none and Burst.add never called }
+
+  if reading_time > long_read and not @are_steps_put_off { @catch_up() }
+  @are_steps_put_off = @burst is not none
 }
 
 fn Runner.handle(edit self, events: [unix.Change]) {
@@ -216,6 +232,7 @@ fn Runner.end_burst(edit self) {
     saves.push(Save { path, outcome })
   }
 
+  if tasks.is_canceled() { return }  // A read that's cut short would pass for a change.
   @supervisor.add_changes(saves)
   @burst = none
   @rewrites = Rewrites()

@@ -120,10 +120,47 @@ def what_a_build_read_before_it_was_put_back_is_never_served():
         assert count("serving two") == 1
 
 
+def is_reading(runner):
+    with contextlib.suppress(FileNotFoundError):
+        descriptors = Path(f"/proc/{runner.pid}/fd").iterdir()
+        return any(os.readlink(each).endswith(".bin") for each in descriptors)
+
+
+def nothing_is_begun_for_a_burst_if_another_or_a_signal_comes_while_its_files_are_read():
+    sh("for n in $(seq 18); do truncate -s 16M $n.bin; done")
+    with running(CONFIG) as runner:
+        eventually(lambda: is_reading(runner))
+        runner.terminate()
+        runner.wait(30)
+        assert count("a: build") == 0
+
+    with project() as runner:
+        sh("touch *.bin kick")
+        eventually(lambda: is_reading(runner))
+        sh("echo new > page")
+        eventually(lambda: count("a: stop"))
+        assert count("a: stop (kick; also covers page)") == 1
+
+        sh("touch *.bin kick")
+        eventually(lambda: is_reading(runner))
+        runner.terminate()
+        runner.wait(30)
+        assert count("a: stop") == 1
+
+
+def large_files_that_never_rest_hold_up_a_save_for_a_limited_time():
+    sh("for n in $(seq 8); do truncate -s 16M $n.bin; done")
+    with project():
+        sh("echo A=2 > .env")
+        eventually(lambda: sh("touch *.bin") or count("a: start (.env)"))
+
+
 run_cases([
     only_other_bytes_or_permissions_are_a_change,
     switching_branch_and_straight_back_causes_nothing,
     empty_large_and_odd_files_always_count,
     a_touch_starts_a_program_that_was_killed,
     what_a_build_read_before_it_was_put_back_is_never_served,
+    nothing_is_begun_for_a_burst_if_another_or_a_signal_comes_while_its_files_are_read,
+    large_files_that_never_rest_hold_up_a_save_for_a_limited_time,
 ])
