@@ -152,7 +152,7 @@ def large_files_that_never_rest_hold_up_a_save_for_a_limited_time():
     sh("for n in $(seq 8); do truncate -s 16M $n.bin; done")
     with project():
         sh("echo A=2 > .env")
-        eventually(lambda: sh("touch *.bin") or count("a: start (.env)"))
+        eventually(lambda: sh("touch *.bin") or count("a: stop (.env)"))
 
 
 run_cases([
