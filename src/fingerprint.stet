@@ -10,6 +10,8 @@ pub type Fingerprint { digest: [u8; 32], mode: Int }
 // Returns none for a file that's never taken as unchanged: one that's empty, is too large, can't be
 // read or isn't a regular file.
 pub fn of(top: io.Folder, path: Str, stat: io.Stat) -> Fingerprint? {
+  claim if result is not none { stat.kind is :file and 1 <= stat.size <= 16_777_216 }
+
   // Even opening a pipe would disturb a writer that's waiting for a reader.
   if stat.kind is not :file or not is_compared(stat.size) { return none }
   read(top, path) catch _ { none }

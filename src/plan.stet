@@ -178,6 +178,8 @@ pub fn Plan.advance(edit self, are_needs_steady: Bool) -> Order? {
       old @build
     }
 
+  claim @has_ended_by_itself == (old @has_ended_by_itself and not is_step(result, :start))
+
   // A try counts for nothing once its copy has been told to stop.
   claim @ready_try == if is_step(result, :stop) { outdate(old @ready_try) } else { old @ready_try }
 

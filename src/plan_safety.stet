@@ -145,6 +145,29 @@ pub fn is_only_ready_by_its_own_try(has_build: Bool, events: [Event]) -> Bool {
   true
 }
 
+// It counts as having ended by itself just from the end of a copy that wasn't told to stop, until
+// the next start. So a program that's running, or only down for a restart, never does.
+pub fn knows_who_ended_it(has_build: Bool, has_ready_line: Bool, events: [Event]) -> Bool {
+  claim result
+
+  var plan = Plan.new(has_build, has_ready_line), is_wanted = false, has_quit = false
+  for event in events {
+    invariant is_wanted == plan.is_up() and has_quit == plan.has_ended_by_itself
+    invariant if has_quit { plan.process is :down }
+
+    if event is :process_ended and replace(edit is_wanted, false) { has_quit = true }
+    step = play(edit plan, event)?.step
+    if step is some(:stop | :start) {
+      is_wanted = step is some(:start)
+      has_quit = false
+    }
+
+    if plan.has_ended_by_itself != has_quit { return false }
+  }
+
+  true
+}
+
 // Whoever was let go ahead by a steady program doesn't then have it taken away. Short of a new
 // change or its own end, it's neither built nor stopped, and stays ready.
 pub fn stays_once_steady(take plan: Plan, events: [Event]) -> Bool {

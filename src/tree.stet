@@ -44,6 +44,7 @@ pub type Tree {
   // The links, as of the start, through which an edit would be missed. They're sorted.
   pub readonly links: List<Text> = [],
 }
+  claim @known.is_valid()
 
 pub fn Tree.open(config: Config) -> Tree {
   // The watch begins before the listing, so that nothing can change unseen between the two.
@@ -226,6 +227,23 @@ pub fn Tree.has_come_and_gone(self, path: Str) -> Bool {
 // Takes note of a file's state at the end of a burst that touched it. Returns none if it came and
 // went within the burst, as an editor's temporary file does, or has turned out to be a log.
 pub fn Tree.confirm(edit self, path: Str, has_strayed: Bool = false) -> Outcome? {
+  // It's only taken to be as it was if it has just been read, and has the fingerprint that it had.
+  claim if succeeds and result is some(:unchanged | :restored) {
+    (old @known).get(path)?.fingerprint is some(before)
+      and last fingerprint.of(_, read_path, _) returned now
+      and read_path == path
+      and now == before
+  }
+
+  // The next burst compares it with what was read now, and no other file's record is changed.
+  claim if succeeds and result is not none and @known.get(path) is some(kept) {
+    last fingerprint.of returned now and kept.fingerprint == now
+  }
+
+  claim every other: Text {
+    if other != path { @known.get(other) == (old @known).get(other) }
+  }
+
   stat = @look_at(path) else return if @known.remove(path) is none { none } else { :changed }
   if @leave_out_if_log(path, stat) { return none }
   sighting = @sight(path, stat, Clock.now())
