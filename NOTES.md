@@ -43,7 +43,7 @@
 15. When the runner is told to stop or fails, builds and tries are stopped at once. A program is told to
     stop once all that need it have ended, and gets its whole `grace` from then.
 16. A config without `needs`, `ready` or `ready_timeout` acts and prints as it did before they existed,
-    but for rules 6 and 17.
+    but for sorted lists and unchanged files.
 17. A file is unchanged if it ends a burst with the bytes and permissions that it had before it. It then
     calls for no action and isn't named as a cause, and what was pending stays pending. But any save
     counts for a program that has ended by itself or whose last build failed, and rule 4 comes first.
@@ -96,8 +96,9 @@
 - Permissions are the bits that `chmod` sets. A file's owner, group and ACL aren't compared.
 - A file is compared with how it was at startup, or at the end of the last burst that it was in. An edit
   through another hard link isn't seen, so undoing that one through the watched name is no change.
-- An unchanged file is *restored* if its bytes were saved more than once in the burst, if it was gone or
-  half written for over 50 ms, or if the kernel lost its events. A touch or a `chmod` isn't such a save.
+- An unchanged file is *restored* if its bytes were saved more than once in the burst, if it was seen to
+  be gone or half written for over 50 ms, or if its events were lost. A touch or a `chmod` doesn't
+  save its bytes.
 - Whether any save counts for a program goes by its state at the end of the burst. It has ended by itself
   until it's next started. Its last build has failed from `build failed` until another build begins.
 - .gitignore isn't read.
