@@ -1,6 +1,8 @@
 """What the scripts share."""
 import contextlib
+import multiprocessing
 import os
+import signal
 import subprocess
 import time
 from pathlib import Path
@@ -40,9 +42,39 @@ def running(config, stdout=None):
         runner.wait(30)
 
 
+@contextlib.contextmanager
+def paused(runner):
+    runner.send_signal(signal.SIGSTOP)
+    os.waitpid(runner.pid, os.WUNTRACED)
+    try:
+        yield
+    finally:
+        runner.send_signal(signal.SIGCONT)
+
+
 def run_cases(cases):
     for case in cases:
         print(case.__name__, flush=True)
         (TOP / case.__name__).mkdir()
         os.chdir(TOP / case.__name__)
         case()
+
+
+def run_apart(case):
+    global TOP
+    TOP = TOP / case.__name__
+    (TOP / "project").mkdir(parents=True)
+    os.chdir(TOP / "project")
+    case()
+
+
+def run_cases_at_once(cases):
+    """For cases that mostly sleep. Each has a log of its own, in the folder above its project."""
+    fork = multiprocessing.get_context("fork")
+    processes = [fork.Process(target=run_apart, args=[case], name=case.__name__) for case in cases]
+    for process in processes:
+        process.start()
+    for process in processes:
+        process.join()
+    failed = [process.name for process in processes if process.exitcode != 0]
+    assert not failed, failed

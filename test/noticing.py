@@ -9,6 +9,8 @@ import signal
 import subprocess
 from pathlib import Path
 
+from helpers import paused
+
 TOP = Path.cwd()
 choices = random.Random(1)
 marks = (f"mark-{number}" for number in itertools.count())
@@ -31,16 +33,6 @@ def running(rules, ignore=".git"):
     finally:
         runner.terminate()
         runner.communicate()
-
-
-@contextlib.contextmanager
-def paused(runner):
-    runner.send_signal(signal.SIGSTOP)
-    os.waitpid(runner.pid, os.WUNTRACED)
-    try:
-        yield
-    finally:
-        runner.send_signal(signal.SIGCONT)
 
 
 def changes(runner, programs):

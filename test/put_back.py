@@ -1,0 +1,99 @@
+#!/usr/bin/env python3
+"""Runs the built program, $PROGRAM, while real tools change files and put them back."""
+import contextlib
+import time
+from pathlib import Path
+
+from helpers import count, eventually, paused, run_cases_at_once, running, sh
+
+GIT = "git -c user.name=a -c user.email=a@example.com"
+
+SLOW_BUILD = """
+    [a]
+    build = sleep 2; cat *.c extra/*.c > app 2> /dev/null; sleep 3
+    run = cat app && sleep 100
+    rebuild = *.c
+"""
+
+
+def make_branch(change):
+    """Commits the files to `main`, and what a shell line makes of them to `other`."""
+    sh(f"git init -qb main; git add .; {GIT} commit -qm main; git checkout -qb other")
+    sh(f"{change}; git add .; {GIT} commit -qm other; git checkout -q main")
+
+
+def printed():
+    """Returns what the copies of `a` have printed."""
+    lines = [line.split(" | ", 1) for line in Path("../log").read_text().splitlines()]
+    return [line[1] for line in lines if line[0].strip() == "a"]
+
+
+@contextlib.contextmanager
+def building_a_and_b(change, cause, settings=""):
+    """Yields after 1 s of the first build, which then has to be done over for `cause`."""
+    sh("echo a > a.c; echo b > b.c; chmod 755 b.c")
+    make_branch(change)
+    with running(settings + SLOW_BUILD) as runner:
+        eventually(lambda: count("a: build"))
+        time.sleep(1)
+        yield runner
+        eventually(printed)
+        assert printed() == ["a", "b"]
+        assert (count("a: build ("), count(f"a: start (first run, {cause}")) == (2, 1)
+
+
+def sources_of_another_branch_are_never_built_in():
+    with building_a_and_b("for n in $(seq 30); do echo x > x$n.c; done", "x1.c, x10.c, "):
+        sh("sleep 0.3; git checkout -q other; sleep 1.2; git checkout -q main")
+
+
+def a_source_that_was_missing_while_the_runner_was_paused_is_built_in():
+    with building_a_and_b("rm b.c", "b.c)") as runner, paused(runner):
+        sh("git checkout -q other; sleep 1.5; git checkout -q main")
+
+
+def a_folder_that_came_and_went_while_the_runner_was_paused_is_never_built_in():
+    with building_a_and_b("mkdir extra; echo x > extra/x.c", "extra/)") as runner, paused(runner):
+        sh("git checkout -q other; sleep 1.5; git checkout -q main")
+
+
+def a_chmod_that_is_undone_has_the_build_done_over():
+    with building_a_and_b("rm b.c", "b.c)", settings="settle = 2s"):
+        sh("sleep 0.4; chmod 644 b.c; sleep 1.2; chmod 755 b.c")
+
+
+def undo_an_edit_as_a_storm_of_large_files_ends(source):
+    config = f"""
+        [a]
+        build = sleep 2; cp {source} app; sleep 6
+        run = cat app && sleep 100
+        rebuild = *.c
+        [b]
+        run = sleep 100
+        restart = assets/
+    """
+    sh("mkdir ../assets; for n in $(seq 64); do truncate -s 16000000 ../assets/$n; done")
+    sh(f"echo good > {source}")
+    with running(config):
+        eventually(lambda: count("a: build"))
+        sh(f"sleep 1; mv ../assets .; echo bad > {source}; sleep 2.3; echo good > {source}")
+        eventually(printed)
+        assert printed() == ["good"]
+
+
+def an_edit_that_is_undone_just_after_it_is_read_is_never_built_in():
+    undo_an_edit_as_a_storm_of_large_files_ends("a.c")
+
+
+def an_edit_that_is_undone_just_before_it_is_read_is_never_built_in():
+    undo_an_edit_as_a_storm_of_large_files_ends("z.c")
+
+
+run_cases_at_once([
+    sources_of_another_branch_are_never_built_in,
+    a_source_that_was_missing_while_the_runner_was_paused_is_built_in,
+    a_folder_that_came_and_went_while_the_runner_was_paused_is_never_built_in,
+    a_chmod_that_is_undone_has_the_build_done_over,
+    an_edit_that_is_undone_just_after_it_is_read_is_never_built_in,
+    an_edit_that_is_undone_just_before_it_is_read_is_never_built_in,
+])
