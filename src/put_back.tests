@@ -1,0 +1,145 @@
+// Files that end as they were, but may have been read meanwhile, on a simulated machine.
+import exec { Script }
+import file_details
+import io
+import sim
+import system
+import server/scenarios { read_file, set_disk_fault, start_command, wait, write_file }
+import ./main as nudge
+import ./sessions { Session, save, server, set_command }
+
+with scenarios
+
+// It's built for 3 s. `slow` is only there to be read, before any source.
+const built_program = """
+  [a]
+  build = make
+  run = ./a
+  rebuild = *.c
+
+  [other]
+  run = ./other
+  restart = .slow
+  """
+
+// A file that the project has, or that only another branch has.
+table Source | path: Str   | is_there: Bool {
+  top        | "a.c"       | true
+  inner      | "gen/b.c"   | true
+  new        | "x.c"       | false
+  new_inner  | "extra/y.c" | false
+}
+
+fn with_project(config: Str, scene: fn(edit Session)) {
+  sim.set_max_delay(0ms)
+  var files: List<(Str, [u8])> = [("nudge.conf", config), (".slow", "first")]
+  for source in Source.all {
+    if source.is_there { files.push((source.path, "first")) }
+  }
+
+  scenarios.run(nudge.main, autostart: false, files: files, () => {
+    set_command("make", Script { steps: [:sleep(3s)] })
+    for name in ["a", "other"] { set_command("exec ./{name}", server) }
+    for source in Source.all { source.put_back() }
+    var session = Session { process: start_command("") }
+    scene(edit session)
+  })
+}
+
+fn top() -> io.Folder { io.Folder.open_to_edit(".") }
+
+fn Source.mode(self) -> Int? { file_details.metadata_in(top(), @path)?.mode }
+
+fn Source.is_as_it_was(self) -> Bool {
+  if @is_there { read_file(@path) == "first" and @mode() == 0o644 } else { @mode() is none }
+}
+
+// It does no more than it has to, as git does.
+fn Source.put_back(self) {
+  if self is :inner and top().exists("away") { top().rename("away", "gen") }
+  if not @is_there { return top().remove_tree(@path.cut('/').0) }
+  if read_file(@path) != "first" { write_file(@path, "first") }
+  if @mode() != 0o644 { file_details.set_metadata(top(), @path, mode: 0o644) }
+}
+
+type Edit = write | rename_over | empty | remove | change_mode | touch | move_folder | put_back
+
+fn Edit.make(self, source: Source) {
+  path = source.path
+  if self is not :write | :put_back and source.mode() is none { return }
+  match self {
+    :write => write_file(path, "other")
+    :rename_over => top().save(path, "other")
+    :empty => top().open_to_write(path).resize(0)
+    :remove => top().remove(path)
+    :change_mode => file_details.set_metadata(top(), path, mode: 0o755)
+    :touch => file_details.set_metadata(top(), path, modified: system.FileTime.of(Clock.now()))
+    :move_folder => if source is :inner and not top().exists("away") { top().rename("gen", "away") }
+    :put_back => source.put_back()
+  }
+}
+
+table Gap   | time: Duration {
+  long      | 150ms
+  just_over | 60ms
+  no_gap    | 0s
+  new_burst | 400ms
+}
+
+// What keeps the runner from listening, from one of the edits until the last has been undone.
+type Holdup = nothing | paused | reading
+
+fn Holdup.begin(self, edit session: Session) {
+  match self {
+    :nothing => {}
+    :paused => session.process.signal(:stop)
+    :reading => {
+      save([".slow"])
+      wait(190ms)
+      set_disk_fault(:stalled(".slow"), optional: true)
+      wait(30ms)
+    }
+  }
+}
+
+fn Holdup.end(self, edit session: Session) {
+  if self is :paused { session.process.signal(:cont) } else { set_disk_fault(:ok) }
+}
+
+type EditIndex = Int where 0 <= it < 4
+
+// Keeps track of whether the latest build could have seen any source as other than it ends.
+type Witness { is_tainted: Bool = false, starts: Int = 0 }
+
+fn Witness.pass(edit self, edit session: Session, time: Duration) {
+  for line in session.after(time) {
+    if line.starts_with("a: build (") { @is_tainted = false }
+    if line.starts_with("a: start") {
+      expect not @is_tainted
+      @starts += 1
+    }
+  }
+
+  if time > 50ms and not Source.all.all(source => source.is_as_it_was()) { @is_tainted = true }
+}
+
+test "however sources are changed and put back, and whatever holds the runner up, no build that saw it is used" (
+  edits: [(Edit, Source, Gap); 4],
+  holdup: Holdup,
+  held_up_from: EditIndex,
+) {
+  with_project(built_program, (edit session) => {
+    var witness = Witness {}
+    witness.pass(edit session, 505ms)
+    for index, (change, source, gap) in edits {
+      if index == held_up_from { holdup.begin(edit session) }
+      change.make(source)
+      witness.pass(edit session, gap.time)
+    }
+
+    for source in Source.all { source.put_back() }
+    holdup.end(edit session)
+    witness.pass(edit session, 10s)
+    expect witness.starts == 1
+  })
+}
