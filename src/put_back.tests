@@ -143,3 +143,42 @@ test "however sources are changed and put back, and whatever holds the runner up
     expect witness.starts == 1
   })
 }
+
+const built_once: List<Text> = ["a: built", "a: start (first run)"]
+
+fn built_again_for(files: Str) -> List<Text> {
+  [
+    "plan: rebuild a",
+    "a: stop the outdated build (first run, {files})",
+    "a: build (first run, {files})",
+    "a: built",
+    "a: start (first run, {files})",
+  ]
+}
+
+test "a source that comes and goes counts for a build, unless that's within 50 ms each time" {
+  with_project(built_program, (edit session) => {
+    _ = session.after(505ms)
+    (stay, is_moved) = (each(45ms, 51ms), each(false, true))  // A rename takes 2 ms here.
+    for _ in 0..2 {
+      write_file("extra/y.c", "other")
+      wait(stay)
+      if is_moved { top().rename("extra", ".git") }
+      top().remove_tree(if is_moved { ".git" } else { "extra" })
+      wait(100ms)
+    }
+
+    expect session.after(1m) == if stay > 50ms { built_again_for("extra/y.c") } else { built_once }
+  })
+}
+
+test "a file that comes and goes is nothing to a program that's at rest, even if it has crashed" {
+  with_project(built_program, (edit session) => {
+    set_command("exec ./a", each(server, Script { code: 1 }))
+    _ = session.after(1m)
+    write_file("x.c", "other")
+    wait(100ms)
+    Source.new.put_back()
+    expect session.after(1m) == []
+  })
+}

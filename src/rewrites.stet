@@ -3,8 +3,9 @@
 // read.
 import system
 import unix
+import ./visits { Visits }
 
-// How long a file may be gone or half written, and still count as rewritten in one go.
+// How long a file may take to be rewritten, or to come and go, without having been put back.
 const one_go = 50ms
 
 type Stage =
@@ -16,7 +17,7 @@ type Stage =
 
 type Rewrite { stage: Stage, began_at: MonotonicTime }
 
-pub type Rewrites { files: Map<Text, Rewrite> = Map() }
+pub type Rewrites { files: Map<Text, Rewrite> = Map(), visits: Visits = Visits(one_go) }
 
 pub fn Rewrites.new() -> Rewrites { Rewrites {} }
 
@@ -32,6 +33,7 @@ table next_stage(stage: Stage, event: unix.ChangeKind, is_late: Bool) -> Stage {
 
 // `touched` is the watched files that the event has changed.
 pub fn Rewrites.follow(edit self, event: unix.Change, touched: [Text], now: MonotonicTime) {
+  @follow_visits(event, touched, now)
   if event.kind is :metadata_changed { return }
 
   // A close ends a save, even if it has changed nothing itself.
@@ -46,8 +48,20 @@ pub fn Rewrites.follow(edit self, event: unix.Change, touched: [Text], now: Mono
   }
 }
 
+fn Rewrites.follow_visits(edit self, event: unix.Change, touched: [Text], now: MonotonicTime) {
+  if event.kind is not :removed | :moved_away {
+    for path in touched { @visits.arrive(path, now) }
+  } else if event.is_folder {
+    @visits.leave_with(system.decode_file_name(event.name), now)
+  } else {
+    for path in touched { @visits.leave(path, now) }
+  }
+}
+
 fn Rewrite.advance(edit self, event: unix.ChangeKind, now: MonotonicTime) {
   @stage = next_stage(@stage, event, now - @began_at > one_go)
 }
 
 pub fn Rewrites.has_strayed(self, path: Str) -> Bool { @files.get(path)?.stage is some(:astray) }
+
+pub fn Rewrites.has_lingered(self, path: Str) -> Bool { @visits.has_lingered(path) }

@@ -228,7 +228,7 @@ fn Runner.end_burst(edit self) {
   @tree.find_logs()
   var saves = List<Save>()
   for path in burst.files.keys().sorted() {
-    outcome = @tree.confirm(path, @rewrites.has_strayed(path)) else continue
+    outcome = @tree.confirm(path, @rewrites) else continue
     saves.push(Save { path, outcome })
   }
 

@@ -1,25 +1,29 @@
 // Says which saves count as changes.
 import ./plan { Action }
 
-// How a file that a burst has touched compares with how it was before that burst.
+// How a file that a burst has touched compares with how it was before that burst. The last two are
+// the files that were put back.
 pub type Outcome =
   | changed
   | unchanged  // It has the same bytes and permissions.
-  | restored   // It has too, but may have held something else in between.
+  | restored   // It has too, but may have been otherwise in between.
+  | transient  // It's missing as it was before, but may have been there for a while.
 
 pub data Save { path: Text, outcome: Outcome }
 
 // Which saves of its files a program has a use for, besides those that change them.
-pub type Interest =
-  | only_changes
-  | restored_sources  // Its build may have read them in between.
-  | restored_files  // It may have done so itself, as it was getting ready.
-  | any_save  // It has ended by itself or its build has failed, and a save is how to try again.
+pub data Interest {
+  is_building: Bool,  // Its build may have read its sources in between.
+  is_loading: Bool,   // It may have read any of its files itself, as it was getting ready.
+  needs_retry: Bool,  // It has ended by itself or its build has failed, and a save tries again.
+}
 
-pub table counts(interest: Interest, outcome: Outcome, action: Action) -> Bool {
-  _                 | :changed  | _        => true
-  :restored_sources | :restored | :rebuild => true
-  :restored_files   | :restored | _        => true
-  :any_save         | _         | _        => true
-  _                 | _         | _        => false
+pub fn Interest.counts(self, outcome: Outcome, action: Action) -> Bool {
+  may_have_read = @is_loading or (@is_building and action is :rebuild)
+  match outcome {
+    :changed => true
+    :unchanged => @needs_retry
+    :restored => @needs_retry or may_have_read
+    :transient => may_have_read
+  }
 }

@@ -6,7 +6,7 @@ import net
 import tasks
 import ./config { Program }
 import ./plan { Action, Cause, Order, Plan, Wait, strongest }
-import ./saves { Interest, Save, counts }
+import ./saves { Interest, Save }
 import ./shell_line
 import ./transcript { Transcript }
 import ./tries { Tries }
@@ -97,7 +97,7 @@ pub fn Supervisor.add_changes(edit self, saves: [Save]) {
     has_taken_in(@programs[index], (old @programs)[index], saves)
   }
 
-  unchanged = saves.filter_map(save => if @counts_for_any(save) { none } else { copy save.path })
+  unchanged = saves.filter_map(save => if @is_unchanged(save) { copy save.path } else { none })
   if not unchanged.is_empty() {
     @say("unchanged ({wording.files(unchanged, @max_files_shown)})")
   }
@@ -121,23 +121,24 @@ pub fn Supervisor.add_changes(edit self, saves: [Save]) {
   if not summary.is_empty() { @say("plan: {summary.join(", ")}") }
 }
 
-fn Supervisor.counts_for_any(self, save: Save) -> Bool {
-  save.outcome is :changed
-    or @programs.any(each => action_for(each.program, each.interest(), save) is not none)
+// Whether it's listed as unchanged, which a file that came and went never is.
+fn Supervisor.is_unchanged(self, save: Save) -> Bool {
+  save.outcome is :unchanged | :restored
+    and @programs.all(each => action_for(each.program, each.interest(), save) is none)
 }
 
 fn Supervised.interest(self) -> Interest {
-  if @plan.has_ended_by_itself or @plan.build is :failed { return :any_save }
-  if @was_unready { return :restored_files }
-
-  // A build that has been told to stop is followed by another anyway.
-  if @plan.build is :running { :restored_sources } else { :only_changes }
+  Interest {
+    is_building: @plan.build is :running,  // One that's outdated is followed by another anyway.
+    is_loading: @was_unready,
+    needs_retry: @plan.has_ended_by_itself or @plan.build is :failed,
+  }
 }
 
 // Returns none if the save doesn't count for this program.
 fn action_for(program: Program, interest: Interest, save: Save) -> Action? {
   action = try program.action_for(save.path)
-  if counts(interest, save.outcome, action) { action } else { none }
+  if interest.counts(save.outcome, action) { action } else { none }
 }
 
 // Any build that's under way may have made a burst's changes. The one that's earliest in its chain
@@ -170,9 +171,10 @@ fn Supervised.add_changes(edit self, saves: [Save], link: Size, may_retry: Bool)
 // What a save calls for. It doesn't depend on the burst's other saves.
 spec fn called_for(before: Supervised, save: Save) -> Action? {
   action = before.program.action_for(save.path)
-  is_retry = before.plan.has_ended_by_itself or before.plan.build is :failed
+  is_retry = save.outcome is not :transient
+    and (before.plan.has_ended_by_itself or before.plan.build is :failed)
   may_have_read = before.was_unready or (before.plan.build is :running and action == :rebuild)
-  is_misread = save.outcome is :restored and may_have_read
+  is_misread = save.outcome is :restored | :transient and may_have_read
   if save.outcome is :changed or is_retry or is_misread { action } else { none }
 }
 

@@ -8,6 +8,7 @@ import unix
 import ./config { Config }
 import ./fingerprint { Fingerprint }
 import ./logs
+import ./rewrites { Rewrites }
 import ./saves { Outcome }
 
 pub type WatchError = folder_gone | too_many_folders
@@ -225,8 +226,8 @@ pub fn Tree.has_come_and_gone(self, path: Str) -> Bool {
 }
 
 // Takes note of a file's state at the end of a burst that touched it. Returns none if it came and
-// went within the burst, as an editor's temporary file does, or has turned out to be a log.
-pub fn Tree.confirm(edit self, path: Str, has_strayed: Bool = false) -> Outcome? {
+// went in an instant, as an editor's temporary file does, or has turned out to be a log.
+pub fn Tree.confirm(edit self, path: Str, rewrites: Rewrites) -> Outcome? {
   // It's only taken to be as it was if it has just been read, and has the fingerprint that it had.
   claim if succeeds and result is some(:unchanged | :restored) {
     (old @known).get(path)?.fingerprint is some(before)
@@ -244,11 +245,21 @@ pub fn Tree.confirm(edit self, path: Str, has_strayed: Bool = false) -> Outcome?
     if other != path { @known.get(other) == (old @known).get(other) }
   }
 
-  stat = @look_at(path) else return if @known.remove(path) is none { none } else { :changed }
+  stat = @look_at(path) else {
+    if @known.remove(path) is not none { return :changed }
+    return if rewrites.has_lingered(path) { :transient } else { none }
+  }
+
   if @leave_out_if_log(path, stat) { return none }
   sighting = @sight(path, stat, Clock.now())
   before = @known.get(path)?.fingerprint
   is_unchanged = before is not none and before == sighting.fingerprint
   _ = @known.put(path, sighting)
-  if not is_unchanged { :changed } else if has_strayed { :restored } else { :unchanged }
+  if not is_unchanged {
+    :changed
+  } else if rewrites.has_strayed(path) {
+    :restored
+  } else {
+    :unchanged
+  }
 }

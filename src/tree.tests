@@ -34,7 +34,7 @@ fn Tree.read_events(edit self) -> Set<Text> {
 fn Tree.outcomes(edit self, earlier: Set<Text> = Set()) -> Map<Text, Outcome> {
   var outcomes = Map<Text, Outcome>()
   for path in earlier.union(@read_events()).keys().sorted() {
-    if @confirm(path) is some(outcome) { outcomes[path] = outcome }
+    if @confirm(path, Rewrites()) is some(outcome) { outcomes[path] = outcome }
   }
 
   outcomes
