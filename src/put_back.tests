@@ -182,3 +182,18 @@ test "a file that comes and goes is nothing to a program that's at rest, even if
     expect session.after(1m) == []
   })
 }
+
+test "a quick save counts for a build if the runner was paused for it, but not if it was before" {
+  with_project(built_program, (edit session) => {
+    _ = session.after(505ms)
+    session.process.signal(:stop)
+    wait(1s)
+    is_in_pause = each(true, false)
+    if is_in_pause { write_file("a.c", "first") }
+    session.process.signal(:cont)
+    wait(10ms)
+    if not is_in_pause { write_file("a.c", "first") }
+    expect session.after(1m)
+      == if is_in_pause { built_again_for("a.c") } else { ["unchanged (a.c)"] + built_once }
+  })
+}

@@ -3,6 +3,7 @@
 // read.
 import system
 import unix
+import ./hearing { Span }
 import ./visits { Visits }
 
 // How long a file may take to be rewritten, or to come and go, without having been put back.
@@ -32,29 +33,29 @@ table next_stage(stage: Stage, event: unix.ChangeKind, is_late: Bool) -> Stage {
 }
 
 // `touched` is the watched files that the event has changed.
-pub fn Rewrites.follow(edit self, event: unix.Change, touched: [Text], now: MonotonicTime) {
-  @follow_visits(event, touched, now)
+pub fn Rewrites.follow(edit self, event: unix.Change, touched: [Text], time: Span) {
+  @follow_visits(event, touched, time)
   if event.kind is :metadata_changed { return }
 
   // A close ends a save, even if it has changed nothing itself.
   if event.kind is :closed_after_write {
     edit rewrite = @files.get(system.decode_file_name(event.name)) else return
-    return rewrite.advance(event.kind, now)
+    return rewrite.advance(event.kind, time.latest)
   }
 
   for path in touched {
-    @files.get_or_insert(path, Rewrite { stage: :untouched, began_at: now })
-      .advance(event.kind, now)
+    @files.get_or_insert(path, Rewrite { stage: :untouched, began_at: time.earliest })
+      .advance(event.kind, time.latest)
   }
 }
 
-fn Rewrites.follow_visits(edit self, event: unix.Change, touched: [Text], now: MonotonicTime) {
+fn Rewrites.follow_visits(edit self, event: unix.Change, touched: [Text], time: Span) {
   if event.kind is not :removed | :moved_away {
-    for path in touched { @visits.arrive(path, now) }
+    for path in touched { @visits.arrive(path, time.earliest) }
   } else if event.is_folder {
-    @visits.leave_with(system.decode_file_name(event.name), now)
+    @visits.leave_with(system.decode_file_name(event.name), time.latest)
   } else {
-    for path in touched { @visits.leave(path, now) }
+    for path in touched { @visits.leave(path, time.latest) }
   }
 }
 

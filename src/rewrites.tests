@@ -5,7 +5,8 @@ fn has_strayed(kinds: [ChangeKind], gap: Duration) -> Bool {
   start = Clock.monotonic()
   var rewrites = Rewrites()
   for index, kind in kinds {
-    rewrites.follow(unix.Change { id: 1, kind, name: copy "a".bytes }, ["a"], start + gap * index)
+    time = Span { earliest: start + gap * index, latest: start + gap * index }
+    rewrites.follow(unix.Change { id: 1, kind, name: copy "a".bytes }, ["a"], time)
   }
 
   rewrites.has_strayed("a")

@@ -7,6 +7,7 @@ import unix
 import ./burst { Burst, Timing }
 import ./config { Config }
 import ./git
+import ./hearing { Hearing }
 import ./rewrites { Rewrites }
 import ./saves { Save }
 import ./supervisor { Supervisor }
@@ -30,6 +31,7 @@ type Runner {
   timing: Timing,
   tree: Tree,
   supervisor: Supervisor,
+  hearing: Hearing,
   burst: Burst? = none,
   rewrites: Rewrites = Rewrites(),  // those of the burst
   are_steps_put_off: Bool = false,  // for a burst that began while the last one's files were read
@@ -46,6 +48,7 @@ pub fn run(config: Config, max_files_shown: Size) {
     timing: config.timing,
     tree: Tree.open(config),
     supervisor: Supervisor(config.programs, max_files_shown, lock),
+    hearing: Hearing(Clock.monotonic()),
   }
 
   runner.supervise() catch e {
@@ -85,6 +88,7 @@ fn Runner.supervise(edit self) {
     @supervisor.keep_trying()
     @supervisor.print()
     @handle(@wait())
+    @check_hearing()
 
     // A build's last writes may not have been reported yet. If they came after its result, they'd
     // restart the program a second time, or retry a failed build without end.
@@ -107,16 +111,33 @@ spec fn is_handed_over() -> Bool {
 
 // Waits for a file, a process, the next try, or the burst's next reminder or end.
 fn Runner.wait(edit self) -> List<unix.Change> {
-  time_left = time_until(@burst?.wakes_at())
+  longest = if @supervisor.may_be_reading() { hearing.heartbeat } else { forever }
+  time_left = min(time_until(@burst?.wakes_at()), longest)
   tasks.cancel_when_with(
     edit @supervisor,
-    () => tasks.limit_waits(time_left, () => @tree.wait()),
+    () => listen(edit @tree, edit @hearing, time_left),
     // This limit isn't on the files' side, where tries that are always due would leave them unread.
     (edit supervisor) => tasks.limit_waits(
       time_until(supervisor.wakes_at()),
       () => supervisor.wait(),
     ),
   )
+}
+
+fn listen(edit tree: Tree, edit hearing: Hearing, limit: Duration) -> List<unix.Change> {
+  began_at = Clock.monotonic()
+  events = tasks.limit_waits(limit, () => tree.wait())
+  hearing.note_wait(began_at, Clock.monotonic(), limit, has_events: not events.is_empty())
+  events
+}
+
+// Programs that print a lot cut each wait short, so none would show that the queue is empty.
+fn Runner.check_hearing(edit self) {
+  claim if @burst is none { old @burst is none and Burst.add never called }
+
+  if @supervisor.may_be_reading() and @hearing.time_to_check(Clock.monotonic()) is some(time) {
+    @handle(listen(edit @tree, edit @hearing, time))
+  }
 }
 
 fn time_until(time: MonotonicTime?) -> Duration {
@@ -130,7 +151,7 @@ fn Runner.catch_up(edit self) {
 
   until = Clock.monotonic() + catch_up_time
   while Clock.monotonic() < until and not tasks.is_canceled() {
-    @handle(tasks.limit_waits(until - Clock.monotonic(), () => @tree.wait()))
+    @handle(listen(edit @tree, edit @hearing, until - Clock.monotonic()))
   }
 }
 
@@ -149,7 +170,7 @@ fn Runner.handle(edit self, events: [unix.Change]) {
   for event in events {
     touched = @tree.touched_by(event)
     for path in touched { @add_to_burst(path) }
-    @rewrites.follow(event, touched, Clock.monotonic())
+    @rewrites.follow(event, touched, @hearing.span(Clock.monotonic()))
     if event.kind is :removed | :moved_away | :events_lost { @discount_temporary_files() }
   }
 }

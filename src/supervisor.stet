@@ -135,6 +135,11 @@ fn Supervised.interest(self) -> Interest {
   }
 }
 
+// Whether a file that's put back now could count for any program.
+pub fn Supervisor.may_be_reading(self) -> Bool {
+  @programs.any(each => each.interest().is_building or each.interest().is_loading)
+}
+
 // Returns none if the save doesn't count for this program.
 fn action_for(program: Program, interest: Interest, save: Save) -> Action? {
   action = try program.action_for(save.path)
