@@ -5,7 +5,7 @@ import sha256 { Sha256 }
 
 const max_bytes = 16 << 20
 
-pub type Fingerprint { digest: [u8; 32], mode: Int }
+pub type Fingerprint { digest: [u8; 32], pub readonly mode: Int }
 
 // Returns none for a file that's never taken as unchanged: one that's empty, is too large, can't be
 // read or isn't a regular file.

@@ -123,11 +123,7 @@ fn Witness.pass(edit self, edit session: Session, time: Duration) {
   if time > 50ms and not Source.all.all(source => source.is_as_it_was()) { @is_tainted = true }
 }
 
-test "however sources are changed and put back, and whatever holds the runner up, no build that saw it is used" (
-  edits: [(Edit, Source, Gap); 4],
-  holdup: Holdup,
-  held_up_from: EditIndex,
-) {
+fn check_edits(edits: [(Edit, Source, Gap)], holdup: Holdup, held_up_from: Int) {
   with_project(built_program, (edit session) => {
     var witness = Witness {}
     witness.pass(edit session, 505ms)
@@ -142,6 +138,20 @@ test "however sources are changed and put back, and whatever holds the runner up
     witness.pass(edit session, 10s)
     expect witness.starts == 1
   })
+}
+
+test "however sources are changed and put back, and whatever holds the runner up, no build that saw it is used" (
+  edits: [(Edit, Source, Gap); 4],
+  holdup: Holdup,
+  held_up_from: EditIndex,
+) {
+  check_edits(edits, holdup, held_up_from)
+}
+
+// Among drawn edits, one that's noticed can hide one that isn't.
+test "nor is a build that saw any one edit" {
+  first = (each(Edit.all), each(Source.all), Gap.just_over)
+  check_edits([first, (:touch, :new, :just_over)], each(Holdup.all), each(0, 1))
 }
 
 const built_once: List<Text> = ["a: built", "a: start (first run)"]
@@ -195,5 +205,24 @@ test "a quick save counts for a build if the runner was paused for it, but not i
     if not is_in_pause { write_file("a.c", "first") }
     expect session.after(1m)
       == if is_in_pause { built_again_for("a.c") } else { ["unchanged (a.c)"] + built_once }
+  })
+}
+
+test "a rewrite may have another mode for 50 ms, and touches are no chmod" {
+  with_project(built_program, (edit session) => {
+    _ = session.after(505ms)
+    top().remove("a.c")
+    write_file("a.c", "first")
+    Edit.change_mode.make(:top)
+    stay = each(30ms, 51ms)
+    wait(stay)
+    Source.top.put_back()
+    for _ in 0..2 {
+      wait(100ms)
+      Edit.touch.make(:top)
+    }
+
+    expect session.after(1m)
+      == if stay > 50ms { built_again_for("a.c") } else { ["unchanged (a.c)"] + built_once }
   })
 }

@@ -16,7 +16,14 @@ type Stage =
   | saved
   | astray  // It may have held something else.
 
-type Rewrite { stage: Stage, began_at: MonotonicTime }
+// What can be seen of a file without reading it.
+pub data Glimpse { has_other_mode: Bool }
+
+type Rewrite {
+  stage: Stage = :untouched,
+  began_at: MonotonicTime = MonotonicTime.distant_past(),  // when it left that stage
+  last: Glimpse? = none,  // from its last event, unless that was a write
+}
 
 pub type Rewrites { files: Map<Text, Rewrite> = Map(), visits: Visits = Visits(one_go) }
 
@@ -33,19 +40,25 @@ table next_stage(stage: Stage, event: unix.ChangeKind, is_late: Bool) -> Stage {
 }
 
 // `touched` is the watched files that the event has changed.
-pub fn Rewrites.follow(edit self, event: unix.Change, touched: [Text], time: Span) {
+pub fn Rewrites.follow<E>(
+  edit self,
+  event: unix.Change,
+  touched: [Text],
+  time: Span,
+  look_at: fn(Str) -> Glimpse? fails E,
+) {
   @follow_visits(event, touched, time)
-  if event.kind is :metadata_changed { return }
 
   // A close ends a save, even if it has changed nothing itself.
   if event.kind is :closed_after_write {
-    edit rewrite = @files.get(system.decode_file_name(event.name)) else return
-    return rewrite.advance(event.kind, time.latest)
+    path = system.decode_file_name(event.name)
+    edit rewrite = @files.get(path) else return
+    return rewrite.advance(event.kind, time, look_at(path))
   }
 
   for path in touched {
-    @files.get_or_insert(path, Rewrite { stage: :untouched, began_at: time.earliest })
-      .advance(event.kind, time.latest)
+    glimpse = if event.kind is :written { none } else { look_at(path) }  // Writes come in floods.
+    @files.get_or_insert(path, Rewrite {}).advance(event.kind, time, glimpse)
   }
 }
 
@@ -59,8 +72,20 @@ fn Rewrites.follow_visits(edit self, event: unix.Change, touched: [Text], time: 
   }
 }
 
-fn Rewrite.advance(edit self, event: unix.ChangeKind, now: MonotonicTime) {
-  @stage = next_stage(@stage, event, now - @began_at > one_go)
+fn Rewrite.advance(edit self, event: unix.ChangeKind, time: Span, glimpse: Glimpse?) {
+  if @stage is :untouched { @began_at = time.earliest }
+  is_late = time.latest - @began_at > one_go
+  before = replace(edit @last, glimpse)
+  if event is not :metadata_changed {
+    @stage = next_stage(@stage, event, is_late)
+    return
+  }
+
+  // A touch and a chmod are the same event, and several that are queued come as one. Only a rewrite
+  // may have another mode for a moment.
+  is_chmod = before?.has_other_mode == true or glimpse?.has_other_mode == true
+  is_in_rewrite = @stage is not :untouched and not is_late
+  if time.latest - time.earliest > one_go or (is_chmod and not is_in_rewrite) { @stage = :astray }
 }
 
 pub fn Rewrites.has_strayed(self, path: Str) -> Bool { @files.get(path)?.stage is some(:astray) }

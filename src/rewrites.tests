@@ -6,7 +6,7 @@ fn has_strayed(kinds: [ChangeKind], gap: Duration) -> Bool {
   var rewrites = Rewrites()
   for index, kind in kinds {
     time = Span { earliest: start + gap * index, latest: start + gap * index }
-    rewrites.follow(unix.Change { id: 1, kind, name: copy "a".bytes }, ["a"], time)
+    rewrites.follow(unix.Change { id: 1, kind, name: copy "a".bytes }, ["a"], time, _ => none)
   }
 
   rewrites.has_strayed("a")

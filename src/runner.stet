@@ -170,7 +170,7 @@ fn Runner.handle(edit self, events: [unix.Change]) {
   for event in events {
     touched = @tree.touched_by(event)
     for path in touched { @add_to_burst(path) }
-    @rewrites.follow(event, touched, @hearing.span(Clock.monotonic()))
+    @rewrites.follow(event, touched, @hearing.span(Clock.monotonic()), path => @tree.glimpse(path))
     if event.kind is :removed | :moved_away | :events_lost { @discount_temporary_files() }
   }
 }

@@ -8,7 +8,7 @@ import unix
 import ./config { Config }
 import ./fingerprint { Fingerprint }
 import ./logs
-import ./rewrites { Rewrites }
+import ./rewrites { Glimpse, Rewrites }
 import ./saves { Outcome }
 
 pub type WatchError = folder_gone | too_many_folders
@@ -213,11 +213,18 @@ fn Tree.has_changed(self, path: Str, stat: io.Stat) -> Bool {
   if stat != last.stat { return true }
 
   // A Stat doesn't show a change of mode, or a write that puts the time back, as `cp -p` does.
-  metadata = file_details.metadata_in(@top, path) catch io.Error { reason: :link | :denied, .. } {
-    none
-  }
+  @metadata(path) is some(file) and file.changed.moment() > last.at
+}
 
-  metadata is some(file) and file.changed.moment() > last.at
+fn Tree.metadata(self, path: Str) -> unix.Metadata? {
+  file_details.metadata_in(@top, path) catch io.Error { reason: :link | :denied, .. } { none }
+}
+
+// Returns none for a file that's missing, or that can't turn out to be unchanged.
+pub fn Tree.glimpse(self, path: Str) -> Glimpse? {
+  before = try @known.get(path)?.fingerprint
+  file = try @metadata(path)
+  Glimpse { has_other_mode: file.mode != before.mode }
 }
 
 // Whether a file that this burst has touched wasn't there before it, and isn't there now.
