@@ -226,3 +226,19 @@ test "a rewrite may have another mode for 50 ms, and touches are no chmod" {
       == if stay > 50ms { built_again_for("a.c") } else { ["unchanged (a.c)"] + built_once }
   })
 }
+
+test "an edit that's undone between the end of its burst and its reading counts for the build" {
+  with_project(built_program, (edit session) => {
+    _ = session.after(2900ms)  // The build ends within the burst.
+    write_file("a.c", "other")
+    save([".slow"])
+    wait(290ms)
+    set_disk_fault(:stalled(".slow"))
+    wait(30ms)
+    Source.top.put_back()
+    set_disk_fault(:ok)
+    lines = session.after(1m).filter(line => line.starts_with("a: "))
+    expect lines.first() == "a: build (first run, a.c)"
+    expect lines.count(line => line.starts_with("a: start")) == 1
+  })
+}

@@ -17,7 +17,7 @@ type Stage =
   | astray  // It may have held something else.
 
 // What can be seen of a file without reading it.
-pub data Glimpse { has_other_mode: Bool }
+pub data Glimpse { inode: Int, changed: system.FileTime, has_other_mode: Bool }
 
 type Rewrite {
   stage: Stage = :untouched,
@@ -88,6 +88,10 @@ fn Rewrite.advance(edit self, event: unix.ChangeKind, time: Span, glimpse: Glimp
   if time.latest - time.earliest > one_go or (is_chmod and not is_in_rewrite) { @stage = :astray }
 }
 
-pub fn Rewrites.has_strayed(self, path: Str) -> Bool { @files.get(path)?.stage is some(:astray) }
+// `glimpse` is from after the file was read. If it has been touched since its last event, what was
+// read may not be what the burst left.
+pub fn Rewrites.has_strayed(self, path: Str, glimpse: Glimpse?) -> Bool {
+  @files.get(path) is some(rewrite) and (rewrite.stage is :astray or rewrite.last != glimpse)
+}
 
 pub fn Rewrites.has_lingered(self, path: Str) -> Bool { @visits.has_lingered(path) }

@@ -9,7 +9,7 @@ fn has_strayed(kinds: [ChangeKind], gap: Duration) -> Bool {
     rewrites.follow(unix.Change { id: 1, kind, name: copy "a".bytes }, ["a"], time, _ => none)
   }
 
-  rewrites.has_strayed("a")
+  rewrites.has_strayed("a", none)
 }
 
 // What the kernel reports of one save.

@@ -224,7 +224,7 @@ fn Tree.metadata(self, path: Str) -> unix.Metadata? {
 pub fn Tree.glimpse(self, path: Str) -> Glimpse? {
   before = try @known.get(path)?.fingerprint
   file = try @metadata(path)
-  Glimpse { has_other_mode: file.mode != before.mode }
+  Glimpse { inode: file.inode, changed: file.changed, has_other_mode: file.mode != before.mode }
 }
 
 // Whether a file that this burst has touched wasn't there before it, and isn't there now.
@@ -262,11 +262,6 @@ pub fn Tree.confirm(edit self, path: Str, rewrites: Rewrites) -> Outcome? {
   before = @known.get(path)?.fingerprint
   is_unchanged = before is not none and before == sighting.fingerprint
   _ = @known.put(path, sighting)
-  if not is_unchanged {
-    :changed
-  } else if rewrites.has_strayed(path) {
-    :restored
-  } else {
-    :unchanged
-  }
+  if not is_unchanged { return :changed }
+  if rewrites.has_strayed(path, @glimpse(path)) { :restored } else { :unchanged }
 }
