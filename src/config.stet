@@ -44,6 +44,13 @@ pub fn Program.action_for(self, path: Str) -> Action? {
   if @reload_on.has(path) { :reload } else { none }
 }
 
+// A folder stands for sources that may have come and gone in it unseen. Its path ends with a slash,
+// and the top one is ./.
+pub fn Program.may_have_sources_in(self, folder: Str) -> Bool {
+  if folder == "./" { return not @rebuild_on.is_empty() }
+  @rebuild_on.may_have_any_in(folder.trim_suffix("/"))
+}
+
 // The programs' positions, each after all that it needs, since it has more needs than any of them.
 pub fn start_order(programs: [Program]) -> List<Size> {
   List.filled_by(programs.size, index => Size(index)).sorted_by(index => programs[index].needs.size)

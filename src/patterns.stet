@@ -3,7 +3,11 @@ import glob
 
 pub data InvalidPattern { pattern: Text }
 
-type Pattern { glob: glob.GitPattern, is_exception: Bool }
+type Pattern {
+  glob: glob.GitPattern,
+  is_exception: Bool,
+  folders: List<glob.GitPattern>,  // those that it may match something in
+}
 
 pub type Patterns { patterns: List<Pattern> = [] }
 
@@ -16,18 +20,26 @@ pub fn Patterns.add(edit self, pattern: Str) {
   alternatives = glob.expand_braces(pattern.trim_prefix("!"), max_alternatives)
     else fail InvalidPattern { pattern }
   for alternative in alternatives {
-    parsed = parse(alternative) else fail InvalidPattern { pattern }
-    @patterns.push(Pattern { glob: parsed, is_exception: pattern.starts_with("!") })
+    anchored = if alternative.starts_with("./") { alternative[1..] } else { alternative[..] }
+    parsed = parse(anchored) else fail InvalidPattern { pattern }
+    is_exception = pattern.starts_with("!")
+    @patterns.push(Pattern { glob: parsed, is_exception, folders: folders_of(anchored) })
   }
 }
 
 // Git accepts ./a, ../a and a//b, which then match nothing. The first has an obvious meaning, and
 // the others are refused, so that no rule is silently dead.
 fn parse(pattern: Str) -> glob.GitPattern? {
-  anchored = if pattern.starts_with("./") { pattern[1..] } else { pattern }
-  names = anchored.trim_prefix("/").trim_suffix("/").split('/')
+  names = pattern.trim_prefix("/").trim_suffix("/").split('/')
   if names.any(name => name is "" | "." | "..") { return none }
-  glob.GitPattern.parse(anchored)
+  glob.GitPattern.parse(pattern)
+}
+
+// For a/b/*.c these are /a and /a/b. A single name matches at any depth.
+fn folders_of(pattern: Str) -> List<glob.GitPattern> {
+  path = pattern.trim_suffix("/")
+  names = (if path.has('/') { path.trim_prefix("/") } else { "**/*" }).split('/').list()
+  List.filled_by(names.size, depth => "/{names[..depth].join("/")}").filter_map(text => parse(text))
 }
 
 pub fn Patterns.is_empty(self) -> Bool { @patterns.is_empty() }
@@ -37,6 +49,14 @@ pub fn Patterns.is_empty(self) -> Bool { @patterns.is_empty() }
 pub fn Patterns.has(self, path: Str, is_folder: Bool = false) -> Bool {
   @patterns.last_where(pattern => pattern.covers(path, is_folder)) is some(last)
     and not last.is_exception
+}
+
+// Returns false only if it has no file below this folder.
+pub fn Patterns.may_have_any_in(self, folder: Str) -> Bool {
+  @patterns.last_where(pattern => {
+    pattern.covers(folder, is_folder: true)
+      or (not pattern.is_exception and pattern.folders.any(each => each.matches(folder, true)))
+  }) is some(last) and not last.is_exception
 }
 
 fn Pattern.covers(self, path: Str, is_folder: Bool) -> Bool {

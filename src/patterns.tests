@@ -131,3 +131,26 @@ test "drawn patterns have just the paths that a plain model has" (rules: Rules) 
     }
   }
 }
+
+fn may_have_any_in(words: Str, folder: Str) -> Bool { of(words).may_have_any_in(folder) }
+
+test may_have_any_in {
+  "*.c", "a/b"               => true
+  "/*.c", "a"                => false
+  "a/*/*.c", "a"             => true
+  "a/*/*.c", "a/b"           => true
+  "a/*/*.c", "b"             => false
+  "a/*/*.c", "a/b/c"         => false
+  "*.c !vendor/", "vendor/a" => false
+  "*.c !old.c", "a"          => true
+}
+
+test "no folder is ruled out that has a path which drawn patterns have" (rules: Rules) {
+  patterns = of(rules.map(rule => rule.text()).join(" "))
+  for path in all_paths() {
+    if not model_has(rules, path, is_folder: false) { continue }
+    for depth in 1..path.size {
+      expect patterns.may_have_any_in(path[..depth].map(name => copy name.text).join("/"))
+    }
+  }
+}

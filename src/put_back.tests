@@ -242,3 +242,17 @@ test "an edit that's undone between the end of its burst and its reading counts 
     expect lines.count(line => line.starts_with("a: start")) == 1
   })
 }
+
+test "a folder that came and went unseen counts for a build, if it could have had sources" {
+  rule = each("*.c", "/*.c")
+  with_project(built_program.replace("*.c", rule), (edit session) => {
+    _ = session.after(505ms)
+    session.process.signal(:stop)
+    write_file("extra/y.c", "other")
+    wait(1s)
+    Source.new_inner.put_back()
+    top().make_folders("stays")
+    session.process.signal(:cont)
+    expect session.after(1m) == if rule == "*.c" { built_again_for("extra/") } else { built_once }
+  })
+}

@@ -39,6 +39,9 @@ table next_stage(stage: Stage, event: unix.ChangeKind, is_late: Bool) -> Stage {
   _                                     | _                       | _     => :astray
 }
 
+// Whether it's too long ago for the events to show what happened in one go.
+pub fn is_unsure(time: Span) -> Bool { time.latest - time.earliest > one_go }
+
 // `touched` is the watched files that the event has changed.
 pub fn Rewrites.follow<E>(
   edit self,
@@ -60,6 +63,11 @@ pub fn Rewrites.follow<E>(
     glimpse = if event.kind is :written { none } else { look_at(path) }  // Writes come in floods.
     @files.get_or_insert(path, Rewrite {}).advance(event.kind, time, glimpse)
   }
+}
+
+// Takes it that files have lingered in this folder.
+pub fn Rewrites.suspect(edit self, folder: Str, time: Span) {
+  @visits.arrive(folder, time.earliest)
 }
 
 fn Rewrites.follow_visits(edit self, event: unix.Change, touched: [Text], time: Span) {
@@ -85,7 +93,7 @@ fn Rewrite.advance(edit self, event: unix.ChangeKind, time: Span, glimpse: Glimp
   // may have another mode for a moment.
   is_chmod = before?.has_other_mode == true or glimpse?.has_other_mode == true
   is_in_rewrite = @stage is not :untouched and not is_late
-  if time.latest - time.earliest > one_go or (is_chmod and not is_in_rewrite) { @stage = :astray }
+  if is_unsure(time) or (is_chmod and not is_in_rewrite) { @stage = :astray }
 }
 
 // `glimpse` is from after the file was read. If it has been touched since its last event, what was

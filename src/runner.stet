@@ -170,7 +170,14 @@ fn Runner.handle(edit self, events: [unix.Change]) {
   for event in events {
     touched = @tree.touched_by(event)
     for path in touched { @add_to_burst(path) }
-    @rewrites.follow(event, touched, @hearing.span(Clock.monotonic()), path => @tree.glimpse(path))
+    time = @hearing.span(Clock.monotonic())
+    @rewrites.follow(event, touched, time, path => @tree.glimpse(path))
+    if @tree.blind_spot(event, rewrites.is_unsure(time)) is some(folder)
+        and @supervisor.may_be_reading() {
+      @add_to_burst(folder)
+      @rewrites.suspect(folder, time)
+    }
+
     if event.kind is :removed | :moved_away | :events_lost { @discount_temporary_files() }
   }
 }

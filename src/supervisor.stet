@@ -142,8 +142,13 @@ pub fn Supervisor.may_be_reading(self) -> Bool {
 
 // Returns none if the save doesn't count for this program.
 fn action_for(program: Program, interest: Interest, save: Save) -> Action? {
-  action = try program.action_for(save.path)
+  action = try rule_for(program, save.path)
   if interest.counts(save.outcome, action) { action } else { none }
+}
+
+fn rule_for(program: Program, path: Str) -> Action? {
+  if not path.ends_with("/") { return program.action_for(path) }
+  if program.may_have_sources_in(path) { :rebuild } else { none }
 }
 
 // Any build that's under way may have made a burst's changes. The one that's earliest in its chain
@@ -175,7 +180,7 @@ fn Supervised.add_changes(edit self, saves: [Save], link: Size, may_retry: Bool)
 
 // What a save calls for. It doesn't depend on the burst's other saves.
 spec fn called_for(before: Supervised, save: Save) -> Action? {
-  action = before.program.action_for(save.path)
+  action = rule_for(before.program, save.path)
   is_retry = save.outcome is not :transient
     and (before.plan.has_ended_by_itself or before.plan.build is :failed)
   may_have_read = before.was_unready or (before.plan.build is :running and action == :rebuild)

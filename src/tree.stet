@@ -158,8 +158,13 @@ fn warn_unreadable(folder: Str) { Log.line("nudge: can't read {folder}, so it is
 
 // Returns none if there's no file that can be reached by this path without following a link.
 fn Tree.look_at(self, path: Str) -> io.Stat? {
-  stat = try (@top.stat(path) catch io.Error { reason: :link | :denied, .. } { none })
+  if path.ends_with("/") { return none }
+  stat = try @stat(path)
   if stat.kind is :folder { none } else { stat }
+}
+
+fn Tree.stat(self, path: Str) -> io.Stat? {
+  @top.stat(path) catch io.Error { reason: :link | :denied, .. } { none }
 }
 
 pub fn Tree.file_count(self) -> Int { @known.size }
@@ -196,6 +201,20 @@ pub fn Tree.touched_by(self, event: unix.Change) -> List<Text> {
   }
 
   []
+}
+
+// Returns the folder, with its slash, if sources may have come and gone there with no event of
+// their own. A new folder's files are only reported from when its own event is read.
+pub fn Tree.blind_spot(self, event: unix.Change, is_late: Bool) -> Text? {
+  folder: Text = match event.kind {
+    :events_lost => "."
+    :created | :moved_here if event.is_folder and is_late => system.decode_file_name(event.name)
+    else => return none
+  }
+
+  is_listed = event.is_folder and @stat(folder)?.kind is some(:folder)
+  has_rule = @config.programs.any(program => program.may_have_sources_in("{folder}/"))
+  if has_rule and not is_listed { "{folder}/" } else { none }
 }
 
 fn Tree.differences(self) -> List<Text> {

@@ -1,6 +1,7 @@
 #!/usr/bin/env python3
 """Runs the built program, $PROGRAM, while real tools change files and put them back."""
 import contextlib
+import itertools
 import time
 from pathlib import Path
 
@@ -57,6 +58,13 @@ def a_folder_that_came_and_went_while_the_runner_was_paused_is_never_built_in():
         sh("git checkout -q other; sleep 1.5; git checkout -q main")
 
 
+def a_source_whose_events_were_all_lost_is_never_built_in():
+    with building_a_and_b("echo x > x.c", "./)") as runner, paused(runner):
+        for name in itertools.islice(itertools.cycle(["a.o", "b.o"]), 40_000):
+            Path(name).touch()
+        sh("git checkout -q other; sleep 1.5; git checkout -q main")
+
+
 def a_chmod_that_is_undone_has_the_build_done_over():
     with building_a_and_b("rm b.c", "b.c)", settings="settle = 2s"):
         sh("sleep 0.4; chmod 644 b.c; sleep 1.2; chmod 755 b.c")
@@ -93,6 +101,7 @@ run_cases_at_once([
     sources_of_another_branch_are_never_built_in,
     a_source_that_was_missing_while_the_runner_was_paused_is_built_in,
     a_folder_that_came_and_went_while_the_runner_was_paused_is_never_built_in,
+    a_source_whose_events_were_all_lost_is_never_built_in,
     a_chmod_that_is_undone_has_the_build_done_over,
     an_edit_that_is_undone_just_after_it_is_read_is_never_built_in,
     an_edit_that_is_undone_just_before_it_is_read_is_never_built_in,
