@@ -38,7 +38,7 @@ fn with_project(config: Str, scene: fn(edit Session)) {
   }
 
   scenarios.run(nudge.main, autostart: false, files: files, () => {
-    set_command("make", Script { steps: [:sleep(3s)] })
+    for line in ["make", "check"] { set_command(line, Script { steps: [:sleep(3s)] }) }
     for name in ["a", "other"] { set_command("exec ./{name}", server) }
     for source in Source.all { source.put_back() }
     var session = Session { process: start_command("") }
@@ -255,4 +255,51 @@ test "a folder that came and went unseen counts for a build, if it could have ha
     session.process.signal(:cont)
     expect session.after(1m) == if rule == "*.c" { built_again_for("extra/") } else { built_once }
   })
+}
+
+const unbuilt_program = built_program.replace("build = make\n", "").replace("rebuild", "restart")
+
+fn restart_for(files: Str) -> List<Text> {
+  ["plan: restart a", "a: stop ({files})", "a: start ({files})"]
+}
+
+// The burst lasts 300 ms.
+fn change_and_put_back(path: Str) {
+  write_file(path, "other")
+  wait(100ms)
+  write_file(path, "first")
+}
+
+test "with no ready line, a file that's put back counts in a burst that begins within 5 s of the start" {
+  with_project(unbuilt_program, (edit session) => {
+    age = each(10ms, 4990ms, 5010ms)
+    _ = session.after(age)
+    change_and_put_back("a.c")
+    expect session.after(1m) == if age < 5s { restart_for("a.c") } else { ["unchanged (a.c)"] }
+  })
+}
+
+test "a copy that may be loading is reloaded at once, and a quick rewrite is nothing to it" {
+  with_project(unbuilt_program.replace("restart = *.c", "reload = *.c"), (edit session) => {
+    _ = session.after(100ms)
+    write_file("a.c", "first")
+    expect session.after(1s) == ["unchanged (a.c)"]
+    change_and_put_back("a.c")
+    expect session.after(300ms)[..2] == ["plan: reload a", "a: reload (a.c)"]
+  })
+}
+
+test "a file that's put back during a pause counts for a copy that was loading when the pause began" {
+  with_project(
+    unbuilt_program.replace("[a]", each("[a]", "[a]\nready = check")),
+    (edit session) => {
+      _ = session.after(100ms)
+      session.process.signal(:stop)
+      change_and_put_back("a.c")
+      wait(10s)
+      session.process.signal(:cont)
+      expect session.after(1m).filter(line => line != "a: ready" and line != "a: still not ready")
+        == restart_for("a.c")
+    },
+  )
 }

@@ -97,6 +97,21 @@ def an_edit_that_is_undone_just_before_it_is_read_is_never_built_in():
     undo_an_edit_as_a_storm_of_large_files_ends("z.c")
 
 
+def a_program_that_is_loading_is_never_left_with_the_other_branch():
+    sh("for n in $(seq 100 399); do echo two > $n.py; done; echo A=1 > .env")
+    make_branch("for n in $(seq 100 399); do echo one > $n.py; done")
+    switch_and_back = "git checkout -q other; sleep 1.2; git checkout -q main"
+    with running("[a]\nrun = sleep 1; cat 100.py; sleep 100\nrestart = *.py .env"):
+        eventually(printed)
+        sh(f"sleep 5; echo A=2 > .env; sleep 0.6; {switch_and_back}")
+        eventually(lambda: len(printed()) == 3)
+        assert printed()[-1] == "two" and count("unchanged") == 0
+
+        sh(f"sleep 5; {switch_and_back}")
+        eventually(lambda: count("unchanged (100.py, "))
+        assert (count("plan:"), count("a: start")) == (2, 3)
+
+
 run_cases_at_once([
     sources_of_another_branch_are_never_built_in,
     a_source_that_was_missing_while_the_runner_was_paused_is_built_in,
@@ -105,4 +120,5 @@ run_cases_at_once([
     a_chmod_that_is_undone_has_the_build_done_over,
     an_edit_that_is_undone_just_after_it_is_read_is_never_built_in,
     an_edit_that_is_undone_just_before_it_is_read_is_never_built_in,
+    a_program_that_is_loading_is_never_left_with_the_other_branch,
 ])
