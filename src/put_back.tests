@@ -22,6 +22,15 @@ const built_program = """
   restart = .slow
   """
 
+const unbuilt_program = built_program.replace("build = make\n", "").replace("rebuild", "restart")
+
+// What may be reading the sources for the first 3 s, and the line that says that it has begun.
+table Reader | config: Text                                         | first_line: Str {
+  build      | built_program                                        | "a: build ("
+  loading    | unbuilt_program                                      | "a: start ("
+  unready    | unbuilt_program.replace("[a]", "[a]\nready = check") | "a: start ("
+}
+
 // A file that the project has, or that only another branch has.
 table Source | path: Str   | is_there: Bool {
   top        | "a.c"       | true
@@ -108,12 +117,12 @@ fn Holdup.end(self, edit session: Session) {
 
 type EditIndex = Int where 0 <= it < 4
 
-// Keeps track of whether the latest build could have seen any source as other than it ends.
-type Witness { is_tainted: Bool = false, starts: Int = 0 }
+// Keeps track of whether the latest reader could have seen any source as other than it ends.
+type Witness { reader: Reader, is_tainted: Bool = false, starts: Int = 0 }
 
 fn Witness.pass(edit self, edit session: Session, time: Duration) {
   for line in session.after(time) {
-    if line.starts_with("a: build (") { @is_tainted = false }
+    if line.starts_with(@reader.first_line) { @is_tainted = false }
     if line.starts_with("a: start") {
       expect not @is_tainted
       @starts += 1
@@ -123,9 +132,9 @@ fn Witness.pass(edit self, edit session: Session, time: Duration) {
   if time > 50ms and not Source.all.all(source => source.is_as_it_was()) { @is_tainted = true }
 }
 
-fn check_edits(edits: [(Edit, Source, Gap)], holdup: Holdup, held_up_from: Int) {
-  with_project(built_program, (edit session) => {
-    var witness = Witness {}
+fn check_edits(reader: Reader, edits: [(Edit, Source, Gap)], holdup: Holdup, held_up_from: Int) {
+  with_project(reader.config, (edit session) => {
+    var witness = Witness { reader }
     witness.pass(edit session, 505ms)
     for index, (change, source, gap) in edits {
       if index == held_up_from { holdup.begin(edit session) }
@@ -136,22 +145,24 @@ fn check_edits(edits: [(Edit, Source, Gap)], holdup: Holdup, held_up_from: Int) 
     for source in Source.all { source.put_back() }
     holdup.end(edit session)
     witness.pass(edit session, 10s)
-    expect witness.starts == 1
+    expect not witness.is_tainted and witness.starts >= 1
+    if reader is :build { expect witness.starts == 1 }
   })
 }
 
-test "however sources are changed and put back, and whatever holds the runner up, no build that saw it is used" (
+test "however sources are changed and put back, and whatever holds the runner up, nothing that saw it is left running" (
+  reader: Reader,
   edits: [(Edit, Source, Gap); 4],
   holdup: Holdup,
   held_up_from: EditIndex,
 ) {
-  check_edits(edits, holdup, held_up_from)
+  check_edits(reader, edits, holdup, held_up_from)
 }
 
 // Among drawn edits, one that's noticed can hide one that isn't.
-test "nor is a build that saw any one edit" {
+test "nor is anything that saw any one edit" {
   first = (each(Edit.all), each(Source.all), Gap.just_over)
-  check_edits([first, (:touch, :new, :just_over)], each(Holdup.all), each(0, 1))
+  check_edits(each(Reader.all), [first, (:touch, :new, :just_over)], each(Holdup.all), each(0, 1))
 }
 
 const built_once: List<Text> = ["a: built", "a: start (first run)"]
@@ -256,8 +267,6 @@ test "a folder that came and went unseen counts for a build, if it could have ha
     expect session.after(1m) == if rule == "*.c" { built_again_for("extra/") } else { built_once }
   })
 }
-
-const unbuilt_program = built_program.replace("build = make\n", "").replace("rebuild", "restart")
 
 fn restart_for(files: Str) -> List<Text> {
   ["plan: restart a", "a: stop ({files})", "a: start ({files})"]

@@ -124,7 +124,7 @@ type Setback = failed | to_be_retried
 type Followed {
   next: Behavior = Behavior {},
   owed: Map<Text, Need> = Map(),  // the saves that it hasn't seen, by path
-  running: Copy? = Copy { temper: :stubborn },
+  running: Copy? = Copy { temper: :stubborn, age: 8s },
   missed: List<Text> = [],  // the saves behind a reload that the last copy may have missed
   build: Attempt? = none,
   setback: Setback? = none,
@@ -132,7 +132,7 @@ type Followed {
   has_ready_line: Bool,
   has_quit: Bool = false,     // Its last copy ended without being told to.
   has_failed: Bool = false,   // No build has begun since one failed.
-  was_unready: Bool = false,  // when the burst began
+  was_loading: Bool = false,  // when the burst began
   wait: Wait? = none,         // the one that has been printed since its last save or action
 }
 
@@ -146,6 +146,11 @@ fn Followed.is_steady(self) -> Bool {
 
 fn Followed.is_unready(self) -> Bool {
   @running is some(Copy { is_ready: false, is_stopping: false, .. })
+}
+
+fn Followed.is_loading(self) -> Bool {
+  if @has_ready_line { return @is_unready() }
+  @running is some(running) and not running.is_stopping and running.age <= 5s
 }
 
 // What keeps it from the action that it's owed, given its needs that aren't steady (rule 4).
@@ -172,7 +177,7 @@ fn Followed.owe(edit self, path: Str, need: Need) {
 
 // Whether a file that's as it was counts all the same (rules 4 and 17).
 fn Followed.wants_anyway(self, way: Way, need: Need) -> Bool {
-  may_have_read = @was_unready or (@build is not none and need is :rebuild)
+  may_have_read = @was_loading or (@build is not none and need is :rebuild)
   need is not :nothing and (@has_quit or @has_failed or (way is :undo and may_have_read))
 }
 
@@ -347,7 +352,7 @@ fn Referee.is_building(self) -> Bool { @programs.any(program => program.build is
 pub fn Referee.saved(edit self, file: Saved, way: Way) {
   if file is :unrelated { return }
   if @burst.is_empty() {
-    for edit program in @programs { program.was_unready = program.is_unready() }
+    for edit program in @programs { program.was_loading = program.is_loading() }
   }
 
   @burst[file] = match (@burst.get(file), way) {
