@@ -44,11 +44,19 @@ pub fn Program.action_for(self, path: Str) -> Action? {
   if @reload_on.has(path) { :reload } else { none }
 }
 
-// A folder stands for sources that may have come and gone in it unseen. Its path ends with a slash,
-// and the top one is ./.
-pub fn Program.may_have_sources_in(self, folder: Str) -> Bool {
-  if folder == "./" { return not @rebuild_on.is_empty() }
-  @rebuild_on.may_have_any_in(folder.trim_suffix("/"))
+// A path that ends with a slash stands for whatever came and went unseen in that folder. The top
+// one, ./, is only for events that were lost, and only stands for sources.
+pub fn Program.action_for_save(self, path: Str) -> Action? {
+  claim if not path.ends_with("/") { result == @action_for(path) }
+
+  folder = path.strip_suffix("/") else return @action_for(path)
+  if folder == "." {
+    return if @rebuild_on.is_empty() { none } else { :rebuild }
+  }
+
+  if @rebuild_on.may_have_any_in(folder) { return :rebuild }
+  if @restart_on.may_have_any_in(folder) { return :restart }
+  if @reload_on.may_have_any_in(folder) { :reload } else { none }
 }
 
 // The programs' positions, each after all that it needs, since it has more needs than any of them.

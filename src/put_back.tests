@@ -10,7 +10,7 @@ import ./sessions { Session, save, server, set_command }
 
 with scenarios
 
-// It's built for 3 s. `slow` is only there to be read, before any source.
+// It's built for 3 s. .slow is only there to be read, before any source.
 const built_program = """
   [a]
   build = make
@@ -19,7 +19,7 @@ const built_program = """
 
   [other]
   run = ./other
-  restart = .slow
+  restart = /.slow
   """
 
 const unbuilt_program = built_program.replace("build = make\n", "").replace("rebuild", "restart")

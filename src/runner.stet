@@ -34,6 +34,7 @@ type Runner {
   hearing: Hearing,
   burst: Burst? = none,
   rewrites: Rewrites = Rewrites(),  // those of the burst
+  first_change: MonotonicTime? = none,  // the earliest that the burst's may have been
   are_steps_put_off: Bool = false,  // for a burst that began while the last one's files were read
 }
 
@@ -68,7 +69,7 @@ fn Runner.supervise(edit self) {
   // No step is taken from a burst's first change until it has been handed over, which is only once
   // its time is up. Tries are begun and killed at any time.
   claim before Supervisor.advance(_) { is_handed_over() }
-  claim before Supervisor.add_changes(_, _) { last Runner.is_burst_over(_) returned true }
+  claim before Supervisor.add_changes(_, _, _) { last Runner.is_burst_over(_) returned true }
   claim never uses Supervisor.carry_out except [Supervisor.advance]
   claim never uses exec.start except [Supervisor.carry_out, Supervisor.keep_trying]
   claim never uses Supervisor.send_reload except [Supervisor.carry_out]
@@ -111,7 +112,7 @@ spec fn is_handed_over() -> Bool {
 
 // Waits for a file, a process, the next try, or the burst's next reminder or end.
 fn Runner.wait(edit self) -> List<unix.Change> {
-  longest = if @supervisor.may_be_reading() { hearing.heartbeat } else { forever }
+  longest = if @may_be_reading() { hearing.heartbeat } else { forever }
   time_left = min(time_until(@burst?.wakes_at()), longest)
   tasks.cancel_when_with(
     edit @supervisor,
@@ -124,6 +125,11 @@ fn Runner.wait(edit self) -> List<unix.Change> {
   )
 }
 
+// If no file has changed yet, it's the earliest that the next may.
+fn Runner.began_at(self) -> MonotonicTime { @first_change else @hearing.heard_until }
+
+fn Runner.may_be_reading(self) -> Bool { @supervisor.may_be_reading(@began_at()) }
+
 fn listen(edit tree: Tree, edit hearing: Hearing, limit: Duration) -> List<unix.Change> {
   began_at = Clock.monotonic()
   events = tasks.limit_waits(limit, () => tree.wait())
@@ -135,7 +141,7 @@ fn listen(edit tree: Tree, edit hearing: Hearing, limit: Duration) -> List<unix.
 fn Runner.check_hearing(edit self) {
   claim if @burst is none { old @burst is none and Burst.add never called }
 
-  if @supervisor.may_be_reading() and @hearing.time_to_check(Clock.monotonic()) is some(time) {
+  if @may_be_reading() and @hearing.time_to_check(Clock.monotonic()) is some(time) {
     @handle(listen(edit @tree, edit @hearing, time))
   }
 }
@@ -172,8 +178,7 @@ fn Runner.handle(edit self, events: [unix.Change]) {
     for path in touched { @add_to_burst(path) }
     time = @hearing.span(Clock.monotonic())
     @rewrites.follow(event, touched, time, path => @tree.glimpse(path))
-    if @tree.blind_spot(event, rewrites.is_unsure(time)) is some(folder)
-        and @supervisor.may_be_reading() {
+    if @tree.blind_spot(event, rewrites.is_unsure(time)) is some(folder) and @may_be_reading() {
       @add_to_burst(folder)
       @rewrites.suspect(folder, time)
     }
@@ -197,6 +202,7 @@ fn Runner.open_burst(edit self) -> edit Burst {
 }
 
 fn Runner.add_to_burst(edit self, path: Str) {
+  @first_change = @began_at()
   edit burst = @open_burst()
   was_storm = burst.is_storm
   burst.add(path, Clock.monotonic())
@@ -226,13 +232,13 @@ fn Runner.is_burst_over(self) -> Bool {
 fn Runner.end_burst(edit self) {
   // It hands over each of the burst's files that the tree confirms, as the tree found it, and no
   // other.
-  claim before Supervisor.add_changes(_, saves) {
+  claim before Supervisor.add_changes(_, saves, _) {
     (old @burst) is some(burst) and every path in burst.files {
       saves.any(save => save.path == path) or Tree.confirm(_, path, _) returned none
     }
   }
 
-  claim before Supervisor.add_changes(_, saves) {
+  claim before Supervisor.add_changes(_, saves, _) {
     (old @burst) is some(burst) and every save in saves {
       burst.files.has(save.path)
         and any Tree.confirm(_, path, _) returned outcome {
@@ -242,7 +248,7 @@ fn Runner.end_burst(edit self) {
   }
 
   // A burst that has files waits for git.
-  claim before Supervisor.add_changes(_, _) {
+  claim before Supervisor.add_changes(_, _, _) {
     (old @burst) is some(burst) and (burst.files.is_empty() or last git.is_busy returned false)
   }
 
@@ -261,7 +267,8 @@ fn Runner.end_burst(edit self) {
   }
 
   if tasks.is_canceled() { return }  // A read that's cut short would pass for a change.
-  @supervisor.add_changes(saves)
+  @supervisor.add_changes(saves, @began_at())
   @burst = none
+  @first_change = none
   @rewrites = Rewrites()
 }

@@ -17,6 +17,9 @@ const own_label = "nudge"
 // How long the reader gets for the last of the output, once everything has stopped.
 const last_print_time = 2s
 
+// How long a copy that has no `ready` line is taken to be reading its files.
+const loading_time = 5s
+
 type Role = run | build | ready
 
 // A program has at most one process in each role.
@@ -32,7 +35,8 @@ type Supervised {
   // The files that have changed since the build that's under way began.
   changed_during_build: Set<Text> = Set(),
   tries: Tries = Tries(MonotonicTime.distant_past()),  // those of its latest copy
-  was_unready: Bool = false,  // as of the last `advance`, which is just before any burst
+  // Its copy may have read the files of any burst that began by this time.
+  loading_until: MonotonicTime = MonotonicTime.distant_past(),
   explained_wait: Wait? = none,  // what it has been said to wait for, since its last change
 }
 
@@ -91,13 +95,14 @@ pub fn Supervisor.print(edit self) {
 }
 
 // Merges a burst's saves into the plans of the programs that they count for.
-pub fn Supervisor.add_changes(edit self, saves: [Save]) {
+pub fn Supervisor.add_changes(edit self, saves: [Save], began_at: MonotonicTime) {
   claim @programs.size == (old @programs).size
   claim every index in 0..@programs.size {
-    has_taken_in(@programs[index], (old @programs)[index], saves)
+    has_taken_in(@programs[index], (old @programs)[index], saves, began_at)
   }
 
-  unchanged = saves.filter_map(save => if @is_unchanged(save) { copy save.path } else { none })
+  unchanged =
+    saves.filter_map(save => if @is_unchanged(save, began_at) { copy save.path } else { none })
   if not unchanged.is_empty() {
     @say("unchanged ({wording.files(unchanged, @max_files_shown)})")
   }
@@ -110,7 +115,7 @@ pub fn Supervisor.add_changes(edit self, saves: [Save]) {
   for index in 0..@programs.size {
     edit supervised = @programs[index]
     before = strongest(supervised.plan.pending)
-    if not supervised.add_changes(saves, link, may_retry) { continue }
+    if not supervised.add_changes(saves, began_at, link, may_retry) { continue }
     if supervised.plan.build is :failed {
       @say_of(index, "not built again, since builds may be setting each other off")
     } else {
@@ -122,33 +127,31 @@ pub fn Supervisor.add_changes(edit self, saves: [Save]) {
 }
 
 // Whether it's listed as unchanged, which a file that came and went never is.
-fn Supervisor.is_unchanged(self, save: Save) -> Bool {
+fn Supervisor.is_unchanged(self, save: Save, began_at: MonotonicTime) -> Bool {
   save.outcome is :unchanged | :restored
-    and @programs.all(each => action_for(each.program, each.interest(), save) is none)
+    and @programs.all(each => action_for(each.program, each.interest(began_at), save) is none)
 }
 
-fn Supervised.interest(self) -> Interest {
+fn Supervised.interest(self, burst_began_at: MonotonicTime) -> Interest {
   Interest {
     is_building: @plan.build is :running,  // One that's outdated is followed by another anyway.
-    is_loading: @was_unready,
+    is_loading: burst_began_at <= @loading_until,
     needs_retry: @plan.has_ended_by_itself or @plan.build is :failed,
   }
 }
 
-// Whether a file that's put back now could count for any program.
-pub fn Supervisor.may_be_reading(self) -> Bool {
-  @programs.any(each => each.interest().is_building or each.interest().is_loading)
+// Whether a file that's put back in such a burst could count for any program.
+pub fn Supervisor.may_be_reading(self, burst_began_at: MonotonicTime) -> Bool {
+  @programs.any(each => {
+    interest = each.interest(burst_began_at)
+    interest.is_building or interest.is_loading
+  })
 }
 
 // Returns none if the save doesn't count for this program.
 fn action_for(program: Program, interest: Interest, save: Save) -> Action? {
-  action = try rule_for(program, save.path)
+  action = try program.action_for_save(save.path)
   if interest.counts(save.outcome, action) { action } else { none }
-}
-
-fn rule_for(program: Program, path: Str) -> Action? {
-  if not path.ends_with("/") { return program.action_for(path) }
-  if program.may_have_sources_in(path) { :rebuild } else { none }
 }
 
 // Any build that's under way may have made a burst's changes. The one that's earliest in its chain
@@ -159,13 +162,19 @@ fn Supervisor.next_link(self) -> Size {
 }
 
 // Returns whether any of the saves counts for this program.
-fn Supervised.add_changes(edit self, saves: [Save], link: Size, may_retry: Bool) -> Bool {
-  claim has_taken_in(self, old self, saves)
+fn Supervised.add_changes(
+  edit self,
+  saves: [Save],
+  began_at: MonotonicTime,
+  link: Size,
+  may_retry: Bool,
+) -> Bool {
+  claim has_taken_in(self, old self, saves, began_at)
 
-  interest = @interest()  // The first save may change it, which mustn't affect the others.
+  interest = @interest(began_at)  // The first save may change it, which mustn't affect the others.
   var is_affected = false
   for at, save in saves {
-    invariant has_taken_in(self, old self, saves[..at])
+    invariant has_taken_in(self, old self, saves[..at], began_at)
 
     action = action_for(@program, interest, save) else continue
     if action is :rebuild { @link = 0 } else if @plan.build is :failed { @link = link }
@@ -179,26 +188,34 @@ fn Supervised.add_changes(edit self, saves: [Save], link: Size, may_retry: Bool)
 }
 
 // What a save calls for. It doesn't depend on the burst's other saves.
-spec fn called_for(before: Supervised, save: Save) -> Action? {
-  action = rule_for(before.program, save.path)
+spec fn called_for(before: Supervised, save: Save, began_at: MonotonicTime) -> Action? {
+  action = before.program.action_for_save(save.path)
   is_retry = save.outcome is not :transient
     and (before.plan.has_ended_by_itself or before.plan.build is :failed)
-  may_have_read = before.was_unready or (before.plan.build is :running and action == :rebuild)
+  may_have_read =
+    began_at <= before.loading_until or (before.plan.build is :running and action == :rebuild)
   is_misread = save.outcome is :restored | :transient and may_have_read
   if save.outcome is :changed or is_retry or is_misread { action } else { none }
 }
 
-spec fn has_taken_in(after: Supervised, before: Supervised, saves: [Save]) -> Bool {
+spec fn has_taken_in(
+  after: Supervised,
+  before: Supervised,
+  saves: [Save],
+  began_at: MonotonicTime,
+) -> Bool {
   pending = after.plan.pending
 
   // A program that none of the saves counts for is left alone.
   is_left_alone = identical(after, before)
-    or any save in saves { called_for(before, save) is not none }
+    or any save in saves { called_for(before, save, began_at) is not none }
 
   // Each one that counts is pending with the action that it calls for, and nothing is lost or
   // weakened.
   has_new = every save in saves {
-    if called_for(before, save) is some(action) { covers(pending.get(:file(save.path)), action) }
+    if called_for(before, save, began_at) is some(action) {
+      covers(pending.get(:file(save.path)), action)
+    }
   }
 
   has_old = every cause, action in before.plan.pending { covers(pending.get(cause), action) }
@@ -206,7 +223,7 @@ spec fn has_taken_in(after: Supervised, before: Supervised, saves: [Save]) -> Bo
   // Nothing else is pending, and nothing stronger.
   has_no_more = every cause, action in pending {
     before.plan.pending.get(cause) == action or any save in saves {
-      cause == :file(save.path) and called_for(before, save) == action
+      cause == :file(save.path) and called_for(before, save, began_at) == action
     }
   }
 
@@ -225,8 +242,6 @@ pub fn Supervisor.advance(edit self) {
     while @next_order(index) is some(order) { @carry_out(index, order) }
     @explain_wait(index)
   }
-
-  for edit supervised in @programs { supervised.was_unready = supervised.plan.process is :unready }
 }
 
 fn Supervisor.next_order(edit self, index: Size) -> Order? {
@@ -298,11 +313,15 @@ fn Supervisor.try_ended(edit self, index: Size, status: exec.ExitStatus) {
   passed = status is :exited(0)
   if not @programs[index].plan.try_ended(passed) { return }
   if passed {
+    @programs[index].finish_loading()
     @say_of(index, "ready")
   } else {
     @programs[index].tries.failed(status, Clock.monotonic())
   }
 }
+
+// It keeps the time, since events from before it may not have been read yet.
+fn Supervised.finish_loading(edit self) { @loading_until = min(@loading_until, Clock.monotonic()) }
 
 fn Supervisor.kill_try(edit self, index: Size) {
   claim before Children<Job>.stop(_, job) { job.role is :ready }
@@ -344,13 +363,23 @@ fn Supervisor.carry_out(edit self, index: Size, order: Order) {
     :stop_build => @children.stop(Job { program: index, role: :build })
     :start => {
       @start(Job { program: index, role: :run })
-      @programs[index].tries = Tries(Clock.monotonic())
+      @programs[index].note_start(Clock.monotonic())
     }
     :stop => {
+      @programs[index].loading_until = MonotonicTime.distant_past()  // Another copy will follow.
       @kill_try(index)
       @children.stop(Job { program: index, role: :run })
     }
     :reload => @send_reload(index, order.changes.keys())
+  }
+}
+
+fn Supervised.note_start(edit self, now: MonotonicTime) {
+  @tries = Tries(now)
+  @loading_until = if @plan.has_ready_line {
+    MonotonicTime.distant_future()
+  } else {
+    now + loading_time
   }
 }
 
@@ -435,6 +464,7 @@ fn Supervisor.label_of(self, job: Job) -> Text { label(@programs[job.program].pr
 
 fn Supervisor.program_ended(edit self, index: Size, result: exec.RunResult) {
   @programs[index].plan.process_ended()
+  @programs[index].finish_loading()
   @kill_try(index)
   if result.status is not :canceled {
     @say_of(index, "ended ({wording.ending(result.status)})")

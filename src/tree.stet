@@ -111,7 +111,7 @@ fn is_ignored(config: Config, name: [u8], is_folder: Bool) -> Bool {
 }
 
 fn Tree.has_rule(self, path: Str) -> Bool {
-  @config.programs.any(program => program.action_for(path) is not none)
+  @config.programs.any(program => program.action_for_save(path) is not none)
 }
 
 // A link to a folder is ignored just if that folder would be, as by `ignore = node_modules/`.
@@ -203,7 +203,7 @@ pub fn Tree.touched_by(self, event: unix.Change) -> List<Text> {
   []
 }
 
-// Returns the folder, with its slash, if sources may have come and gone there with no event of
+// Returns the folder, with its slash, if files may have come and gone there with no event of
 // their own. A new folder's files are only reported from when its own event is read.
 pub fn Tree.blind_spot(self, event: unix.Change, is_late: Bool) -> Text? {
   folder: Text = match event.kind {
@@ -213,8 +213,7 @@ pub fn Tree.blind_spot(self, event: unix.Change, is_late: Bool) -> Text? {
   }
 
   is_listed = event.is_folder and @stat(folder)?.kind is some(:folder)
-  has_rule = @config.programs.any(program => program.may_have_sources_in("{folder}/"))
-  if has_rule and not is_listed { "{folder}/" } else { none }
+  if @has_rule("{folder}/") and not is_listed { "{folder}/" } else { none }
 }
 
 fn Tree.differences(self) -> List<Text> {

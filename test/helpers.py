@@ -8,6 +8,7 @@ import time
 from pathlib import Path
 
 TOP = Path.cwd()
+LOADING_TIME = 5  # For this long, a file that's put back counts for a copy with no ready line.
 
 
 def sh(line):

@@ -7,9 +7,10 @@ import random
 import shutil
 import signal
 import subprocess
+import time
 from pathlib import Path
 
-from helpers import paused
+from helpers import LOADING_TIME, paused
 
 TOP = Path.cwd()
 choices = random.Random(1)
@@ -115,6 +116,7 @@ def make_edits():
 def a_burst_has_just_the_files_that_were_edited():
     total = total_unchanged = 0
     with running(["*.c"], ignore="vendor/") as runner:
+        time.sleep(LOADING_TIME)
         for burst in range(200):
             # The runner either follows the edits as they're made, or falls behind them all.
             is_behind = burst % 2 == 0

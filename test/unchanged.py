@@ -8,7 +8,7 @@ import subprocess
 import time
 from pathlib import Path
 
-from helpers import TOP, count, eventually, run_cases, running, sh
+from helpers import LOADING_TIME, TOP, count, eventually, run_cases, running, sh
 
 # While ../hold is there, the build waits before it reads its source, and then while ../stay is.
 CONFIG = """
@@ -76,6 +76,7 @@ def switching_branch_and_straight_back_causes_nothing():
         sh(f"{git} checkout -qb {branch}; {git} add .; {git} commit -qm {branch}")
     listed = ", ".join(f"{number}.c" for number in range(100, 110))
     with project():
+        time.sleep(LOADING_TIME)
         expect(
             "git checkout -q other; git checkout -q first",
             "waiting out a storm of changes",
