@@ -17,7 +17,12 @@ type Stage =
   | astray  // It may have held something else.
 
 // What can be seen of a file without reading it.
-pub data Glimpse { inode: Int, changed: system.FileTime, has_other_mode: Bool }
+pub data Glimpse {
+  inode: Int,
+  modified: system.FileTime,
+  changed: system.FileTime,
+  has_other_mode: Bool,
+}
 
 type Rewrite {
   stage: Stage = :untouched,
@@ -89,17 +94,19 @@ fn Rewrite.advance(edit self, event: unix.ChangeKind, time: Span, glimpse: Glimp
     return
   }
 
-  // A touch and a chmod are the same event, and several that are queued come as one. Only a rewrite
-  // may have another mode for a moment.
+  // A touch and a chmod are the same event, and several that are queued come as one. A touch leaves
+  // both times equal. Only a rewrite may have another mode for a moment.
+  may_hide_chmod = is_unsure(time) and glimpse?.modified != glimpse?.changed
   is_chmod = before?.has_other_mode == true or glimpse?.has_other_mode == true
   is_in_rewrite = @stage is not :untouched and not is_late
-  if is_unsure(time) or (is_chmod and not is_in_rewrite) { @stage = :astray }
+  if may_hide_chmod or (is_chmod and not is_in_rewrite) { @stage = :astray }
 }
 
 // `glimpse` is from after the file was read. If it has been touched since its last event, what was
-// read may not be what the burst left.
+// read may not be what the burst wrote.
 pub fn Rewrites.has_strayed(self, path: Str, glimpse: Glimpse?) -> Bool {
-  @files.get(path) is some(rewrite) and (rewrite.stage is :astray or rewrite.last != glimpse)
+  rewrite = @files.get(path) else return false
+  rewrite.stage is :astray or (rewrite.stage is not :untouched and rewrite.last != glimpse)
 }
 
 pub fn Rewrites.has_lingered(self, path: Str) -> Bool { @visits.has_lingered(path) }

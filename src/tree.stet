@@ -242,7 +242,12 @@ fn Tree.metadata(self, path: Str) -> unix.Metadata? {
 pub fn Tree.glimpse(self, path: Str) -> Glimpse? {
   before = try @known.get(path)?.fingerprint
   file = try @metadata(path)
-  Glimpse { inode: file.inode, changed: file.changed, has_other_mode: file.mode != before.mode }
+  Glimpse {
+    inode: file.inode,
+    modified: file.modified,
+    changed: file.changed,
+    has_other_mode: file.mode != before.mode,
+  }
 }
 
 // Whether a file that this burst has touched wasn't there before it, and isn't there now.

@@ -70,6 +70,12 @@ def a_chmod_that_is_undone_has_the_build_done_over():
         sh("sleep 0.4; chmod 644 b.c; sleep 1.2; chmod 755 b.c")
 
 
+def a_pause_hides_no_chmod_and_makes_no_more_of_a_touch():
+    with building_a_and_b("rm b.c", "b.c)") as runner, paused(runner):
+        sh("touch a.c; chmod 644 b.c; sleep 0.2; chmod 755 b.c")
+    assert count("unchanged (a.c)") == 1
+
+
 def undo_an_edit_as_a_storm_of_large_files_ends(source):
     config = f"""
         [a]
@@ -118,6 +124,7 @@ run_cases_at_once([
     a_folder_that_came_and_went_while_the_runner_was_paused_is_never_built_in,
     a_source_whose_events_were_all_lost_is_never_built_in,
     a_chmod_that_is_undone_has_the_build_done_over,
+    a_pause_hides_no_chmod_and_makes_no_more_of_a_touch,
     an_edit_that_is_undone_just_after_it_is_read_is_never_built_in,
     an_edit_that_is_undone_just_before_it_is_read_is_never_built_in,
     a_program_that_is_loading_is_never_left_with_the_other_branch,
