@@ -312,3 +312,16 @@ test "a file that's put back during a pause counts for a copy that was loading w
     },
   )
 }
+
+fn make_folder_anew() {
+  top().remove_tree("gen")
+  write_file("gen/b.c", "first")
+}
+
+test "a folder that's made anew in one go is nothing to a build" {
+  with_project(built_program, (edit session) => {
+    _ = session.after(505ms)
+    make_folder_anew()
+    expect session.after(1m) == ["unchanged (gen/b.c)"] + built_once
+  })
+}

@@ -118,6 +118,57 @@ def a_program_that_is_loading_is_never_left_with_the_other_branch():
         assert (count("plan:"), count("a: start")) == (2, 3)
 
 
+def builds_for(line, starts):
+    """Runs a shell line, waits for that many starts in all, and returns how many builds it took."""
+    before = count("a: build (") if line else 0
+    sh(line)
+    eventually(lambda: count("a: start (") >= starts)
+    time.sleep(0.5)
+    assert count("a: start (") == starts
+    return count("a: build (") - before
+
+
+def a_slow_generator_has_its_build_done_over_once():
+    config = """
+        settle = 400ms
+        [a]
+        build = cp a.c next; (sleep .1; echo x) > gen.c; sleep 2; cp next app
+        run = cat app && sleep 100
+        rebuild = *.c
+    """
+    refusal = "a: not starting over again for files that were put back (gen.c)"
+    sh("echo x > gen.c; echo 1 > a.c")
+    with running(config):
+        assert builds_for("", starts=1) == 2 and count(refusal) == 1
+        assert builds_for("echo 2 > a.c", starts=2) == 2 and count(refusal) == 2
+        sh("echo 3 > a.c")
+        eventually(lambda: count(refusal) == 3)
+        assert builds_for("echo 4 > a.c", starts=3) == 2
+        assert printed() == ["1", "2", "4"] and count("unchanged") == 0
+
+
+def a_generator_may_make_its_folder_anew():
+    sh("mkdir tpl gen; echo 1 | tee tpl/1.c > gen/1.c")
+    config = "[a]\nbuild = rm -rf gen; cp -r tpl gen; sleep .5\nrun = sleep 100\nrebuild = gen/"
+    with running(config):
+        assert builds_for("", starts=1) <= 2
+
+
+def a_formatter_lets_a_program_start_that_has_crashed():
+    config = """
+        [a]
+        build = sed -i s/zz/z/ a.c; sleep .5
+        run = echo $$ && exec sleep 100
+        rebuild = *.c
+    """
+    sh("echo 1 > a.c")
+    with running(config):
+        assert builds_for("", starts=1) == 1
+        sh(f"kill {printed()[0]}")
+        eventually(lambda: count("a: ended"))
+        assert builds_for("echo 2 > a.c", starts=2) <= 2
+
+
 run_cases_at_once([
     sources_of_another_branch_are_never_built_in,
     a_source_that_was_missing_while_the_runner_was_paused_is_built_in,
@@ -128,4 +179,7 @@ run_cases_at_once([
     an_edit_that_is_undone_just_after_it_is_read_is_never_built_in,
     an_edit_that_is_undone_just_before_it_is_read_is_never_built_in,
     a_program_that_is_loading_is_never_left_with_the_other_branch,
+    a_slow_generator_has_its_build_done_over_once,
+    a_generator_may_make_its_folder_anew,
+    a_formatter_lets_a_program_start_that_has_crashed,
 ])
