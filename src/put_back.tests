@@ -325,3 +325,97 @@ test "a folder that's made anew in one go is nothing to a build" {
     expect session.after(1m) == ["unchanged (gen/b.c)"] + built_once
   })
 }
+
+// What a build may do to its sources and leave them as they were.
+type Habit = format | generate_slowly | save_twice | use_scratch_source | remake_folder | lift_mode
+
+fn Habit.make(self) {
+  match self {
+    :format => top().save("a.c", "first")
+    :generate_slowly => change_and_put_back("a.c")
+    :save_twice => for _ in 0..2 { write_file("a.c", "first") }
+    :remake_folder => make_folder_anew()
+    :use_scratch_source | :lift_mode => {
+      if self is :lift_mode { Edit.change_mode.make(:top) } else { Edit.write.make(:new) }
+      wait(100ms)
+      for source in Source.all { source.put_back() }
+    }
+  }
+}
+
+// How far into a build it's done, in ticks. The last is in the build's final 100 ms.
+table Timing | ticks: Int {
+  at_once    | 1
+  halfway    | 15
+  at_the_end | 29
+}
+
+// `stamp` is when it really changes a file that only calls for a restart.
+type Habits { first: (Habit, Timing), second: (Habit, Timing)?, stamp: Timing? }
+
+// Acts as each build until `a` is started, and returns how many of its own there were.
+fn Habits.play(self, edit session: Session) -> Int {
+  var ages = Map<Text, Int>(), builds = 0
+  for _ in 0..1000 {
+    for line in session.after(100ms) {
+      (name, some(message)) = line.cut_text(": ") else continue
+      if name == "a" and message.starts_with("start") { return builds }
+      if message.starts_with("build (") {
+        ages[name] = 0
+        if name == "a" { builds += 1 }
+      } else if message.starts_with("buil") or message.starts_with("stop the outdated") {
+        _ = ages.swap_remove(name)
+      }
+    }
+
+    for _, edit age in ages {
+      age += 1
+      if @stamp?.ticks == age { save(["stamp"]) }
+      if @first.1.ticks == age { @first.0.make() }
+      if @second is some((habit, timing)) and timing.ticks == age { habit.make() }
+    }
+  }
+
+  panic("it's never started")
+}
+
+// How things stand when a source is edited.
+type Past = running | loading | crashed | failed
+
+const stamped_program = built_program.replace("[a]", "[a]\nrestart = stamp")
+
+test "whatever a build that passes does to its sources and undoes, its program is soon started" (
+  habits: Habits,
+  past: Past,
+) {
+  with_project(stamped_program, (edit session) => {
+    if past is :crashed { set_command("exec ./a", Script { code: 1 }) }
+    _ = session.after(if past is :loading { 4s } else { 10s })
+    if past is :failed {
+      set_command("make", Script { code: 1 })
+      save(["z.c"])
+      _ = session.after(1s)
+    }
+
+    set_command("make", Script { steps: [:sleep(3s)] })
+    set_command("exec ./a", server)
+    save(["z.c"])
+    expect habits.play(edit session) <= if habits.stamp is none { 2 } else { 3 }
+    expect session.after(1m) == []
+  })
+}
+
+test "nor can it be kept down by setting off the failed build of a program that it needs" (
+  habits: Habits,
+) {
+  config = stamped_program.replace("[a]", "[a]\nneeds = other")
+  with_project("{config}\nbuild = make other\nrebuild = *.c", (edit session) => {
+    set_command("make other", Script {})
+    set_command("exec ./a", Script { code: 1 })
+    _ = session.after(1m)
+    set_command("make other", Script { steps: [:sleep(3s)], code: 1 })
+    set_command("exec ./a", server)
+    save(["z.c"])
+    _ = habits.play(edit session)
+  })
+}
