@@ -13,6 +13,7 @@ type Stage =
   | untouched
   | gone
   | being_written
+  | listed  // It was found in a new folder. The same save may be reported again.
   | saved
   | astray  // It may have held something else.
 
@@ -36,12 +37,12 @@ pub fn Rewrites.new() -> Rewrites { Rewrites {} }
 
 // The first row that matches wins. `is_late` says whether it's been over `one_go` since it began.
 table next_stage(stage: Stage, event: unix.ChangeKind, is_late: Bool) -> Stage {
-  :being_written                        | :closed_after_write     | _     => :saved
-  _                                     | :closed_after_write     | _     => stage
-  :untouched                            | :removed or :moved_away | _     => :gone
-  :untouched or :gone or :being_written | :created or :written    | false => :being_written
-  :untouched or :gone                   | :moved_here             | false => :saved
-  _                                     | _                       | _     => :astray
+  :being_written                 | :closed_after_write                    | _     => :saved
+  _                              | :closed_after_write                    | _     => stage
+  :untouched or :gone or :listed | :removed or :moved_away                | false => :gone
+  :untouched or :gone or :listed or :being_written | :created or :written | false => :being_written
+  :untouched or :gone or :listed | :moved_here                            | false => :saved
+  _                              | _                                      | _     => :astray
 }
 
 // Whether it's too long ago for the events to show what happened in one go.
@@ -61,12 +62,12 @@ pub fn Rewrites.follow<E>(
   if event.kind is :closed_after_write {
     path = system.decode_file_name(event.name)
     edit rewrite = @files.get(path) else return
-    return rewrite.advance(event.kind, time, look_at(path))
+    return rewrite.advance(event, time, look_at(path))
   }
 
   for path in touched {
     glimpse = if event.kind is :written { none } else { look_at(path) }  // Writes come in floods.
-    @files.get_or_insert(path, Rewrite {}).advance(event.kind, time, glimpse)
+    @files.get_or_insert(path, Rewrite {}).advance(event, time, glimpse)
   }
 }
 
@@ -85,12 +86,13 @@ fn Rewrites.follow_visits(edit self, event: unix.Change, touched: [Text], time: 
   }
 }
 
-fn Rewrite.advance(edit self, event: unix.ChangeKind, time: Span, glimpse: Glimpse?) {
+fn Rewrite.advance(edit self, event: unix.Change, time: Span, glimpse: Glimpse?) {
   if @stage is :untouched { @began_at = time.earliest }
   is_late = time.latest - @began_at > one_go
   before = replace(edit @last, glimpse)
-  if event is not :metadata_changed {
-    @stage = next_stage(@stage, event, is_late)
+  if event.kind is not :metadata_changed {
+    @stage = next_stage(@stage, event.kind, is_late)
+    if event.was_listed and @stage is :being_written { @stage = :listed }
     return
   }
 
