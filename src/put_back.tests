@@ -6,7 +6,7 @@ import sim
 import system
 import server/scenarios { read_file, set_disk_fault, start_command, wait, write_file }
 import ./main as nudge
-import ./sessions { Session, save, server, set_command }
+import ./sessions { Session, save, server, set_command, stubborn_server }
 
 with scenarios
 
@@ -65,7 +65,11 @@ fn Source.is_as_it_was(self) -> Bool {
 
 // It does no more than it has to, as git does.
 fn Source.put_back(self) {
-  if self is :inner and top().exists("away") { top().rename("away", "gen") }
+  if self is :inner and top().exists("away") {
+    top().remove_tree("gen")
+    top().rename("away", "gen")
+  }
+
   if not @is_there { return top().remove_tree(@path.cut('/').0) }
   if read_file(@path) != "first" { write_file(@path, "first") }
   if @mode() != 0o644 { file_details.set_metadata(top(), @path, mode: 0o644) }
@@ -123,6 +127,7 @@ type Witness { reader: Reader, is_tainted: Bool = false, starts: Int = 0 }
 fn Witness.pass(edit self, edit session: Session, time: Duration) {
   for line in session.after(time) {
     if line.starts_with(@reader.first_line) { @is_tainted = false }
+    if line.starts_with("a: not starting over again") { @is_tainted = false }
     if line.starts_with("a: start") {
       expect not @is_tainted
       @starts += 1
@@ -417,5 +422,76 @@ test "nor can it be kept down by setting off the failed build of a program that 
     set_command("exec ./a", server)
     save(["z.c"])
     _ = habits.play(edit session)
+  })
+}
+
+fn refusal_of(files: Str) -> Text {
+  "a: not starting over again for files that were put back ({files})"
+}
+
+test "a build is done over once, and once more after a real change, even a lighter one" {
+  with_project(stamped_program, (edit session) => {
+    _ = session.after(505ms)
+    change_and_put_back("a.c")
+    expect session.after(500ms) == built_again_for("a.c")[..3]
+    for path in ["gen/b.c", "a.c"] { change_and_put_back(path) }
+    expect session.after(300ms) == [refusal_of("a.c, gen/b.c")]
+
+    save([each("stamp", "z.c")])
+    _ = session.after(500ms)
+    change_and_put_back("a.c")
+    expect session.after(500ms).any(line => line.starts_with("a: stop the outdated build"))
+    change_and_put_back("gen/b.c")
+    [refusal, _, start] = session.after(1m) else panic("it's built and started")
+    expect refusal == refusal_of("gen/b.c") and not start.contains("gen/b.c")
+  })
+}
+
+test "a start is done over once, even by way of a reload that the copy dies of" {
+  with_project(
+    unbuilt_program.replace("restart = *.c", each("restart = *.c", "reload = *.c")),
+    (edit session) => {
+      _ = session.after(505ms)
+      change_and_put_back("a.c")
+      expect session.after(500ms).last() == "a: start (a.c)"
+      change_and_put_back("a.c")
+      expect session.after(500ms) == [refusal_of("a.c")]
+
+      // A file that's never compared always counts.
+      for _ in 0..3 {
+        write_file("a.c", "")
+        expect session.after(500ms).last() == "a: start (a.c)"
+      }
+    },
+  )
+}
+
+test "a reload that the copy outlives is no do-over" {
+  with_project(unbuilt_program.replace("[a]", "[a]\nreload = page"), (edit session) => {
+    set_command("exec ./a", stubborn_server)
+    write_file("page", "first")
+    _ = session.after(505ms)
+    for _ in 0..2 {
+      change_and_put_back("page")
+      expect session.after(500ms) == ["plan: reload a", "a: reload (page)"]
+    }
+
+    change_and_put_back("a.c")
+    expect session.after(500ms) == restart_for("a.c")[..2]
+  })
+}
+
+test "each save that tries again allows one more do-over" {
+  with_project(built_program, (edit session) => {
+    set_command(each("make", "exec ./a"), Script { steps: [:sleep(3s)], code: 1 })
+    for _ in 0..3 {
+      _ = session.after(1m)
+      Edit.touch.make(:top)
+      expect session.after(500ms).first() == "plan: rebuild a"
+      change_and_put_back("a.c")
+      expect session.after(500ms).first() == "plan: rebuild a"
+      change_and_put_back("a.c")
+      expect session.after(500ms) == [refusal_of("a.c")]
+    }
   })
 }

@@ -133,7 +133,12 @@ type Followed {
   has_quit: Bool = false,     // Its last copy ended without being told to.
   has_failed: Bool = false,   // No build has begun since one failed.
   was_loading: Bool = false,  // when the burst began
-  wait: Wait? = none,         // the one that has been printed since its last save or action
+  was_owed: Bool = false,     // a step, apart from the burst's saves
+  do_overs_left: Int = 1,
+  has_spare: Bool = true,  // A lighter change during a build may still allow one more.
+  is_reload_on_credit: Bool = false,  // If it leads to a start, that's a do-over.
+  refused: List<Text> = [],  // the files that it won't start over for, until they've been named
+  wait: Wait? = none,  // the one that has been printed since its last save or action
 }
 
 type Wait = for_needs | until_ready
@@ -181,6 +186,34 @@ fn Followed.wants_anyway(self, way: Way, need: Need) -> Bool {
   need is not :nothing and (@has_quit or @has_failed or (way is :undo and may_have_read))
 }
 
+// Takes in a burst's files that are as they were and count for it (rule 20). `edited` is the most
+// that the burst's other files call for.
+fn Followed.take_anyway(edit self, saves: [(Text, Need)], edited: Need, were_builds_on: Bool) {
+  is_suspect = @was_owed and were_builds_on
+  is_retry = saves != [] and (@has_quit or @has_failed) and not is_suspect
+  is_renewed = is_retry or edited is :rebuild or (edited is not :nothing and not is_suspect)
+  if is_renewed or (edited is not :nothing and @do_overs_left == 0 and @has_spare) {
+    (@do_overs_left, @has_spare, @is_reload_on_credit) = (1, is_renewed, false)
+  }
+
+  setbacks = saves.filter(((_, need)) => {
+    is_in_build = need is :rebuild and @build?.is_outdated == false
+    not is_retry and (is_in_build or Int(need) > Int(@need()))
+  })
+
+  if @do_overs_left == 0 {
+    @refused = setbacks.map(((path, _)) => copy path).sorted()
+  } else if setbacks.any(((_, need)) => need is not :reload) {
+    @do_overs_left = 0
+  } else if setbacks != [] {
+    @is_reload_on_credit = true
+  }
+
+  for (path, need) in saves {
+    if not @refused.has(path) { @take_save(path, need) }
+  }
+}
+
 // An action names the saves that call for it, and then the lighter ones (rule 6).
 fn Followed.judge_files(self, printed: Str) {
   (causes, covered) = printed.cut_text("; also covers ")
@@ -222,6 +255,7 @@ fn Followed.judge_action(edit self, message: Str, unsteady: [Text]) {
       expect @need() is :reload | :restart
       expect @running?.has_ended_quietly() else true  // rule 3
       @has_quit = false
+      if replace(edit @is_reload_on_credit, false) { @do_overs_left = 0 }
       @running = Copy {
         temper: @next.temper,
         is_ready: not @has_ready_line,
@@ -247,6 +281,9 @@ fn Followed.judge(edit self, message: Str, unsteady: [Text]) {
   expect message.starts_with(unseen_prefix) == (@untold != [])
   if message.strip_prefix(unseen_prefix)?.strip_suffix("); save again to retry") is some(files) {
     expect listed(files) == replace(edit @untold, [])
+  } else if message.strip_prefix("not starting over again for files that were put back (")
+      is some(files) {
+    expect listed(files.trim_suffix(")")) == replace(edit @refused, [])
   } else if message == "built" {
     expect @build.take() is some(Attempt { passes: true, is_outdated: false, .. })
     for _, edit need in @owed {
@@ -272,6 +309,7 @@ fn Followed.judge(edit self, message: Str, unsteady: [Text]) {
     @missed = ended.last_reloaded
   } else if message.starts_with("reload upgraded to restart") {
     expect @missed != []
+    @was_owed = true
     for path in replace(edit @missed, []) { @owe(path, :restart) }
   } else if message == "ready" {
     expect @is_unready()
@@ -298,6 +336,7 @@ pub type Referee {
   programs: List<Followed>,
   lull: Lull = Lull {},
   burst: Map<Saved, Way> = Map(),  // what the saves that haven't been answered yet come to
+  were_builds_on: Bool = false,    // when the burst began
   retries: Int = 0,                // since the last save that came while nothing was being built
   // What the actions that were printed should have done to real processes.
   pub readonly commands: List<Text> = [],
@@ -352,7 +391,12 @@ fn Referee.is_building(self) -> Bool { @programs.any(program => program.build is
 pub fn Referee.saved(edit self, file: Saved, way: Way) {
   if file is :unrelated { return }
   if @burst.is_empty() {
-    for edit program in @programs { program.was_loading = program.is_loading() }
+    for edit program in @programs {
+      program.was_loading = program.is_loading()
+      program.was_owed = not program.owed.is_empty() and program.setback != :failed
+    }
+
+    @were_builds_on = @programs.any(program => program.was_owed and program.need() is :rebuild)
   }
 
   @burst[file] = match (@burst.get(file), way) {
@@ -379,13 +423,20 @@ fn Followed.take_save(edit self, path: Str, need: Need) {
 
 // Returns the files that are as they were, and count for no program.
 fn Referee.end_burst(edit self) -> List<Text> {
-  before = copy @programs
-  var unchanged = List<Text>()
-  for file, way in replace(edit @burst, Map()) {
-    if way is :edit_it { continue }
-    takers = App.all.filter(app => before[Int(app)].wants_anyway(way, file.need(app)))
-    for app in takers { @programs[Int(app)].take_save(file.path, file.need(app)) }
-    if takers.is_empty() { unchanged.push(file.path) }
+  if @burst.is_empty() { return [] }
+  burst = replace(edit @burst, Map())
+  var unchanged =
+    burst.filter_map((file, way) => if way is :edit_it { none } else { copy file.path })
+  for app in App.all {
+    edit program = @programs[Int(app)]
+    edited = burst.filter_map((file, way) => if way is :edit_it { file.need(app) } else { none })
+    wanted = burst.filter_map((file, way) => {
+      is_wanted = way is not :edit_it and program.wants_anyway(way, file.need(app))
+      if is_wanted { (copy file.path, file.need(app)) } else { none }
+    })
+
+    program.take_anyway(wanted, edited.max_by(need => Int(need)) else :nothing, @were_builds_on)
+    unchanged.retain(path => not wanted.any(save => save.0 == path))
   }
 
   unchanged.sorted()
@@ -393,7 +444,8 @@ fn Referee.end_burst(edit self) -> List<Text> {
 
 pub fn Referee.judge(edit self, line: Str) {
   // One of these is the first line after each burst.
-  if line.starts_with("unchanged") or line.starts_with("plan: ") or line.contains("again, since") {
+  is_about_saves = line.contains("again, since") or line.contains("not starting over")
+  if line.starts_with("unchanged") or line.starts_with("plan: ") or is_about_saves {
     unchanged = @end_burst()
     expect line.starts_with("unchanged") == (unchanged != [])
     if unchanged != [] {
@@ -429,7 +481,7 @@ pub fn Referee.expect_nothing_left_to_do(self) {
   expect @burst.is_empty()
   for app in App.all {
     program = @programs[Int(app)]
-    expect program.build is none and program.missed == [] and program.untold == []
+    expect program.build is none and program.missed == [] and program.untold + program.refused == []
     if program.running is some(running) {
       expect running.is_stopping == running.has_ended_quietly()
     }

@@ -5,6 +5,7 @@ import io
 import net
 import tasks
 import ./config { Program }
+import ./do_overs { Calls, DoOvers }
 import ./plan { Action, Cause, Order, Plan, Wait, strongest }
 import ./saves { Interest, Save }
 import ./shell_line
@@ -37,6 +38,7 @@ type Supervised {
   tries: Tries = Tries(MonotonicTime.distant_past()),  // those of its latest copy
   // Its copy may have read the files of any burst that began by this time.
   loading_until: MonotonicTime = MonotonicTime.distant_past(),
+  do_overs: DoOvers = DoOvers(),
   explained_wait: Wait? = none,  // what it has been said to wait for, since its last change
 }
 
@@ -113,9 +115,15 @@ pub fn Supervisor.add_changes(edit self, saves: [Save], began_at: MonotonicTime)
   may_retry = link <= @programs.size
   var summary = List<Text>()
   for index in 0..@programs.size {
-    edit supervised = @programs[index]
-    before = strongest(supervised.plan.pending)
-    if not supervised.add_changes(saves, began_at, link, may_retry) { continue }
+    before = strongest(@programs[index].plan.pending)
+    intake = @programs[index].add_changes(saves, began_at, link, may_retry)
+    if not intake.refused.is_empty() {
+      files = wording.files(intake.refused, @max_files_shown)
+      @say_of(index, "not starting over again for files that were put back ({files})")
+    }
+
+    if not intake.has_taken_any { continue }
+    supervised = @programs[index]
     if supervised.plan.build is :failed {
       @say_of(index, "not built again, since builds may be setting each other off")
     } else {
@@ -161,30 +169,50 @@ fn Supervisor.next_link(self) -> Size {
   if links.min() is some(link) { link + 1 } else { 0 }
 }
 
-// Returns whether any of the saves counts for this program.
+// What a program has made of the saves that count for it.
+type Intake { has_taken_any: Bool = false, refused: List<Text> = [] }
+
 fn Supervised.add_changes(
   edit self,
   saves: [Save],
   began_at: MonotonicTime,
   link: Size,
   may_retry: Bool,
-) -> Bool {
+) -> Intake {
   claim has_taken_in(self, old self, saves, began_at)
 
   interest = @interest(began_at)  // The first save may change it, which mustn't affect the others.
-  var is_affected = false
+  strongest_admitted = @do_overs.admit(@plan, @calls(interest, saves), is_any_building: link > 0)
+  var intake = Intake {}
   for at, save in saves {
     invariant has_taken_in(self, old self, saves[..at], began_at)
 
     action = action_for(@program, interest, save) else continue
+    if save.outcome is not :changed and action.strength > strongest_admitted {
+      intake.refused.push(save.path)
+      continue
+    }
+
     if action is :rebuild { @link = 0 } else if @plan.build is :failed { @link = link }
     if @plan.is_building() { @changed_during_build.add(save.path) }
     @plan.add(:file(save.path), action, may_retry)
     @explained_wait = none
-    is_affected = true
+    intake.has_taken_any = true
   }
 
-  is_affected
+  intake
+}
+
+fn Supervised.calls(self, interest: Interest, saves: [Save]) -> Calls {
+  var calls = Calls {}
+  for save in saves {
+    action = action_for(@program, interest, save) else continue
+    edit so_far = if save.outcome is :changed { calls.changed } else { calls.as_it_was }
+    if action.strength > (so_far?.strength else 0) { so_far = action }
+    if interest.needs_retry and save.outcome is :unchanged | :restored { calls.is_retry = true }
+  }
+
+  calls
 }
 
 // What a save calls for. It doesn't depend on the burst's other saves.
@@ -211,9 +239,10 @@ spec fn has_taken_in(
     or any save in saves { called_for(before, save, began_at) is not none }
 
   // Each one that counts is pending with the action that it calls for, and nothing is lost or
-  // weakened.
+  // weakened. Only a file that's as it was may be refused, and only once the do-over has been used.
   has_new = every save in saves {
-    if called_for(before, save, began_at) is some(action) {
+    may_be_refused = save.outcome is not :changed and before.do_overs.is_used()
+    if called_for(before, save, began_at) is some(action) and not may_be_refused {
       covers(pending.get(:file(save.path)), action)
     }
   }
@@ -376,6 +405,7 @@ fn Supervisor.carry_out(edit self, index: Size, order: Order) {
 
 fn Supervised.note_start(edit self, now: MonotonicTime) {
   @tries = Tries(now)
+  @do_overs.note_start()
   @loading_until = if @plan.has_ready_line {
     MonotonicTime.distant_future()
   } else {

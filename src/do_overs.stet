@@ -1,0 +1,61 @@
+// Limits how often files that end as they were may have a program's build or start done over.
+// Nobody can know who wrote a file, so a build's own writes would otherwise stop it for ever.
+import ./plan { Action, Plan, strongest }
+
+type Allowance =
+  | unused
+  | reloaded  // It has only gone on a reload, which is no do-over unless it leads to a start.
+  | used
+
+pub type DoOvers {
+  allowance: Allowance = :unused,
+  was_renewed_by_output: Bool = false,  // since the last change that no build can have made
+}
+
+// The strongest actions that a burst's saves call for, of those that count for the program.
+pub data Calls {
+  changed: Action? = none,    // by the files that have changed
+  as_it_was: Action? = none,  // by those that haven't
+  // One of those is a save that tries again after a crash or a failed build.
+  is_retry: Bool = false,
+}
+
+pub fn DoOvers.new() -> DoOvers { DoOvers {} }
+
+pub fn DoOvers.is_used(self) -> Bool { @allowance is :used }
+
+// Returns the strength of the strongest action that this burst's unchanged files may call for.
+pub fn DoOvers.admit(edit self, plan: Plan, calls: Calls, is_any_building: Bool) -> Int {
+  // A program that's on its way up may be set back by its own build's writes, or by those of a
+  // build that it has set off.
+  is_on_its_way = not plan.pending.is_empty() and plan.build is not :failed
+  may_be_output = is_on_its_way and is_any_building
+  is_retry = calls.is_retry and not may_be_output
+  if is_retry or calls.changed == :rebuild or (calls.changed is not none and not may_be_output) {
+    self = DoOvers {}
+  } else if calls.changed is not none and @is_used() and not @was_renewed_by_output {
+    self = DoOvers { was_renewed_by_output: true }
+  }
+
+  covered = max(strength_covered(plan), strength_of(calls.changed))
+  if is_retry or strength_of(calls.as_it_was) <= covered { return Action.rebuild.strength }
+  if @is_used() { return covered }
+  is_reload = calls.as_it_was == :reload and plan.is_up() and plan.build is not :failed
+  @allowance = if is_reload { :reloaded } else { :used }
+  Action.rebuild.strength
+}
+
+// An action that's no stronger than this has nothing done over.
+fn strength_covered(plan: Plan) -> Int {
+  match plan.build {
+    :failed => 0
+    :running => Action.restart.strength
+    :idle | :outdated | :stopping => strength_of(strongest(plan.pending))
+  }
+}
+
+fn strength_of(action: Action?) -> Int { action?.strength else 0 }
+
+pub fn DoOvers.note_start(edit self) {
+  if @allowance is :reloaded { @allowance = :used }
+}
