@@ -1,6 +1,8 @@
 #!/usr/bin/env python3
 """Runs the built program, $PROGRAM, while files are edited through memory mappings."""
 import contextlib
+import functools
+import itertools
 import mmap
 import os
 import tempfile
@@ -59,7 +61,85 @@ def one_quick_edit_on_tmpfs_is_seen():
             expect_no_action_for_a_close()
 
 
+def write(data, text):
+    data[:4] = bytes(data[:4]) and text  # On tmpfs, a page that's read first leaves no trace.
+
+
+def in_one_write(size, text, pause):
+    with mapped("data") as data:
+        write(data, text)
+
+
+def in_two_writes(size, text, pause):
+    with mapped("data") as data:
+        write(data, b"XXXX")
+        time.sleep(pause)
+        write(data, text)
+
+
+def in_two_mappings(size, text, pause):
+    in_one_write(size, b"XXXX", 0)
+    time.sleep(pause)
+    in_one_write(size, text, 0)
+
+
+def from_nothing(size, text, pause):
+    os.remove("data")
+    with mapped("data", new_size=size) as data:
+        write(data, b"XXXX")
+        time.sleep(pause)
+        write(data, text)
+
+
+def any_edit_is_seen_and_a_bare_close_is_not(place, size):
+    with place():
+        make_data(size)
+        with running(SHOWS_DATA):
+            eventually(lambda: count("has AAAA."))
+            expect_no_action_for_a_close()
+            ways = [in_one_write, in_two_writes, in_two_mappings, from_nothing]
+            for number, (way, pause) in enumerate(itertools.product(ways, [0, 0.5])):
+                way(size, b"%04d" % number, pause)
+                eventually(lambda: count(f"has {number:04}."))
+                time.sleep(0.6)
+                expect_no_action_for_a_close()
+
+
+def an_edit_that_is_undone_is_never_built_in(place, way):
+    config = "settle = 1s\n[a]\nbuild = sleep 3\nrun = sleep 100\nrebuild = data"
+    with place():
+        make_data(4)
+        with running(config):
+            eventually(lambda: count("a: build"))
+            way(4, b"AAAA", 0.4)
+            eventually(lambda: count("a: start"))
+            assert count("a: build (") == 2
+
+
+def make_data(size):
+    with open("data", "wb") as file:
+        file.write(b"AAAA")
+        file.truncate(size)
+
+
+def case(check, *arguments):
+    call = functools.partial(check, *arguments)
+    call.__name__ = "-".join(getattr(part, "__name__", str(part)) for part in [check, *arguments])
+    return call
+
+
+on_disk = contextlib.nullcontext
+SIZES = [4, 16_777_217]  # The larger is never compared.
+
 run_cases_at_once([
     a_generator_that_pauses_has_its_last_write_seen,
     one_quick_edit_on_tmpfs_is_seen,
+    *(
+        case(any_edit_is_seen_and_a_bare_close_is_not, place, size)
+        for place, size in itertools.product([on_disk, on_tmpfs], SIZES)
+    ),
+    *(
+        case(an_edit_that_is_undone_is_never_built_in, place, way)
+        for place, way in itertools.product([on_disk, on_tmpfs], [in_two_mappings, from_nothing])
+    ),
 ])
