@@ -1,6 +1,5 @@
-// Follows a burst's events, to tell a file that was rewritten in one go from one that may have held
-// something else for a while. Looking at the file can't, since it may be back by the time it's
-// read.
+// Follows a burst's events, to tell which files may have been put back: those that were other than
+// they end for more than an instant. Reading them can't, since they may be back by then.
 import system
 import unix
 import ./hearing { Span }
@@ -15,19 +14,21 @@ type Stage =
   | being_written
   | listed  // It was found in a new folder. The same save may be reported again.
   | saved
-  | astray  // It may have held something else.
+  | astray  // It may have been other than it ends.
 
 // What can be seen of a file without reading it.
 pub data Glimpse {
   inode: Int,
   modified: system.FileTime,
   changed: system.FileTime,
-  has_other_mode: Bool,
+  has_other_mode: Bool,  // than before the burst
+  has_other_time: Bool,
 }
 
 type Rewrite {
   stage: Stage = :untouched,
   began_at: MonotonicTime = MonotonicTime.distant_past(),  // when it left that stage
+  touched_at: MonotonicTime? = none,  // if its last event was a change of metadata
   last: Glimpse? = none,  // from its last event, unless that was a write
 }
 
@@ -37,12 +38,15 @@ pub fn Rewrites.new() -> Rewrites { Rewrites {} }
 
 // The first row that matches wins. `is_late` says whether it's been over `one_go` since it began.
 table next_stage(stage: Stage, event: unix.ChangeKind, is_late: Bool) -> Stage {
-  :being_written                 | :closed_after_write                    | _     => :saved
-  _                              | :closed_after_write                    | _     => stage
-  :untouched or :gone or :listed | :removed or :moved_away                | false => :gone
-  :untouched or :gone or :listed or :being_written | :created or :written | false => :being_written
-  :untouched or :gone or :listed | :moved_here                            | false => :saved
-  _                              | _                                      | _     => :astray
+  :being_written or :listed      | :closed_after_write     | true  => :astray
+  :being_written                 | :closed_after_write     | false => :saved
+  _                              | :closed_after_write     | _     => stage
+  _                              | _                       | true  => :astray
+  :untouched or :gone or :listed | :removed or :moved_away | _     => :gone
+  :untouched or :gone or :listed | :moved_here             | _     => :saved
+  :saved or :astray              | _                       | _     => :astray
+  _                              | :created or :written    | _     => :being_written
+  _                              | _                       | _     => :astray
 }
 
 // Whether it's too long ago for the events to show what happened in one go.
@@ -59,7 +63,7 @@ pub fn Rewrites.follow<E>(
   @follow_visits(event, touched, time)
 
   // A close ends a save, even if it has changed nothing itself.
-  if event.kind is :closed_after_write {
+  if event.kind is :closed_after_write and touched.is_empty() {
     path = system.decode_file_name(event.name)
     edit rewrite = @files.get(path) else return
     return rewrite.advance(event, time, look_at(path))
@@ -89,19 +93,35 @@ fn Rewrites.follow_visits(edit self, event: unix.Change, touched: [Text], time: 
 fn Rewrite.advance(edit self, event: unix.Change, time: Span, glimpse: Glimpse?) {
   if @stage is :untouched { @began_at = time.earliest }
   is_late = time.latest - @began_at > one_go
-  before = replace(edit @last, glimpse)
-  if event.kind is not :metadata_changed {
+  if event.kind is :metadata_changed {
+    if @may_have_had_chmod(time, glimpse, is_late) { @stage = :astray }
+  } else if event.kind is :closed_after_write
+      and glimpse is some(file)
+      and @ends_mapping(time, file) {
+    // It began when its time moved. If that hasn't, it was only noticed for holding other bytes.
+    is_quick = file.has_other_time and (Clock.now() - file.modified.moment()).abs() <= one_go
+    @stage = if @stage is :untouched and is_quick { :saved } else { :astray }
+  } else {
     @stage = next_stage(@stage, event.kind, is_late)
     if event.was_listed and @stage is :being_written { @stage = :listed }
-    return
   }
 
-  // A touch and a chmod are the same event, and several that are queued come as one. A touch leaves
-  // both times equal. Only a rewrite may have another mode for a moment.
-  may_hide_chmod = is_unsure(time) and glimpse?.modified != glimpse?.changed
-  is_chmod = before?.has_other_mode == true or glimpse?.has_other_mode == true
+  @last = glimpse
+  @touched_at = if event.kind is :metadata_changed { time.latest } else { none }
+}
+
+// A touch and a chmod are the same event, and several that are queued come as one. A touch leaves
+// both times equal. Only a rewrite may have another mode for a moment.
+fn Rewrite.may_have_had_chmod(self, time: Span, glimpse: Glimpse?, is_late: Bool) -> Bool {
+  if is_unsure(time) and glimpse?.modified != glimpse?.changed { return true }
   is_in_rewrite = @stage is not :untouched and not is_late
-  if may_hide_chmod or (is_chmod and not is_in_rewrite) { @stage = :astray }
+  not is_in_rewrite and (@last?.has_other_mode == true or glimpse?.has_other_mode == true)
+}
+
+// Whether a close is the end of a save through a mapping, and not of a write, a touch or nothing.
+fn Rewrite.ends_mapping(self, time: Span, file: Glimpse) -> Bool {
+  ends_touch = @touched_at is some(at) and time.earliest - at <= one_go
+  @stage is :untouched | :saved and not ends_touch and file.modified != @last?.modified
 }
 
 // `glimpse` is from after the file was read. If it has been touched since its last event, what was

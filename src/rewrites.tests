@@ -33,7 +33,8 @@ test has_strayed {
   [:written, :written], 51ms                                => true
   [:removed, :created], 51ms                                => true
   [:moved_away, :moved_here], 51ms                          => true
-  [:written, :closed_after_write], 1s                       => false
+  [:written, :closed_after_write], 50ms                     => false
+  [:written, :closed_after_write], 51ms                     => true
   [:moved_here, :metadata_changed, :closed_after_write], 1s => false
   [:metadata_changed, :closed_after_write, :metadata_changed], 1s => false
   [:metadata_changed, :closed_after_write, :written], 1s    => false

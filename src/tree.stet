@@ -10,6 +10,7 @@ import ./fingerprint { Fingerprint }
 import ./logs
 import ./rewrites { Glimpse, Rewrites }
 import ./saves { Outcome }
+import ./tmpfs
 
 pub type WatchError = folder_gone | too_many_folders
 
@@ -26,7 +27,14 @@ pub WatchError is Shown {
 // Finding a pipe's readers looks at every process, which is too slow to do for every event.
 const log_search_interval = 200ms
 
-type Sighting { stat: io.Stat, at: Moment, fingerprint: Fingerprint? }
+type Sighting {
+  stat: io.Stat,
+  at: Moment,
+  fingerprint: Fingerprint?,
+  // A large file on tmpfs has this instead. It's only for noticing a write through a mapping.
+  large_fingerprint: Fingerprint?,
+}
+
 type Listing { entries: List<io.Entry>, at: Moment }
 
 pub type Tree {
@@ -42,6 +50,11 @@ pub type Tree {
   // counts as changed, in case it was really being saved.
   own_logs: Set<Text> = Set(),
   next_log_search: MonotonicTime = MonotonicTime.distant_past(),
+  tmpfs_devices: List<Int>,
+  // The files that have been written and not closed since, and that have no fingerprint to go by.
+  left_open: Set<Text> = Set(),
+  // The files that were read for a close since the last wait, which covers all that it returned.
+  just_read: Set<Text> = Set(),
   // The links, as of the start, through which an edit would be missed. They're sorted.
   pub readonly links: List<Text> = [],
 }
@@ -57,7 +70,13 @@ pub fn Tree.open(config: Config) -> Tree {
     fail WatchError.too_many_folders
   }
 
-  var tree = Tree { config, top: io.Folder.open_to_read("."), watch }
+  var tree = Tree {
+    config,
+    top: io.Folder.open_to_read("."),
+    watch,
+    tmpfs_devices: tmpfs.devices(),
+  }
+
   listing = tree.list()
   tree.find_logs()
   for entry in listing.entries { _ = tree.leave_out_if_log(entry.name, entry.stat) }
@@ -151,7 +170,9 @@ fn Tree.watched_files(self, listing: Listing) -> SortedMap<Text, io.Stat> {
 }
 
 fn Tree.sight(self, path: Str, stat: io.Stat, at: Moment) -> Sighting {
-  Sighting { stat, at, fingerprint: fingerprint.of(@top, path, stat) }
+  is_on_tmpfs = @tmpfs_devices.has(stat.device)
+  large_fingerprint = if is_on_tmpfs { fingerprint.of_large(@top, path, stat) } else { none }
+  Sighting { stat, at, fingerprint: fingerprint.of(@top, path, stat), large_fingerprint }
 }
 
 fn warn_unreadable(folder: Str) { Log.line("nudge: can't read {folder}, so it isn't watched") }
@@ -171,6 +192,7 @@ pub fn Tree.file_count(self) -> Int { @known.size }
 
 // Waits for events. A cancel or a time limit loses none.
 pub fn Tree.wait(edit self) -> List<unix.Change> {
+  @just_read.clear()
   events = @watch.next_skipping(
     (name, is_folder) => is_ignored(@config, name, is_folder)
   ) catch io.Error { reason: :too_many, .. } {
@@ -181,7 +203,7 @@ pub fn Tree.wait(edit self) -> List<unix.Change> {
 }
 
 // Returns the watched files that an event has changed.
-pub fn Tree.touched_by(self, event: unix.Change) -> List<Text> {
+pub fn Tree.touched_by(edit self, event: unix.Change) -> List<Text> {
   path = system.decode_file_name(event.name)
   match event.kind {
     :watch_ended => fail WatchError.folder_gone
@@ -190,17 +212,33 @@ pub fn Tree.touched_by(self, event: unix.Change) -> List<Text> {
     :removed | :moved_away if event.is_folder => {
       return sorted.with_prefix(@known.iter(), "{path}/").map((file, _) => copy file)
     }
-    // A write through a memory mapping shows only as a close. But so does opening a file to write
-    // and writing nothing, which isn't a change.
-    :closed_after_write => if @is_watched(path) and @look_at(path) != @known.get(path)?.stat {
-      return [path]
+    :closed_after_write => if @is_watched(path) {
+      // A file that was found in a new folder may well be open still.
+      was_left_open = not event.was_listed and @left_open.swap_remove(path)
+      if @has_unreported_write(path, was_left_open) { return [path] }
     }
     :created | :written | :metadata_changed | :moved_here | :removed | :moved_away => {
-      if not event.is_folder and @is_watched(path) { return [path] }
+      if event.is_folder or not @is_watched(path) { return [] }
+      if event.kind is :written { @left_open.add(path) }
+      return [path]
     }
   }
 
   []
+}
+
+// A write through a memory mapping shows only as a close. But so does opening a file to write and
+// writing nothing, which isn't a change. On a disk a mapping's first write moves the file's time,
+// but later ones needn't, and on tmpfs none need.
+fn Tree.has_unreported_write(edit self, path: Str, was_left_open: Bool) -> Bool {
+  stat = @look_at(path)
+  if stat != @known.get(path)?.stat { return true }
+  last = @known.get(path) else return false
+  if last.fingerprint is none and last.large_fingerprint is none {
+    return was_left_open and last.stat.kind is :file and last.stat.size > 0
+  }
+
+  @just_read.add(path) and @sight(path, last.stat, last.at) != last
 }
 
 // Returns the folder, with its slash, if files may have come and gone there with no event of
@@ -240,13 +278,15 @@ fn Tree.metadata(self, path: Str) -> unix.Metadata? {
 
 // Returns none for a file that's missing, or that can't turn out to be unchanged.
 pub fn Tree.glimpse(self, path: Str) -> Glimpse? {
-  before = try @known.get(path)?.fingerprint
+  before = try @known.get(path)
+  mode = try before.fingerprint?.mode
   file = try @metadata(path)
   Glimpse {
     inode: file.inode,
     modified: file.modified,
     changed: file.changed,
-    has_other_mode: file.mode != before.mode,
+    has_other_mode: file.mode != mode,
+    has_other_time: file.modified != before.stat.modified,
   }
 }
 
@@ -276,15 +316,17 @@ pub fn Tree.confirm(edit self, path: Str, rewrites: Rewrites) -> Outcome? {
   }
 
   stat = @look_at(path) else {
+    _ = @left_open.swap_remove(path)
     if @known.remove(path) is not none { return :changed }
     return if rewrites.has_lingered(path) { :transient } else { none }
   }
 
   if @leave_out_if_log(path, stat) { return none }
   sighting = @sight(path, stat, Clock.now())
+  if sighting.fingerprint is not none { _ = @left_open.swap_remove(path) }
   before = @known.get(path)?.fingerprint
   is_unchanged = before is not none and before == sighting.fingerprint
+  has_strayed = is_unchanged and rewrites.has_strayed(path, @glimpse(path))
   _ = @known.put(path, sighting)
-  if not is_unchanged { return :changed }
-  if rewrites.has_strayed(path, @glimpse(path)) { :restored } else { :unchanged }
+  if not is_unchanged { :changed } else if has_strayed { :restored } else { :unchanged }
 }

@@ -116,6 +116,17 @@ def an_edit_that_is_undone_is_never_built_in(place, way):
             assert count("a: build (") == 2
 
 
+def a_quick_rewrite_through_a_mapping_is_nothing_to_a_build():
+    make_data(4)
+    with running("[a]\nbuild = sleep 2\nrun = sleep 100\nrebuild = data"):
+        eventually(lambda: count("a: build"))
+        time.sleep(0.5)
+        with mapped("data") as data:
+            data[:] = b"AAAA"
+        eventually(lambda: count("a: start"))
+        assert (count("unchanged (data)"), count("a: build (")) == (1, 1)
+
+
 def make_data(size):
     with open("data", "wb") as file:
         file.write(b"AAAA")
@@ -134,6 +145,7 @@ SIZES = [4, 16_777_217]  # The larger is never compared.
 run_cases_at_once([
     a_generator_that_pauses_has_its_last_write_seen,
     one_quick_edit_on_tmpfs_is_seen,
+    a_quick_rewrite_through_a_mapping_is_nothing_to_a_build,
     *(
         case(any_edit_is_seen_and_a_bare_close_is_not, place, size)
         for place, size in itertools.product([on_disk, on_tmpfs], SIZES)
