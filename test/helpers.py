@@ -1,5 +1,6 @@
 """What the scripts share."""
 import contextlib
+import functools
 import multiprocessing
 import os
 import signal
@@ -59,6 +60,12 @@ def run_cases(cases):
         (TOP / case.__name__).mkdir()
         os.chdir(TOP / case.__name__)
         case()
+
+
+def case(check, *arguments):
+    call = functools.partial(check, *arguments)
+    call.__name__ = "-".join(getattr(part, "__name__", str(part)) for part in [check, *arguments])
+    return call
 
 
 def run_apart(case):

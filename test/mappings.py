@@ -1,7 +1,6 @@
 #!/usr/bin/env python3
 """Runs the built program, $PROGRAM, while files are edited through memory mappings."""
 import contextlib
-import functools
 import itertools
 import mmap
 import os
@@ -9,7 +8,7 @@ import tempfile
 import time
 from pathlib import Path
 
-from helpers import count, eventually, run_cases_at_once, running
+from helpers import case, count, eventually, run_cases_at_once, running
 
 SHOWS_DATA = '[a]\nrun = echo "has $(head -c 4 data)." && sleep 100\nrestart = data'
 
@@ -131,12 +130,6 @@ def make_data(size):
     with open("data", "wb") as file:
         file.write(b"AAAA")
         file.truncate(size)
-
-
-def case(check, *arguments):
-    call = functools.partial(check, *arguments)
-    call.__name__ = "-".join(getattr(part, "__name__", str(part)) for part in [check, *arguments])
-    return call
 
 
 on_disk = contextlib.nullcontext
