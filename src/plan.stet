@@ -14,7 +14,11 @@ pub type Cause = startup | file(Text)
 // Changes that the program hasn't seen yet, each with the action that it still requires.
 pub type Changes = Map<Cause, Action>
 
-pub type Process = down | unready | ready | stopping
+pub type Process =
+  | down
+  | unready
+  | ready
+  | stopping  // It has been told to stop, or only what its main process left behind is running.
 
 // A try of the program's `ready` line.
 pub type Try =
@@ -136,6 +140,11 @@ pub fn Plan.wait(self, are_needs_steady: Bool) -> Wait? {
   wait_before(try @due_step(), @process, are_needs_steady)
 }
 
+// Whether `advance` would return a step.
+pub fn Plan.has_step(self, are_needs_steady: Bool) -> Bool {
+  @due_step() is not none and @wait(are_needs_steady) is none
+}
+
 // Returns the next step, and takes it as begun. Call it until it returns none.
 pub fn Plan.advance(edit self, are_needs_steady: Bool) -> Order? {
   // The strongest action is taken, and no weaker or stronger one. A stop and a start wait for the
@@ -214,6 +223,21 @@ pub fn Plan.advance(edit self, are_needs_steady: Bool) -> Order? {
 }
 
 spec fn is_step(order: Order?, step: Step) -> Bool { order is some(given) and given.step == step }
+
+// The main process has ended without being asked to, but what it started may not have.
+pub fn Plan.crashed(edit self) {
+  require @is_up()
+  claim identical(self, Plan {
+    ..old self,
+    process: :stopping,
+    ready_try: outdate(old @ready_try),
+    has_ended_by_itself: true,
+  })
+
+  @has_ended_by_itself = true
+  @process = :stopping
+  @ready_try = outdate(@ready_try)
+}
 
 // The program has ended, along with all that it started, whether or not it was asked to.
 pub fn Plan.process_ended(edit self) {

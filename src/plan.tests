@@ -139,3 +139,12 @@ test "no step is needless, and in the end what runs has seen every edit" (
 
   expect machine.is_alive and machine.seen == machine.saved and plan.pending.is_empty()
 }
+
+test "a copy whose main process has ended isn't signaled or stopped, and the next waits for it" {
+  var plan = running()
+  plan.crashed()
+  plan.add(:file("a"), each(Action.reload, :restart))
+  expect plan.steps() == [] and not plan.is_steady()
+  plan.process_ended()
+  expect plan.steps() == [:start]
+}

@@ -4,6 +4,7 @@ import ./plan { Action, Cause, Order, Plan }
 
 pub type Event =
   | changed(Cause, Action, may_retry: Bool)
+  | crashed  // Its main process has ended.
   | process_ended
   | build_ended(succeeded: Bool)
   | try_due
@@ -132,7 +133,7 @@ pub fn is_only_ready_by_its_own_try(has_build: Bool, events: [Event]) -> Bool {
     }
 
     step = play(edit plan, event)?.step
-    if event is :process_ended or step is some(:stop | :start) {
+    if event is :crashed | :process_ended or step is some(:stop | :start) {
       is_up = step is some(:start)
       is_own_try = false
       has_passed = false
@@ -145,24 +146,24 @@ pub fn is_only_ready_by_its_own_try(has_build: Bool, events: [Event]) -> Bool {
   true
 }
 
-// It counts as having ended by itself just from the end of a copy that wasn't told to stop, until
-// the next start. So a program that's running, or only down for a restart, never does.
+// It counts as having ended by itself just from the end of a main process that wasn't told to stop,
+// until the next start. So a program that's running, or only down for a restart, never does.
 pub fn knows_who_ended_it(has_build: Bool, has_ready_line: Bool, events: [Event]) -> Bool {
   claim result
 
   var plan = Plan.new(has_build, has_ready_line), is_wanted = false, has_quit = false
   for event in events {
     invariant is_wanted == plan.is_up() and has_quit == plan.has_ended_by_itself
-    invariant if has_quit { plan.process is :down }
+    invariant if has_quit { not plan.is_up() }
 
-    if event is :process_ended and replace(edit is_wanted, false) { has_quit = true }
+    if event is :crashed | :process_ended and replace(edit is_wanted, false) { has_quit = true }
     step = play(edit plan, event)?.step
     if step is some(:stop | :start) {
       is_wanted = step is some(:start)
       has_quit = false
     }
 
-    if plan.has_ended_by_itself != has_quit { return false }
+    if plan.has_ended_by_itself != has_quit or (has_quit and plan.is_steady()) { return false }
   }
 
   true
@@ -177,7 +178,7 @@ pub fn stays_once_steady(take plan: Plan, events: [Event]) -> Bool {
   for event in events {
     invariant plan.is_steady()
 
-    if event is :changed(_, _, _) | :process_ended { continue }
+    if event is :changed(_, _, _) | :crashed | :process_ended { continue }
     if play(edit plan, event)?.step is some(:build | :stop | :start) { return false }
   }
 
@@ -224,6 +225,7 @@ pub fn never_stalls(take plan: Plan) -> Bool {
 fn play(edit plan: Plan, event: Event) -> Order? {
   match event {
     :changed(cause, action, may_retry) => plan.add(cause, action, may_retry)
+    :crashed => if plan.is_up() { plan.crashed() }
     :process_ended => plan.process_ended()
     :build_ended(succeeded) => if plan.is_building() { _ = plan.build_ended(succeeded) }
     :try_due => if plan.wants_try() { plan.begin_try() }

@@ -247,6 +247,9 @@ fn Runner.end_burst(edit self) {
     }
   }
 
+  // A save counts for a program whose main process has ended, whatever that left running.
+  claim before Supervisor.add_changes(_, _, _) { Supervisor.notice_crashes called }
+
   // A burst that has files waits for git.
   claim before Supervisor.add_changes(_, _, _) {
     (old @burst) is some(burst) and (burst.files.is_empty() or last git.is_busy returned false)
@@ -266,6 +269,7 @@ fn Runner.end_burst(edit self) {
     saves.push(Save { path, outcome })
   }
 
+  @supervisor.notice_crashes()
   if tasks.is_canceled() { return }  // A read that's cut short would pass for a change.
   @supervisor.add_changes(saves, @began_at())
   @burst = none

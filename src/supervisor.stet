@@ -6,6 +6,7 @@ import net
 import tasks
 import ./config { Program }
 import ./do_overs { Calls, DoOvers }
+import ./main_process
 import ./plan { Action, Cause, Order, Plan, Wait, strongest }
 import ./saves { Interest, Save }
 import ./shell_line
@@ -266,11 +267,33 @@ spec fn covers(pending: Action?, action: Action) -> Bool {
 // Takes every step that the plans allow now.
 pub fn Supervisor.advance(edit self) {
   for (index, status) in replace(edit @ended_builds, []) { @conclude_build(index, status) }
+  if @has_step() { @notice_crashes() }
   for index in copy @start_order {
     if @programs[index].plan.pending.is_empty() { continue }
     while @next_order(index) is some(order) { @carry_out(index, order) }
     @explain_wait(index)
   }
+}
+
+fn Supervisor.has_step(self) -> Bool {
+  @start_order.any(index => {
+    plan = @programs[index].plan
+    not plan.pending.is_empty() and plan.has_step(@are_needs_steady(index))
+  })
+}
+
+// Nothing reports the end of a main process, so call this before any decision that depends on it.
+pub fn Supervisor.notice_crashes(edit self) {
+  for index in 0..@programs.size { @notice_crash(index) }
+}
+
+fn Supervisor.notice_crash(edit self, index: Size) {
+  child = @children.child(Job { program: index, role: :run }) else return
+  if not @programs[index].plan.is_up() { return }
+  if not (main_process.has_ended(Exec.pid(child)) or Exec.has_ended(child)) { return }
+  @programs[index].plan.crashed()
+  @programs[index].finish_loading()
+  @kill_try(index)
 }
 
 fn Supervisor.next_order(edit self, index: Size) -> Order? {
@@ -340,6 +363,7 @@ fn Supervised.wakes_at(self) -> MonotonicTime? {
 
 fn Supervisor.try_ended(edit self, index: Size, status: exec.ExitStatus) {
   passed = status is :exited(0)
+  if passed { @notice_crash(index) }
   if not @programs[index].plan.try_ended(passed) { return }
   if passed {
     @programs[index].finish_loading()
