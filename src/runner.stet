@@ -88,8 +88,12 @@ fn Runner.supervise(edit self) {
     if @burst is none { @supervisor.advance() }
     @supervisor.keep_trying()
     @supervisor.print()
-    @handle(@wait())
-    @check_hearing()
+    is_alert = @may_be_reading()
+    @handle(@wait(longest: if is_alert { hearing.heartbeat } else { forever }))
+    if is_alert {
+      @tree.check_folder()
+      @check_hearing()
+    }
 
     // A build's last writes may not have been reported yet. If they came after its result, they'd
     // restart the program a second time, or retry a failed build without end.
@@ -111,8 +115,7 @@ spec fn is_handed_over() -> Bool {
 }
 
 // Waits for a file, a process, the next try, or the burst's next reminder or end.
-fn Runner.wait(edit self) -> List<unix.Change> {
-  longest = if @may_be_reading() { hearing.heartbeat } else { forever }
+fn Runner.wait(edit self, longest: Duration) -> List<unix.Change> {
   time_left = min(time_until(@burst?.wakes_at()), longest)
   tasks.cancel_when_with(
     edit @supervisor,
@@ -141,7 +144,7 @@ fn listen(edit tree: Tree, edit hearing: Hearing, limit: Duration) -> List<unix.
 fn Runner.check_hearing(edit self) {
   claim if @burst is none { old @burst is none and Burst.add never called }
 
-  if @may_be_reading() and @hearing.time_to_check(Clock.monotonic()) is some(time) {
+  if @hearing.time_to_check(Clock.monotonic()) is some(time) {
     @handle(listen(edit @tree, edit @hearing, time))
   }
 }

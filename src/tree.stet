@@ -190,6 +190,12 @@ fn Tree.stat(self, path: Str) -> io.Stat? {
 
 pub fn Tree.file_count(self) -> Int { @known.size }
 
+// The watch only notices the folder's removal within a wait that lasts for 200 ms after it's
+// emptied. So call this after any that had to be shorter.
+pub fn Tree.check_folder(self) {
+  if file_details.metadata_of(@top).links == 0 { fail WatchError.folder_gone }
+}
+
 // Waits for events. A cancel or a time limit loses none.
 pub fn Tree.wait(edit self) -> List<unix.Change> {
   @just_read.clear()

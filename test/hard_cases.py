@@ -235,6 +235,16 @@ def removing_the_folder_ends_the_runner():
         assert runner.wait(30) == 1 and count("the folder was removed or moved")
 
 
+def so_does_removing_it_just_after_its_last_file():
+    Path("file").touch()
+    with running("[a]\nrun = exec sleep 100\nrestart = *") as runner:
+        eventually(lambda: count("a: start"))
+        os.remove("file")
+        time.sleep(0.1)
+        os.rmdir(Path.cwd())
+        assert runner.wait(30) == 1 and count("the folder was removed or moved")
+
+
 run_cases([
     rapid_edits_never_double_a_program_that_ignores_sigterm,
     a_build_that_writes_watched_files_causes_no_extra_work,
@@ -251,4 +261,5 @@ run_cases([
     wherever_the_log_is_one_save_is_one_plan,
     git_is_waited_for_from_a_subfolder_of_a_linked_work_tree,
     removing_the_folder_ends_the_runner,
+    so_does_removing_it_just_after_its_last_file,
 ])
