@@ -26,6 +26,17 @@ pub fn DoOvers.is_used(self) -> Bool { @allowance is :used }
 
 // Returns the strength of the strongest action that this burst's unchanged files may call for.
 pub fn DoOvers.admit(edit self, plan: Plan, calls: Calls, is_any_building: Bool) -> Int {
+  // A burst that has nothing for the program makes no difference.
+  claim if calls == Calls {} { identical(self, old self) }
+
+  // Nothing is refused before the first do-over, beside a changed source, or if it tries again
+  // while no build is under way.
+  claim if not old @is_used()
+      or calls.changed == :rebuild
+      or (calls.is_retry and not is_any_building) {
+    result == Action.rebuild.strength
+  }
+
   // A program that's on its way up may be set back by its own build's writes, or by those of a
   // build that it has set off.
   is_on_its_way = not plan.pending.is_empty() and plan.build is not :failed
@@ -58,4 +69,25 @@ fn strength_of(action: Action?) -> Int { action?.strength else 0 }
 
 pub fn DoOvers.note_start(edit self) {
   if @allowance is :reloaded { @allowance = :used }
+}
+
+// This is only here to be proved. Whatever a program's builds write, short of changing a source,
+// they're done over twice at most, and just once if they change none of its other files either.
+pub fn ends_its_builds(first: DoOvers, plan: Plan, bursts: [Calls]) -> Bool {
+  require plan.build is :running
+  claim result
+
+  var do_overs = first, restarts = 0, has_output = false
+  for calls in bursts {
+    invariant 0 <= restarts
+    invariant restarts + (if do_overs.is_used() { 0 } else { 1 })
+      <= if has_output and do_overs.was_renewed_by_output { 2 } else { 1 }
+
+    if calls.changed == :rebuild { continue }
+    if calls.changed is not none { has_output = true }
+    admitted = do_overs.admit(plan, calls, is_any_building: true)
+    if calls.as_it_was == :rebuild and admitted == Action.rebuild.strength { restarts += 1 }
+  }
+
+  restarts <= if has_output { 2 } else { 1 }
 }

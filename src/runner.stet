@@ -267,7 +267,12 @@ fn Runner.end_burst(edit self) {
   // A log's creation is reported before its writer is seen to have it open.
   @tree.find_logs()
   var saves = List<Save>()
-  for path in burst.files.keys().sorted() {
+  paths = burst.files.keys().sorted()
+  for at, path in paths {
+    invariant every done in paths[..at] {
+      saves.any(save => save.path == done) or Tree.confirm(_, done, _) returned none
+    }
+
     outcome = @tree.confirm(path, @rewrites) else continue
     saves.push(Save { path, outcome })
   }

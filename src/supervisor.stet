@@ -181,12 +181,14 @@ fn Supervised.add_changes(
   may_retry: Bool,
 ) -> Intake {
   claim has_taken_in(self, old self, saves, began_at)
+  claim every save in saves { is_accounted_for(self, old self, save, began_at, result) }
 
   interest = @interest(began_at)  // The first save may change it, which mustn't affect the others.
-  strongest_admitted = @do_overs.admit(@plan, @calls(interest, saves), is_any_building: link > 0)
-  var intake = Intake {}
+  var do_overs = @do_overs, intake = Intake {}
+  strongest_admitted = do_overs.admit(@plan, @calls(interest, saves), is_any_building: link > 0)
   for at, save in saves {
     invariant has_taken_in(self, old self, saves[..at], began_at)
+    invariant every done in saves[..at] { is_accounted_for(self, old self, done, began_at, intake) }
 
     action = action_for(@program, interest, save) else continue
     if save.outcome is not :changed and action.strength > strongest_admitted {
@@ -201,10 +203,13 @@ fn Supervised.add_changes(
     intake.has_taken_any = true
   }
 
+  @do_overs = do_overs
   intake
 }
 
 fn Supervised.calls(self, interest: Interest, saves: [Save]) -> Calls {
+  claim result == Calls {} or any save in saves { action_for(@program, interest, save) is not none }
+
   var calls = Calls {}
   for save in saves {
     action = action_for(@program, interest, save) else continue
@@ -258,6 +263,18 @@ spec fn has_taken_in(
   }
 
   identical(after.program, before.program) and is_left_alone and has_new and has_old and has_no_more
+}
+
+// A save that counts and doesn't become pending is handed back, to be named.
+spec fn is_accounted_for(
+  after: Supervised,
+  before: Supervised,
+  save: Save,
+  began_at: MonotonicTime,
+  intake: Intake,
+) -> Bool {
+  action = called_for(before, save, began_at) else return true
+  covers(after.plan.pending.get(:file(save.path)), action) or intake.refused.has(save.path)
 }
 
 spec fn covers(pending: Action?, action: Action) -> Bool {
