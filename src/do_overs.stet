@@ -79,7 +79,6 @@ pub fn ends_its_builds(first: DoOvers, plan: Plan, bursts: [Calls]) -> Bool {
 
   var do_overs = first, restarts = 0, has_output = false
   for calls in bursts {
-    invariant 0 <= restarts
     invariant restarts + (if do_overs.is_used() { 0 } else { 1 })
       <= if has_output and do_overs.was_renewed_by_output { 2 } else { 1 }
 
