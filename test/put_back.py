@@ -45,7 +45,11 @@ def building_a_and_b(change, cause, settings=""):
 
 def sources_of_another_branch_are_never_built_in():
     with building_a_and_b("for n in $(seq 30); do echo x > x$n.c; done", "x1.c, x10.c, "):
-        sh("sleep 0.3; git checkout -q other; sleep 1.2; git checkout -q main")
+        switch_and_back = "git checkout -q other; sleep 1.2; git checkout -q main"
+        sh(f"sleep 0.3; {switch_and_back}")
+        eventually(printed)
+        sh(f"sleep 6; {switch_and_back}; sleep 2.5")
+        assert (count("storm"), count("plan:"), count("unchanged")) == (2, 1, 0)
 
 
 def a_source_that_was_missing_while_the_runner_was_paused_is_built_in():
