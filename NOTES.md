@@ -1,11 +1,14 @@
 # Notes
 
-## Open question
-- Should a file that's changed and put back within one burst count while a build is reading it? The
-  ticket on unchanged files says no, but the build may have read the other bytes, and rule 4 says that
-  no edit is lost. So a *restored* file (see below) counts for a program if it's a source of a build
-  that's under way, or if the program wasn't ready yet when the burst began. There's no telling when a
-  ready program reads its files, and the ticket has it left alone, so that's a new exception to rule 4.
+## Open questions
+- Should a real change to a lighter file, made while the program is being built, always allow one more
+  do-over? Then a build that writes a `restart` file and puts back a source would never end, against
+  rule
+  21. So while a program has steps to come and any build is under way, such changes allow one more just
+  once between them, and a save doesn't count as trying again.
+- Should a generator that leaves a source half written for longer than `settle` be let finish? The burst
+  ends with the file changed, and real changes always count, so its build is stopped each time. Rule 21
+  is taken to mean unchanged at the end of each burst.
 
 ## Rules that must always hold
 1. Each of my programs gets the strongest action that any of its pending changes requires, and no
@@ -13,11 +16,10 @@
 2. A failed build leaves my running program alone, and its changes stay pending.
 3. Two copies of one program never run together.
 4. No edit of mine is lost: once things are quiet and the build passes, what runs has seen it. The
-   exceptions are an edit through a symbolic link or another hard link, and a file that comes and goes
-   within one burst, even if a build has read it. So is an unchanged file that a ready program reads in
-   mid-burst, or that anything reads in the instant that it's rewritten. Two waits are exceptions while
-   they last, and keep the edit pending: a start or a restart waits for the programs that it needs to be
-   steady, and a reload waits for its own program to be ready.
+   exceptions are an edit through a symbolic link or another hard link, a put-back file that a program
+   reads once it has loaded or that rule 20 refuses, and what README.md lists as not seen. Two waits are
+   exceptions while they last, and keep the edit pending: a start or a restart waits for the programs
+   that it needs to be steady, and a reload waits for its own program to be ready.
 5. Nothing but a try of a `ready` line is begun in the middle of a burst of edits or a storm. A storm is
    one plan, whether its files are written, renamed into place or removed.
 6. Each action is printed with the files that caused it. Every list of files is sorted, with `first run`
@@ -29,28 +31,38 @@
    `eval`, `.`, a function, `time`, `command -p` or a `command` that comes from a variable, or that
    isn't a plain path while `IFS` has c, e or x.
 9. My run line starts the same commands, with the same arguments, environment and folder, as it would
-   in `/bin/sh`. The exception is an earlier `trap`, which doesn't outlive the shell, so its commands
-   never run once the program has taken the shell's place.
-10. Once my edits have stopped, builds and restarts come to an end, unless a build writes a `rebuild`
-    path or a running program writes a watched file. What a try writes counts as written by its program.
+   in `/bin/sh`. One exception is an earlier `trap`, which doesn't outlive the shell, so its commands
+   never run once the program has taken the shell's place. The other is variables that begin with
+   `STET_`.
+10. Once my edits have stopped, builds and restarts come to an end, unless a build changes a `rebuild`
+    path, failed builds rewrite each other's sources, or a running program writes a watched file. What a
+    try writes counts as written by its program.
 11. A line that only says why an edit isn't being acted on changes no plan, and causes no action.
 12. A program is never started, or stopped for a restart, while one that it needs, directly or not,
-    isn't steady. Steady means ready, with no build or restart under way or due. Changes that are
-    pending behind a failed build aren't due.
+    isn't steady. Steady means ready, with its main process alive and no build or restart under way or
+    due. Changes that are pending behind a failed build aren't due.
 13. Only a try begun for the running copy can make that copy ready. A program has one try at a time.
 14. Waiting loses no change and adds no action. If builds and tries pass and programs stay up, every
     wait ends. A program is never restarted or stopped because one that it needs has restarted or ended.
 15. When the runner is told to stop or fails, builds and tries are stopped at once. A program is told to
     stop once all that need it have ended, and gets its whole `grace` from then.
 16. A config without `needs`, `ready` or `ready_timeout` acts and prints as it did before they existed,
-    but for sorted lists and unchanged files.
-17. A file is unchanged if it ends a burst with the bytes and permissions that it had before it. It then
-    calls for no action and isn't named as a cause, and what was pending stays pending. But any save
-    counts for a program that has ended by itself or whose last build failed, and rule 4 comes first.
+    but for sorted lists and the rules on which saves count.
+17. A file is unchanged if it ends a burst with the bytes and permissions that it had before it. It
+    then calls for no action and isn't named as a cause, and what was pending stays pending. But any
+    save counts for a program whose main process has ended by itself or whose last build failed. A
+    file that's put back counts for a program that was being built from it, that wasn't ready yet, or
+    that has no `ready` line and was started within 5 s before the burst began.
 18. A file whose bytes or permissions differ is never taken as unchanged, even with the same size and
     time. Nor is one that's empty, is over 16 MiB, can't be read or isn't a regular file.
 19. Leaving out an unchanged file makes no difference to what the burst's other files cause, or to how
     bursts and storms are timed.
+20. Files that end as they were have a program's build or start done over only once, until a real change
+    or a save that tries again. A program never starts from a build during which a source was put back,
+    unless `not starting over again` was printed for it.
+21. A build that passes, and leaves its sources unchanged, can't keep its program from starting.
+22. An edit through a memory mapping is a save once the file is closed. Opening a file for writing and
+    changing nothing causes no action.
 
 ## Other rules that a user would notice
 - A program that ends by itself stays down until one of its files changes, and is then started.
@@ -77,8 +89,7 @@
   copy has stopped, that's a new wait, with a new `waiting for` line.
 - `reload waits until it's ready` is printed again after each burst that changes the program's files.
   If the copy ends while a reload waits, it's started for those files.
-- A copy has only ended once all that it started has. So one that crashes still counts as ready while
-  what it left behind has its `grace`.
+- `ended` is only printed once all that the copy started has ended too.
 - The first try begins right after the start. A try gets no `grace`, nor does what it leaves running.
 - `still not ready` shows the last line that isn't blank, from the last 64 KB of a try's output
   and errors.
@@ -92,13 +103,16 @@
   A temporary file stops counting as new, and toward a storm, once it and all newer files have gone.
 - A burst becomes a storm, and doesn't end, while git's index.lock exists and is under 30 s old.
   Git isn't waited for in a repository below the folder, or before the first build and start.
-- A file that's created and removed within one burst is no change, and isn't listed as unchanged.
+- A file that's created and removed within one burst is never listed as unchanged, and doesn't try again
+  after a crash or a failed build. Each of its stays is timed by itself.
 - Permissions are the bits that `chmod` sets. A file's owner, group and ACL aren't compared.
 - A file is compared with how it was at startup, or at the end of the last burst that it was in. An edit
   through another hard link isn't seen, so undoing that one through the watched name is no change.
-- An unchanged file is *restored* if its bytes were saved more than once in the burst, if it was seen to
-  be gone or half written for over 50 ms, or if its events were lost. A touch or a `chmod` doesn't
-  save its bytes.
+- A rewrite is timed from its first event to its close. A file that's saved twice in a burst is put
+  back, however quickly, and so is one whose events were lost. A touch is no rewrite.
+- Files that end as they were use up no do-over if what they call for is pending anyway, or if a real
+  change in their burst calls for as much. Nor does a reload, unless it leads to a start. But once the
+  do-over is used, reloads are refused too. A file that's never compared counts as a real change.
 - Whether any save counts for a program goes by its state at the end of the burst. It has ended by itself
   until it's next started. Its last build has failed from `build failed` until another build begins.
 - .gitignore isn't read.

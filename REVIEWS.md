@@ -1,5 +1,7 @@
 # Reviews
 
+Bugs 1 to 4 and gaps 1, 2, 5, 6 and 8 have since been mended. README.md gives the rest as limits.
+
 ## 2027-01-07, at 9dea8f0
 
 I ran the built program with real processes, git and a terminal, on ext4 and tmpfs. I tried odd file
