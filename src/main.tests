@@ -476,7 +476,16 @@ fn Trial.pass(edit self, ticks: Int) {
   for _ in 0..ticks {
     @referee.pass(tick)
     outputs = @referee.outputs()
-    for line in @session.after(tick) { @referee.judge(line) }
+    if @referee.is_crash_due() {
+      var instants = List<List<Text>>()
+      for _ in 0..tick.ms() { instants.push(@session.after(1ms)) }
+      for at, lines in instants {
+        for soon in instants[at..].first_items(2) { @referee.note_crashes(soon) }
+        for line in lines { @referee.judge(line) }
+      }
+    } else {
+      for line in @session.after(tick) { @referee.judge(line) }
+    }
 
     // The runner hears of a build's last write only after the build has ended, which is the worst
     // case.
