@@ -437,6 +437,10 @@ fn with_trial_of(config: Str, scene: fn(edit Trial)) {
   sim.set_max_delay(0ms)  // The referee takes it that the runner learns of a save at once.
   var files: List<(Str, [u8])> = [("nudge.conf", config)]
   for file in Saved.all { files.push((file.path, "first")) }
+
+  // The referee learns of a crash from its line, so the runner mustn't find out sooner by looking.
+  // A crash that ties with a step has a test of its own in waiting.tests.
+  files.push(("/proc", "not a folder"))
   scenarios.run(main, autostart: false, files: files, () => {
     for app in App.all { set_behavior(app, Behavior {}) }
     var trial = Trial { session: started(), referee: Referee(config == three_in_a_stack) }
@@ -476,16 +480,7 @@ fn Trial.pass(edit self, ticks: Int) {
   for _ in 0..ticks {
     @referee.pass(tick)
     outputs = @referee.outputs()
-    if @referee.is_crash_due() {
-      var instants = List<List<Text>>()
-      for _ in 0..tick.ms() { instants.push(@session.after(1ms)) }
-      for at, lines in instants {
-        for soon in instants[at..].first_items(2) { @referee.note_crashes(soon) }
-        for line in lines { @referee.judge(line) }
-      }
-    } else {
-      for line in @session.after(tick) { @referee.judge(line) }
-    }
+    for line in @session.after(tick) { @referee.judge(line) }
 
     // The runner hears of a build's last write only after the build has ended, which is the worst
     // case.

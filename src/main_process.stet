@@ -2,9 +2,13 @@
 // started, and until then it's kept as a zombie.
 import io
 
-// One that can't be inspected is taken to be running.
-pub fn has_ended(pid: Int) -> Bool {
-  stat = io.read("/proc/{pid}/stat") catch _ { return false }
+// Returns none if there's no such process: it has been reaped, or is hidden from this user. One
+// that can't be inspected is taken to be running.
+pub fn has_ended(pid: Int) -> Bool? {
+  stat = io.read("/proc/{pid}/stat") catch e {
+    return if e.reason is :missing { none } else { false }
+  }
+
   is_zombie(stat)
 }
 

@@ -305,7 +305,7 @@ fn Followed.judge(edit self, message: Str, unsteady: [Text]) {
     ended = @running.take() else panic("only a running program ends")
     expect ended.temper is :crashing or (ended.temper is :fragile and ended.last_reloaded != [])
 
-    if not ended.is_stopping { @has_quit = true }
+    @has_quit = not ended.is_stopping
 
     // Either way it ended soon after any reload, and may have missed it.
     @missed = ended.last_reloaded
@@ -442,22 +442,6 @@ fn Referee.end_burst(edit self) -> List<Text> {
   }
 
   unchanged.sorted()
-}
-
-pub fn Referee.is_crash_due(self) -> Bool {
-  @programs.any(program => {
-    program.running is some(running) and running.temper is :crashing and 1s <= running.age < 1100ms
-  })
-}
-
-// A crash counts from when it happens (rule 12), and its line may come a millisecond later.
-pub fn Referee.note_crashes(edit self, lines: [Text]) {
-  for app in App.all {
-    if not lines.has("{app.name}: ended (exit code 1)") { continue }
-    edit program = @programs[Int(app)]
-    edit running = program.running else panic("only a running program ends")
-    if not replace(edit running.is_stopping, true) { program.has_quit = true }
-  }
 }
 
 pub fn Referee.judge(edit self, line: Str) {

@@ -307,7 +307,7 @@ pub fn Supervisor.notice_crashes(edit self) {
 fn Supervisor.notice_crash(edit self, index: Size) {
   child = @children.child(Job { program: index, role: :run }) else return
   if not @programs[index].plan.is_up() { return }
-  if not (main_process.has_ended(Exec.pid(child)) or Exec.has_ended(child)) { return }
+  if not (main_process.has_ended(Exec.pid(child)) else Exec.has_ended(child)) { return }
   @programs[index].plan.crashed()
   @programs[index].finish_loading()
   @kill_try(index)
@@ -333,6 +333,11 @@ fn Supervisor.explain_wait(edit self, index: Size) {
   claim never uses programs
   claim @programs.size == (old @programs).size and every other in 0..@programs.size {
     identical(@programs[other].plan, (old @programs)[other].plan)
+  }
+
+  // A crash neither ends a wait nor begins a new one.
+  if @programs[index].plan.has_ended_by_itself and @programs[index].plan.process is :stopping {
+    return
   }
 
   wait = @programs[index].plan.wait(@are_needs_steady(index))

@@ -458,3 +458,19 @@ test "a needed program's build and try are stopped at once, and nothing that wai
     expect session.after(1m) == [killed("web")] and Exec.calls.is_empty()
   })
 }
+
+test "a crash counts before it's reported, and doesn't have a wait printed twice" {
+  with_config(stack, () => {
+    for name in ["db", "web"] { set_command("exec ./{name}", ends_after(20s, 1)) }
+    var session = starting()
+
+    // Each crash comes 5 ms before a burst is handed over, when only files are being listened to.
+    _ = session.after(19_795ms)
+    save(["api.src", "web.src"])
+    lines = session.after(2s)
+    expect lines.has("api: waiting for db (api.src)") and not lines.has("api: stop (api.src)")
+    save(["api.src"])
+    expect session.after(1m).filter(line => line.starts_with("web: "))
+      == ["web: ended (exit code 1)"]
+  })
+}
