@@ -138,7 +138,6 @@ SIZES = [4, 16_777_217]  # The larger is never compared.
 run_cases_at_once([
     a_generator_that_pauses_has_its_last_write_seen,
     one_quick_edit_on_tmpfs_is_seen,
-    a_quick_rewrite_through_a_mapping_is_nothing_to_a_build,
     *(
         case(any_edit_is_seen_and_a_bare_close_is_not, place, size)
         for place, size in itertools.product([on_disk, on_tmpfs], SIZES)
@@ -148,3 +147,6 @@ run_cases_at_once([
         for place, way in itertools.product([on_disk, on_tmpfs], [in_two_mappings, from_nothing])
     ),
 ])
+
+# The other cases could make the runner too busy to tell that its rewrite took under 50 ms.
+run_cases_at_once([a_quick_rewrite_through_a_mapping_is_nothing_to_a_build])

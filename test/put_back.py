@@ -185,5 +185,7 @@ run_cases_at_once([
     a_program_that_is_loading_is_never_left_with_the_other_branch,
     a_slow_generator_has_its_build_done_over_once,
     a_generator_may_make_its_folder_anew,
-    a_formatter_lets_a_program_start_that_has_crashed,
 ])
+
+# The other cases could make the runner too busy to tell that its rewrite took under 50 ms.
+run_cases_at_once([a_formatter_lets_a_program_start_that_has_crashed])

@@ -59,10 +59,12 @@ def write_through_mapping(text):
 
 def only_other_bytes_or_permissions_are_a_change():
     with project():
+        time.sleep(LOADING_TIME)
         for line in ["touch a.c", "echo one > a.c", "sed -i s/x/y/ a.c", "rm a.c; echo one > a.c"]:
             expect(line, "unchanged (a.c)")
         expect("cp -p .env time; echo A=2 > .env; touch -r time .env", *restart_for(".env"))
         expect(lambda: write_through_mapping(b"A=1"), *restart_for(".env"))
+        time.sleep(LOADING_TIME)
         expect("echo A=1 > .env", "unchanged (.env)")
         expect("chmod u+x .env", *restart_for(".env"))
 
