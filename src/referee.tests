@@ -160,7 +160,7 @@ fn Followed.is_loading(self) -> Bool {
   @running is some(running) and not running.is_stopping and running.age < 5s
 }
 
-// What keeps it from the action that it's owed, given its needs that aren't steady (rule 4).
+// What keeps it from the action that it's owed, given its needs that aren't steady (rule 12).
 fn Followed.rightful_wait(self, unsteady: [Text]) -> Wait? {
   if @need() is :nothing | :rebuild { return none }
   if @running is some(running) and not running.has_ended_quietly() {
@@ -182,13 +182,13 @@ fn Followed.owe(edit self, path: Str, need: Need) {
   @setback = if @setback is none or need is :rebuild { none } else { :to_be_retried }
 }
 
-// Whether a file that's as it was counts all the same (rules 4 and 17).
+// Whether a file that's as it was counts all the same (rule 14).
 fn Followed.wants_anyway(self, way: Way, need: Need) -> Bool {
   may_have_read = @was_loading or (@build is not none and need is :rebuild)
   need is not :nothing and (@has_quit or @has_failed or (way is :undo and may_have_read))
 }
 
-// Takes in a burst's files that are as they were and count for it (rule 20). `edited` is the most
+// Takes in a burst's files that are as they were and count for it (rule 15). `edited` is the most
 // that the burst's other files call for.
 fn Followed.take_anyway(edit self, saves: [(Text, Need)], edited: Need, were_builds_on: Bool) {
   is_suspect = @was_owed and were_builds_on
