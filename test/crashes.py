@@ -6,12 +6,7 @@ import signal
 import time
 from pathlib import Path
 
-from helpers import case, count, eventually, run_cases_at_once, running, sh
-
-
-def lines():
-    log = Path("../log").read_text().splitlines()
-    return [line.partition("| ")[2] for line in log if line.startswith("nudge")]
+from helpers import case, count, eventually, lines, run_cases_at_once, running, sh
 
 
 def main_process():

@@ -5,12 +5,11 @@ import os
 import random
 import shutil
 import signal
-import tempfile
 import textwrap
 import time
 from pathlib import Path
 
-from helpers import TOP, count, eventually, run_cases, running, sh
+from helpers import count, enter_new_project, eventually, paused, run_cases, running, sh
 
 
 def rapid_edits_never_double_a_program_that_ignores_sigterm():
@@ -169,14 +168,11 @@ def a_storm_that_overflows_the_kernels_queue_is_one_restart():
     Path("src/0/script").touch()
     with running("[a]\nrun = exec sleep 100\nrestart = src/") as runner:
         eventually(lambda: count("a: start"))
-        runner.send_signal(signal.SIGSTOP)
-        try:
+        with paused(runner):
             for file in range(20_000):
                 Path(f"src/{file % 100}/{file}").touch()
             os.remove("src/0/old")
             os.chmod("src/0/script", 0o755)
-        finally:
-            runner.send_signal(signal.SIGCONT)
         eventually(lambda: count("a: start") == 2)
         assert (count("plan:"), count(" and 19992 more)")) == (1, 2)
 
@@ -201,7 +197,7 @@ def the_runners_own_log_is_no_change():
 def wherever_the_log_is_one_save_is_one_plan():
     config = "settle = 50ms\n[a]\nbuild = echo building\nrun = trap '' HUP; echo serving; sleep 100"
     for action, path in itertools.product(["reload", "restart", "rebuild"], ["log", "a/b/log"]):
-        os.chdir(tempfile.mkdtemp(dir=TOP))
+        enter_new_project()
         sh(f"mkdir -p a/b c; touch {path} c/log; ln -s {path} link")
         log = Path(path)
         with open("link", "a") as output, running(f"{config}\n{action} = *", stdout=output):

@@ -1,43 +1,75 @@
-"""What the scripts share."""
+"""What the scripts share.
+
+Each case has a folder of its own, with the runner's config and log. It starts in an empty project
+just below that, so its shell lines can keep what mustn't be watched in `..`.
+"""
 import contextlib
 import functools
 import multiprocessing
 import os
 import signal
 import subprocess
+import tempfile
 import time
 from pathlib import Path
 
-TOP = Path.cwd()
 LOADING_TIME = 5  # For this long, a file that's put back counts for a copy with no ready line.
+
+_SCRIPT_FOLDER = Path.cwd()
+_case_name = None
+
+
+def case_folder():
+    """Returns the folder of the case that's running, wherever that has moved to since."""
+    return _SCRIPT_FOLDER / _case_name
+
+
+def enter_new_project():
+    os.chdir(tempfile.mkdtemp(prefix="project-", dir=case_folder()))
 
 
 def sh(line):
     subprocess.run(line, shell=True, check=True)
 
 
-def eventually(condition):
+def make_branch(change):
+    """Commits the files to `main`, and what a shell line makes of them to `other`."""
+    commit = "git add .; git -c user.name=a -c user.email=a@example.com commit -qm files"
+    sh(f"git init -qb main; {commit}; git checkout -qb other")
+    sh(f"{change}; {commit}; git checkout -q main")
+
+
+def eventually(condition, interval=0.02):
     deadline = time.monotonic() + 30
     while not condition():
         assert time.monotonic() < deadline, "timed out"
-        time.sleep(0.02)
+        time.sleep(interval)
+
+
+def log_text():
+    return (case_folder() / "log").read_text()
 
 
 def count(text):
-    return (TOP / "log").read_text().count(text)
+    return log_text().count(text)
+
+
+def lines(label="nudge"):
+    """Returns what has been printed behind a label, which is the runner's own unless it's given."""
+    parts = [line.partition(" | ") for line in log_text().splitlines()]
+    return [text for start, _, text in parts if start.strip() == label]
 
 
 @contextlib.contextmanager
-def running(config, stdout=None):
-    (TOP / "config").write_text(config)
-    with open(TOP / "log", "w") as log:
-        runner = subprocess.Popen(
-            [os.environ["PROGRAM"], "-c", TOP / "config"], stdout=stdout or log, stderr=log
-        )
+def running(config, stdout=None, options=()):
+    (case_folder() / "config").write_text(config)
+    command = [os.environ["PROGRAM"], *options, "-c", case_folder() / "config"]
+    with open(case_folder() / "log", "w") as log:
+        runner = subprocess.Popen(command, stdout=stdout or log, stderr=log)
     try:
         yield runner
     except BaseException:
-        print((TOP / "log").read_text()[-3000:])
+        print(log_text()[-3000:])
         raise
     finally:
         runner.terminate()
@@ -54,32 +86,30 @@ def paused(runner):
         runner.send_signal(signal.SIGCONT)
 
 
-def run_cases(cases):
-    for case in cases:
-        print(case.__name__, flush=True)
-        (TOP / case.__name__).mkdir()
-        os.chdir(TOP / case.__name__)
-        case()
-
-
 def case(check, *arguments):
     call = functools.partial(check, *arguments)
     call.__name__ = "-".join(getattr(part, "__name__", str(part)) for part in [check, *arguments])
     return call
 
 
-def run_apart(case):
-    global TOP
-    TOP = TOP / case.__name__
-    (TOP / "project").mkdir(parents=True)
-    os.chdir(TOP / "project")
+def _run_case(case):
+    global _case_name
+    _case_name = case.__name__
+    case_folder().mkdir()
+    enter_new_project()
     case()
 
 
+def run_cases(cases):
+    for case in cases:
+        print(case.__name__, flush=True)
+        _run_case(case)
+
+
 def run_cases_at_once(cases):
-    """For cases that mostly sleep. Each has a log of its own, in the folder above its project."""
+    """For cases that mostly sleep."""
     fork = multiprocessing.get_context("fork")
-    processes = [fork.Process(target=run_apart, args=[case], name=case.__name__) for case in cases]
+    processes = [fork.Process(target=_run_case, args=[case], name=case.__name__) for case in cases]
     for process in processes:
         process.start()
     for process in processes:

@@ -4,11 +4,10 @@ import contextlib
 import itertools
 import os
 import subprocess
-import tempfile
 import time
 from pathlib import Path
 
-from helpers import TOP, count, eventually, run_cases, running, sh
+from helpers import case_folder, count, enter_new_project, eventually, run_cases, running, sh
 
 
 def links_that_would_hide_edits_are_named():
@@ -23,19 +22,16 @@ def links_that_would_hide_edits_are_named():
 @contextlib.contextmanager
 def piped_into(command, config):
     """Runs `nudge | command`, whose own output goes where `count` looks."""
-    with running(config, stdout=subprocess.PIPE) as runner, open(TOP / "log", "a") as log:
-        reader = subprocess.Popen(command, shell=True, stdin=runner.stdout, stdout=log)
+    with running(config, stdout=subprocess.PIPE) as runner:
+        with open(case_folder() / "log", "a") as log:
+            reader = subprocess.Popen(command, shell=True, stdin=runner.stdout, stdout=log)
         yield
     reader.wait(30)
 
 
-def enter_new_folder():
-    os.chdir(tempfile.mkdtemp(dir=TOP))
-
-
 def the_log_of_tee_is_no_change():
     for has_old_log in [False, True]:
-        enter_new_folder()
+        enter_new_project()
         if has_old_log:
             Path("log").write_text("old\n")
         with piped_into("tee log", "[a]\nrun = exec sleep 100\nrestart = *"):
@@ -59,7 +55,7 @@ QUIET = CHATTY.replace("echo tick;", "")
 
 
 def starts():
-    return (TOP / "starts").read_text().count("\n")
+    return (case_folder() / "starts").read_text().count("\n")
 
 
 def expect_restarts(line, expected):
@@ -75,7 +71,7 @@ def expect_restarts(line, expected):
 @contextlib.contextmanager
 def logging_by(command, config=CHATTY):
     """Starts in a new folder, which has an old log, and waits until the runner is at rest."""
-    enter_new_folder()
+    enter_new_project()
     sh("mkdir -p a/b; echo old | tee old a/b/old kept > read; : > ../starts")
     with piped_into(command, config):
         eventually(lambda: starts() and Path("../reading").exists())

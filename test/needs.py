@@ -1,13 +1,11 @@
 #!/usr/bin/env python3
 """Runs the built program, $PROGRAM, with real programs that need each other, and real tries."""
-import os
 import shutil
 import signal
-import tempfile
 import textwrap
 from pathlib import Path
 
-from helpers import TOP, count, eventually, run_cases, running, sh
+from helpers import case_folder, count, enter_new_project, eventually, lines, run_cases, running, sh
 
 # It uses the socket of the one that it needs as it starts, and again as it stops.
 SERVER = textwrap.dedent("""
@@ -35,18 +33,18 @@ SERVER = textwrap.dedent("""
 
 
 def a_stack_always_finds_what_it_needs():
-    (TOP / "serve").write_text(SERVER)
+    (case_folder() / "serve").write_text(SERVER)
     config = ""
     for name, need in [("web", "api"), ("api", "db"), ("db", "")]:
         config += f"""
             [{name}]
-            run = python3 ../serve {TOP} {name} {need}
+            run = python3 ../serve {case_folder()} {name} {need}
             ready = test -S ../{name}.socket
             restart = .env
             {need and f"needs = {need}"}
         """
     for cause in ["signal", "failure"]:
-        os.chdir(tempfile.mkdtemp(dir=TOP))
+        enter_new_project()
         with running(config) as runner:
             eventually(lambda: count("web: ready"))
             Path(".env").touch()
@@ -59,7 +57,7 @@ def a_stack_always_finds_what_it_needs():
 def however_a_try_ends_it_leaves_nothing_running():
     # Its child ignores SIGTERM, leaves its session, and holds a lock.
     start = "exec 9> ../try.lock; flock -n 9 || touch ../two; trap '' TERM; setsid sleep 100 &"
-    tries = TOP / "tries"
+    tries = case_folder() / "tries"
     for ending in ["exit 1", "wait", "yes"]:
         tries.write_text("")
         line = f"{start} echo >> ../tries; {ending}"
@@ -85,7 +83,7 @@ def a_second_ctrl_c_leaves_no_try_or_needed_program_running():
         run = sleep 100
     """
     for farewell in [signal.SIGINT, signal.SIGKILL]:
-        os.chdir(tempfile.mkdtemp(dir=TOP))
+        enter_new_project()
         with running(config) as runner:
             eventually(lambda: count("serving") and Path("trying").exists())
             eventually(lambda: runner.send_signal(farewell) or runner.poll() == -farewell)
@@ -107,7 +105,7 @@ def a_long_chain_is_started_in_order():
     )
     with running(f"{config}[p100]\nrun = sleep 100"):
         eventually(lambda: count("p0: ready"))
-    starts = [line.split()[2] for line in (TOP / "log").open() if ": start" in line]
+    starts = [line.split()[0] for line in lines() if ": start" in line]
     assert starts == [f"p{index}:" for index in range(100, -1, -1)]
     sh("flock -n . true")
 

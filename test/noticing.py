@@ -10,30 +10,23 @@ import subprocess
 import time
 from pathlib import Path
 
-from helpers import LOADING_TIME, paused
+from helpers import LOADING_TIME, case_folder, paused, run_cases, running
 
-TOP = Path.cwd()
 choices = random.Random(1)
 marks = (f"mark-{number}" for number in itertools.count())
 
 
 @contextlib.contextmanager
-def running(rules, ignore=".git"):
+def running_for(rules, ignore=".git"):
     """Runs one program for each line of patterns, which it's reloaded for."""
     config = f"ignore = {ignore}\nsettle = 20ms\nstorm_settle = 20ms\n"
     for index, rule in enumerate(rules):
         config += f"[{index}]\nrun = trap '' HUP; echo ready; exec sleep 600\n"
         config += f"reload = {rule} /mark-*\n"
-    (TOP / "config").write_text(config)
-    command = [os.environ["PROGRAM"], "--all-files", "-c", TOP / "config"]
-    runner = subprocess.Popen(command, stdout=subprocess.PIPE, text=True)
-    try:
+    with running(config, stdout=subprocess.PIPE, options=["--all-files"]) as runner:
         for _ in rules:
-            next(line for line in runner.stdout if line.endswith("| ready\n"))
+            next(line for line in runner.stdout if line.endswith(b"| ready\n"))
         yield runner
-    finally:
-        runner.terminate()
-        runner.communicate()
 
 
 def changes(runner, programs):
@@ -45,7 +38,7 @@ def changes(runner, programs):
     os.symlink("nowhere", mark)
     found, unchanged = [set() for _ in range(programs)], set()
     while not all(mark in files for files in found):
-        line = next(runner.stdout).partition(" | ")[2]
+        line = next(runner.stdout).decode().partition(" | ")[2]
         if line.startswith("unchanged ("):
             unchanged.update(line.removeprefix("unchanged (").removesuffix(")\n").split(", "))
         index, is_reload, files = line.partition(": reload (")
@@ -90,7 +83,7 @@ def edit():
     if kind == "remove":
         shutil.rmtree(place) if place.is_dir() and not place.is_symlink() else place.unlink()
     elif kind == "link":
-        place.symlink_to(choices.choice([TOP, os.path.relpath(other, place.parent)]))
+        place.symlink_to(choices.choice([case_folder(), os.path.relpath(other, place.parent)]))
     elif kind == "write" and not place.is_symlink():
         place.parent.mkdir(parents=True, exist_ok=True)
         place.write_text(choices.choice(["one", "two"]))
@@ -115,7 +108,7 @@ def make_edits():
 
 def a_burst_has_just_the_files_that_were_edited():
     total = total_unchanged = 0
-    with running(["*.c"], ignore="vendor/") as runner:
+    with running_for(["*.c"], ignore="vendor/") as runner:
         time.sleep(LOADING_TIME)
         for burst in range(200):
             # The runner either follows the edits as they're made, or falls behind them all.
@@ -155,7 +148,7 @@ def patterns_match_what_they_do_in_git():
     ]
     paths = [str(folder / name) for folder in folders for name in ["b", "a.c", "a c", ".c", "é.c"]]
     subprocess.run(["git", "init", "-q"], check=True)
-    with running(rules) as runner:
+    with running_for(rules) as runner:
         for path in paths:
             Path(path).parent.mkdir(parents=True, exist_ok=True)
             Path(path).touch()
@@ -172,8 +165,4 @@ def give_up(*_):
 
 signal.signal(signal.SIGALRM, give_up)
 signal.alarm(300)
-for case in [a_burst_has_just_the_files_that_were_edited, patterns_match_what_they_do_in_git]:
-    print(case.__name__, flush=True)
-    (TOP / case.__name__).mkdir()
-    os.chdir(TOP / case.__name__)
-    case()
+run_cases([a_burst_has_just_the_files_that_were_edited, patterns_match_what_they_do_in_git])

@@ -2,23 +2,22 @@
 """Runs the built program, $PROGRAM, while output floods, stalls, closes or is held open."""
 import contextlib
 import itertools
-import os
 import shutil
 import signal
 import subprocess
-import tempfile
 import time
 from pathlib import Path
 
-from helpers import TOP, count, eventually, run_cases, running, sh
+from helpers import case_folder, count, enter_new_project, eventually, run_cases, running, sh
 
 
 @contextlib.contextmanager
 def holding_output():
     """Keeps open the output of the process that wrote ../pid, as a server that it calls may."""
-    eventually(lambda: (TOP / "pid").exists() and (TOP / "pid").read_text().endswith("\n"))
-    with open(f"/proc/{int((TOP / 'pid').read_text())}/fd/1", "w"):
-        (TOP / "pid").unlink()
+    pid = case_folder() / "pid"
+    eventually(lambda: pid.exists() and pid.read_text().endswith("\n"))
+    with open(f"/proc/{int(pid.read_text())}/fd/1", "w"):
+        pid.unlink()
         yield
 
 
@@ -50,8 +49,8 @@ def a_stalled_terminal_loses_no_last_words():
     config = f"[a]\nrun = seq 10000; sleep 0.3; {LENDS_OUTPUT}; seq 10001 20000"
     with running(config, stdout=subprocess.PIPE) as runner, holding_output():
         time.sleep(1.5)
-        lines = itertools.takewhile(lambda line: b"a: ended" not in line, runner.stdout)
-        numbers = [int(line.split()[-1]) for line in lines if line.startswith(b"a ")]
+        output = itertools.takewhile(lambda line: b"a: ended" not in line, runner.stdout)
+        numbers = [int(line.split()[-1]) for line in output if line.startswith(b"a ")]
         assert numbers == list(range(1, 20001))
 
 
@@ -73,7 +72,7 @@ def whatever_the_reader_does_a_program_is_killed_before_the_runner_ends():
         grace = 1s
     """
     for cause, reader in itertools.product(["signal", "failure"], ["stalls", "lags", "quits"]):
-        os.chdir(tempfile.mkdtemp(dir=TOP))
+        enter_new_project()
         Path("file").touch()
         with running(config, stdout=subprocess.PIPE) as runner:
             pid = int(next(line for line in runner.stdout if line.startswith(b"a ")).split()[-1])
@@ -97,7 +96,7 @@ def a_flood_of_output_delays_no_change():
         run = echo >> ../starts; exec sleep 100
         restart = settings
     """
-    starts = TOP / "starts"
+    starts = case_folder() / "starts"
     with running(config, stdout=subprocess.DEVNULL):
         eventually(starts.exists)
         Path("settings").touch()
@@ -134,7 +133,7 @@ def a_closed_output_stops_the_programs_gently():
         next(line for line in runner.stdout if b"tick" in line)
         runner.stdout.close()
         assert runner.wait(30) == 1
-        assert (TOP / "stopped").exists()
+        assert (case_folder() / "stopped").exists()
 
 
 run_cases([

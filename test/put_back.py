@@ -5,9 +5,7 @@ import itertools
 import time
 from pathlib import Path
 
-from helpers import count, eventually, paused, run_cases_at_once, running, sh
-
-GIT = "git -c user.name=a -c user.email=a@example.com"
+from helpers import count, eventually, lines, make_branch, paused, run_cases_at_once, running, sh
 
 SLOW_BUILD = """
     [a]
@@ -17,16 +15,9 @@ SLOW_BUILD = """
 """
 
 
-def make_branch(change):
-    """Commits the files to `main`, and what a shell line makes of them to `other`."""
-    sh(f"git init -qb main; git add .; {GIT} commit -qm main; git checkout -qb other")
-    sh(f"{change}; git add .; {GIT} commit -qm other; git checkout -q main")
-
-
 def printed():
     """Returns what the copies of `a` have printed."""
-    lines = [line.split(" | ", 1) for line in Path("../log").read_text().splitlines()]
-    return [line[1] for line in lines if line[0].strip() == "a"]
+    return lines("a")
 
 
 @contextlib.contextmanager

@@ -13,6 +13,8 @@ import time
 from concurrent.futures import ThreadPoolExecutor
 from pathlib import Path
 
+from helpers import eventually, run_cases
+
 ENVIRONMENT = {"PATH": "/usr/bin:/bin", "HOME": "/"}
 
 # It reports to a file, since a line may redirect its output. Under the name `step`, it then exits.
@@ -31,12 +33,7 @@ while sys.argv[0] != "./step" and signal.sigtimedwait([signal.SIG{signal}], 60):
     report("reloaded")
 """
 
-
-def eventually(condition):
-    deadline = time.monotonic() + 30
-    while not condition():
-        assert time.monotonic() < deadline, "timed out"
-        time.sleep(0.005)
+INTERVAL = 0.005  # Hundreds of lines each wait a few times, so they don't sleep for long.
 
 
 class Project:
@@ -95,16 +92,16 @@ class Project:
 
     def starts_in_sh(self):
         with self.running(["/bin/sh", "-c", self.line]) as shell:
-            eventually(lambda: self.is_serving() or shell.poll() is not None)
+            eventually(lambda: self.is_serving() or shell.poll() is not None, INTERVAL)
             return self.events()
 
     def start_and_reload(self):
         """Expects `serve` to start once and reload once. Returns each command that was started."""
         with self.running_nudge():
-            eventually(lambda: self.is_serving() or "a: ended" in self.log())
+            eventually(lambda: self.is_serving() or "a: ended" in self.log(), INTERVAL)
             starts = self.events()
             (self.folder / "page").touch()
-            eventually(lambda: "reloaded" in self.events() or "a: ended" in self.log())
+            eventually(lambda: "reloaded" in self.events() or "a: ended" in self.log(), INTERVAL)
             assert self.events() == starts + ["reloaded"] and self.log().count("a: start") == 1
             return starts
 
@@ -138,10 +135,10 @@ def the_readmes_forms_for_other_lines_are_reloaded():
 def a_program_with_no_handler_is_restarted_once():
     project = Project('A="x y" sleep 100')
     with project.running_nudge():
-        eventually(lambda: "a: start" in project.log())
+        eventually(lambda: "a: start" in project.log(), INTERVAL)
         time.sleep(0.3)
         (project.folder / "page").touch()
-        eventually(lambda: "a: start (page)" in project.log())
+        eventually(lambda: "a: start (page)" in project.log(), INTERVAL)
         time.sleep(0.3)
         assert "a: ended (killed by SIGHUP)" in project.log()
         assert project.log().count("a: start") == 2
@@ -260,7 +257,7 @@ def no_name_of_the_shells_own_is_taken_for_a_program():
         (project.top / "bin" / name).symlink_to(project.top / "serve")
         expected = project.starts_in_sh()
         with project.running_nudge():
-            eventually(lambda: project.is_serving() or "a: ended" in project.log())
+            eventually(lambda: project.is_serving() or "a: ended" in project.log(), INTERVAL)
             assert project.events() == expected
 
     names = """
@@ -276,7 +273,7 @@ def any_line_within_the_limit_starts_what_sh_would_and_is_reloaded():
     check_all(check_reloaded_and_same_as_sh, [[Lines(seed).line().strip()] for seed in range(300)])
 
 
-for case in [
+run_cases([
     everyday_lines_are_reloaded,
     the_readmes_forms_for_other_lines_are_reloaded,
     a_program_with_no_handler_is_restarted_once,
@@ -284,6 +281,4 @@ for case in [
     a_line_near_the_longest_that_linux_allows_is_reloaded,
     no_name_of_the_shells_own_is_taken_for_a_program,
     any_line_within_the_limit_starts_what_sh_would_and_is_reloaded,
-]:
-    print(case.__name__, flush=True)
-    case()
+])

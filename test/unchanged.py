@@ -3,12 +3,14 @@
 import contextlib
 import mmap
 import os
-import signal
 import subprocess
 import time
 from pathlib import Path
 
-from helpers import LOADING_TIME, TOP, count, eventually, run_cases, running, sh
+from helpers import (
+    LOADING_TIME, case_folder, count, eventually, lines, make_branch, paused, run_cases, running,
+    sh,
+)
 
 # While ../hold is there, the build waits before it reads its source, and then while ../stay is.
 CONFIG = """
@@ -19,24 +21,20 @@ CONFIG = """
     restart = .env kick *.bin
     reload = page
 """
-(TOP / "build").write_text("""
+BUILD = """
     while test -e ../hold; do sleep 0.01; done
     cat a.c > built; touch ../read
     while test -e ../stay; do sleep 0.01; done
-""")
+"""
 
 
 @contextlib.contextmanager
 def project(settle="500ms"):
+    (case_folder() / "build").write_text(BUILD)
     sh("echo one > a.c; echo A=1 > .env; echo hello > page; touch kick")
     with running(f"settle = {settle}\n{CONFIG}") as runner:
         eventually(lambda: count("serving"))
         yield runner
-
-
-def lines():
-    log = (TOP / "log").read_text().splitlines()
-    return [line.partition("| ")[2] for line in log if line.startswith("nudge")]
 
 
 def expect(command, *expected):
@@ -70,17 +68,13 @@ def only_other_bytes_or_permissions_are_a_change():
 
 
 def switching_branch_and_straight_back_causes_nothing():
-    git = "git -c user.name=a -c user.email=a@example.com"
-    sh(f"{git} init -q")
-    for branch in ["other", "first"]:
-        for number in range(100, 400):
-            Path(f"{number}.c").write_text(branch)
-        sh(f"{git} checkout -qb {branch}; {git} add .; {git} commit -qm {branch}")
+    sh("for n in $(seq 100 399); do printf first > $n.c; done")
+    make_branch("for n in $(seq 100 399); do printf other > $n.c; done")
     listed = ", ".join(f"{number}.c" for number in range(100, 110))
     with project():
         time.sleep(LOADING_TIME)
         expect(
-            "git checkout -q other; git checkout -q first",
+            "git checkout -q other; git checkout -q main",
             "waiting out a storm of changes",
             f"unchanged ({listed} and 290 more)",
         )
@@ -111,14 +105,10 @@ def what_a_build_read_before_it_was_put_back_is_never_served():
     with project() as runner:
         sh("touch ../hold ../stay; rm ../read")
         expect("echo two > a.c", "plan: rebuild a", "a: build (a.c)")
-        runner.send_signal(signal.SIGSTOP)
-        try:
-            os.waitpid(runner.pid, os.WUNTRACED)
+        with paused(runner):
             sh("echo stray > a.c; rm ../hold")
-            eventually((TOP / "read").exists)
+            eventually((case_folder() / "read").exists)
             sh("echo two > a.c; rm ../stay")
-        finally:
-            runner.send_signal(signal.SIGCONT)
         eventually(lambda: count("serving") == 2)
         assert count("serving two") == 1
 
