@@ -19,6 +19,27 @@ def links_that_would_hide_edits_are_named():
         assert count("| not following links (.env, src)\n") == count("not following") == 1
 
 
+def the_runners_own_log_is_no_change():
+    with open("nohup.out", "w") as log, running("[a]\nrun = sleep 100\nrestart = *", stdout=log):
+        eventually(lambda: "a: start" in Path("nohup.out").read_text())
+        time.sleep(1)
+        assert "plan:" not in Path("nohup.out").read_text()
+
+
+def wherever_the_log_is_one_save_is_one_plan():
+    config = "settle = 50ms\n[a]\nbuild = echo building\nrun = trap '' HUP; echo serving; sleep 100"
+    for action, path in itertools.product(["reload", "restart", "rebuild"], ["log", "a/b/log"]):
+        enter_new_project()
+        sh(f"mkdir -p a/b c; touch {path} c/log; ln -s {path} link")
+        log = Path(path)
+        with open("link", "a") as output, running(f"{config}\n{action} = *", stdout=output):
+            eventually(lambda: "serving" in log.read_text())
+            os.utime("c/log")
+            eventually(lambda: "(c/log)" in log.read_text())
+            time.sleep(0.5)
+            assert log.read_text().count("plan:") == 1, (action, path)
+
+
 @contextlib.contextmanager
 def piped_into(command, config):
     """Runs `nudge | command`, whose own output goes where `count` looks."""
@@ -130,6 +151,8 @@ def the_runners_own_log_is_followed_and_not_its_name():
 
 run_cases([
     links_that_would_hide_edits_are_named,
+    the_runners_own_log_is_no_change,
+    wherever_the_log_is_one_save_is_one_plan,
     the_log_of_tee_is_no_change,
     however_and_whenever_the_reader_opens_its_log_one_save_is_one_restart,
     no_save_is_lost_for_the_readers_log,
