@@ -953,3 +953,21 @@ test "a missing or wrong config is refused" {
       == CommandResult { exit_code: 2, stderr: "nudge: other:2: run has no value\n" }
   })
 }
+
+test "a bad command line is refused, and nothing is started" {
+  (arguments, problem) =
+    each(("--nope", "unknown option --nope"), ("extra", "it doesn't take any operands"))
+  with_project(() => {
+    expect run_command(arguments)
+      == CommandResult { exit_code: 2, stderr: "nudge: {problem} (see --help)\n" }
+    expect Exec.calls.is_empty()
+  })
+}
+
+test "the help lists each option" {
+  with_project(() => {
+    help = run_command("--help")
+    expect help.exit_code == 0 and Exec.calls.is_empty()
+    expect help.stdout.contains("-c, --config FILE") and help.stdout.contains("-a, --all-files")
+  })
+}

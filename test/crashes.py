@@ -40,6 +40,27 @@ def a_crashed_program_is_waited_for_and_started_by_a_touch():
         ]
 
 
+def a_need_is_only_stopped_once_the_worker_of_a_crashed_program_has_been_killed():
+    config = """
+        [db]
+        run = echo $$ > ../pid; exec sleep 100
+        [api]
+        run = (trap '' TERM; sleep 100) & sleep 1; exit 3
+        needs = db
+        grace = 3s
+    """
+    began = time.monotonic()
+    with running(config) as runner:
+        db = Path(f"/proc/{main_process()}")
+        time.sleep(2)
+        runner.send_signal(signal.SIGINT)
+        eventually(lambda: not db.exists())
+        assert time.monotonic() - began >= 4
+        assert runner.wait(30) == -signal.SIGINT
+        assert lines()[3:] == ["stopping everything"]
+        sh("flock -n . true")
+
+
 # Its name could pass for the state of a process that has ended. Its worker holds a lock, and stays
 # until ../leave is there.
 SERVER = """
@@ -128,6 +149,7 @@ def a_restart_goes_ahead_just_if_the_main_process_of_its_need_lives(fate, occasi
 
 run_cases_at_once([
     a_crashed_program_is_waited_for_and_started_by_a_touch,
+    a_need_is_only_stopped_once_the_worker_of_a_crashed_program_has_been_killed,
     *(
         case(a_restart_goes_ahead_just_if_the_main_process_of_its_need_lives, fate, occasion)
         for fate, occasion in itertools.product(FATES, [after_a_save, after_a_build, after_a_try])

@@ -60,6 +60,10 @@ def lines(label="nudge"):
     return [text for start, _, text in parts if start.strip() == label]
 
 
+def restart_for(file):
+    return ["plan: restart a", f"a: stop ({file})", f"a: start ({file})"]
+
+
 @contextlib.contextmanager
 def running(config, stdout=None, options=()):
     (case_folder() / "config").write_text(config)

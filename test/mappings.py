@@ -8,7 +8,9 @@ import tempfile
 import time
 from pathlib import Path
 
-from helpers import case, count, eventually, run_cases_at_once, running
+from helpers import (
+    LOADING_TIME, case, count, eventually, lines, restart_for, run_cases_at_once, running, sh,
+)
 
 SHOWS_DATA = '[a]\nrun = echo "has $(head -c 4 data)." && sleep 100\nrestart = data'
 
@@ -29,9 +31,9 @@ def on_tmpfs():
         yield
 
 
-def expect_no_action_for_a_close():
+def expect_no_action_for_a_close(name="data"):
     before = count("nudge ")
-    open("data", "r+b").close()
+    open(name, "r+b").close()
     time.sleep(0.6)
     assert count("nudge ") == before
 
@@ -58,6 +60,18 @@ def one_quick_edit_on_tmpfs_is_seen():
                 data[0] = data[0] + 1
             eventually(lambda: count("has BAAA."))
             expect_no_action_for_a_close()
+
+
+def a_large_file_on_tmpfs_is_never_unchanged_though_it_is_read():
+    with on_tmpfs():
+        sh("truncate -s 16777216 x.bin; truncate -s 16777217 y.bin")
+        with running("[a]\nrun = sleep 100\nrestart = *.bin"):
+            eventually(lambda: count("a: start"))
+            time.sleep(LOADING_TIME + 1)
+            sh("touch x.bin y.bin")
+            eventually(lambda: count("a: start") == 2)
+            expect_no_action_for_a_close("y.bin")
+            assert lines()[2:] == ["unchanged (x.bin)", *restart_for("y.bin")]
 
 
 def write(data, text):
@@ -138,6 +152,7 @@ SIZES = [4, 16_777_217]  # The larger is never compared.
 run_cases_at_once([
     a_generator_that_pauses_has_its_last_write_seen,
     one_quick_edit_on_tmpfs_is_seen,
+    a_large_file_on_tmpfs_is_never_unchanged_though_it_is_read,
     *(
         case(any_edit_is_seen_and_a_bare_close_is_not, place, size)
         for place, size in itertools.product([on_disk, on_tmpfs], SIZES)

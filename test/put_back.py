@@ -53,6 +53,24 @@ def a_folder_that_came_and_went_while_the_runner_was_paused_is_never_built_in():
         sh("git checkout -q other; sleep 1.5; git checkout -q main")
 
 
+def a_folder_that_came_and_went_in_a_pause_counts_for_each_rule_that_could_match_in_it():
+    rules = {"a": "reload = *.html", "b": "restart = extra/*.py", "c": "restart = /*.py"}
+    run = "run = trap '' HUP; sleep 100"
+    with running("".join(f"[{name}]\n{run}\n{rule}\n" for name, rule in rules.items())) as runner:
+        eventually(lambda: count("c: start"))
+        time.sleep(1)
+        with paused(runner):
+            sh("mkdir extra; touch extra/x.html; sleep 1; rm -r extra")
+        eventually(lambda: count("b: start (extra/)"))
+        time.sleep(1)
+        assert lines()[4:] == [
+            "plan: reload a, restart b",
+            "a: reload (extra/)",
+            "b: stop (extra/)",
+            "b: start (extra/)",
+        ]
+
+
 def a_source_whose_events_were_all_lost_is_never_built_in():
     with building_a_and_b("echo x > x.c", "./)") as runner, paused(runner):
         for name in itertools.islice(itertools.cycle(["a.o", "b.o"]), 40_000):
@@ -168,6 +186,7 @@ run_cases_at_once([
     sources_of_another_branch_are_never_built_in,
     a_source_that_was_missing_while_the_runner_was_paused_is_built_in,
     a_folder_that_came_and_went_while_the_runner_was_paused_is_never_built_in,
+    a_folder_that_came_and_went_in_a_pause_counts_for_each_rule_that_could_match_in_it,
     a_source_whose_events_were_all_lost_is_never_built_in,
     a_chmod_that_is_undone_has_the_build_done_over,
     a_pause_hides_no_chmod_and_makes_no_more_of_a_touch,

@@ -8,8 +8,8 @@ import time
 from pathlib import Path
 
 from helpers import (
-    LOADING_TIME, case_folder, count, eventually, lines, make_branch, paused, run_cases, running,
-    sh,
+    LOADING_TIME, case_folder, count, eventually, lines, make_branch, paused, restart_for,
+    run_cases, running, sh,
 )
 
 # While ../hold is there, the build waits before it reads its source, and then while ../stay is.
@@ -44,10 +44,6 @@ def expect(command, *expected):
     eventually(lambda: len(lines()) >= before + len(expected))
     time.sleep(0.1)
     assert lines()[before:] == list(expected), (command, lines()[before:])
-
-
-def restart_for(file):
-    return ["plan: restart a", f"a: stop ({file})", f"a: start ({file})"]
 
 
 def write_through_mapping(text):
