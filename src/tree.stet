@@ -7,7 +7,7 @@ import system
 import unix
 import ./config { Config }
 import ./fingerprint { Fingerprint }
-import ./logs
+import ./logs { Logs }
 import ./rewrites { Glimpse, Rewrites }
 import ./saves { Outcome }
 import ./tmpfs
@@ -23,9 +23,6 @@ pub WatchError is Shown {
     }
   }
 }
-
-// Finding a pipe's readers looks at every process, which is too slow to do for every event.
-const log_search_interval = 200ms
 
 type Sighting {
   stat: io.Stat,
@@ -44,12 +41,8 @@ pub type Tree {
   // The watched files as of the last burst. The kernel doesn't say what was in a folder that has
   // moved away, nor what changed while its queue was full, so those are worked out from this.
   known: SortedMap<Text, Sighting> = SortedMap.new(),
-  // Where the runner's own output goes. If that were watched, each action would cause another.
-  open_logs: List<io.Stat> = [],
-  // The names that those have been found under. They aren't in `known`, so a log that's closed
-  // counts as changed, in case it was really being saved.
-  own_logs: Set<Text> = Set(),
-  next_log_search: MonotonicTime = MonotonicTime.distant_past(),
+  // These aren't in `known`, so one that's closed counts as changed, in case it was being saved.
+  logs: Logs = Logs(),
   tmpfs_devices: List<Int>,
   // The files that have been written and not closed since, and that have no fingerprint to go by.
   left_open: Set<Text> = Set(),
@@ -92,51 +85,36 @@ pub fn Tree.open(config: Config) -> Tree {
 }
 
 // Finds the logs that are open now, and watches any name again that's no longer one of theirs.
-pub fn Tree.find_logs(edit self) {
-  @open_logs = logs.find()
-  for path in replace(edit @own_logs, Set()) {
-    if @look_at(path) is some(stat) { _ = @leave_out_if_log(path, stat) }
-  }
+pub fn Tree.find_logs(edit self) { @forget(@logs.search(path => look_at(@top, path))) }
+
+// Call this before `touched_by` for these events.
+pub fn Tree.follow_logs(edit self, events: [unix.Change]) {
+  @forget(@logs.follow(events, path => is_wanted(@config, path), path => look_at(@top, path)))
 }
 
 // Returns whether it's a log.
 fn Tree.leave_out_if_log(edit self, path: Str, stat: io.Stat) -> Bool {
-  if not @open_logs.any(log => log.is_same_file(stat)) { return false }
-  @own_logs.add(path)
-  _ = @known.remove(path)
-  true
+  is_log = @logs.recognize(path, stat)
+  if is_log { _ = @known.remove(path) }
+  is_log
 }
 
-// Call this before `touched_by` for these events. A log that may have been closed or replaced is
-// looked at right away, so that no save is lost. A new one can wait, since it only holds up a
-// burst.
-pub fn Tree.follow_logs(edit self, events: [unix.Change]) {
-  may_have_gone = events.any(event => {
-    event.kind is :events_lost
-      or (event.kind is not :written and @own_logs.has(system.decode_file_name(event.name)))
-  })
-
-  if events.is_empty() or not (may_have_gone or Clock.monotonic() >= @next_log_search) { return }
-  @find_logs()
-  @next_log_search = Clock.monotonic() + log_search_interval
-  if @open_logs.is_empty() { return }
-  for path in Set.of(events.map(event => system.decode_file_name(event.name))) {
-    if @is_watched(path) and @look_at(path) is some(stat) { _ = @leave_out_if_log(path, stat) }
-  }
+fn Tree.forget(edit self, paths: [Text]) {
+  for path in paths { _ = @known.remove(path) }
 }
 
 fn is_ignored(config: Config, name: [u8], is_folder: Bool) -> Bool {
   config.ignored.has(system.decode_file_name(name), is_folder)
 }
 
-fn Tree.has_rule(self, path: Str) -> Bool {
-  @config.programs.any(program => program.action_for_save(path) is not none)
+fn has_rule(config: Config, path: Str) -> Bool {
+  config.programs.any(program => program.action_for_save(path) is not none)
 }
 
 // A link to a folder is ignored just if that folder would be, as by `ignore = node_modules/`.
 fn Tree.hides_edits(self, link: Str) -> Bool {
   is_folder = target_of(link)?.kind is some(:folder)
-  (is_folder or @has_rule(link)) and not @config.ignored.has(link, is_folder)
+  (is_folder or has_rule(@config, link)) and not @config.ignored.has(link, is_folder)
 }
 
 // Returns none if the link leads nowhere, in a circle, or to something that's out of reach.
@@ -145,9 +123,11 @@ fn target_of(link: Str) -> io.Stat? {
   io.stat((try top.inside(link)).any_links()) catch _ { none }
 }
 
-fn Tree.is_watched(self, path: Str) -> Bool {
-  @has_rule(path) and not @config.ignored.has(path) and not @own_logs.has(path)
+fn is_wanted(config: Config, path: Str) -> Bool {
+  has_rule(config, path) and not config.ignored.has(path)
 }
+
+fn Tree.is_watched(self, path: Str) -> Bool { is_wanted(@config, path) and not @logs.has(path) }
 
 fn Tree.list(self) -> Listing {
   at = Clock.now()
@@ -178,14 +158,14 @@ fn Tree.sight(self, path: Str, stat: io.Stat, at: Moment) -> Sighting {
 fn warn_unreadable(folder: Str) { Log.line("nudge: can't read {folder}, so it isn't watched") }
 
 // Returns none if there's no file that can be reached by this path without following a link.
-fn Tree.look_at(self, path: Str) -> io.Stat? {
+fn look_at(top: io.Folder, path: Str) -> io.Stat? {
   if path.ends_with("/") { return none }
-  stat = try @stat(path)
+  stat = try stat_of(top, path)
   if stat.kind is :folder { none } else { stat }
 }
 
-fn Tree.stat(self, path: Str) -> io.Stat? {
-  @top.stat(path) catch io.Error { reason: :link | :denied, .. } { none }
+fn stat_of(top: io.Folder, path: Str) -> io.Stat? {
+  top.stat(path) catch io.Error { reason: :link | :denied, .. } { none }
 }
 
 pub fn Tree.file_count(self) -> Int { @known.size }
@@ -237,7 +217,7 @@ pub fn Tree.touched_by(edit self, event: unix.Change) -> List<Text> {
 // writing nothing, which isn't a change. On a disk a mapping's first write moves the file's time,
 // but later ones needn't, and on tmpfs none need.
 fn Tree.has_unreported_write(edit self, path: Str, was_left_open: Bool) -> Bool {
-  stat = @look_at(path)
+  stat = look_at(@top, path)
   if stat != @known.get(path)?.stat { return true }
   last = @known.get(path) else return false
   if last.fingerprint is none and last.large_fingerprint is none {
@@ -256,8 +236,8 @@ pub fn Tree.blind_spot(self, event: unix.Change, is_late: Bool) -> Text? {
     else => return none
   }
 
-  is_listed = event.is_folder and @stat(folder)?.kind is some(:folder)
-  if @has_rule("{folder}/") and not is_listed { "{folder}/" } else { none }
+  is_listed = event.is_folder and stat_of(@top, folder)?.kind is some(:folder)
+  if has_rule(@config, "{folder}/") and not is_listed { "{folder}/" } else { none }
 }
 
 fn Tree.differences(self) -> List<Text> {
@@ -298,7 +278,7 @@ pub fn Tree.glimpse(self, path: Str) -> Glimpse? {
 
 // Whether a file that this burst has touched wasn't there before it, and isn't there now.
 pub fn Tree.has_come_and_gone(self, path: Str) -> Bool {
-  not @known.has(path) and @look_at(path) is none
+  not @known.has(path) and look_at(@top, path) is none
 }
 
 // Takes note of a file's state at the end of a burst that touched it. Returns none if it came and
@@ -321,7 +301,7 @@ pub fn Tree.confirm(edit self, path: Str, rewrites: Rewrites) -> Outcome? {
     if other != path { @known.get(other) == (old @known).get(other) }
   }
 
-  stat = @look_at(path) else {
+  stat = look_at(@top, path) else {
     _ = @left_open.swap_remove(path)
     if @known.remove(path) is not none { return :changed }
     return if rewrites.has_lingered(path) { :transient } else { none }

@@ -137,7 +137,7 @@ type Edit =
 // What the runner does after an edit.
 type Reaction = falls_behind | reads_events | ends_burst | loses_events
 
-fn has_rule(path: Str) -> Bool {
+fn is_covered(path: Str) -> Bool {
   names = path.split('/').list()
   names.any(name => name.ends_with(".c"))
     and not names.has("skip.c")
@@ -148,7 +148,7 @@ fn has_rule(path: Str) -> Bool {
 fn snapshot(top: io.Folder) -> Map<Text, (Text?, Int)> {
   var files = Map<Text, (Text?, Int)>()
   for entry in top.walk(enter: _ => true) {
-    if entry.stat.kind is :folder or not has_rule(entry.name) { continue }
+    if entry.stat.kind is :folder or not is_covered(entry.name) { continue }
     contents: Text? = if entry.stat.kind is :file { top.read_text(entry.name) } else { none }
     files[entry.name] = (contents, file_details.metadata_in(top, entry.name)?.mode else 0)
   }
