@@ -177,7 +177,7 @@ fn Runner.handle(edit self, events: [unix.Change]) {
 
   @tree.follow_logs(events)
   for event in events {
-    touched = @tree.touched_by(event)
+    touched = @tree.take_in(event)
     for path in touched { @add_to_burst(path) }
     time = @hearing.span(Clock.monotonic())
     @rewrites.follow(event, touched, time, path => @tree.glimpse(path))

@@ -6,11 +6,12 @@ import sorted { SortedMap }
 import system
 import unix
 import ./config { Config }
-import ./fingerprint { Fingerprint }
+import ./fingerprint
 import ./logs { Logs }
+import ./mappings { Close, Mappings }
 import ./rewrites { Glimpse, Rewrites }
 import ./saves { Outcome }
-import ./tmpfs
+import ./sighting { Sighting }
 
 pub type WatchError = folder_gone | too_many_folders
 
@@ -24,14 +25,6 @@ pub WatchError is Shown {
   }
 }
 
-type Sighting {
-  stat: io.Stat,
-  at: Moment,
-  fingerprint: Fingerprint?,
-  // A large file on tmpfs has this instead. It's only for noticing a write through a mapping.
-  large_fingerprint: Fingerprint?,
-}
-
 type Listing { entries: List<io.Entry>, at: Moment }
 
 pub type Tree {
@@ -43,11 +36,7 @@ pub type Tree {
   known: SortedMap<Text, Sighting> = SortedMap.new(),
   // These aren't in `known`, so one that's closed counts as changed, in case it was being saved.
   logs: Logs = Logs(),
-  tmpfs_devices: List<Int>,
-  // The files that have been written and not closed since, and that have no fingerprint to go by.
-  left_open: Set<Text> = Set(),
-  // The files that were read for a close since the last wait, which covers all that it returned.
-  just_read: Set<Text> = Set(),
+  mappings: Mappings,
   // The links, as of the start, through which an edit would be missed. They're sorted.
   pub readonly links: List<Text> = [],
 }
@@ -63,13 +52,7 @@ pub fn Tree.open(config: Config) -> Tree {
     fail WatchError.too_many_folders
   }
 
-  var tree = Tree {
-    config,
-    top: io.Folder.open_to_read("."),
-    watch,
-    tmpfs_devices: tmpfs.devices(),
-  }
-
+  var tree = Tree { config, top: io.Folder.open_to_read("."), watch, mappings: Mappings() }
   listing = tree.list()
   tree.find_logs()
   for entry in listing.entries { _ = tree.leave_out_if_log(entry.name, entry.stat) }
@@ -87,7 +70,7 @@ pub fn Tree.open(config: Config) -> Tree {
 // Finds the logs that are open now, and watches any name again that's no longer one of theirs.
 pub fn Tree.find_logs(edit self) { @forget(@logs.search(path => look_at(@top, path))) }
 
-// Call this before `touched_by` for these events.
+// Call this before `take_in` for these events.
 pub fn Tree.follow_logs(edit self, events: [unix.Change]) {
   @forget(@logs.follow(events, path => is_wanted(@config, path), path => look_at(@top, path)))
 }
@@ -150,9 +133,7 @@ fn Tree.watched_files(self, listing: Listing) -> SortedMap<Text, io.Stat> {
 }
 
 fn Tree.sight(self, path: Str, stat: io.Stat, at: Moment) -> Sighting {
-  is_on_tmpfs = @tmpfs_devices.has(stat.device)
-  large_fingerprint = if is_on_tmpfs { fingerprint.of_large(@top, path, stat) } else { none }
-  Sighting { stat, at, fingerprint: fingerprint.of(@top, path, stat), large_fingerprint }
+  Sighting { stat, at, contents: @mappings.read(@top, path, stat) }
 }
 
 fn warn_unreadable(folder: Str) { Log.line("nudge: can't read {folder}, so it isn't watched") }
@@ -178,7 +159,7 @@ pub fn Tree.check_folder(self) {
 
 // Waits for events. A cancel or a time limit loses none.
 pub fn Tree.wait(edit self) -> List<unix.Change> {
-  @just_read.clear()
+  @mappings.note_wait()
   events = @watch.next_skipping(
     (name, is_folder) => is_ignored(@config, name, is_folder)
   ) catch io.Error { reason: :too_many, .. } {
@@ -188,8 +169,8 @@ pub fn Tree.wait(edit self) -> List<unix.Change> {
   events else []
 }
 
-// Returns the watched files that an event has changed.
-pub fn Tree.touched_by(edit self, event: unix.Change) -> List<Text> {
+// Takes note of an event, and returns the watched files that it has changed.
+pub fn Tree.take_in(edit self, event: unix.Change) -> List<Text> {
   path = system.decode_file_name(event.name)
   match event.kind {
     :watch_ended => fail WatchError.folder_gone
@@ -199,32 +180,17 @@ pub fn Tree.touched_by(edit self, event: unix.Change) -> List<Text> {
       return sorted.with_prefix(@known.iter(), "{path}/").map((file, _) => copy file)
     }
     :closed_after_write => if @is_watched(path) {
-      // A file that was found in a new folder may well be open still.
-      was_left_open = not event.was_listed and @left_open.swap_remove(path)
-      if @has_unreported_write(path, was_left_open) { return [path] }
+      close = Close { path, stat: look_at(@top, path), was_listed: event.was_listed }
+      if @mappings.note_close(@top, close, @known.get(path)) { return [path] }
     }
     :created | :written | :metadata_changed | :moved_here | :removed | :moved_away => {
       if event.is_folder or not @is_watched(path) { return [] }
-      if event.kind is :written { @left_open.add(path) }
+      if event.kind is :written { @mappings.note_write(path) }
       return [path]
     }
   }
 
   []
-}
-
-// A write through a memory mapping shows only as a close. But so does opening a file to write and
-// writing nothing, which isn't a change. On a disk a mapping's first write moves the file's time,
-// but later ones needn't, and on tmpfs none need.
-fn Tree.has_unreported_write(edit self, path: Str, was_left_open: Bool) -> Bool {
-  stat = look_at(@top, path)
-  if stat != @known.get(path)?.stat { return true }
-  last = @known.get(path) else return false
-  if last.fingerprint is none and last.large_fingerprint is none {
-    return was_left_open and last.stat.kind is :file and last.stat.size > 0
-  }
-
-  @just_read.add(path) and @sight(path, last.stat, last.at) != last
 }
 
 // Returns the folder, with its slash, if files may have come and gone there with no event of
@@ -265,7 +231,7 @@ fn Tree.metadata(self, path: Str) -> unix.Metadata? {
 // Returns none for a file that's missing, or that can't turn out to be unchanged.
 pub fn Tree.glimpse(self, path: Str) -> Glimpse? {
   before = try @known.get(path)
-  mode = try before.fingerprint?.mode
+  mode = try before.fingerprint()?.mode
   file = try @metadata(path)
   Glimpse {
     inode: file.inode,
@@ -286,7 +252,7 @@ pub fn Tree.has_come_and_gone(self, path: Str) -> Bool {
 pub fn Tree.confirm(edit self, path: Str, rewrites: Rewrites) -> Outcome? {
   // It's only taken to be as it was if it has just been read, and has the fingerprint that it had.
   claim if succeeds and result is some(:unchanged | :restored) {
-    (old @known).get(path)?.fingerprint is some(before)
+    (old @known).get(path)?.fingerprint() is some(before)
       and last fingerprint.of(_, read_path, _) returned now
       and read_path == path
       and now == before
@@ -294,7 +260,7 @@ pub fn Tree.confirm(edit self, path: Str, rewrites: Rewrites) -> Outcome? {
 
   // The next burst compares it with what was read now, and no other file's record is changed.
   claim if succeeds and result is not none and @known.get(path) is some(kept) {
-    last fingerprint.of returned now and kept.fingerprint == now
+    last fingerprint.of returned now and kept.fingerprint() == now
   }
 
   claim every other: Text {
@@ -302,17 +268,17 @@ pub fn Tree.confirm(edit self, path: Str, rewrites: Rewrites) -> Outcome? {
   }
 
   stat = look_at(@top, path) else {
-    _ = @left_open.swap_remove(path)
+    @mappings.note_sighting(path, none)
     if @known.remove(path) is not none { return :changed }
     return if rewrites.has_lingered(path) { :transient } else { none }
   }
 
   if @leave_out_if_log(path, stat) { return none }
-  sighting = @sight(path, stat, Clock.now())
-  if sighting.fingerprint is not none { _ = @left_open.swap_remove(path) }
-  before = @known.get(path)?.fingerprint
-  is_unchanged = before is not none and before == sighting.fingerprint
+  found = @sight(path, stat, Clock.now())
+  @mappings.note_sighting(path, found)
+  before = @known.get(path)?.fingerprint()
+  is_unchanged = before is not none and before == found.fingerprint()
   has_strayed = is_unchanged and rewrites.has_strayed(path, @glimpse(path))
-  _ = @known.put(path, sighting)
+  _ = @known.put(path, found)
   if not is_unchanged { :changed } else if has_strayed { :restored } else { :unchanged }
 }

@@ -26,7 +26,7 @@ fn Tree.read_events(edit self) -> Set<Text> {
   loop {
     events = tasks.limit_waits(1s, () => @wait())
     if events.is_empty() { return touched }
-    for event in events { touched.extend(@touched_by(event)) }
+    for event in events { touched.extend(@take_in(event)) }
   }
 }
 
@@ -79,7 +79,7 @@ test "when events are lost, the changes are found by looking" {
   io.save("src/a.c", "x")
   io.save("src/new.c", "x")
   io.remove("src/lib/b.c")
-  expect tree.touched_by(unix.Change { id: -1, kind: :events_lost })
+  expect tree.take_in(unix.Change { id: -1, kind: :events_lost })
     == ["src/a.c", "src/new.c", "src/lib/b.c"]
 }
 
@@ -216,7 +216,7 @@ fn check_changes(edits: [(Edit, Reaction)]) {
     if reaction is :reads_events { touched.add_all(tree.read_events()) }
     if reaction is :loses_events {
       _ = tree.read_events()
-      touched.extend(tree.touched_by(unix.Change { id: -1, kind: :events_lost }))
+      touched.extend(tree.take_in(unix.Change { id: -1, kind: :events_lost }))
       are_events_lost = true
     }
 
