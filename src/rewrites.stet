@@ -36,17 +36,36 @@ pub type Rewrites { files: Map<Text, Rewrite> = Map(), visits: Visits = Visits(o
 
 pub fn Rewrites.new() -> Rewrites { Rewrites {} }
 
+// What one event says has been done to a file.
+type Deed =
+  | touch
+  | chmod
+  | write    // or its creation
+  | listing  // in a new folder
+  | close
+  | quick_mapping  // A save through a mapping has ended, in one go.
+  | slow_mapping
+  | move_in
+  | removal  // or a move away
+  | unknown  // Its events were lost.
+
 // The first row that matches wins. `is_late` says whether it's been over `one_go` since it began.
-table next_stage(stage: Stage, event: unix.ChangeKind, is_late: Bool) -> Stage {
-  :being_written or :listed      | :closed_after_write     | true  => :astray
-  :being_written                 | :closed_after_write     | false => :saved
-  _                              | :closed_after_write     | _     => stage
-  _                              | _                       | true  => :astray
-  :untouched or :gone or :listed | :removed or :moved_away | _     => :gone
-  :untouched or :gone or :listed | :moved_here             | _     => :saved
-  :saved or :astray              | _                       | _     => :astray
-  _                              | :created or :written    | _     => :being_written
-  _                              | _                       | _     => :astray
+table next_stage(stage: Stage, deed: Deed, is_late: Bool) -> Stage {
+  _                         | :touch               | _     => stage
+  :untouched                | :quick_mapping       | _     => :saved
+  _                         | :quick_mapping       | _     => :astray
+  _                         | :slow_mapping        | _     => :astray
+  :being_written or :listed | :close               | true  => :astray
+  :being_written            | :close               | false => :saved
+  _                         | :close               | _     => stage
+  _                         | :chmod or :unknown   | _     => :astray
+  _                         | _                    | true  => :astray
+  :saved or :astray         | _                    | _     => :astray
+  _                         | :write               | _     => :being_written
+  _                         | :listing             | _     => :listed
+  :being_written            | :removal or :move_in | _     => :astray
+  _                         | :removal             | _     => :gone
+  _                         | :move_in             | _     => :saved
 }
 
 // Whether it's too long ago for the events to show what happened in one go.
@@ -93,21 +112,24 @@ fn Rewrites.follow_visits(edit self, event: unix.Change, touched: [Text], time: 
 fn Rewrite.advance(edit self, event: unix.Change, time: Span, glimpse: Glimpse?) {
   if @stage is :untouched { @began_at = time.earliest }
   is_late = time.latest - @began_at > one_go
-  if event.kind is :metadata_changed {
-    if @may_have_had_chmod(time, glimpse, is_late) { @stage = :astray }
-  } else if event.kind is :closed_after_write
-      and glimpse is some(file)
-      and @ends_mapping(time, file) {
-    // It began when its time moved. If that hasn't, it was only noticed for holding other bytes.
-    is_quick = file.has_other_time and (Clock.now() - file.modified.moment()).abs() <= one_go
-    @stage = if @stage is :untouched and is_quick { :saved } else { :astray }
-  } else {
-    @stage = next_stage(@stage, event.kind, is_late)
-    if event.was_listed and @stage is :being_written { @stage = :listed }
-  }
-
+  @stage = next_stage(@stage, @deed_of(event, time, glimpse, is_late), is_late)
   @last = glimpse
   @touched_at = if event.kind is :metadata_changed { time.latest } else { none }
+}
+
+fn Rewrite.deed_of(self, event: unix.Change, time: Span, glimpse: Glimpse?, is_late: Bool) -> Deed {
+  match event.kind {
+    :created | :written => if event.was_listed { :listing } else { :write }
+    :metadata_changed => if @may_have_had_chmod(time, glimpse, is_late) { :chmod } else { :touch }
+    :closed_after_write => if glimpse is some(file) and @ends_mapping(time, file) {
+      if file.was_mapped_in_one_go() { :quick_mapping } else { :slow_mapping }
+    } else {
+      :close
+    }
+    :moved_here => :move_in
+    :removed | :moved_away => :removal
+    :events_lost | :watch_ended | :unreadable => :unknown
+  }
 }
 
 // A touch and a chmod are the same event, and several that are queued come as one. A touch leaves
@@ -122,6 +144,11 @@ fn Rewrite.may_have_had_chmod(self, time: Span, glimpse: Glimpse?, is_late: Bool
 fn Rewrite.ends_mapping(self, time: Span, file: Glimpse) -> Bool {
   ends_touch = @touched_at is some(at) and time.earliest - at <= one_go
   @stage is :untouched | :saved and not ends_touch and file.modified != @last?.modified
+}
+
+// The save began when the file's time moved. If that hasn't, it was only noticed for its bytes.
+fn Glimpse.was_mapped_in_one_go(self) -> Bool {
+  @has_other_time and (Clock.now() - @modified.moment()).abs() <= one_go
 }
 
 // `glimpse` is from after the file was read. If it has been touched since its last event, what was
