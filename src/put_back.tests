@@ -99,7 +99,7 @@ table Gap   | time: Duration {
   new_burst | 400ms
 }
 
-// What keeps the runner from listening, from one of the edits until the last has been undone.
+// What keeps the runner from listening, from one of the edits until the sources have been put back.
 type Holdup = nothing | paused | reading
 
 fn Holdup.begin(self, edit session: Session) {
@@ -243,7 +243,7 @@ test "a rewrite may have another mode for 50 ms, and touches are no chmod" {
   })
 }
 
-test "an edit that's undone between the end of its burst and its reading counts for the build" {
+test "a source that's put back between the end of its burst and its reading counts for the build" {
   with_project(built_program, (edit session) => {
     _ = session.after(2900ms)  // The build ends within the burst.
     write_file("a.c", "other")
@@ -389,7 +389,7 @@ type Past = running | loading | crashed | failed
 
 const stamped_program = built_program.replace("[a]", "[a]\nrestart = stamp")
 
-test "whatever a build that passes does to its sources and undoes, its program is soon started" (
+test "however a build that passes rewrites its sources or puts them back, its program is soon started" (
   habits: Habits,
   past: Past,
 ) {

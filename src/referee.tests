@@ -72,8 +72,8 @@ fn Saved.need(self, app: App) -> Need {
 // What a save does to its file. Each way is over in an instant.
 pub type Way =
   | edit_it
-  | rewrite  // with the same bytes
-  | undo     // It's edited, and then put back.
+  | rewrite   // with the same bytes
+  | put_back  // after it has been edited
 
 pub type Temper =
   | stubborn  // It survives a reload, and has to be killed.
@@ -185,7 +185,7 @@ fn Followed.owe(edit self, path: Str, need: Need) {
 // Whether a file that's as it was counts all the same (rule 14).
 fn Followed.wants_anyway(self, way: Way, need: Need) -> Bool {
   may_have_read = @was_loading or (@build is not none and need is :rebuild)
-  need is not :nothing and (@has_quit or @has_failed or (way is :undo and may_have_read))
+  need is not :nothing and (@has_quit or @has_failed or (way is :put_back and may_have_read))
 }
 
 // Takes in a burst's files that are as they were and count for it (rule 15). `edited` is the most
@@ -404,7 +404,7 @@ pub fn Referee.saved(edit self, file: Saved, way: Way) {
   @burst[file] = match (@burst.get(file), way) {
     (none, _) => way
     (some(:edit_it), _) | (_, :edit_it) => :edit_it
-    else => :undo  // Two saves can't be told from that.
+    else => :put_back  // Two saves can't be told from that.
   }
 
   if not @is_building() { @retries = 0 }

@@ -14,7 +14,7 @@ type Stage =
   | being_written
   | listed  // It was found in a new folder. The same save may be reported again.
   | saved
-  | astray  // It may have been other than it ends.
+  | put_back  // It may have been other than it ends.
 
 // What can be seen of a file without reading it.
 pub data Glimpse {
@@ -53,17 +53,17 @@ type Deed =
 table next_stage(stage: Stage, deed: Deed, is_late: Bool) -> Stage {
   _                         | :touch               | _     => stage
   :untouched                | :quick_mapping       | _     => :saved
-  _                         | :quick_mapping       | _     => :astray
-  _                         | :slow_mapping        | _     => :astray
-  :being_written or :listed | :close               | true  => :astray
+  _                         | :quick_mapping       | _     => :put_back
+  _                         | :slow_mapping        | _     => :put_back
+  :being_written or :listed | :close               | true  => :put_back
   :being_written            | :close               | false => :saved
   _                         | :close               | _     => stage
-  _                         | :chmod or :unknown   | _     => :astray
-  _                         | _                    | true  => :astray
-  :saved or :astray         | _                    | _     => :astray
+  _                         | :chmod or :unknown   | _     => :put_back
+  _                         | _                    | true  => :put_back
+  :saved or :put_back       | _                    | _     => :put_back
   _                         | :write               | _     => :being_written
   _                         | :listing             | _     => :listed
-  :being_written            | :removal or :move_in | _     => :astray
+  :being_written            | :removal or :move_in | _     => :put_back
   _                         | :removal             | _     => :gone
   _                         | :move_in             | _     => :saved
 }
@@ -94,7 +94,7 @@ pub fn Rewrites.follow<E>(
   }
 }
 
-// Takes it that files have lingered in this folder.
+// Takes it that files were put back in this folder.
 pub fn Rewrites.suspect(edit self, folder: Str, time: Span) {
   @visits.arrive(folder, time.earliest)
 }
@@ -153,9 +153,10 @@ fn Glimpse.was_mapped_in_one_go(self) -> Bool {
 
 // `glimpse` is from after the file was read. If it has been touched since its last event, what was
 // read may not be what the burst wrote.
-pub fn Rewrites.has_strayed(self, path: Str, glimpse: Glimpse?) -> Bool {
+pub fn Rewrites.was_put_back(self, path: Str, glimpse: Glimpse?) -> Bool {
   rewrite = @files.get(path) else return false
-  rewrite.stage is :astray or (rewrite.stage is not :untouched and rewrite.last != glimpse)
+  rewrite.stage is :put_back or (rewrite.stage is not :untouched and rewrite.last != glimpse)
 }
 
-pub fn Rewrites.has_lingered(self, path: Str) -> Bool { @visits.has_lingered(path) }
+// The same, of a file that's missing as it was before the burst.
+pub fn Rewrites.was_put_back_as_missing(self, path: Str) -> Bool { @visits.was_put_back(path) }

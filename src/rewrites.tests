@@ -1,7 +1,7 @@
 import unix { ChangeKind }
 
-// Whether a file has strayed after these events, which come this far apart.
-fn has_strayed(kinds: [ChangeKind], gap: Duration) -> Bool {
+// Whether a file was put back after these events, which come this far apart.
+fn was_put_back(kinds: [ChangeKind], gap: Duration) -> Bool {
   start = Clock.monotonic()
   var rewrites = Rewrites()
   for index, kind in kinds {
@@ -9,7 +9,7 @@ fn has_strayed(kinds: [ChangeKind], gap: Duration) -> Bool {
     rewrites.follow(unix.Change { id: 1, kind, name: copy "a".bytes }, ["a"], time, _ => none)
   }
 
-  rewrites.has_strayed("a", none)
+  rewrites.was_put_back("a", none)
 }
 
 // What the kernel reports of one save.
@@ -22,13 +22,13 @@ fn events_of_save(way: Int) -> List<ChangeKind> {
   }
 }
 
-test "one quick save doesn't stray, but two do, however quick they are" {
+test "one quick save doesn't put a file back, but two do, however quick they are" {
   first = events_of_save(each(0..4))
-  expect not has_strayed(first, 1ms)
-  expect has_strayed(first + events_of_save(each(0..4)), 0s)
+  expect not was_put_back(first, 1ms)
+  expect was_put_back(first + events_of_save(each(0..4)), 0s)
 }
 
-test has_strayed {
+test was_put_back {
   [:written, :written], 50ms                                => false
   [:written, :written], 51ms                                => true
   [:removed, :created], 51ms                                => true

@@ -1,13 +1,14 @@
 // Says which saves count as changes.
 import ./plan { Action }
 
-// How a file that a burst has touched compares with how it was before that burst. The last two are
-// the files that were put back.
+// How a file that a burst has touched compares with how it was before that burst.
 pub type Outcome =
   | changed
-  | unchanged  // It has the same bytes and permissions.
-  | restored   // It has too, but may have been otherwise in between.
-  | transient  // It's missing as it was before, but may have been there for a while.
+  | unchanged           // It has the same bytes and permissions.
+  | put_back(Presence)  // It ends as it was too, but may have been otherwise in between.
+
+// How a file was both before a burst and after it. One that's missing has come and gone.
+pub type Presence = there | missing
 
 pub data Save { path: Text, outcome: Outcome }
 
@@ -23,7 +24,7 @@ pub fn Interest.counts(self, outcome: Outcome, action: Action) -> Bool {
   match outcome {
     :changed => true
     :unchanged => @needs_retry
-    :restored => @needs_retry or may_have_read
-    :transient => may_have_read
+    :put_back(:there) => @needs_retry or may_have_read
+    :put_back(:missing) => may_have_read
   }
 }

@@ -137,7 +137,7 @@ pub fn Supervisor.add_changes(edit self, saves: [Save], began_at: MonotonicTime)
 
 // Whether it's listed as unchanged, which a file that came and went never is.
 fn Supervisor.is_unchanged(self, save: Save, began_at: MonotonicTime) -> Bool {
-  save.outcome is :unchanged | :restored
+  save.outcome is :unchanged | :put_back(:there)
     and @programs.all(each => action_for(each.program, each.interest(began_at), save) is none)
 }
 
@@ -215,7 +215,9 @@ fn Supervised.calls(self, interest: Interest, saves: [Save]) -> Calls {
     action = action_for(@program, interest, save) else continue
     edit so_far = if save.outcome is :changed { calls.changed } else { calls.as_it_was }
     if action.strength > (so_far?.strength else 0) { so_far = action }
-    if interest.needs_retry and save.outcome is :unchanged | :restored { calls.is_retry = true }
+    if interest.needs_retry and save.outcome is :unchanged | :put_back(:there) {
+      calls.is_retry = true
+    }
   }
 
   calls
@@ -224,11 +226,11 @@ fn Supervised.calls(self, interest: Interest, saves: [Save]) -> Calls {
 // What a save calls for. It doesn't depend on the burst's other saves.
 spec fn called_for(before: Supervised, save: Save, began_at: MonotonicTime) -> Action? {
   action = before.program.action_for_save(save.path)
-  is_retry = save.outcome is not :transient
+  is_retry = save.outcome is not :put_back(:missing)
     and (before.plan.has_ended_by_itself or before.plan.build is :failed)
   may_have_read =
     began_at <= before.loading_until or (before.plan.build is :running and action == :rebuild)
-  is_misread = save.outcome is :restored | :transient and may_have_read
+  is_misread = save.outcome is :put_back(_) and may_have_read
   if save.outcome is :changed or is_retry or is_misread { action } else { none }
 }
 
@@ -619,7 +621,7 @@ fn Supervisor.print_within(edit self, time: Duration) {
   if lines.is_empty() { return }
   match tasks.limit_waits(time, () => Stdout.write_unbuffered(lines, 0)) {
     :done | :failed(_) | :malformed => {}
-    :torn(size) => @transcript.put_back(lines[size..])
-    :timed_out | :canceled => @transcript.put_back(lines)
+    :torn(size) => @transcript.keep_unprinted(lines[size..])
+    :timed_out | :canceled => @transcript.keep_unprinted(lines)
   }
 }

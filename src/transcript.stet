@@ -43,5 +43,5 @@ pub fn Transcript.finish(edit self, label: Str) {
 
 pub fn Transcript.take_ready(edit self) -> List<u8> { replace(edit @ready, []) }
 
-// Returns output that was taken and couldn't be printed.
-pub fn Transcript.put_back(edit self, output: [u8]) { @ready = concat([output, @ready]) }
+// Takes back output that was taken and couldn't be printed.
+pub fn Transcript.keep_unprinted(edit self, output: [u8]) { @ready = concat([output, @ready]) }

@@ -251,7 +251,7 @@ pub fn Tree.has_come_and_gone(self, path: Str) -> Bool {
 // went in an instant, as an editor's temporary file does, or has turned out to be a log.
 pub fn Tree.confirm(edit self, path: Str, rewrites: Rewrites) -> Outcome? {
   // It's only taken to be as it was if it has just been read, and has the fingerprint that it had.
-  claim if succeeds and result is some(:unchanged | :restored) {
+  claim if succeeds and result is some(:unchanged | :put_back(:there)) {
     (old @known).get(path)?.fingerprint() is some(before)
       and last fingerprint.of(_, read_path, _) returned now
       and read_path == path
@@ -270,7 +270,7 @@ pub fn Tree.confirm(edit self, path: Str, rewrites: Rewrites) -> Outcome? {
   stat = look_at(@top, path) else {
     @mappings.note_sighting(path, none)
     if @known.remove(path) is not none { return :changed }
-    return if rewrites.has_lingered(path) { :transient } else { none }
+    return if rewrites.was_put_back_as_missing(path) { :put_back(:missing) } else { none }
   }
 
   if @leave_out_if_log(path, stat) { return none }
@@ -278,7 +278,7 @@ pub fn Tree.confirm(edit self, path: Str, rewrites: Rewrites) -> Outcome? {
   @mappings.note_sighting(path, found)
   before = @known.get(path)?.fingerprint()
   is_unchanged = before is not none and before == found.fingerprint()
-  has_strayed = is_unchanged and rewrites.has_strayed(path, @glimpse(path))
+  was_put_back = is_unchanged and rewrites.was_put_back(path, @glimpse(path))
   _ = @known.put(path, found)
-  if not is_unchanged { :changed } else if has_strayed { :restored } else { :unchanged }
+  if not is_unchanged { :changed } else if was_put_back { :put_back(:there) } else { :unchanged }
 }

@@ -83,7 +83,7 @@ fn rebuild_for(files: Str) -> List<Text> {
   ["plan: rebuild a", "a: build ({files})", "a: built", "a: stop ({files})", "a: start ({files})"]
 }
 
-test "a file that's touched, rewritten, replaced or put back as it was causes nothing" {
+test "a file that's touched, rewritten, replaced or made anew with the same bytes causes nothing" {
   with_project("", () => {
     var session = started()
     for way in Resave.all {
@@ -219,10 +219,10 @@ test "a program that's only down until its needs are steady takes no unchanged f
   })
 }
 
-// The ways in which a file may be something else for 100 ms.
-type Detour = other_bytes | emptied | removed
+// The ways in which a file may be something else for 100 ms, before it's put back.
+type PutBack = other_bytes | emptied | removed
 
-fn Detour.make(self, path: Str) {
+fn PutBack.make(self, path: Str) {
   top = io.Folder.open_to_edit(".")
   bytes = top.read(path)
   match self {
@@ -240,12 +240,12 @@ test "a build that may have read a source before it was put back is begun again"
     var session = started()
     save(["a.c"])
     _ = session.after(each(500ms, 1200ms))  // The later burst outlasts the build.
-    detour = each(Detour.all)
-    for path in ["z.c", ".env"] { detour.make(path) }
+    way = each(PutBack.all)
+    for path in ["z.c", ".env"] { way.make(path) }
     lines = session.until_rest().filter(line => line != "a: stop the outdated build (a.c, z.c)")
     expect lines == ["unchanged (.env)"] + rebuild_for("a.c, z.c")
 
-    detour.make("z.c")
+    way.make("z.c")
     expect session.until_rest() == ["unchanged (z.c)"]
   })
 }
@@ -269,11 +269,11 @@ test "a copy that may have read a file before it was put back, while getting rea
     var session = started()
     save(["gen"])
     _ = session.after(each(500ms, 1200ms))  // It gets ready during the later burst.
-    Detour.other_bytes.make("gen")
+    PutBack.other_bytes.make("gen")
     expect session.until_rest().last_items(4)
       == ["plan: restart b", "b: stop (gen)", "b: start (gen)", "b: ready"]
 
-    Detour.other_bytes.make("gen")
+    PutBack.other_bytes.make("gen")
     expect session.until_rest() == ["unchanged (gen)"]
   })
 }
@@ -287,7 +287,7 @@ test "a source that's put back while an outdated build is stopping isn't a cause
       _ = session.after(500ms)
     }
 
-    Detour.other_bytes.make("page")
+    PutBack.other_bytes.make("page")
     expect session.until_rest()[..2] == ["unchanged (page)", "b: build (gen)"]
   })
 }

@@ -118,7 +118,7 @@ def any_edit_is_seen_and_a_bare_close_is_not(place, size):
                 expect_no_action_for_a_close()
 
 
-def an_edit_that_is_undone_is_never_built_in(place, way):
+def a_file_that_is_put_back_is_never_built_in(place, way):
     config = "settle = 1s\n[a]\nbuild = sleep 3\nrun = sleep 100\nrebuild = data"
     with place():
         make_data(4)
@@ -158,7 +158,7 @@ run_cases_at_once([
         for place, size in itertools.product([on_disk, on_tmpfs], SIZES)
     ),
     *(
-        case(an_edit_that_is_undone_is_never_built_in, place, way)
+        case(a_file_that_is_put_back_is_never_built_in, place, way)
         for place, way in itertools.product([on_disk, on_tmpfs], [in_two_mappings, from_nothing])
     ),
 ])

@@ -78,7 +78,7 @@ def a_source_whose_events_were_all_lost_is_never_built_in():
         sh("git checkout -q other; sleep 1.5; git checkout -q main")
 
 
-def a_chmod_that_is_undone_has_the_build_done_over():
+def a_mode_that_is_put_back_has_the_build_done_over():
     with building_a_and_b("rm b.c", "b.c)", settings="settle = 2s"):
         sh("sleep 0.4; chmod 644 b.c; sleep 1.2; chmod 755 b.c")
 
@@ -89,7 +89,7 @@ def a_pause_hides_no_chmod_and_makes_no_more_of_a_touch():
     assert count("unchanged (a.c)") == 1
 
 
-def undo_an_edit_as_a_storm_of_large_files_ends(source):
+def put_back_a_source_as_a_storm_of_large_files_ends(source):
     config = f"""
         [a]
         build = sleep 2; cp {source} app; sleep 6
@@ -108,12 +108,12 @@ def undo_an_edit_as_a_storm_of_large_files_ends(source):
         assert printed() == ["good"]
 
 
-def an_edit_that_is_undone_just_after_it_is_read_is_never_built_in():
-    undo_an_edit_as_a_storm_of_large_files_ends("a.c")
+def a_source_that_is_put_back_just_after_it_is_read_is_never_built_in():
+    put_back_a_source_as_a_storm_of_large_files_ends("a.c")
 
 
-def an_edit_that_is_undone_just_before_it_is_read_is_never_built_in():
-    undo_an_edit_as_a_storm_of_large_files_ends("z.c")
+def a_source_that_is_put_back_just_before_it_is_read_is_never_built_in():
+    put_back_a_source_as_a_storm_of_large_files_ends("z.c")
 
 
 def a_program_that_is_loading_is_never_left_with_the_other_branch():
@@ -188,10 +188,10 @@ run_cases_at_once([
     a_folder_that_came_and_went_while_the_runner_was_paused_is_never_built_in,
     a_folder_that_came_and_went_in_a_pause_counts_for_each_rule_that_could_match_in_it,
     a_source_whose_events_were_all_lost_is_never_built_in,
-    a_chmod_that_is_undone_has_the_build_done_over,
+    a_mode_that_is_put_back_has_the_build_done_over,
     a_pause_hides_no_chmod_and_makes_no_more_of_a_touch,
-    an_edit_that_is_undone_just_after_it_is_read_is_never_built_in,
-    an_edit_that_is_undone_just_before_it_is_read_is_never_built_in,
+    a_source_that_is_put_back_just_after_it_is_read_is_never_built_in,
+    a_source_that_is_put_back_just_before_it_is_read_is_never_built_in,
     a_program_that_is_loading_is_never_left_with_the_other_branch,
     a_slow_generator_has_its_build_done_over_once,
     a_generator_may_make_its_folder_anew,
