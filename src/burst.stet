@@ -1,4 +1,5 @@
 // Gathers changes that come close together, and says when they're over.
+import ./reminder { Reminder }
 
 pub data Timing {
   settle: Duration = 200ms,     // how long a burst has to be quiet
@@ -12,11 +13,10 @@ pub data Timing {
 const patience = 5s
 const storm_patience = 1m
 
-// How often a burst that goes on says why, counting from its first change.
-const reminder_interval = 10s
-
 type Arrival { path: Text, at: MonotonicTime }
-type Reminder { last_changed: Text, due_at: MonotonicTime }
+
+// What a burst has from its first change on.
+type Activity { last_changed: Text, reminder: Reminder }
 
 pub type Burst {
   timing: Timing,
@@ -26,7 +26,7 @@ pub type Burst {
   extended_at: MonotonicTime,
   // When each of the files first changed, oldest first, less those that have been discounted.
   arrivals: List<Arrival> = [],
-  reminder: Reminder? = none,  // none until a file has changed
+  activity: Activity? = none,
 }
 
 pub fn Burst.new(timing: Timing, now: MonotonicTime) -> Burst {
@@ -54,11 +54,7 @@ pub fn Burst.add(edit self, path: Str, now: MonotonicTime) {
     <= now + if @is_storm { max(@timing.settle, @timing.storm_settle) } else { @timing.settle }
 
   @last_change = now
-  @reminder = Reminder {
-    last_changed: path,
-    due_at: @reminder?.due_at else (now + reminder_interval),
-  }
-
+  @activity = Activity { last_changed: path, reminder: @activity?.reminder else Reminder(now) }
   if @files.add(path) { @arrivals.push(Arrival { path, at: now }) }
   if @arrivals.size >= @timing.storm_files { @is_storm = true }
 }
@@ -110,16 +106,13 @@ pub fn Burst.ends_at(self) -> MonotonicTime {
 
 // When it next needs looking at, if nothing changes until then.
 pub fn Burst.wakes_at(self) -> MonotonicTime {
-  if @reminder is some(reminder) { min(reminder.due_at, @ends_at()) } else { @ends_at() }
+  if @activity?.reminder is some(reminder) { min(reminder.due_at, @ends_at()) } else { @ends_at() }
 }
 
 // Returns the file that changed last, if it's time to say that the burst is still going on.
-// Reminders that were missed, as while the terminal had stalled, come to just one.
 pub fn Burst.take_reminder(edit self, now: MonotonicTime) -> Text? {
-  claim identical(self, Burst { ..old self, reminder: @reminder })
+  claim identical(self, Burst { ..old self, activity: @activity })
 
-  edit reminder = @reminder else return none
-  if now < reminder.due_at { return none }
-  reminder.due_at += (now - reminder.due_at).round_down(reminder_interval) + reminder_interval
-  reminder.last_changed
+  edit activity = @activity else return none
+  if activity.reminder.take_due(now) { activity.last_changed } else { none }
 }

@@ -38,7 +38,7 @@ test "a file that never rests holds things up for a limited time" {
   expect length(different(20) + same(1000)) == 2s + 1m + 2s
 }
 
-test "reminders that were missed come to one, and the next is on time" {
+test "a burst's reminders name its last file, and those that were missed come to one" {
   start = Clock.monotonic()
   var burst = Burst(Timing {}, start)
   burst.add("a", start)

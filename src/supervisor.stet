@@ -369,7 +369,8 @@ pub fn Supervisor.keep_trying(edit self) {
     }
 
     edit supervised = @programs[index]
-    if supervised.plan.process is :unready and supervised.tries.take_reminder(Clock.monotonic()) {
+    if supervised.plan.process is :unready
+        and supervised.tries.reminder.take_due(Clock.monotonic()) {
       @say_of(index, wording.still_not_ready(supervised.tries.last_failure))
     }
   }
@@ -382,7 +383,8 @@ pub fn Supervisor.wakes_at(self) -> MonotonicTime? {
 
 fn Supervised.wakes_at(self) -> MonotonicTime? {
   if @plan.process is not :unready { return none }
-  if @plan.wants_try() { min(@tries.next_at, @tries.reminder_at) } else { @tries.reminder_at }
+  reminder_at = @tries.reminder.due_at
+  if @plan.wants_try() { min(@tries.next_at, reminder_at) } else { reminder_at }
 }
 
 fn Supervisor.try_ended(edit self, index: Size, status: exec.ExitStatus) {

@@ -1,12 +1,10 @@
 // Times the tries of one copy's `ready` line, and remembers why the last one failed. Whether a try
 // counts is up to the plan.
 import exec
+import ./reminder { Reminder }
 
 pub const usual_timeout = 5s
 const retry_delay = 100ms
-
-// How often a copy that isn't ready says so, counting from its start.
-const reminder_interval = 10s
 
 // Only the end of a try's output is kept, so that it can't fill memory.
 const kept_output_bytes = 1 << 16
@@ -15,13 +13,13 @@ pub data Failure { status: exec.ExitStatus, last_line: Text? }
 
 pub type Tries {
   pub readonly next_at: MonotonicTime,
-  pub readonly reminder_at: MonotonicTime,
+  pub reminder: Reminder,  // to say that the copy still isn't ready
   pub readonly last_failure: Failure? = none,
   output: List<u8> = [],  // of the try that's under way
 }
 
 pub fn Tries.new(started_at: MonotonicTime) -> Tries {
-  Tries { next_at: started_at, reminder_at: started_at + reminder_interval }
+  Tries { next_at: started_at, reminder: Reminder(started_at) }
 }
 
 pub fn Tries.add_output(edit self, chunk: [u8]) {
@@ -34,12 +32,4 @@ pub fn Tries.failed(edit self, status: exec.ExitStatus, now: MonotonicTime) {
   last_line = output.trim_end().lines().last().map(line => copy line)
   @last_failure = Failure { status, last_line }
   @next_at = now + retry_delay
-}
-
-// Returns whether it's time to say that the copy still isn't ready. Reminders that were missed, as
-// while the terminal had stalled, come to just one.
-pub fn Tries.take_reminder(edit self, now: MonotonicTime) -> Bool {
-  if now < @reminder_at { return false }
-  @reminder_at += (now - @reminder_at).round_down(reminder_interval) + reminder_interval
-  true
 }

@@ -18,11 +18,3 @@ test "only the end of an endless line is kept" {
   line = last_line_of(["x".repeat(100_000), "end"]) else panic("there was output")
   expect line.size == 65_536 and line.ends_with("xend")
 }
-
-test "reminders that were missed come to one, and the next is on time" {
-  start = Clock.monotonic()
-  var tries = Tries(start)
-  expect tries.take_reminder(start + 35s)
-  expect not tries.take_reminder(start + 39s)
-  expect tries.take_reminder(start + 40s)
-}
