@@ -18,7 +18,8 @@ pub type Process =
   | down
   | unready
   | ready
-  | stopping  // It has been told to stop, or only what its main process left behind is running.
+  | stopping  // It has been told to stop.
+  | crashed   // Its main process has ended by itself, but what that started may not have.
 
 // A try of the program's `ready` line.
 pub type Try =
@@ -55,6 +56,7 @@ pub type Plan {
   // Changes stay pending for as long as their build is under way or has failed.
   claim @build is :idle or calls_for(@pending, :rebuild)
   claim if @ready_try is :running { @process is :unready }
+  claim @process is :down or @has_ended_by_itself == (@process is :crashed)
 
 spec fn calls_for(changes: Changes, action: Action) -> Bool {
   any _, required in changes { required == action }
@@ -119,13 +121,13 @@ pub fn Plan.is_steady(self) -> Bool {
 
 // The first row that matches wins, and none means that there's nothing to do but wait.
 table next_step(build: Build, action: Action, process: Process) -> Step? {
-  :outdated                        | _        | _         => :stop_build
-  :running or :stopping or :failed | _        | _         => none
-  :idle                            | :rebuild | _         => :build
-  :idle                            | _        | :stopping => none
-  :idle                            | _        | :down     => :start
-  :idle                            | :restart | _         => :stop
-  :idle                            | :reload  | _         => :reload
+  :outdated                        | _        | _                     => :stop_build
+  :running or :stopping or :failed | _        | _                     => none
+  :idle                            | :rebuild | _                     => :build
+  :idle                            | _        | :stopping or :crashed => none
+  :idle                            | _        | :down                 => :start
+  :idle                            | :restart | _                     => :stop
+  :idle                            | :reload  | _                     => :reload
 }
 
 table wait_before(step: Step, process: Process, are_needs_steady: Bool) -> Wait? {
@@ -229,13 +231,13 @@ pub fn Plan.crashed(edit self) {
   require @is_up()
   claim identical(self, Plan {
     ..old self,
-    process: :stopping,
+    process: :crashed,
     ready_try: outdate(old @ready_try),
     has_ended_by_itself: true,
   })
 
   @has_ended_by_itself = true
-  @process = :stopping
+  @process = :crashed
   @ready_try = outdate(@ready_try)
 }
 

@@ -217,7 +217,7 @@ pub fn never_stalls(take plan: Plan) -> Bool {
   plan.advance(are_needs_steady: true) is not none
     or plan.pending.is_empty()
     or plan.build is :running | :stopping | :failed
-    or plan.process is :stopping
+    or plan.process is :stopping | :crashed
     or (plan.process is :unready and plan.pending.all((_, required) => required is :reload))
 }
 

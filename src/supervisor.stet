@@ -338,9 +338,7 @@ fn Supervisor.explain_wait(edit self, index: Size) {
   }
 
   // A crash neither ends a wait nor begins a new one.
-  if @programs[index].plan.has_ended_by_itself and @programs[index].plan.process is :stopping {
-    return
-  }
+  if @programs[index].plan.process is :crashed { return }
 
   wait = @programs[index].plan.wait(@are_needs_steady(index))
   if replace(edit @programs[index].explained_wait, wait) == wait { return }

@@ -12,7 +12,7 @@ pub fn intent(name: Str, plan: Plan, before: Action?) -> Text {
     return "{action.name} {name} (upgraded from {weaker.name})"
   }
 
-  if (plan.process is :down or plan.has_ended_by_itself) and action is not :rebuild {
+  if plan.process is :down | :crashed and action is not :rebuild {
     "start {name}"
   } else {
     "{action.name} {name}"
