@@ -1,6 +1,6 @@
 // Limits how often files that end as they were may have a program's build or start done over.
 // Nobody can know who wrote a file, so a build's own writes would otherwise stop it for ever.
-import ./plan { Action, Plan, strongest }
+import ./plan { Action, Plan, stronger, strongest }
 
 type Allowance =
   | unused
@@ -20,12 +20,23 @@ pub data Calls {
   is_retry: Bool = false,
 }
 
+// Which actions a burst's files may call for, if they end as they were.
+pub type Admission = all | up_to(Action) | nothing
+
+pub fn Admission.admits(self, action: Action) -> Bool {
+  match self {
+    :all => true
+    :up_to(limit) => action.strength <= limit.strength
+    :nothing => false
+  }
+}
+
 pub fn DoOvers.new() -> DoOvers { DoOvers {} }
 
 pub fn DoOvers.is_used(self) -> Bool { @allowance is :used }
 
-// Returns the strength of the strongest action that this burst's unchanged files may call for.
-pub fn DoOvers.admit(edit self, plan: Plan, calls: Calls, is_any_building: Bool) -> Int {
+// Takes note of a burst, which may use the do-over or allow another.
+pub fn DoOvers.admit(edit self, plan: Plan, calls: Calls, is_any_building: Bool) -> Admission {
   // A burst that has nothing for the program makes no difference.
   claim if calls == Calls {} { identical(self, old self) }
 
@@ -34,7 +45,7 @@ pub fn DoOvers.admit(edit self, plan: Plan, calls: Calls, is_any_building: Bool)
   claim if not old @is_used()
       or calls.changed == :rebuild
       or (calls.is_retry and not is_any_building) {
-    result == Action.rebuild.strength
+    result is :all
   }
 
   // A program that's on its way up may be set back by its own build's writes, or by those of a
@@ -48,24 +59,25 @@ pub fn DoOvers.admit(edit self, plan: Plan, calls: Calls, is_any_building: Bool)
     self = DoOvers { was_renewed_by_output: true }
   }
 
-  covered = max(strength_covered(plan), strength_of(calls.changed))
-  if is_retry or strength_of(calls.as_it_was) <= covered { return Action.rebuild.strength }
-  if @is_used() { return covered }
+  covered = stronger(covered_by(plan), calls.changed)
+  if is_retry or stronger(covered, calls.as_it_was) == covered { return :all }
+  if @is_used() {
+    return if covered is some(action) { :up_to(action) } else { :nothing }
+  }
+
   is_reload = calls.as_it_was == :reload and plan.is_up() and plan.build is not :failed
   @allowance = if is_reload { :reloaded } else { :used }
-  Action.rebuild.strength
+  :all
 }
 
 // An action that's no stronger than this has nothing done over.
-fn strength_covered(plan: Plan) -> Int {
+fn covered_by(plan: Plan) -> Action? {
   match plan.build {
-    :failed => 0
-    :running => Action.restart.strength
-    :idle | :outdated | :stopping => strength_of(strongest(plan.pending))
+    :failed => none
+    :running => :restart
+    :idle | :outdated | :stopping => strongest(plan.pending)
   }
 }
-
-fn strength_of(action: Action?) -> Int { action?.strength else 0 }
 
 pub fn DoOvers.note_start(edit self) {
   if @allowance is :reloaded { @allowance = :used }
@@ -84,8 +96,8 @@ pub fn ends_its_builds(first: DoOvers, plan: Plan, bursts: [Calls]) -> Bool {
 
     if calls.changed == :rebuild { continue }
     if calls.changed is not none { has_output = true }
-    admitted = do_overs.admit(plan, calls, is_any_building: true)
-    if calls.as_it_was == :rebuild and admitted == Action.rebuild.strength { restarts += 1 }
+    admission = do_overs.admit(plan, calls, is_any_building: true)
+    if calls.as_it_was == :rebuild and admission.admits(:rebuild) { restarts += 1 }
   }
 
   restarts <= if has_output { 2 } else { 1 }

@@ -9,6 +9,10 @@ pub table Action | strength: Int {
   rebuild        | 3
 }
 
+pub fn stronger(first: Action?, second: Action?) -> Action? {
+  if (second?.strength else 0) > (first?.strength else 0) { second } else { first }
+}
+
 pub type Cause = startup | file(Text)
 
 // Changes that the program hasn't seen yet, each with the action that it still requires.

@@ -7,7 +7,7 @@ import tasks
 import ./config { Program }
 import ./do_overs { Calls, DoOvers }
 import ./main_process
-import ./plan { Action, Cause, Order, Plan, Wait, strongest }
+import ./plan { Action, Cause, Order, Plan, Wait, stronger, strongest }
 import ./saves { Interest, Save }
 import ./shell_line
 import ./transcript { Transcript }
@@ -185,13 +185,13 @@ fn Supervised.add_changes(
 
   interest = @interest(began_at)  // The first save may change it, which mustn't affect the others.
   var do_overs = @do_overs, intake = Intake {}
-  strongest_admitted = do_overs.admit(@plan, @calls(interest, saves), is_any_building: link > 0)
+  admission = do_overs.admit(@plan, @calls(interest, saves), is_any_building: link > 0)
   for at, save in saves {
     invariant has_taken_in(self, old self, saves[..at], began_at)
     invariant every done in saves[..at] { is_accounted_for(self, old self, done, began_at, intake) }
 
     action = action_for(@program, interest, save) else continue
-    if save.outcome is not :changed and action.strength > strongest_admitted {
+    if save.outcome is not :changed and not admission.admits(action) {
       intake.refused.push(save.path)
       continue
     }
@@ -214,7 +214,7 @@ fn Supervised.calls(self, interest: Interest, saves: [Save]) -> Calls {
   for save in saves {
     action = action_for(@program, interest, save) else continue
     edit so_far = if save.outcome is :changed { calls.changed } else { calls.as_it_was }
-    if action.strength > (so_far?.strength else 0) { so_far = action }
+    so_far = stronger(so_far, action)
     if interest.needs_retry and save.outcome is :unchanged | :put_back(:there) {
       calls.is_retry = true
     }
