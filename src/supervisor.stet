@@ -5,10 +5,11 @@ import io
 import net
 import tasks
 import ./config { Program }
-import ./do_overs { Calls, DoOvers }
+import ./intake { Intake, Standing, Verdict }
 import ./main_process
-import ./plan { Action, Cause, Order, Plan, Wait, stronger, strongest }
-import ./saves { Interest, Save }
+import ./plan { Cause, Order, Plan, Wait, strongest }
+import ./retries { Builds }
+import ./saves { Save }
 import ./shell_line
 import ./transcript { Transcript }
 import ./tries { Tries }
@@ -19,9 +20,6 @@ const own_label = "nudge"
 // How long the reader gets for the last of the output, once everything has stopped.
 const last_print_time = 2s
 
-// How long a copy that has no `ready` line is taken to be reading its files.
-const loading_time = 5s
-
 type Role = run | build | ready
 
 // A program has at most one process in each role.
@@ -30,16 +28,9 @@ type Job { program: Size, role: Role }
 type Supervised {
   program: Program,
   plan: Plan,
+  intake: Intake = Intake(),
   last_reload: Reload? = none,  // the last one that the running copy was sent
-  // Its latest build's place in a chain of retries that each were called for during another build.
-  // It's 0 for a build that no other can have set off.
-  link: Size = 0,
-  // The files that have changed since the build that's under way began.
-  changed_during_build: Set<Text> = Set(),
   tries: Tries = Tries(MonotonicTime.distant_past()),  // those of its latest copy
-  // Its copy may have read the files of any burst that began by this time.
-  loading_until: MonotonicTime = MonotonicTime.distant_past(),
-  do_overs: DoOvers = DoOvers(),
   explained_wait: Wait? = none,  // what it has been said to wait for, since its last change
 }
 
@@ -110,20 +101,17 @@ pub fn Supervisor.add_changes(edit self, saves: [Save], began_at: MonotonicTime)
     @say("unchanged ({wording.files(unchanged, @max_files_shown)})")
   }
 
-  // Failed builds that write each other's files would set each other off without end. A chain with
-  // more links than there are programs has come round in a circle, so it's cut there.
-  link = @next_link()
-  may_retry = link <= @programs.size
+  builds = Builds(@programs.filter_map(each => each.chain_of_build()), @programs.size)
   var summary = List<Text>()
   for index in 0..@programs.size {
     before = strongest(@programs[index].plan.pending)
-    intake = @programs[index].add_changes(saves, began_at, link, may_retry)
-    if not intake.refused.is_empty() {
-      files = wording.files(intake.refused, @max_files_shown)
+    verdict = @programs[index].take_in(saves, began_at, builds)
+    if not verdict.refused.is_empty() {
+      files = wording.files(verdict.refused, @max_files_shown)
       @say_of(index, "not starting over again for files that were put back ({files})")
     }
 
-    if not intake.has_taken_any { continue }
+    if not verdict.has_taken_any { continue }
     supervised = @programs[index]
     if supervised.plan.build is :failed {
       @say_of(index, "not built again, since builds may be setting each other off")
@@ -137,150 +125,44 @@ pub fn Supervisor.add_changes(edit self, saves: [Save], began_at: MonotonicTime)
 
 // Whether it's listed as unchanged, which a file that came and went never is.
 fn Supervisor.is_unchanged(self, save: Save, began_at: MonotonicTime) -> Bool {
-  save.outcome is :unchanged | :put_back(:there)
-    and @programs.all(each => action_for(each.program, each.interest(began_at), save) is none)
+  save.is_there_as_it_was()
+    and not @programs.any(each => each.intake.counts(each.program, each.plan, save, began_at))
 }
 
-fn Supervised.interest(self, burst_began_at: MonotonicTime) -> Interest {
-  Interest {
-    is_building: @plan.build is :running,  // One that's outdated is followed by another anyway.
-    is_loading: burst_began_at <= @loading_until,
-    needs_retry: @plan.has_ended_by_itself or @plan.build is :failed,
-  }
+// Returns none if it isn't being built.
+fn Supervised.chain_of_build(self) -> Size? {
+  if @plan.is_building() { @intake.chained_retries } else { none }
 }
 
-// Whether a file that's put back in such a burst could count for any program.
-pub fn Supervisor.may_be_reading(self, burst_began_at: MonotonicTime) -> Bool {
-  @programs.any(each => {
-    interest = each.interest(burst_began_at)
-    interest.is_building or interest.is_loading
-  })
-}
-
-// Returns none if the save doesn't count for this program.
-fn action_for(program: Program, interest: Interest, save: Save) -> Action? {
-  action = try program.action_for_save(save.path)
-  if interest.counts(save.outcome, action) { action } else { none }
-}
-
-// Any build that's under way may have made a burst's changes. The one that's earliest in its chain
-// is assumed to, so that a long build's output counts however many retries it has set off.
-fn Supervisor.next_link(self) -> Size {
-  links = @programs.filter_map(each => if each.plan.is_building() { each.link } else { none })
-  if links.min() is some(link) { link + 1 } else { 0 }
-}
-
-// What a program has made of the saves that count for it.
-type Intake { has_taken_any: Bool = false, refused: List<Text> = [] }
-
-fn Supervised.add_changes(
+fn Supervised.take_in(
   edit self,
   saves: [Save],
   began_at: MonotonicTime,
-  link: Size,
-  may_retry: Bool,
-) -> Intake {
+  builds: Builds,
+) -> Verdict {
   claim has_taken_in(self, old self, saves, began_at)
-  claim every save in saves { is_accounted_for(self, old self, save, began_at, result) }
 
-  interest = @interest(began_at)  // The first save may change it, which mustn't affect the others.
-  var do_overs = @do_overs, intake = Intake {}
-  admission = do_overs.admit(@plan, @calls(interest, saves), is_any_building: link > 0)
-  for at, save in saves {
-    invariant has_taken_in(self, old self, saves[..at], began_at)
-    invariant every done in saves[..at] { is_accounted_for(self, old self, done, began_at, intake) }
-
-    action = action_for(@program, interest, save) else continue
-    if save.outcome is not :changed and not admission.admits(action) {
-      intake.refused.push(save.path)
-      continue
-    }
-
-    if action is :rebuild { @link = 0 } else if @plan.build is :failed { @link = link }
-    if @plan.is_building() { @changed_during_build.add(save.path) }
-    @plan.add(:file(save.path), action, may_retry)
-    @explained_wait = none
-    intake.has_taken_any = true
-  }
-
-  @do_overs = do_overs
-  intake
+  verdict = @intake.take_in(@program, edit @plan, saves, began_at, builds)
+  if verdict.has_taken_any { @explained_wait = none }
+  verdict
 }
 
-fn Supervised.calls(self, interest: Interest, saves: [Save]) -> Calls {
-  claim result == Calls {} or any save in saves { action_for(@program, interest, save) is not none }
-
-  var calls = Calls {}
-  for save in saves {
-    action = action_for(@program, interest, save) else continue
-    edit so_far = if save.outcome is :changed { calls.changed } else { calls.as_it_was }
-    so_far = stronger(so_far, action)
-    if interest.needs_retry and save.outcome is :unchanged | :put_back(:there) {
-      calls.is_retry = true
-    }
-  }
-
-  calls
-}
-
-// What a save calls for. It doesn't depend on the burst's other saves.
-spec fn called_for(before: Supervised, save: Save, began_at: MonotonicTime) -> Action? {
-  action = before.program.action_for_save(save.path)
-  is_retry = save.outcome is not :put_back(:missing)
-    and (before.plan.has_ended_by_itself or before.plan.build is :failed)
-  may_have_read =
-    began_at <= before.loading_until or (before.plan.build is :running and action == :rebuild)
-  is_misread = save.outcome is :put_back(_) and may_have_read
-  if save.outcome is :changed or is_retry or is_misread { action } else { none }
-}
-
+// Just the saves that count are merged into its plan. If none does, it's left alone.
 spec fn has_taken_in(
   after: Supervised,
   before: Supervised,
   saves: [Save],
   began_at: MonotonicTime,
 ) -> Bool {
-  pending = after.plan.pending
-
-  // A program that none of the saves counts for is left alone.
-  is_left_alone = identical(after, before)
-    or any save in saves { called_for(before, save, began_at) is not none }
-
-  // Each one that counts is pending with the action that it calls for, and nothing is lost or
-  // weakened. Only a file that's as it was may be refused, and only once the do-over has been used.
-  has_new = every save in saves {
-    may_be_refused = save.outcome is not :changed and before.do_overs.is_used()
-    if called_for(before, save, began_at) is some(action) and not may_be_refused {
-      covers(pending.get(:file(save.path)), action)
-    }
-  }
-
-  has_old = every cause, action in before.plan.pending { covers(pending.get(cause), action) }
-
-  // Nothing else is pending, and nothing stronger.
-  has_no_more = every cause, action in pending {
-    before.plan.pending.get(cause) == action or any save in saves {
-      cause == :file(save.path) and called_for(before, save, began_at) == action
-    }
-  }
-
-  identical(after.program, before.program) and is_left_alone and has_new and has_old and has_no_more
+  standing = Standing { program: before.program, plan: before.plan, intake: before.intake }
+  identical(after.program, before.program)
+    and intake.has_taken_in(after.plan, standing, saves, began_at)
+    and (identical(after, before) or intake.has_any_for(standing, saves, began_at))
 }
 
-// A save that counts and doesn't become pending is handed back, to be named.
-spec fn is_accounted_for(
-  after: Supervised,
-  before: Supervised,
-  save: Save,
-  began_at: MonotonicTime,
-  intake: Intake,
-) -> Bool {
-  action = called_for(before, save, began_at) else return true
-  covers(after.plan.pending.get(:file(save.path)), action) or intake.refused.has(save.path)
-}
-
-spec fn covers(pending: Action?, action: Action) -> Bool {
-  pending is some(required) and required.strength >= action.strength
+// Whether a file that's put back in such a burst could count for any program.
+pub fn Supervisor.may_be_reading(self, burst_began_at: MonotonicTime) -> Bool {
+  @programs.any(each => each.intake.may_be_reading(each.plan, burst_began_at))
 }
 
 // Takes every step that the plans allow now.
@@ -311,7 +193,7 @@ fn Supervisor.notice_crash(edit self, index: Size) {
   if not @programs[index].plan.is_up() { return }
   if not (main_process.has_ended(Exec.pid(child)) else Exec.has_ended(child)) { return }
   @programs[index].plan.crashed()
-  @programs[index].finish_loading()
+  @programs[index].intake.note_loading_over(Clock.monotonic())
   @kill_try(index)
 }
 
@@ -390,15 +272,12 @@ fn Supervisor.try_ended(edit self, index: Size, status: exec.ExitStatus) {
   if passed { @notice_crash(index) }
   if not @programs[index].plan.try_ended(passed) { return }
   if passed {
-    @programs[index].finish_loading()
+    @programs[index].intake.note_loading_over(Clock.monotonic())
     @say_of(index, "ready")
   } else {
     @programs[index].tries.failed(status, Clock.monotonic())
   }
 }
-
-// It keeps the time, since events from before it may not have been read yet.
-fn Supervised.finish_loading(edit self) { @loading_until = min(@loading_until, Clock.monotonic()) }
 
 fn Supervisor.kill_try(edit self, index: Size) {
   claim before Children<Job>.stop(_, job) { job.role is :ready }
@@ -407,7 +286,7 @@ fn Supervisor.kill_try(edit self, index: Size) {
 }
 
 fn Supervisor.conclude_build(edit self, index: Size, status: exec.ExitStatus) {
-  unseen = replace(edit @programs[index].changed_during_build, Set())
+  unseen = @programs[index].intake.note_build_end()
   match @programs[index].plan.build_ended(status is :exited(0)) {
     :built => @say_of(index, "built")
     :superseded => {}
@@ -420,7 +299,7 @@ fn Supervisor.conclude_build(edit self, index: Size, status: exec.ExitStatus) {
 
       // They're all lighter changes, since a source would have superseded the build.
       if unseen.is_empty() { return }
-      files = wording.files(unseen.keys(), @max_files_shown)
+      files = wording.files(unseen, @max_files_shown)
       @say_of(index, "not built again for changes made while it ran ({files}); save again to retry")
     }
   }
@@ -443,7 +322,7 @@ fn Supervisor.carry_out(edit self, index: Size, order: Order) {
       @programs[index].note_start(Clock.monotonic())
     }
     :stop => {
-      @programs[index].loading_until = MonotonicTime.distant_past()  // Another copy will follow.
+      @programs[index].intake.note_stop()
       @kill_try(index)
       @children.stop(Job { program: index, role: :run })
     }
@@ -453,12 +332,7 @@ fn Supervisor.carry_out(edit self, index: Size, order: Order) {
 
 fn Supervised.note_start(edit self, now: MonotonicTime) {
   @tries = Tries(now)
-  @do_overs.note_start()
-  @loading_until = if @plan.has_ready_line {
-    MonotonicTime.distant_future()
-  } else {
-    now + loading_time
-  }
+  @intake.note_start(@plan.has_ready_line, now)
 }
 
 fn Supervisor.start(edit self, job: Job) {
@@ -542,7 +416,7 @@ fn Supervisor.label_of(self, job: Job) -> Text { label(@programs[job.program].pr
 
 fn Supervisor.program_ended(edit self, index: Size, result: exec.RunResult) {
   @programs[index].plan.process_ended()
-  @programs[index].finish_loading()
+  @programs[index].intake.note_loading_over(Clock.monotonic())
   @kill_try(index)
   if result.status is not :canceled {
     @say_of(index, "ended ({wording.ending(result.status)})")
