@@ -1,5 +1,6 @@
 // Gathers changes that come close together, and says when they're over.
 import ./reminder { Reminder }
+import ./saves { Subject }
 
 pub data Timing {
   settle: Duration = 200ms,     // how long a burst has to be quiet
@@ -13,14 +14,14 @@ pub data Timing {
 const patience = 5s
 const storm_patience = 1m
 
-type Arrival { path: Text, at: MonotonicTime }
+type Arrival { subject: Subject, at: MonotonicTime }
 
 // What a burst has from its first change on.
-type Activity { last_changed: Text, reminder: Reminder }
+type Activity { last_changed: Subject, reminder: Reminder }
 
 pub type Burst {
   timing: Timing,
-  pub readonly files: Set<Text> = Set(),
+  pub readonly files: Set<Subject> = Set(),  // A blind spot counts as one file.
   pub readonly is_storm: Bool = false,
   last_change: MonotonicTime,
   extended_at: MonotonicTime,
@@ -33,18 +34,18 @@ pub fn Burst.new(timing: Timing, now: MonotonicTime) -> Burst {
   Burst { timing, last_change: now, extended_at: now }
 }
 
-pub fn Burst.add(edit self, path: Str, now: MonotonicTime) {
-  claim @files.has(path) and @files.has_all(old @files)
-  claim @arrivals.size == (old @arrivals).size + if (old @files).has(path) { 0 } else { 1 }
+pub fn Burst.add(edit self, subject: Subject, now: MonotonicTime) {
+  claim @files.has(subject) and @files.has_all(old @files)
+  claim @arrivals.size == (old @arrivals).size + if (old @files).has(subject) { 0 } else { 1 }
   claim @is_storm == (old @is_storm or @arrivals.size >= @timing.storm_files)
 
   // A new file always gets its full quiet time.
-  claim if not (old @files).has(path) { @ends_at() >= now + @timing.settle }
-  claim if not (old @files).has(path) and @is_storm { @ends_at() >= now + @timing.storm_settle }
+  claim if not (old @files).has(subject) { @ends_at() >= now + @timing.settle }
+  claim if not (old @files).has(subject) and @is_storm { @ends_at() >= now + @timing.storm_settle }
 
   // So does an old one, for 5 s after the last new one, or for a minute in a storm.
   claim @last_news()
-    == if (old @files).has(path) { old @last_news() } else { max(@extended_at, now) }
+    == if (old @files).has(subject) { old @last_news() } else { max(@extended_at, now) }
   claim @extended_at == old @extended_at
   claim if now <= (old @last_news()) + 5s { @ends_at() >= now + @timing.settle }
   claim if now <= (old @last_news()) + 1m and @is_storm { @ends_at() >= now + @timing.storm_settle }
@@ -54,13 +55,13 @@ pub fn Burst.add(edit self, path: Str, now: MonotonicTime) {
     <= now + if @is_storm { max(@timing.settle, @timing.storm_settle) } else { @timing.settle }
 
   @last_change = now
-  @activity = Activity { last_changed: path, reminder: @activity?.reminder else Reminder(now) }
-  if @files.add(path) { @arrivals.push(Arrival { path, at: now }) }
+  @activity = Activity { last_changed: subject, reminder: @activity?.reminder else Reminder(now) }
+  if @files.add(subject) { @arrivals.push(Arrival { subject, at: now }) }
   if @arrivals.size >= @timing.storm_files { @is_storm = true }
 }
 
 // Returns the newest file that still counts.
-pub fn Burst.newest(self) -> Str? { (try @arrivals.last()).path }
+pub fn Burst.newest(self) -> read Subject? { (try @arrivals.last()).subject }
 
 // Stops counting the newest file as a new one, or toward a storm. It stays among the files.
 pub fn Burst.discount_newest(edit self) {
@@ -110,7 +111,7 @@ pub fn Burst.wakes_at(self) -> MonotonicTime {
 }
 
 // Returns the file that changed last, if it's time to say that the burst is still going on.
-pub fn Burst.take_reminder(edit self, now: MonotonicTime) -> Text? {
+pub fn Burst.take_reminder(edit self, now: MonotonicTime) -> Subject? {
   claim identical(self, Burst { ..old self, activity: @activity })
 
   edit activity = @activity else return none

@@ -2,7 +2,7 @@
 fn length(paths: [Text]) -> Duration {
   start = Clock.monotonic()
   var burst = Burst(Timing {}, start)
-  for index, path in paths { burst.add(path, start + 100ms * index) }
+  for index, path in paths { burst.add(:file(path), start + 100ms * index) }
   burst.ends_at() - start
 }
 
@@ -24,10 +24,10 @@ test "twenty files are a storm, which has to be quiet for longer" {
 test "a file that's discounted makes no storm, and isn't new when it comes back" {
   start = Clock.monotonic()
   var burst = Burst(Timing {}, start)
-  burst.add("status", start + 100ms)
+  burst.add(:file("status"), start + 100ms)
   for index, path in different(100) + different(100) {
-    burst.add(path, start + 100ms * (index + 2))
-    if burst.newest() == path { burst.discount_newest() }
+    burst.add(:file(path), start + 100ms * (index + 2))
+    if burst.newest() == :file(path) { burst.discount_newest() }
   }
 
   expect burst.ends_at() - start == 100ms + 5s + 200ms and burst.files.size == 101
@@ -41,8 +41,8 @@ test "a file that never rests holds things up for a limited time" {
 test "a burst's reminders name its last file, and those that were missed come to one" {
   start = Clock.monotonic()
   var burst = Burst(Timing {}, start)
-  burst.add("a", start)
-  expect burst.take_reminder(start + 35s) == "a"
+  burst.add(:file("a"), start)
+  expect burst.take_reminder(start + 35s) == :file("a")
   expect burst.take_reminder(start + 39s) is none
-  expect burst.take_reminder(start + 40s) == "a"
+  expect burst.take_reminder(start + 40s) == :file("a")
 }

@@ -6,6 +6,7 @@ import ./burst { Timing }
 import ./pattern_mistakes
 import ./patterns { InvalidPattern, Patterns }
 import ./plan { Action }
+import ./saves { Subject }
 
 pub data Config { ignored: Patterns, timing: Timing = Timing {}, programs: List<Program> = [] }
 
@@ -44,16 +45,18 @@ pub fn Program.action_for(self, path: Str) -> Action? {
   if @reload_on.has(path) { :reload } else { none }
 }
 
-// A path that ends with a slash stands for whatever came and went unseen in that folder. The top
-// one, ./, is only for events that were lost, and only stands for sources.
-pub fn Program.action_for_save(self, path: Str) -> Action? {
-  claim if not path.ends_with("/") { result == @action_for(path) }
+// A folder stands for whatever may have been in it, and lost events only stand for sources.
+pub fn Program.action_for_save(self, subject: Subject) -> Action? {
+  claim if subject is :file(path) { result == @action_for(path) }
 
-  folder = path.strip_suffix("/") else return @action_for(path)
-  if folder == "." {
-    return if @rebuild_on.is_empty() { none } else { :rebuild }
+  match subject {
+    :file(path) => @action_for(path)
+    :folder(folder) => @action_for_any_in(folder)
+    :lost_events => if @rebuild_on.is_empty() { none } else { :rebuild }
   }
+}
 
+fn Program.action_for_any_in(self, folder: Str) -> Action? {
   if @rebuild_on.may_have_any_in(folder) { return :rebuild }
   if @restart_on.may_have_any_in(folder) { return :restart }
   if @reload_on.may_have_any_in(folder) { :reload } else { none }

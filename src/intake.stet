@@ -3,7 +3,7 @@ import ./config { Program }
 import ./do_overs { Calls, DoOvers }
 import ./plan { Action, Plan, stronger }
 import ./retries { Builds }
-import ./saves { Outcome, Save }
+import ./saves { Outcome, Save, Subject }
 
 // How long a copy that has no `ready` line is taken to be reading its files.
 const loading_time = 5s
@@ -15,7 +15,7 @@ pub type Intake {
   // How many retries in a row led to its latest build, each called for during another build.
   pub readonly chained_retries: Size = 0,
   // The files that have changed since the build that's under way began.
-  changed_during_build: Set<Text> = Set(),
+  changed_during_build: Set<Subject> = Set(),
 }
 
 pub fn Intake.new() -> Intake { Intake {} }
@@ -35,7 +35,7 @@ pub fn Intake.note_loading_over(edit self, now: MonotonicTime) {
 pub fn Intake.note_stop(edit self) { @loading_until = MonotonicTime.distant_past() }
 
 // Returns the files that changed while the build ran.
-pub fn Intake.note_build_end(edit self) -> List<Text> {
+pub fn Intake.note_build_end(edit self) -> List<Subject> {
   replace(edit @changed_during_build, Set()).keys()
 }
 
@@ -66,7 +66,7 @@ fn Interest.counts(self, outcome: Outcome, action: Action) -> Bool {
 
 // Returns none if the save doesn't count for this program.
 fn Interest.action_for(self, program: Program, save: Save) -> Action? {
-  action = try program.action_for_save(save.path)
+  action = try program.action_for_save(save.subject)
   if @counts(save.outcome, action) { action } else { none }
 }
 
@@ -88,7 +88,7 @@ pub fn Intake.counts(
 }
 
 // What a program has made of the saves that count for it.
-pub data Verdict { has_taken_any: Bool = false, refused: List<Text> = [] }
+pub data Verdict { has_taken_any: Bool = false, refused: List<Subject> = [] }
 
 pub fn Intake.take_in(
   edit self,
@@ -116,7 +116,7 @@ pub fn Intake.take_in(
 
     action = interest.action_for(program, save) else continue
     if save.outcome is not :changed and not admission.admits(action) {
-      verdict.refused.push(save.path)
+      verdict.refused.push(save.subject)
       continue
     }
 
@@ -126,8 +126,8 @@ pub fn Intake.take_in(
       @chained_retries = builds.chained_retries
     }
 
-    if plan.is_building() { @changed_during_build.add(save.path) }
-    plan.add(:file(save.path), action, builds.may_retry)
+    if plan.is_building() { @changed_during_build.add(save.subject) }
+    plan.add(:save(save.subject), action, builds.may_retry)
     verdict.has_taken_any = true
   }
 
@@ -149,14 +149,15 @@ fn Interest.calls(self, program: Program, saves: [Save]) -> Calls {
   calls
 }
 
-// The rest is only for the claims. It restates the rules on purpose, so keep it apart from the code.
+// The rest is only for the claims. It restates the rules on purpose, so keep it apart from the
+// code.
 
 // How a program stood before a burst was taken in.
 pub data Standing { program: Program, plan: Plan, intake: Intake }
 
 // What a save calls for. It doesn't depend on the burst's other saves.
 spec fn called_for(before: Standing, save: Save, began_at: MonotonicTime) -> Action? {
-  action = before.program.action_for_save(save.path)
+  action = before.program.action_for_save(save.subject)
   is_retry = save.outcome is not :put_back(:missing)
     and (before.plan.has_ended_by_itself or before.plan.build is :failed)
   may_have_read = began_at <= before.intake.loading_until
@@ -180,7 +181,7 @@ pub spec fn has_taken_in(
   has_new = every save in saves {
     may_be_refused = save.outcome is not :changed and before.intake.do_overs.is_used()
     if called_for(before, save, began_at) is some(action) and not may_be_refused {
-      covers(after.pending.get(:file(save.path)), action)
+      covers(after.pending.get(:save(save.subject)), action)
     }
   }
 
@@ -189,7 +190,7 @@ pub spec fn has_taken_in(
   // Nothing else is pending, and nothing stronger.
   has_no_more = every cause, action in after.pending {
     before.plan.pending.get(cause) == action or any save in saves {
-      cause == :file(save.path) and called_for(before, save, began_at) == action
+      cause == :save(save.subject) and called_for(before, save, began_at) == action
     }
   }
 
@@ -205,7 +206,7 @@ spec fn is_accounted_for(
   verdict: Verdict,
 ) -> Bool {
   action = called_for(before, save, began_at) else return true
-  covers(after.pending.get(:file(save.path)), action) or verdict.refused.has(save.path)
+  covers(after.pending.get(:save(save.subject)), action) or verdict.refused.has(save.subject)
 }
 
 spec fn covers(pending: Action?, action: Action) -> Bool {

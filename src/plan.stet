@@ -2,6 +2,8 @@
 // answers with one step at a time. It uses no ports, and leaves the timing to its caller.
 must only panic explicitly
 
+import ./saves { Subject }
+
 // What a changed file calls for. Each action does all that the weaker ones would have done.
 pub table Action | strength: Int {
   reload         | 1
@@ -13,7 +15,7 @@ pub fn stronger(first: Action?, second: Action?) -> Action? {
   if (second?.strength else 0) > (first?.strength else 0) { second } else { first }
 }
 
-pub type Cause = startup | file(Text)
+pub type Cause = startup | save(Subject)
 
 // Changes that the program hasn't seen yet, each with the action that it still requires.
 pub type Changes = Map<Cause, Action>

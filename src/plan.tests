@@ -5,6 +5,8 @@ fn running() -> Plan {
   plan
 }
 
+fn save_of(path: Str) -> Cause { :save(:file(path)) }
+
 fn Plan.steps(edit self) -> List<Step> {
   var steps = List<Step>()
   while @advance(are_needs_steady: true) is some(order) { steps.push(order.step) }
@@ -20,8 +22,8 @@ test "a program is built before its first start" {
 
 test "a restart covers a reload, and waits for the old copy to end" {
   var plan = running()
-  plan.add(:file("page.html"), :reload)
-  plan.add(:file(".env"), :restart)
+  plan.add(save_of("page.html"), :reload)
+  plan.add(save_of(".env"), :restart)
   expect plan.steps() == [:stop]
   plan.process_ended()
   expect plan.steps() == [:start]
@@ -29,29 +31,29 @@ test "a restart covers a reload, and waits for the old copy to end" {
 
 test "a restart that's halfway is upgraded to a rebuild" {
   var plan = running()
-  plan.add(:file(".env"), :restart)
+  plan.add(save_of(".env"), :restart)
   expect plan.steps() == [:stop]
-  plan.add(:file("main.c"), :rebuild)
+  plan.add(save_of("main.c"), :rebuild)
   plan.process_ended()
   expect plan.steps() == [:build]
 }
 
 test "after a failed build nothing happens until a change, and then it's built again" {
   var plan = running()
-  plan.add(:file("main.c"), :rebuild)
+  plan.add(save_of("main.c"), :rebuild)
   expect plan.steps() == [:build]
   expect plan.build_ended(false) == :failed
   expect plan.steps() == []
-  plan.add(:file("page.html"), each(Action.all))
+  plan.add(save_of("page.html"), each(Action.all))
   expect plan.steps() == [:build]
   expect plan.pending.size == 2
 }
 
 test "a build whose source changes is stopped, and doesn't count however it ends" {
   var plan = running()
-  plan.add(:file("main.c"), :rebuild)
+  plan.add(save_of("main.c"), :rebuild)
   expect plan.steps() == [:build]
-  plan.add(:file("main.c"), :rebuild)
+  plan.add(save_of("main.c"), :rebuild)
   expect plan.steps() == [:stop_build]
   expect plan.build_ended(each(true, false)) == :superseded
   expect plan.steps() == [:build]
@@ -61,7 +63,7 @@ test "a program that has crashed stays down until any change starts it" {
   var plan = running()
   plan.process_ended()
   expect plan.steps() == []
-  plan.add(:file("page.html"), :reload)
+  plan.add(save_of("page.html"), :reload)
   expect plan.steps() == [:start]
 }
 
@@ -109,7 +111,7 @@ fn Machine.play(edit self, edit plan: Plan, happening: Happening) {
   match happening {
     :save(action) => {
       @saved[Int(action)] += 1
-      plan.add(:file(action.name), action)
+      plan.add(save_of(action.name), action)
     }
     :exit => if @is_alive {
       @is_alive = false
@@ -143,7 +145,7 @@ test "no step is needless, and in the end what runs has seen every edit" (
 test "a copy whose main process has ended isn't signaled or stopped, and the next waits for it" {
   var plan = running()
   plan.crashed()
-  plan.add(:file("a"), each(Action.reload, :restart))
+  plan.add(save_of("a"), each(Action.reload, :restart))
   expect plan.steps() == [] and not plan.is_steady()
   plan.process_ended()
   expect plan.steps() == [:start]

@@ -1,6 +1,7 @@
 // Harm that must never come to a developer, stated over whole runs of a Plan and without its rules.
 // These functions are only here to be proved.
 import ./plan { Action, Cause, Order, Plan }
+import ./saves { Subject }
 
 pub type Event =
   | changed(Cause, Action, may_retry: Bool)
@@ -84,23 +85,23 @@ pub fn never_does_needless_work(has_build: Bool, has_ready_line: Bool, events: [
   true
 }
 
-// Whichever file is followed, an order names it just when it has changed since the last start or
+// Whichever subject is followed, an order names it just when it has changed since the last start or
 // reload. There's no order that names nothing.
 pub fn names_just_what_is_unseen(
   has_build: Bool,
   has_ready_line: Bool,
-  path: Text,
+  subject: Subject,
   events: [Event],
 ) -> Bool {
   claim result
 
   var plan = Plan.new(has_build, has_ready_line), is_unseen = false
   for event in events {
-    invariant is_unseen == plan.pending.has(:file(path))
+    invariant is_unseen == plan.pending.has(:save(subject))
 
-    if event is :changed(cause, _, _) and cause == :file(path) { is_unseen = true }
+    if event is :changed(cause, _, _) and cause == :save(subject) { is_unseen = true }
     order = play(edit plan, event) else continue
-    if order.changes.is_empty() or order.changes.has(:file(path)) != is_unseen { return false }
+    if order.changes.is_empty() or order.changes.has(:save(subject)) != is_unseen { return false }
     if order.step is :start | :reload { is_unseen = false }
   }
 

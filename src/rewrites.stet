@@ -94,11 +94,6 @@ pub fn Rewrites.follow<E>(
   }
 }
 
-// Takes it that files were put back in this folder.
-pub fn Rewrites.suspect(edit self, folder: Str, time: Span) {
-  @visits.arrive(folder, time.earliest)
-}
-
 fn Rewrites.follow_visits(edit self, event: unix.Change, touched: [Text], time: Span) {
   if event.kind is not :removed | :moved_away {
     for path in touched { @visits.arrive(path, time.earliest) }

@@ -9,7 +9,7 @@ import ./config { Config }
 import ./git
 import ./hearing { Hearing }
 import ./rewrites { Rewrites }
-import ./saves { Save }
+import ./saves { Outcome, Save, Subject }
 import ./supervisor { Supervisor }
 import ./tree { Tree }
 import ./wording
@@ -178,12 +178,11 @@ fn Runner.handle(edit self, events: [unix.Change]) {
   @tree.follow_logs(events)
   for event in events {
     touched = @tree.take_in(event)
-    for path in touched { @add_to_burst(path) }
+    for path in touched { @add_to_burst(:file(path)) }
     time = @hearing.span(Clock.monotonic())
     @rewrites.follow(event, touched, time, path => @tree.glimpse(path))
-    if @tree.blind_spot(event, rewrites.is_unsure(time)) is some(folder) and @may_be_reading() {
-      @add_to_burst(folder)
-      @rewrites.suspect(folder, time)
+    if @tree.blind_spot(event, rewrites.is_unsure(time)) is some(spot) and @may_be_reading() {
+      @add_to_burst(spot)
     }
 
     if event.kind is :removed | :moved_away | :events_lost { @discount_temporary_files() }
@@ -196,7 +195,9 @@ fn Runner.discount_temporary_files(edit self) {
   claim before Burst.discount_newest(_) { last Tree.has_come_and_gone(_, _) returned true }
 
   edit burst = @burst else return
-  while burst.newest() is some(path) and @tree.has_come_and_gone(path) { burst.discount_newest() }
+  while burst.newest() is some(newest) and @tree.has_come_and_gone(newest) {
+    burst.discount_newest()
+  }
 }
 
 fn Runner.open_burst(edit self) -> edit Burst {
@@ -204,11 +205,11 @@ fn Runner.open_burst(edit self) -> edit Burst {
   @burst else panic("there's a burst now")
 }
 
-fn Runner.add_to_burst(edit self, path: Str) {
+fn Runner.add_to_burst(edit self, subject: Subject) {
   @first_change = @began_at()
   edit burst = @open_burst()
   was_storm = burst.is_storm
-  burst.add(path, Clock.monotonic())
+  burst.add(subject, Clock.monotonic())
   if burst.is_storm and not was_storm { @supervisor.say("waiting out a storm of changes") }
 }
 
@@ -219,8 +220,13 @@ fn Runner.remind(edit self) {
   claim Supervisor.add_changes never called and Supervisor.advance never called
 
   edit burst = @burst else return
-  path = burst.take_reminder(Clock.monotonic()) else return
-  cause = if git.is_busy() { "for git" } else { "(last changed: {wording.files([path], 1)})" }
+  last_changed = burst.take_reminder(Clock.monotonic()) else return
+  cause = if git.is_busy() {
+    "for git"
+  } else {
+    "(last changed: {wording.files([last_changed], 1)})"
+  }
+
   @supervisor.say("still waiting {cause}")
 }
 
@@ -233,21 +239,16 @@ fn Runner.is_burst_over(self) -> Bool {
 
 // Hands the burst's changes to the plans, unless git has more to come.
 fn Runner.end_burst(edit self) {
-  // It hands over each of the burst's files that the tree confirms, as the tree found it, and no
-  // other.
+  // It hands over each of the burst's blind spots, and each of its files that the tree confirms, as
+  // the tree found it, and nothing else.
   claim before Supervisor.add_changes(_, saves, _) {
-    (old @burst) is some(burst) and every path in burst.files {
-      saves.any(save => save.path == path) or Tree.confirm(_, path, _) returned none
-    }
+    (old @burst) is some(burst)
+      and every subject in burst.files { is_accounted_for(subject, saves) }
   }
 
   claim before Supervisor.add_changes(_, saves, _) {
-    (old @burst) is some(burst) and every save in saves {
-      burst.files.has(save.path)
-        and any Tree.confirm(_, path, _) returned outcome {
-          path == save.path and outcome == save.outcome
-        }
-    }
+    (old @burst) is some(burst)
+      and every save in saves { burst.files.has(save.subject) and is_as_found(save) }
   }
 
   // A save counts for a program whose main process has ended, whatever that left running.
@@ -267,14 +268,17 @@ fn Runner.end_burst(edit self) {
   // A log's creation is reported before its writer is seen to have it open.
   @tree.find_logs()
   var saves = List<Save>()
-  paths = burst.files.keys().sorted()
-  for at, path in paths {
-    invariant every done in paths[..at] {
-      saves.any(save => save.path == done) or Tree.confirm(_, done, _) returned none
+  subjects =
+    burst.files.keys().sorted_by(subject => if subject is :file(path) { path[..] } else { "" })
+  for at, subject in subjects {
+    invariant every done in subjects[..at] { is_accounted_for(done, saves) }
+
+    outcome: Outcome = match subject {
+      :file(path) => @tree.confirm(path, @rewrites) else continue
+      :folder(_) | :lost_events => :put_back(:missing)
     }
 
-    outcome = @tree.confirm(path, @rewrites) else continue
-    saves.push(Save { path, outcome })
+    saves.push(Save { subject, outcome })
   }
 
   @supervisor.notice_crashes()
@@ -283,4 +287,17 @@ fn Runner.end_burst(edit self) {
   @burst = none
   @first_change = none
   @rewrites = Rewrites()
+}
+
+spec fn is_accounted_for(subject: Subject, saves: [Save]) -> Bool {
+  saves.any(save => save.subject == subject)
+    or (subject is :file(path) and Tree.confirm(_, path, _) returned none)
+}
+
+spec fn is_as_found(save: Save) -> Bool {
+  if save.subject is :file(file) {
+    any Tree.confirm(_, path, _) returned outcome { path == file and outcome == save.outcome }
+  } else {
+    save.outcome is :put_back(:missing)
+  }
 }

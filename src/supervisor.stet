@@ -96,7 +96,7 @@ pub fn Supervisor.add_changes(edit self, saves: [Save], began_at: MonotonicTime)
   }
 
   unchanged =
-    saves.filter_map(save => if @is_unchanged(save, began_at) { copy save.path } else { none })
+    saves.filter_map(save => if @is_unchanged(save, began_at) { copy save.subject } else { none })
   if not unchanged.is_empty() {
     @say("unchanged ({wording.files(unchanged, @max_files_shown)})")
   }

@@ -10,7 +10,7 @@ import ./fingerprint
 import ./logs { Logs }
 import ./mappings { Close, Mappings }
 import ./rewrites { Glimpse, Rewrites }
-import ./saves { Outcome }
+import ./saves { Outcome, Subject }
 import ./sighting { Sighting }
 
 pub type WatchError = folder_gone | too_many_folders
@@ -37,8 +37,8 @@ pub type Tree {
   // These aren't in `known`, so one that's closed counts as changed, in case it was being saved.
   logs: Logs = Logs(),
   mappings: Mappings,
-  // The links, as of the start, through which an edit would be missed. They're sorted.
-  pub readonly links: List<Text> = [],
+  // The links, as of the start, through which an edit would be missed.
+  pub readonly links: List<Subject> = [],
 }
   claim @known.is_valid()
 
@@ -62,8 +62,7 @@ pub fn Tree.open(config: Config) -> Tree {
 
   tree.links = listing.entries
     .filter(entry => entry.stat.kind is :link and tree.hides_edits(entry.name))
-    .map(entry => copy entry.name)
-    .sorted()
+    .map(entry => Subject.file(entry.name))
   tree
 }
 
@@ -91,7 +90,7 @@ fn is_ignored(config: Config, name: [u8], is_folder: Bool) -> Bool {
 }
 
 fn has_rule(config: Config, path: Str) -> Bool {
-  config.programs.any(program => program.action_for_save(path) is not none)
+  config.programs.any(program => program.action_for(path) is not none)
 }
 
 // A link to a folder is ignored just if that folder would be, as by `ignore = node_modules/`.
@@ -140,7 +139,6 @@ fn warn_unreadable(folder: Str) { Log.line("nudge: can't read {folder}, so it is
 
 // Returns none if there's no file that can be reached by this path without following a link.
 fn look_at(top: io.Folder, path: Str) -> io.Stat? {
-  if path.ends_with("/") { return none }
   stat = try stat_of(top, path)
   if stat.kind is :folder { none } else { stat }
 }
@@ -193,17 +191,24 @@ pub fn Tree.take_in(edit self, event: unix.Change) -> List<Text> {
   []
 }
 
-// Returns the folder, with its slash, if files may have come and gone there with no event of
-// their own. A new folder's files are only reported from when its own event is read.
-pub fn Tree.blind_spot(self, event: unix.Change, is_late: Bool) -> Text? {
-  folder: Text = match event.kind {
-    :events_lost => "."
-    :created | :moved_here if event.is_folder and is_late => system.decode_file_name(event.name)
+// Returns where files with a rule may have come and gone with no event of their own. A new folder's
+// files are only reported from when its own event is read, and are listed if it's still there.
+pub fn Tree.blind_spot(self, event: unix.Change, is_late: Bool) -> Subject? {
+  spot: Subject = match event.kind {
+    :events_lost => :lost_events
+    :created | :moved_here if event.is_folder and is_late => {
+      folder = system.decode_file_name(event.name)
+      if stat_of(@top, folder)?.kind is some(:folder) { return none }
+      :folder(folder)
+    }
     else => return none
   }
 
-  is_listed = event.is_folder and stat_of(@top, folder)?.kind is some(:folder)
-  if has_rule(@config, "{folder}/") and not is_listed { "{folder}/" } else { none }
+  if @config.programs.any(program => program.action_for_save(spot) is not none) {
+    spot
+  } else {
+    none
+  }
 }
 
 fn Tree.differences(self) -> List<Text> {
@@ -242,8 +247,9 @@ pub fn Tree.glimpse(self, path: Str) -> Glimpse? {
   }
 }
 
-// Whether a file that this burst has touched wasn't there before it, and isn't there now.
-pub fn Tree.has_come_and_gone(self, path: Str) -> Bool {
+// Whether something that this burst has touched wasn't there before it, and isn't there now.
+pub fn Tree.has_come_and_gone(self, subject: Subject) -> Bool {
+  :file(path) = subject else return true
   not @known.has(path) and look_at(@top, path) is none
 }
 

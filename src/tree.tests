@@ -224,7 +224,7 @@ fn check_changes(edits: [(Edit, Reaction)]) {
 
     // Only a file that was there neither before nor after may stop counting toward a storm.
     for path in edited {
-      expect tree.has_come_and_gone(path) == not (before.has(path) or after.has(path))
+      expect tree.has_come_and_gone(:file(path)) == not (before.has(path) or after.has(path))
     }
 
     // A file that came and went is no change. If events were lost, one that's as it was needn't be.

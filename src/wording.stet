@@ -2,7 +2,8 @@
 import exec
 import printf
 import unix { SignalKind }
-import ./plan { Action, Cause, Changes, Order, Plan, strongest }
+import ./plan { Action, Changes, Order, Plan, strongest }
+import ./saves { Subject }
 import ./tries
 
 // Says what a plan with pending changes now comes to. `before` is what it came to until this burst.
@@ -27,27 +28,42 @@ pub fn order(order: Order, max_files: Size) -> Text {
 // Names the files that call for an action, and then the lighter changes that it takes care of.
 pub fn reasons(changes: Changes, max_files: Size) -> Text {
   action = strongest(changes)
-  listed = changes.keys()
-  causes = listed.filter(cause => changes[cause] == action)
-  covered = listed.filter(cause => changes[cause] != action)
-  also = if covered.is_empty() { "" } else { "; also covers {list(covered, max_files)}" }
-  "{list(causes, max_files)}{also}"
+  causes = list_causes(changes, max_files, required => required == action)
+  if changes.all((_, required) => required == action) { return causes }
+  "{causes}; also covers {list_causes(changes, max_files, required => required != action)}"
 }
 
-pub fn files(paths: [Text], max_files: Size) -> Text {
-  list(paths.map(path => Cause.file(path)), max_files)
+// The first run comes before any file.
+fn list_causes(changes: Changes, max_files: Size, is_listed: fn(Action) -> Bool) -> Text {
+  var names = changes.filter_map((cause, required) => {
+    if cause is :save(subject) and is_listed(required) { name_of(subject) } else { none }
+  })
+
+  names.sort()
+  if changes.get(:startup) is some(required) and is_listed(required) {
+    names.insert(0, "first run")
+  }
+
+  cut_short(names, max_files)
 }
 
-// Every list is sorted, with the first run first, and is cut short after `max_files`.
-fn list(take causes: List<Cause>, max_files: Size) -> Text {
-  causes.sort_by(cause => if cause is :file(path) { path[..] } else { "" })
-  shown = causes.first_items(max_files)
-    .map(cause => match cause {
-      :startup => "first run"
-      :file(path) => printf.replace_control_chars(path)
-    })
-    .join(", ")
-  if causes.size > max_files { "{shown} and {causes.size - max_files} more" } else { shown }
+pub fn files(subjects: [Subject], max_files: Size) -> Text {
+  var names = subjects.map(subject => name_of(subject))
+  names.sort()
+  cut_short(names, max_files)
+}
+
+fn cut_short(names: [Text], max_files: Size) -> Text {
+  shown = names.first_items(max_files).map(name => printf.replace_control_chars(name)).join(", ")
+  if names.size > max_files { "{shown} and {names.size - max_files} more" } else { shown }
+}
+
+fn name_of(subject: Subject) -> Text {
+  match subject {
+    :file(path) => path
+    :folder(path) => "{path}/"
+    :lost_events => "./"
+  }
 }
 
 pub fn still_not_ready(last_failure: tries.Failure?) -> Text {
