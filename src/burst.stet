@@ -1,4 +1,5 @@
 // Gathers changes that come close together, and says when they're over.
+import ./hearing { Span }
 import ./reminder { Reminder }
 import ./saves { Subject }
 
@@ -17,7 +18,7 @@ const storm_patience = 1m
 type Arrival { subject: Subject, at: MonotonicTime }
 
 // What a burst has from its first change on.
-type Activity { last_changed: Subject, reminder: Reminder }
+type Activity { began_at: MonotonicTime, last_changed: Subject, reminder: Reminder }
 
 pub type Burst {
   timing: Timing,
@@ -34,31 +35,44 @@ pub fn Burst.new(timing: Timing, now: MonotonicTime) -> Burst {
   Burst { timing, last_change: now, extended_at: now }
 }
 
-pub fn Burst.add(edit self, subject: Subject, now: MonotonicTime) {
+pub fn Burst.add(edit self, subject: Subject, time: Span) {
   claim @files.has(subject) and @files.has_all(old @files)
   claim @arrivals.size == (old @arrivals).size + if (old @files).has(subject) { 0 } else { 1 }
   claim @is_storm == (old @is_storm or @arrivals.size >= @timing.storm_files)
 
   // A new file always gets its full quiet time.
-  claim if not (old @files).has(subject) { @ends_at() >= now + @timing.settle }
-  claim if not (old @files).has(subject) and @is_storm { @ends_at() >= now + @timing.storm_settle }
+  claim if not (old @files).has(subject) { @ends_at() >= time.latest + @timing.settle }
+  claim if not (old @files).has(subject) and @is_storm {
+    @ends_at() >= time.latest + @timing.storm_settle
+  }
 
   // So does an old one, for 5 s after the last new one, or for a minute in a storm.
   claim @last_news()
-    == if (old @files).has(subject) { old @last_news() } else { max(@extended_at, now) }
+    == if (old @files).has(subject) { old @last_news() } else { max(@extended_at, time.latest) }
   claim @extended_at == old @extended_at
-  claim if now <= (old @last_news()) + 5s { @ends_at() >= now + @timing.settle }
-  claim if now <= (old @last_news()) + 1m and @is_storm { @ends_at() >= now + @timing.storm_settle }
+  claim if time.latest <= (old @last_news()) + 5s { @ends_at() >= time.latest + @timing.settle }
+  claim if time.latest <= (old @last_news()) + 1m and @is_storm {
+    @ends_at() >= time.latest + @timing.storm_settle
+  }
 
   // It ends once it has been quiet for that long.
   claim @ends_at()
-    <= now + if @is_storm { max(@timing.settle, @timing.storm_settle) } else { @timing.settle }
+    <= time.latest
+      + if @is_storm { max(@timing.settle, @timing.storm_settle) } else { @timing.settle }
 
-  @last_change = now
-  @activity = Activity { last_changed: subject, reminder: @activity?.reminder else Reminder(now) }
-  if @files.add(subject) { @arrivals.push(Arrival { subject, at: now }) }
+  @last_change = time.latest
+  @activity = Activity {
+    began_at: @began_at() else time.earliest,
+    last_changed: subject,
+    reminder: @activity?.reminder else Reminder(time.latest),
+  }
+
+  if @files.add(subject) { @arrivals.push(Arrival { subject, at: time.latest }) }
   if @arrivals.size >= @timing.storm_files { @is_storm = true }
 }
+
+// The earliest that its first change may have been, if it has had one.
+pub fn Burst.began_at(self) -> MonotonicTime? { @activity?.began_at }
 
 // Returns the newest file that still counts.
 pub fn Burst.newest(self) -> read Subject? { (try @arrivals.last()).subject }

@@ -1,8 +1,12 @@
+fn Burst.save(edit self, path: Str, at: MonotonicTime) {
+  @add(:file(path), Span { earliest: at, latest: at })
+}
+
 // Changes the files in turn, 100 ms apart, and returns how long the burst lasts.
 fn length(paths: [Text]) -> Duration {
   start = Clock.monotonic()
   var burst = Burst(Timing {}, start)
-  for index, path in paths { burst.add(:file(path), start + 100ms * index) }
+  for index, path in paths { burst.save(path, start + 100ms * index) }
   burst.ends_at() - start
 }
 
@@ -24,9 +28,9 @@ test "twenty files are a storm, which has to be quiet for longer" {
 test "a file that's discounted makes no storm, and isn't new when it comes back" {
   start = Clock.monotonic()
   var burst = Burst(Timing {}, start)
-  burst.add(:file("status"), start + 100ms)
+  burst.save("status", start + 100ms)
   for index, path in different(100) + different(100) {
-    burst.add(:file(path), start + 100ms * (index + 2))
+    burst.save(path, start + 100ms * (index + 2))
     if burst.newest() == :file(path) { burst.discount_newest() }
   }
 
@@ -41,7 +45,7 @@ test "a file that never rests holds things up for a limited time" {
 test "a burst's reminders name its last file, and those that were missed come to one" {
   start = Clock.monotonic()
   var burst = Burst(Timing {}, start)
-  burst.add(:file("a"), start)
+  burst.save("a", start)
   expect burst.take_reminder(start + 35s) == :file("a")
   expect burst.take_reminder(start + 39s) is none
   expect burst.take_reminder(start + 40s) == :file("a")

@@ -3,15 +3,14 @@ import children
 import exec
 import io
 import tasks
-import unix
 import ./burst { Burst, Timing }
 import ./config { Config }
 import ./git
-import ./hearing { Hearing }
-import ./rewrites { Rewrites }
-import ./saves { Outcome, Save, Subject }
+import ./hearing { Span }
+import ./saves { Subject }
 import ./supervisor { Supervisor }
 import ./tree { Tree }
+import ./watcher { Notice, Watcher, is_accounted_for, is_as_found }
 import ./wording
 
 pub data AlreadyRunning {}
@@ -29,12 +28,9 @@ const long_read = 100ms
 
 type Runner {
   timing: Timing,
-  tree: Tree,
+  watcher: Watcher,
   supervisor: Supervisor,
-  hearing: Hearing,
   burst: Burst? = none,
-  rewrites: Rewrites = Rewrites(),  // those of the burst
-  first_change: MonotonicTime? = none,  // the earliest that the burst's may have been
   are_steps_put_off: Bool = false,  // for a burst that began while the last one's files were read
 }
 
@@ -47,9 +43,8 @@ pub fn run(config: Config, max_files_shown: Size) {
   lock = io.lock("./", 0s) catch io.Error { reason: :busy, .. } { fail AlreadyRunning {} }
   var runner = Runner {
     timing: config.timing,
-    tree: Tree.open(config),
+    watcher: Watcher.open(config),
     supervisor: Supervisor(config.programs, max_files_shown, lock),
-    hearing: Hearing(Clock.monotonic()),
   }
 
   runner.supervise() catch e {
@@ -75,10 +70,10 @@ fn Runner.supervise(edit self) {
   claim never uses Supervisor.send_reload except [Supervisor.carry_out]
   claim never uses children.Children.stop except [Supervisor.carry_out, Supervisor.kill_try]
 
-  @supervisor.say("watching {@tree.file_count().with_noun("file", "files")}")
-  if not @tree.links.is_empty() {
+  @supervisor.say("watching {@watcher.tree.file_count().with_noun("file", "files")}")
+  if not @watcher.tree.links.is_empty() {
     @supervisor.say(
-      "not following links ({wording.files(@tree.links, @supervisor.max_files_shown)})"
+      "not following links ({wording.files(@watcher.tree.links, @supervisor.max_files_shown)})"
     )
   }
 
@@ -89,9 +84,10 @@ fn Runner.supervise(edit self) {
     @supervisor.keep_trying()
     @supervisor.print()
     is_alert = @may_be_reading()
-    @handle(@wait(longest: if is_alert { hearing.heartbeat } else { forever }))
+    @wait(longest: if is_alert { hearing.heartbeat } else { forever })
+    @gather_changes()
     if is_alert {
-      @tree.check_folder()
+      @watcher.tree.check_folder()
       @check_hearing()
     }
 
@@ -115,11 +111,11 @@ spec fn is_handed_over() -> Bool {
 }
 
 // Waits for a file, a process, the next try, or the burst's next reminder or end.
-fn Runner.wait(edit self, longest: Duration) -> List<unix.Change> {
+fn Runner.wait(edit self, longest: Duration) {
   time_left = min(time_until(@burst?.wakes_at()), longest)
   tasks.cancel_when_with(
     edit @supervisor,
-    () => listen(edit @tree, edit @hearing, time_left),
+    () => @watcher.listen(time_left),
     // This limit isn't on the files' side, where tries that are always due would leave them unread.
     (edit supervisor) => tasks.limit_waits(
       time_until(supervisor.wakes_at()),
@@ -129,23 +125,17 @@ fn Runner.wait(edit self, longest: Duration) -> List<unix.Change> {
 }
 
 // If no file has changed yet, it's the earliest that the next may.
-fn Runner.began_at(self) -> MonotonicTime { @first_change else @hearing.heard_until }
+fn Runner.began_at(self) -> MonotonicTime { @burst?.began_at() else @watcher.hearing.heard_until }
 
 fn Runner.may_be_reading(self) -> Bool { @supervisor.may_be_reading(@began_at()) }
-
-fn listen(edit tree: Tree, edit hearing: Hearing, limit: Duration) -> List<unix.Change> {
-  began_at = Clock.monotonic()
-  events = tasks.limit_waits(limit, () => tree.wait())
-  hearing.note_wait(began_at, Clock.monotonic(), limit, has_events: not events.is_empty())
-  events
-}
 
 // Programs that print a lot cut each wait short, so none would show that the queue is empty.
 fn Runner.check_hearing(edit self) {
   claim if @burst is none { old @burst is none and Burst.add never called }
 
-  if @hearing.time_to_check(Clock.monotonic()) is some(time) {
-    @handle(listen(edit @tree, edit @hearing, time))
+  if @watcher.hearing.time_to_check(Clock.monotonic()) is some(time) {
+    @watcher.listen(time)
+    @gather_changes()
   }
 }
 
@@ -160,7 +150,8 @@ fn Runner.catch_up(edit self) {
 
   until = Clock.monotonic() + catch_up_time
   while Clock.monotonic() < until and not tasks.is_canceled() {
-    @handle(listen(edit @tree, edit @hearing, until - Clock.monotonic()))
+    @watcher.listen(until - Clock.monotonic())
+    @gather_changes()
   }
 }
 
@@ -172,20 +163,15 @@ fn Runner.catch_up_after(edit self, reading_time: Duration) {
   @are_steps_put_off = @burst is not none
 }
 
-fn Runner.handle(edit self, events: [unix.Change]) {
+// Adds what the watcher has just heard to the burst.
+fn Runner.gather_changes(edit self) {
   claim if @burst is none { old @burst is none and Burst.add never called }
 
-  @tree.follow_logs(events)
-  for event in events {
-    touched = @tree.take_in(event)
-    for path in touched { @add_to_burst(:file(path)) }
-    time = @hearing.span(Clock.monotonic())
-    @rewrites.follow(event, touched, time, path => @tree.glimpse(path))
-    if @tree.blind_spot(event, rewrites.is_unsure(time)) is some(spot) and @may_be_reading() {
-      @add_to_burst(spot)
-    }
-
-    if event.kind is :removed | :moved_away | :events_lost { @discount_temporary_files() }
+  while @watcher.next() is some(notice) {
+    Notice { time, touched, blind_spot, may_have_removed } = take notice
+    for path in take touched { @add_to_burst(:file(path), time) }
+    if blind_spot is some(spot) and @may_be_reading() { @add_to_burst(spot, time) }
+    if may_have_removed { @discount_temporary_files() }
   }
 }
 
@@ -195,7 +181,7 @@ fn Runner.discount_temporary_files(edit self) {
   claim before Burst.discount_newest(_) { last Tree.has_come_and_gone(_, _) returned true }
 
   edit burst = @burst else return
-  while burst.newest() is some(newest) and @tree.has_come_and_gone(newest) {
+  while burst.newest() is some(newest) and @watcher.tree.has_come_and_gone(newest) {
     burst.discount_newest()
   }
 }
@@ -205,11 +191,10 @@ fn Runner.open_burst(edit self) -> edit Burst {
   @burst else panic("there's a burst now")
 }
 
-fn Runner.add_to_burst(edit self, subject: Subject) {
-  @first_change = @began_at()
+fn Runner.add_to_burst(edit self, subject: Subject, time: Span) {
   edit burst = @open_burst()
   was_storm = burst.is_storm
-  burst.add(subject, Clock.monotonic())
+  burst.add(subject, time)
   if burst.is_storm and not was_storm { @supervisor.say("waiting out a storm of changes") }
 }
 
@@ -265,39 +250,9 @@ fn Runner.end_burst(edit self) {
     return burst.extend_as_storm(Clock.monotonic())
   }
 
-  // A log's creation is reported before its writer is seen to have it open.
-  @tree.find_logs()
-  var saves = List<Save>()
-  subjects =
-    burst.files.keys().sorted_by(subject => if subject is :file(path) { path[..] } else { "" })
-  for at, subject in subjects {
-    invariant every done in subjects[..at] { is_accounted_for(done, saves) }
-
-    outcome: Outcome = match subject {
-      :file(path) => @tree.confirm(path, @rewrites) else continue
-      :folder(_) | :lost_events => :put_back(:missing)
-    }
-
-    saves.push(Save { subject, outcome })
-  }
-
+  saves = @watcher.confirm(burst.files)
   @supervisor.notice_crashes()
   if tasks.is_canceled() { return }  // A read that's cut short would pass for a change.
   @supervisor.add_changes(saves, @began_at())
   @burst = none
-  @first_change = none
-  @rewrites = Rewrites()
-}
-
-spec fn is_accounted_for(subject: Subject, saves: [Save]) -> Bool {
-  saves.any(save => save.subject == subject)
-    or (subject is :file(path) and Tree.confirm(_, path, _) returned none)
-}
-
-spec fn is_as_found(save: Save) -> Bool {
-  if save.subject is :file(file) {
-    any Tree.confirm(_, path, _) returned outcome { path == file and outcome == save.outcome }
-  } else {
-    save.outcome is :put_back(:missing)
-  }
 }
