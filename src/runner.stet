@@ -11,7 +11,6 @@ import ./saves { Subject }
 import ./supervisor { Supervisor }
 import ./tree { Tree }
 import ./watcher { Notice, Watcher, is_accounted_for, is_as_found }
-import ./wording
 
 pub data AlreadyRunning {}
 
@@ -70,11 +69,9 @@ fn Runner.supervise(edit self) {
   claim never uses Supervisor.send_reload except [Supervisor.carry_out]
   claim never uses children.Children.stop except [Supervisor.carry_out, Supervisor.kill_try]
 
-  @supervisor.say("watching {@watcher.tree.file_count().with_noun("file", "files")}")
+  @supervisor.printer.say(:watching(@watcher.tree.file_count()))
   if not @watcher.tree.links.is_empty() {
-    @supervisor.say(
-      "not following links ({wording.files(@watcher.tree.links, @supervisor.max_files_shown)})"
-    )
+    @supervisor.printer.say(:not_following(@watcher.tree.links))
   }
 
   while not tasks.is_canceled() {
@@ -82,7 +79,7 @@ fn Runner.supervise(edit self) {
 
     if @burst is none { @supervisor.advance() }
     @supervisor.keep_trying()
-    @supervisor.print()
+    @supervisor.printer.print()
     is_alert = @may_be_reading()
     @wait(longest: if is_alert { hearing.heartbeat } else { forever })
     @gather_changes()
@@ -195,7 +192,7 @@ fn Runner.add_to_burst(edit self, subject: Subject, time: Span) {
   edit burst = @open_burst()
   was_storm = burst.is_storm
   burst.add(subject, time)
-  if burst.is_storm and not was_storm { @supervisor.say("waiting out a storm of changes") }
+  if burst.is_storm and not was_storm { @supervisor.printer.say(:storm) }
 }
 
 // Says what a long burst is waiting for, if that's due.
@@ -206,13 +203,9 @@ fn Runner.remind(edit self) {
 
   edit burst = @burst else return
   last_changed = burst.take_reminder(Clock.monotonic()) else return
-  cause = if git.is_busy() {
-    "for git"
-  } else {
-    "(last changed: {wording.files([last_changed], 1)})"
-  }
-
-  @supervisor.say("still waiting {cause}")
+  @supervisor.printer.say(
+    if git.is_busy() { :still_waiting_for_git } else { :still_waiting(last_changed) }
+  )
 }
 
 fn Runner.is_burst_over(self) -> Bool {
@@ -246,7 +239,7 @@ fn Runner.end_burst(edit self) {
 
   edit burst = @burst else panic("only an open burst can be over")
   if not burst.files.is_empty() and git.is_busy() {
-    if not burst.is_storm { @supervisor.say("waiting for git") }
+    if not burst.is_storm { @supervisor.printer.say(:waiting_for_git) }
     return burst.extend_as_storm(Clock.monotonic())
   }
 

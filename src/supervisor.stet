@@ -8,14 +8,12 @@ import ./config { Program }
 import ./intake { Intake, Standing, Verdict }
 import ./main_process
 import ./plan { Cause, Order, Plan, Wait, strongest }
+import ./printer { Printer }
 import ./retries { Builds }
 import ./saves { Save }
 import ./shell_line
-import ./transcript { Transcript }
 import ./tries { Tries }
-import ./wording
-
-const own_label = "nudge"
+import ./wording { Intent, MissedReload, Report }
 
 // How long the reader gets for the last of the output, once everything has stopped.
 const last_print_time = 2s
@@ -42,8 +40,7 @@ pub type Supervisor {
   children: Children<Job>,
   // Builds that have ended, and that their plans haven't been told of yet.
   ended_builds: List<(Size, exec.ExitStatus)> = [],
-  transcript: Transcript,
-  pub readonly max_files_shown: Size,
+  pub printer: Printer,
   // Every process shares the folder's lock, so it's held until they've all ended, even if the
   // runner is killed first.
   lock: net.Conn,
@@ -55,11 +52,8 @@ pub fn Supervisor.new(programs: [Program], max_files_shown: Size, lock: io.Lock)
     :failed(reason) => fail io.error(".", reason)
   }
 
-  var width = own_label.size
-  for program in programs {
-    width = max(width, label(program, if program.build is none { :run } else { :build }).size)
-  }
-
+  labels =
+    programs.map(program => label(program, if program.build is none { :run } else { :build }))
   Supervisor {
     programs: programs.map(program => Supervised {
       program,
@@ -67,8 +61,7 @@ pub fn Supervisor.new(programs: [Program], max_files_shown: Size, lock: io.Lock)
     }),
     start_order: config.start_order(programs),
     children: Children<Job>.new(max_queued_bytes: 0),  // They get no input.
-    transcript: Transcript(width),
-    max_files_shown,
+    printer: Printer(labels, max_files_shown),
     lock: shared_lock,
   }
 }
@@ -77,15 +70,8 @@ fn label(program: Program, role: Role) -> Text {
   if role is :build { "{program.name} build" } else { program.name }
 }
 
-pub fn Supervisor.say(edit self, message: Str) { @transcript.add_line(own_label, message) }
-
-fn Supervisor.say_of(edit self, index: Size, message: Str) {
-  @say("{@programs[index].program.name}: {message}")
-}
-
-pub fn Supervisor.print(edit self) {
-  lines = @transcript.take_ready()
-  if not lines.is_empty() { io.write_stdout(lines) }
+fn Supervisor.say_of(edit self, index: Size, report: Report) {
+  @printer.say_of(@programs[index].program.name, report)
 }
 
 // Merges a burst's saves into the plans of the programs that they count for.
@@ -97,30 +83,24 @@ pub fn Supervisor.add_changes(edit self, saves: [Save], began_at: MonotonicTime)
 
   unchanged =
     saves.filter_map(save => if @is_unchanged(save, began_at) { copy save.subject } else { none })
-  if not unchanged.is_empty() {
-    @say("unchanged ({wording.files(unchanged, @max_files_shown)})")
-  }
+  if not unchanged.is_empty() { @printer.say(:unchanged(unchanged)) }
 
   builds = Builds(@programs.filter_map(each => each.chain_of_build()), @programs.size)
-  var summary = List<Text>()
+  var intents = List<Intent>()
   for index in 0..@programs.size {
     before = strongest(@programs[index].plan.pending)
     verdict = @programs[index].take_in(saves, began_at, builds)
-    if not verdict.refused.is_empty() {
-      files = wording.files(verdict.refused, @max_files_shown)
-      @say_of(index, "not starting over again for files that were put back ({files})")
-    }
-
+    if not verdict.refused.is_empty() { @say_of(index, :refused(verdict.refused)) }
     if not verdict.has_taken_any { continue }
     supervised = @programs[index]
     if supervised.plan.build is :failed {
-      @say_of(index, "not built again, since builds may be setting each other off")
+      @say_of(index, :retries_cut)
     } else {
-      summary.push(wording.intent(supervised.program.name, supervised.plan, before))
+      intents.push(Intent(supervised.program.name, supervised.plan, before))
     }
   }
 
-  if not summary.is_empty() { @say("plan: {summary.join(", ")}") }
+  if not intents.is_empty() { @printer.say(:plan(intents)) }
 }
 
 // Whether it's listed as unchanged, which a file that came and went never is.
@@ -225,17 +205,16 @@ fn Supervisor.explain_wait(edit self, index: Size) {
   wait = @programs[index].plan.wait(@are_needs_steady(index))
   if replace(edit @programs[index].explained_wait, wait) == wait { return }
   supervised = @programs[index]
-  what: Text = match wait {
-    none => return
-    some(:until_ready) => "reload waits until it's ready"
+  match wait {
+    none => {}
+    some(:until_ready) =>
+      @printer.say_of(supervised.program.name, :reload_waits(supervised.plan.pending))
     some(:for_needs) => {
       unsteady = supervised.program.needs.filter(need => not @is_steady(need))
-      "waiting for {unsteady.map(need => copy @programs[need].program.name).sorted().join(", ")}"
+      names = unsteady.map(need => copy @programs[need].program.name)
+      @printer.say_of(supervised.program.name, :waiting_for(names, supervised.plan.pending))
     }
   }
-
-  files = wording.reasons(supervised.plan.pending, @max_files_shown)
-  @say_of(index, "{what} ({files})")
 }
 
 // Begins the tries that are due, and says which copies have long been unready.
@@ -251,7 +230,7 @@ pub fn Supervisor.keep_trying(edit self) {
     edit supervised = @programs[index]
     if supervised.plan.process is :unready
         and supervised.tries.reminder.take_due(Clock.monotonic()) {
-      @say_of(index, wording.still_not_ready(supervised.tries.last_failure))
+      @say_of(index, :still_not_ready(supervised.tries.last_failure))
     }
   }
 }
@@ -273,7 +252,7 @@ fn Supervisor.try_ended(edit self, index: Size, status: exec.ExitStatus) {
   if not @programs[index].plan.try_ended(passed) { return }
   if passed {
     @programs[index].intake.note_loading_over(Clock.monotonic())
-    @say_of(index, "ready")
+    @say_of(index, :ready)
   } else {
     @programs[index].tries.failed(status, Clock.monotonic())
   }
@@ -288,19 +267,13 @@ fn Supervisor.kill_try(edit self, index: Size) {
 fn Supervisor.conclude_build(edit self, index: Size, status: exec.ExitStatus) {
   unseen = @programs[index].intake.note_build_end()
   match @programs[index].plan.build_ended(status is :exited(0)) {
-    :built => @say_of(index, "built")
+    :built => @say_of(index, :built)
     :superseded => {}
     :failed => {
-      state = if @programs[index].plan.is_up() { "left running" } else { "not running" }
-      @say_of(
-        index,
-        "build failed ({wording.ending(status)}); {state}, and its changes stay pending",
-      )
+      @say_of(index, :build_failed(status, @programs[index].plan.is_up()))
 
       // They're all lighter changes, since a source would have superseded the build.
-      if unseen.is_empty() { return }
-      files = wording.files(unseen, @max_files_shown)
-      @say_of(index, "not built again for changes made while it ran ({files}); save again to retry")
+      if not unseen.is_empty() { @say_of(index, :missed_by_build(unseen)) }
     }
   }
 }
@@ -313,7 +286,7 @@ fn Supervisor.carry_out(edit self, index: Size, order: Order) {
     }
   }
 
-  @say_of(index, wording.order(order, @max_files_shown))
+  @say_of(index, :order(order))
   match order.step {
     :build => @start(Job { program: index, role: :build })
     :stop_build => @children.stop(Job { program: index, role: :build })
@@ -374,11 +347,16 @@ fn Supervisor.send_reload(edit self, index: Size, causes: [Cause]) {
   signal = @programs[index].program.reload_signal
   child = @children.child(Job { program: index, role: :run })
   if child is some(running) and Exec.signal(running, signal, false) is :done { return }
-  @restart_in_place_of_reload(index, causes, "it couldn't be signaled")
+  @restart_in_place_of_reload(index, causes, :not_signaled)
 }
 
-fn Supervisor.restart_in_place_of_reload(edit self, index: Size, causes: [Cause], reason: Str) {
-  @say_of(index, "reload upgraded to restart, since {reason}")
+fn Supervisor.restart_in_place_of_reload(
+  edit self,
+  index: Size,
+  causes: [Cause],
+  why: MissedReload,
+) {
+  @say_of(index, :reload_upgraded(why))
   for cause in causes { @programs[index].plan.add(cause, :restart) }
 }
 
@@ -393,7 +371,7 @@ pub fn Supervisor.collect(edit self) -> Bool {
       :output(job, chunk) | :error(job, chunk) => @take_output(job, chunk)
       :writable(_) => {}
       :exited(job, result) => {
-        if job.role is not :ready { @transcript.finish(@label_of(job)) }
+        if job.role is not :ready { @printer.transcript.finish(@label_of(job)) }
         match job.role {
           :build => @ended_builds.push((job.program, result.status))
           :run => @program_ended(job.program, result)
@@ -407,7 +385,7 @@ pub fn Supervisor.collect(edit self) -> Bool {
 }
 
 fn Supervisor.take_output(edit self, job: Job, chunk: [u8]) {
-  if job.role is not :ready { return @transcript.add_chunk(@label_of(job), chunk) }
+  if job.role is not :ready { return @printer.transcript.add_chunk(@label_of(job), chunk) }
   edit supervised = @programs[job.program]
   if supervised.plan.ready_try is :running { supervised.tries.add_output(chunk) }
 }
@@ -419,17 +397,14 @@ fn Supervisor.program_ended(edit self, index: Size, result: exec.RunResult) {
   @programs[index].intake.note_loading_over(Clock.monotonic())
   @kill_try(index)
   if result.status is not :canceled {
-    @say_of(index, "ended ({wording.ending(result.status)})")
+    @say_of(index, :ended(result.status))
   } else if result.stop_result is some(:killed(9)) {
-    @say_of(
-      index,
-      "killed, since it was still running {@programs[index].program.grace} after SIGTERM",
-    )
+    @say_of(index, :killed(@programs[index].program.grace))
   }
 
   reload = @programs[index].last_reload.take() else return
   if reload.may_have_missed(@programs[index].program, result.status, Clock.monotonic()) {
-    @restart_in_place_of_reload(index, reload.causes, "it didn't outlive the signal")
+    @restart_in_place_of_reload(index, reload.causes, :not_outlived)
   }
 }
 
@@ -456,7 +431,7 @@ pub fn Supervisor.shut_down(edit self) {
   }
 
   tasks.uncanceled(forever, () => {
-    @say("stopping everything")
+    @printer.say(:stopping)
     for program in 0..@programs.size {
       @children.stop(Job { program, role: :build })
       @kill_try(program)
@@ -474,10 +449,10 @@ pub fn Supervisor.shut_down(edit self) {
         }
       }
 
-      if @children.is_empty() { return @print_within(last_print_time) }
+      if @children.is_empty() { return @printer.print_within(last_print_time) }
 
       // Only `wait` sends SIGKILL, so a reader that has stalled mustn't hold it up.
-      @print_within(100ms)
+      @printer.print_within(100ms)
       @wait()
     }
   })
@@ -486,16 +461,4 @@ pub fn Supervisor.shut_down(edit self) {
 // Whether a program that needs this one has yet to end.
 fn Supervisor.is_needed(self, index: Size) -> Bool {
   @programs.any(other => other.plan.process is not :down and other.program.needs.has(index))
-}
-
-// Keeps what the reader hasn't taken in time. It never fails, since lost output may be the very
-// reason for stopping.
-fn Supervisor.print_within(edit self, time: Duration) {
-  lines = @transcript.take_ready()
-  if lines.is_empty() { return }
-  match tasks.limit_waits(time, () => Stdout.write_unbuffered(lines, 0)) {
-    :done | :failed(_) | :malformed => {}
-    :torn(size) => @transcript.keep_unprinted(lines[size..])
-    :timed_out | :canceled => @transcript.keep_unprinted(lines)
-  }
 }
