@@ -8,45 +8,17 @@ import unix { SignalKind }
 import server/scenarios {
   CommandResult, read_file, remove_file, run_command, start_command, wait, write_file,
 }
+import ./edits { save, top }
+import ./projects { Project, one_program, two_programs, with_project }
 import ./referee { App, Behavior, Referee, Saved, Way, three_in_a_stack, three_programs, try_time }
-import ./sessions { Session, save, server, set_command, started, stubborn_server }
-
-const two_programs = """
-  [api]
-  build = make
-  run = ./api
-  rebuild = src/
-  restart = .env bin/
-  reload = views/
-
-  [web]
-  run = ./web
-  restart = .env web/
-  """
+import ./sessions { Session, restart_for, server, set_command, started, starting, stubborn_server }
 
 with scenarios
 
-fn with_project(scene: fn()) {
-  files: List<(Str, [u8])> = [
-    ("nudge.conf", two_programs),
-    (".env", ""),
-    ("src/a.c", ""),
-    ("src/b.c", ""),
-    ("views/a.html", ""),
-    ("web/a.js", ""),
-  ]
-  scenarios.run(main, autostart: false, files: files, () => {
-    set_command("make", Script { steps: [:sleep(3s)] })
-    set_command("exec ./api", stubborn_server)
-    set_command("exec ./web", server)
-    scene()
-  })
-}
-
 test "programs are built and started, and their output is labeled" {
-  with_project(() => {
+  with_project(two_programs, () => {
     set_command("exec ./web", Script { steps: [:stdout("hello\nbye"), :sleep(1s)], code: 3 })
-    var session = Session { process: start_command("") }
+    var session = starting()
     expect session.after(10s) == [
       "watching 5 files",
       "api: build (first run)",
@@ -61,9 +33,9 @@ test "programs are built and started, and their output is labeled" {
 }
 
 test "a program whose first build fails isn't started" {
-  with_project(() => {
+  with_project(two_programs, () => {
     set_command("make", Script { code: 2 })
-    var session = Session { process: start_command("") }
+    var session = starting()
     expect session.after(1m).last()
       == "api: build failed (exit code 2); not running, and its changes stay pending"
   })
@@ -72,7 +44,7 @@ test "a program whose first build fails isn't started" {
 const api_killed = "api: killed, since it was still running 5s after SIGTERM"
 
 test "a reload only signals the program that it's for" {
-  with_project(() => {
+  with_project(two_programs, () => {
     var session = started()
     save(["views/a.html", "README"])
     expect session.after(1m) == ["plan: reload api", "api: reload (views/a.html)"]
@@ -81,7 +53,7 @@ test "a reload only signals the program that it's for" {
 }
 
 test "a program that dies of its reload signal is started again" {
-  with_project(() => {
+  with_project(two_programs, () => {
     set_command("exec ./api", server)
     var session = started()
     save(["views/a.html"])
@@ -96,7 +68,7 @@ test "a program that dies of its reload signal is started again" {
 }
 
 test "a crash long after a reload isn't blamed on it" {
-  with_project(() => {
+  with_project(two_programs, () => {
     set_command("exec ./api", Script { steps: [:sleep(1m)], code: 1, ignores_signals: true })
     var session = started()
     save(["views/a.html"])
@@ -106,7 +78,7 @@ test "a crash long after a reload isn't blamed on it" {
 }
 
 test "a program that can't be signaled is restarted" {
-  with_project(() => {
+  with_project(two_programs, () => {
     var session = started()
     Exec.signal.answer_next(:failed(:denied))
     save(["views/a.html"])
@@ -120,7 +92,7 @@ test "a program that can't be signaled is restarted" {
 }
 
 test "a program that ends by itself stays down until it has a change" {
-  with_project(() => {
+  with_project(two_programs, () => {
     set_command("exec ./api", Script { code: 1 })
     var session = started()
     expect session.after(1h) == []
@@ -131,7 +103,7 @@ test "a program that ends by itself stays down until it has a change" {
 }
 
 test "a burst is one plan, with the strongest action for each program" {
-  with_project(() => {
+  with_project(two_programs, () => {
     var session = started()
     for path in ["views/a.html", ".env", "src/b.c", "src/a.c"] {
       save([path])
@@ -153,7 +125,7 @@ test "a burst is one plan, with the strongest action for each program" {
 }
 
 test "a heavier change upgrades a restart that's under way" {
-  with_project(() => {
+  with_project(two_programs, () => {
     var session = started()
     save(["bin/api"])
     expect session.after(3s) == ["plan: restart api", "api: stop (bin/api)"]
@@ -169,7 +141,7 @@ test "a heavier change upgrades a restart that's under way" {
 }
 
 test "a failed build leaves the program alone, and its changes go into the next one" {
-  with_project(() => {
+  with_project(two_programs, () => {
     var session = started()
     set_command("make", Script { steps: [:stdout("a.c:1: oops\n")], code: 2 })
     save(["src/a.c", "views/a.html"])
@@ -188,7 +160,7 @@ test "a failed build leaves the program alone, and its changes go into the next 
 }
 
 test "a build has failed if it has any exit code but 0, or can't be started" {
-  with_project(() => {
+  with_project(two_programs, () => {
     var session = started()
     set_command("make", each(Script { code: each(1, 127, 255) }, Script { runnable: false }))
     save(["src/a.c"])
@@ -199,7 +171,7 @@ test "a build has failed if it has any exit code but 0, or can't be started" {
 }
 
 test "a copy that outlasts SIGKILL is waited for, however long it takes" {
-  with_project(() => {
+  with_project(two_programs, () => {
     set_command("exec ./api", Script { ..stubborn_server, steps: [:sleep(2h)] })
     var session = started()
     save(["bin/api"])
@@ -213,7 +185,7 @@ test "a copy that outlasts SIGKILL is waited for, however long it takes" {
 }
 
 test "a build is begun again if its sources change" {
-  with_project(() => {
+  with_project(two_programs, () => {
     var session = started()
     save(["src/a.c"])
     _ = session.after(1s)
@@ -227,7 +199,7 @@ test "a build is begun again if its sources change" {
 }
 
 test "nothing is begun until a storm has passed" {
-  with_project(() => {
+  with_project(two_programs, () => {
     var session = started(each("", "--all-files"))
     save(List.filled_by(20, index => "views/{index.zero_pad(2)}"))
     expect session.after(1s) == ["waiting out a storm of changes"]
@@ -246,7 +218,7 @@ test "nothing is begun until a storm has passed" {
 }
 
 test "a file that keeps being rewritten through temporary files holds up a save for just 5 s" {
-  with_project(() => {
+  with_project(two_programs, () => {
     var session = started()
     save(["web/a.js"])
     for index in 0..55 {
@@ -264,7 +236,7 @@ test "a file that keeps being rewritten through temporary files holds up a save 
 type Chatter = in_place | through_file | through_folder | scratch_file | scratch_pair | journal
 
 fn Chatter.make(self, id: Int, time: Duration) {
-  top = io.Folder.open_to_edit("views")
+  views = io.Folder.open_to_edit("views")
   names: List<Text> = match self {
     :in_place => ["a.html"]
     :through_file | :scratch_file => ["{id}"]
@@ -277,12 +249,12 @@ fn Chatter.make(self, id: Int, time: Duration) {
   wait(time)
   match self {
     :in_place => {}
-    :through_file => top.rename("{id}", "a.html")
+    :through_file => views.rename("{id}", "a.html")
     :through_folder => {
-      top.remove_tree("site")
-      top.rename("{id}", "site")
+      views.remove_tree("site")
+      views.rename("{id}", "site")
     }
-    :scratch_file | :scratch_pair | :journal => for name in names { top.remove(name) }
+    :scratch_file | :scratch_pair | :journal => for name in names { views.remove(name) }
   }
 }
 
@@ -291,7 +263,7 @@ test "however a program keeps rewriting files, a save is held up for just the li
   is_storm: Bool,
 ) {
   sim.set_max_delay(0ms)
-  with_project(() => {
+  with_project(two_programs, () => {
     var session = started()
     saved_at = Clock.monotonic()
     save(["web/a.js", "views/a.html", "views/site/a.html", "views/journal"])
@@ -334,7 +306,7 @@ fn Gust.make(self, index: Int) {
 
 // Changes 60 files, by each of the gusts in turn, and pauses for a second after the thirtieth.
 fn check_storm(rule: Str, gusts: [Gust], gap: Duration) {
-  with_rules(rule, "", () => {
+  with_project(one_program(rule), () => {
     io.make_folders("src")
     for index in 0..60 {
       if gusts[index % gusts.size].needs_file { save(["src/{index}.c"]) }
@@ -367,7 +339,7 @@ test "a storm is one plan, however its files are changed" (gusts: [Gust; 3], is_
 }
 
 test "a checkout that pauses is waited for" {
-  with_project(() => {
+  with_project(two_programs, () => {
     var session = started()
     save([".git/index.lock", "views/a.html"])
     expect session.after(25s)
@@ -398,7 +370,7 @@ test "however edits and builds overlap, each edit is delivered by an action that
   // With slow file calls, a save can land after a burst is over and before its action is printed.
   // That rightly begins a new burst, but `cross_off` couldn't tell.
   sim.set_max_delay(0ms)
-  with_project(() => {
+  with_project(two_programs, () => {
     var session = started(), owed = Set<File>()
     for (file, pause, build_passes) in edits {
       set_command("make", Script { steps: [:sleep(3s)], code: if build_passes { 0 } else { 2 } })
@@ -431,22 +403,23 @@ type Trial { session: Session, referee: Referee }
 
 const tick = 50ms
 
-fn with_trial(scene: fn(edit Trial)) { with_trial_of(three_programs, scene) }
-
-fn with_trial_of(config: Str, scene: fn(edit Trial)) {
-  sim.set_max_delay(0ms)  // The referee takes it that the runner learns of a save at once.
-  var files: List<(Str, [u8])> = [("nudge.conf", config)]
-  for file in Saved.all { files.push((file.path, "first")) }
+fn refereed(config: Str) -> Project {
+  var files = Saved.all.map(file => (copy file.path, copy "first"))
 
   // The referee learns of a crash from its line, so the runner mustn't find out sooner by looking.
   // A crash that ties with a step has a test of its own in waiting.tests.
   files.push(("/proc", "not a folder"))
-  scenarios.run(main, autostart: false, files: files, () => {
-    for app in App.all { set_behavior(app, Behavior {}) }
-    var trial = Trial { session: started(), referee: Referee(config == three_in_a_stack) }
-    Exec.calls.clear()
-    scene(edit trial)
-  })
+
+  // The referee takes it that the runner learns of a save at once.
+  Project { config, files, is_punctual: true }
+}
+
+// Returns once the programs are running.
+fn Trial.new(is_stack: Bool = false) -> Trial {
+  for app in App.all { set_behavior(app, Behavior {}) }
+  trial = Trial { session: started(), referee: Referee(is_stack) }
+  Exec.calls.clear()
+  trial
 }
 
 fn set_behavior(app: App, behavior: Behavior) {
@@ -531,7 +504,8 @@ fn Trial.play(edit self, turns: [Turn]) {
 test "whatever the saves, failures and crashes, each of three programs gets just what it needs" (
   turns: [Turn; 12],
 ) {
-  with_trial((edit trial) => {
+  with_project(refereed(three_programs), () => {
+    var trial = Trial()
     trial.play(turns)
     trial.come_to_rest()
 
@@ -545,7 +519,8 @@ test "whatever the saves, failures and crashes, each of three programs gets just
 test "in a stack too, each gets just what it needs, in its turn, and every wait ends" (
   turns: [Turn; 12],
 ) {
-  with_trial_of(three_in_a_stack, (edit trial) => {
+  with_project(refereed(three_in_a_stack), () => {
+    var trial = Trial(is_stack: true)
     trial.play(turns)
     trial.come_to_rest()
 
@@ -579,7 +554,8 @@ test "whatever is under way, a signal stops it all within the grace period and b
   turns: [Turn; 4],
   farewell: Farewell,
 ) {
-  with_trial((edit trial) => {
+  with_project(refereed(three_programs), () => {
+    var trial = Trial()
     trial.play(turns)
     trial.end(farewell)
   })
@@ -589,7 +565,8 @@ test "whatever is under way in a stack, a signal stops it from the top down and 
   turns: [Turn; 4],
   farewell: Farewell,
 ) {
-  with_trial_of(three_in_a_stack, (edit trial) => {
+  with_project(refereed(three_in_a_stack), () => {
+    var trial = Trial(is_stack: true)
     trial.play(turns)
     calls = Exec.calls.size
     trial.session.process.signal(farewell.signal)
@@ -611,7 +588,8 @@ test "whatever is under way in a stack, a signal stops it from the top down and 
 }
 
 test "a signal drops a burst that's open or just ending, and stops a build" {
-  with_trial((edit trial) => {
+  with_project(refereed(three_programs), () => {
+    var trial = Trial()
     trial.save(:source)
     trial.pass(each(3, 4, 5))  // The burst is over after 193 ms, and the build begins 10 ms later.
     trial.end(each(Farewell.all))
@@ -619,7 +597,8 @@ test "a signal drops a burst that's open or just ending, and stops a build" {
 }
 
 test "two failed builds that write each other's files don't set each other off without end" {
-  with_trial((edit trial) => {
+  with_project(refereed(three_programs), () => {
+    var trial = Trial()
     for app in App.all {
       trial.arrange(app, Behavior { build_passes: false, output: :binary })
     }
@@ -644,8 +623,8 @@ test "two failed builds that write each other's files don't set each other off w
 }
 
 test "a build that keeps writing another program's files has that one's failed build retried each time" {
-  with_project(() => {
-    write_file("nudge.conf", "{two_programs}\nbuild = make web\nrebuild = *.ts")
+  with_project(two_programs, () => {
+    write_file("nudge.conf", "{two_programs.config}\nbuild = make web\nrebuild = *.ts")
     set_command("make", Script { steps: [:sleep(1h)] })
     set_command("make web", Script { steps: [:sleep(1s)], code: 2 })
     var session = started()
@@ -657,8 +636,8 @@ test "a build that keeps writing another program's files has that one's failed b
 }
 
 test "a long build's output has failed builds retried even while they overlap" {
-  with_project(() => {
-    var config: Text = two_programs
+  with_project(two_programs, () => {
+    var config: Text = two_programs.config
     for name in ["a", "b"] {
       config += "\n[{name}]\nbuild = make {name}\nrun = ./{name}\nrestart = {name}.js"
       set_command("make {name}", Script { steps: [:sleep(3s)], code: 2 })
@@ -677,7 +656,7 @@ test "a long build's output has failed builds retried even while they overlap" {
 }
 
 test "a signal stops every program, by force if it has to" {
-  with_project(() => {
+  with_project(two_programs, () => {
     var session = started()
     session.process.signal(:term)
     expect session.after(4s) == ["stopping everything"]
@@ -687,23 +666,13 @@ test "a signal stops every program, by force if it has to" {
 }
 
 test "of two runners in one folder, only one starts anything" {
-  with_project(() => {
+  with_project(two_programs, () => {
     runners = [start_command(""), start_command("")]
     wait(1m)
     expect runners.count(process => process.exit_code() is none) == 1
     refused = runners.first_where(process => process.exit_code() == 1) else panic("one is refused")
     expect refused.stdout() == "" and refused.stderr().contains("another nudge")
     expect Exec.calls.size == 3
-  })
-}
-
-// A project whose one program, `a`, has these rules. `top` goes above it in the config.
-fn with_rules(rules: Str, top: Str, scene: fn()) {
-  config = "{top}\n[a]\nrun = ./a\n{rules}"
-  files: List<(Str, [u8])> = [("nudge.conf", config)]
-  scenarios.run(main, autostart: false, files: files, () => {
-    set_command("exec ./a", server)
-    scene()
   })
 }
 
@@ -717,8 +686,8 @@ test "a pattern that looks mistaken is refused, and nothing is started" {
     ("restart = .git/HEAD", ".git/HEAD"),
     ("ignore = dist/, tmp/", "dist/,"),
   )
-  (rules, top, number) = if line.starts_with("ignore") { ("", line, 1) } else { (line, "", 4) }
-  with_rules(rules, top, () => {
+  (rules, above, number) = if line.starts_with("ignore") { ("", line, 1) } else { (line, "", 4) }
+  with_project(one_program(rules, above), () => {
     process = start_command("")
     wait(1s)
     expect process.exit_code() == 2 and process.stdout() == "" and Exec.calls.is_empty()
@@ -727,20 +696,20 @@ test "a pattern that looks mistaken is refused, and nothing is started" {
 }
 
 test "git's folder may be ignored, or made an exception" {
-  with_rules("restart = * !.git/", "ignore = .git/", () => {
+  with_project(one_program("restart = * !.git/", above: "ignore = .git/"), () => {
     var session = started()
     save([".git/HEAD", "a.c"])
-    expect session.after(1s) == ["plan: restart a", "a: stop (a.c)", "a: start (a.c)"]
+    expect session.after(1s) == restart_for("a.c")
   })
 }
 
 test "a pattern that only resembles a mistake keeps its meaning" {
   rules = `restart = *.{c,h} a\,b [,]* bob's.txt .github/ .gitignore`
-  with_rules(rules, "", () => {
+  with_project(one_program(rules), () => {
     var session = started()
     for path in ["a,b", "a.h", ",a", "bob's.txt", ".github/ci", ".gitignore"] {
       save([path])
-      expect session.after(1s) == ["plan: restart a", "a: stop ({path})", "a: start ({path})"]
+      expect session.after(1s) == restart_for(path)
     }
   })
 }
@@ -772,48 +741,51 @@ table Target | path: Str {
 test "whatever links there are, just those that would hide an edit are named" (
   targets: [Target?; 11],
 ) {
-  with_rules("restart = .env *.c !old.c vendor", "ignore = vendor/ skip.c", () => {
-    save(["/outside/file", "lib/b/plain.c", "x/vendor/plain.c"])
-    file_details.make_symlink("/outside", "/outside/link")
-    file_details.make_symlink("/outside/cycle", "/outside/cycle")
-    var named = List<Text>()
-    for spot in Spot.all {
-      target = targets[Int(spot)] else continue
-      file_details.make_symlink(system.any_path(target.path), system.any_path(spot.path))
-      is_folder = target is :folder | :own_folder | :chain
-      is_ignored = if is_folder { spot.ignores_folder } else { spot.ignores_file }
-      if not is_ignored and (spot.has_rule or is_folder) { named.push(spot.path) }
-    }
+  with_project(
+    one_program("restart = .env *.c !old.c vendor", above: "ignore = vendor/ skip.c"),
+    () => {
+      save(["/outside/file", "lib/b/plain.c", "x/vendor/plain.c"])
+      file_details.make_symlink("/outside", "/outside/link")
+      file_details.make_symlink("/outside/cycle", "/outside/cycle")
+      var named = List<Text>()
+      for spot in Spot.all {
+        target = targets[Int(spot)] else continue
+        file_details.make_symlink(system.any_path(target.path), system.any_path(spot.path))
+        is_folder = target is :folder | :own_folder | :chain
+        is_ignored = if is_folder { spot.ignores_folder } else { spot.ignores_file }
+        if not is_ignored and (spot.has_rule or is_folder) { named.push(spot.path) }
+      }
 
-    var session = Session { process: start_command("") }
-    warning: List<Text> = if named.is_empty() {
-      []
-    } else {
-      ["not following links ({named.join(", ")})"]
-    }
+      var session = starting()
+      warning: List<Text> = if named.is_empty() {
+        []
+      } else {
+        ["not following links ({named.join(", ")})"]
+      }
 
-    expect session.after(1s)[1..] == warning + ["a: start (first run)"]
+      expect session.after(1s)[1..] == warning + ["a: start (first run)"]
 
-    save(["/outside/file", "/outside/a.c"])
-    expect session.after(1m) == []
-  })
+      save(["/outside/file", "/outside/a.c"])
+      expect session.after(1m) == []
+    },
+  )
 }
 
 test "the list of links is cut like any other" {
-  with_rules("restart = *.c", "", () => {
+  with_project(one_program("restart = *.c"), () => {
     for index in 0..12 {
       file_details.make_symlink("nowhere", "./{index.zero_pad(2)}.c")
     }
 
     (option, ending) = each(("", ", 09.c and 2 more)"), ("--all-files", ", 11.c)"))
-    var session = Session { process: start_command(option) }
+    var session = starting(option)
     expect session.after(1s)[1].ends_with(ending)
   })
 }
 
 test "a long storm says what it's waiting for" {
   sim.set_max_delay(0ms)
-  with_rules("restart = *.c\nreload = public/", "", () => {
+  with_project(one_program("restart = *.c\nreload = public/"), () => {
     var session = started()
     save(["a.c"])
     save(List.filled_by(25, index => "public/first-{index}"))
@@ -841,7 +813,7 @@ test "whatever holds a burst up, its cause is printed each 10 s until the plan, 
   // The odd quiet times keep a burst from ending in the same instant as a line is due.
   sim.set_max_delay(0ms)
   timing = "settle = {if is_settle_long { "15503ms" } else { "2503ms" }}\nstorm_settle = 3503ms"
-  with_rules("restart = *.c", timing, () => {
+  with_project(one_program("restart = *.c", above: timing), () => {
     var session = started()
     save(["earlier.c"])
     _ = session.after(33s)
@@ -879,7 +851,7 @@ test "whatever holds a burst up, its cause is printed each 10 s until the plan, 
 }
 
 test "a build's result that waits out a long quiet time isn't a burst of edits" {
-  with_rules("build = make", "settle = 25s", () => {
+  with_project(one_program("build = make", above: "settle = 25s"), () => {
     set_command("make", Script {})
     var session = started()
     expect session.after(1m) == ["a: built", "a: start (first run)"]
@@ -887,7 +859,7 @@ test "a build's result that waits out a long quiet time isn't a burst of edits" 
 }
 
 test "a mend that's saved while its build is failing is named after the failure" {
-  with_rules("build = make\nrebuild = *.c\nrestart = .env", "", () => {
+  with_project(one_program("build = make\nrebuild = *.c\nrestart = .env"), () => {
     set_command("make", Script { steps: [:sleep(2s)] })
     var session = started()
     set_command("make", Script { steps: [:sleep(2s)], code: 1 })
@@ -915,7 +887,7 @@ test "a mend that's saved while its build is failing is named after the failure"
 }
 
 test "changes from different bursts are sorted, in a build and after its failure" {
-  with_rules("build = make\nrebuild = *.c\nreload = *.html", "", () => {
+  with_project(one_program("build = make\nrebuild = *.c\nreload = *.html"), () => {
     set_command("make", Script {})
     var session = started()
     set_command("make", Script { steps: [:sleep(3s)], code: 1 })
@@ -933,7 +905,7 @@ test "changes from different bursts are sorted, in a build and after its failure
 }
 
 test "the changes that a failed build didn't see are cut like any other list" {
-  with_project(() => {
+  with_project(two_programs, () => {
     var session = started()
     set_command("make", Script { steps: [:sleep(3s)], code: 1 })
     save(["src/a.c"])
@@ -945,7 +917,7 @@ test "the changes that a failed build didn't see are cut like any other list" {
 }
 
 test "a missing or wrong config is refused" {
-  with_project(() => {
+  with_project(two_programs, () => {
     expect run_command("-c other")
       == CommandResult { exit_code: 2, stderr: "nudge: other: no such file or folder\n" }
     write_file("other", "[a]\nrun =")
@@ -957,7 +929,7 @@ test "a missing or wrong config is refused" {
 test "a bad command line is refused, and nothing is started" {
   (arguments, problem) =
     each(("--nope", "unknown option --nope"), ("extra", "it doesn't take any operands"))
-  with_project(() => {
+  with_project(two_programs, () => {
     expect run_command(arguments)
       == CommandResult { exit_code: 2, stderr: "nudge: {problem} (see --help)\n" }
     expect Exec.calls.is_empty()
@@ -965,7 +937,7 @@ test "a bad command line is refused, and nothing is started" {
 }
 
 test "the help lists each option" {
-  with_project(() => {
+  with_project(two_programs, () => {
     help = run_command("--help")
     expect help.exit_code == 0 and Exec.calls.is_empty()
     expect help.stdout.contains("-c, --config FILE") and help.stdout.contains("-a, --all-files")

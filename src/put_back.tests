@@ -1,12 +1,12 @@
 // Files that end as they were, but may have been read meanwhile, on a simulated machine.
 import exec { Script }
 import file_details
-import io
-import sim
-import system
-import server/scenarios { read_file, set_disk_fault, start_command, wait, write_file }
-import ./main as nudge
-import ./sessions { Session, save, server, set_command, stubborn_server }
+import server/scenarios { read_file, set_disk_fault, wait, write_file }
+import ./edits { change_and_put_back, save, top, touch }
+import ./projects { Project, with_project }
+import ./sessions {
+  Session, ends_after, restart_for, server, set_command, starting, stubborn_server,
+}
 
 with scenarios
 
@@ -39,23 +39,15 @@ table Source | path: Str   | is_there: Bool {
   new_inner  | "extra/y.c" | false
 }
 
-fn with_project(config: Str, scene: fn(edit Session)) {
-  sim.set_max_delay(0ms)
-  var files: List<(Str, [u8])> = [("nudge.conf", config), (".slow", "first")]
+fn sources_for(config: Str) -> Project {
+  var files: List<(Text, Text)> = [(".slow", "first")]
   for source in Source.all {
     if source.is_there { files.push((source.path, "first")) }
   }
 
-  scenarios.run(nudge.main, autostart: false, files: files, () => {
-    for line in ["make", "check"] { set_command(line, Script { steps: [:sleep(3s)] }) }
-    for name in ["a", "other"] { set_command("exec ./{name}", server) }
-    for source in Source.all { source.put_back() }
-    var session = Session { process: start_command("") }
-    scene(edit session)
-  })
+  commands: List<(Text, Script)> = [("make", ends_after(3s)), ("check", ends_after(3s))]
+  Project { config, files, commands, is_punctual: true }
 }
-
-fn top() -> io.Folder { io.Folder.open_to_edit(".") }
 
 fn Source.mode(self) -> Int? { file_details.metadata_in(top(), @path)?.mode }
 
@@ -86,7 +78,7 @@ fn Edit.make(self, source: Source) {
     :empty => top().open_to_write(path).resize(0)
     :remove => top().remove(path)
     :change_mode => file_details.set_metadata(top(), path, mode: 0o755)
-    :touch => file_details.set_metadata(top(), path, modified: system.FileTime.of(Clock.now()))
+    :touch => touch(path)
     :move_folder => if source is :inner and not top().exists("away") { top().rename("gen", "away") }
     :put_back => source.put_back()
   }
@@ -138,7 +130,8 @@ fn Witness.pass(edit self, edit session: Session, time: Duration) {
 }
 
 fn check_edits(reader: Reader, edits: [(Edit, Source, Gap)], holdup: Holdup, held_up_from: Int) {
-  with_project(reader.config, (edit session) => {
+  with_project(sources_for(reader.config), () => {
+    var session = starting()
     var witness = Witness { reader }
     witness.pass(edit session, 505ms)
     for index, (change, source, gap) in edits {
@@ -183,7 +176,8 @@ fn built_again_for(files: Str) -> List<Text> {
 }
 
 test "a source that comes and goes counts for a build, unless that's within 50 ms each time" {
-  with_project(built_program, (edit session) => {
+  with_project(sources_for(built_program), () => {
+    var session = starting()
     _ = session.after(505ms)
     (stay, is_moved) = (each(45ms, 51ms), each(false, true))  // A rename takes 2 ms here.
     for _ in 0..2 {
@@ -199,7 +193,8 @@ test "a source that comes and goes counts for a build, unless that's within 50 m
 }
 
 test "a file that comes and goes is nothing to a program that's at rest, even if it has crashed" {
-  with_project(built_program, (edit session) => {
+  with_project(sources_for(built_program), () => {
+    var session = starting()
     set_command("exec ./a", each(server, Script { code: 1 }))
     _ = session.after(1m)
     write_file("x.c", "other")
@@ -210,7 +205,8 @@ test "a file that comes and goes is nothing to a program that's at rest, even if
 }
 
 test "a quick save counts for a build if the runner was paused for it, but not if it was before" {
-  with_project(built_program, (edit session) => {
+  with_project(sources_for(built_program), () => {
+    var session = starting()
     _ = session.after(505ms)
     session.process.signal(:stop)
     wait(1s)
@@ -225,7 +221,8 @@ test "a quick save counts for a build if the runner was paused for it, but not i
 }
 
 test "a rewrite may have another mode for 50 ms, and touches are no chmod" {
-  with_project(built_program, (edit session) => {
+  with_project(sources_for(built_program), () => {
+    var session = starting()
     _ = session.after(505ms)
     top().remove("a.c")
     write_file("a.c", "first")
@@ -235,7 +232,7 @@ test "a rewrite may have another mode for 50 ms, and touches are no chmod" {
     Source.top.put_back()
     for _ in 0..2 {
       wait(100ms)
-      Edit.touch.make(:top)
+      touch("a.c")
     }
 
     expect session.after(1m)
@@ -244,7 +241,8 @@ test "a rewrite may have another mode for 50 ms, and touches are no chmod" {
 }
 
 test "a source that's put back between the end of its burst and its reading counts for the build" {
-  with_project(built_program, (edit session) => {
+  with_project(sources_for(built_program), () => {
+    var session = starting()
     _ = session.after(2900ms)  // The build ends within the burst.
     write_file("a.c", "other")
     save([".slow"])
@@ -261,7 +259,8 @@ test "a source that's put back between the end of its burst and its reading coun
 
 test "a folder that came and went unseen counts for a build, if it could have had sources" {
   rule = each("*.c", "/*.c")
-  with_project(built_program.replace("*.c", rule), (edit session) => {
+  with_project(sources_for(built_program.replace("*.c", rule)), () => {
+    var session = starting()
     _ = session.after(505ms)
     session.process.signal(:stop)
     write_file("extra/y.c", "other")
@@ -273,19 +272,9 @@ test "a folder that came and went unseen counts for a build, if it could have ha
   })
 }
 
-fn restart_for(files: Str) -> List<Text> {
-  ["plan: restart a", "a: stop ({files})", "a: start ({files})"]
-}
-
-// The burst lasts 300 ms.
-fn change_and_put_back(path: Str) {
-  write_file(path, "other")
-  wait(100ms)
-  write_file(path, "first")
-}
-
 test "with no ready line, a file that's put back counts in a burst that begins within 5 s of the start" {
-  with_project(unbuilt_program, (edit session) => {
+  with_project(sources_for(unbuilt_program), () => {
+    var session = starting()
     age = each(10ms, 4990ms, 5010ms)
     _ = session.after(age)
     change_and_put_back("a.c")
@@ -294,7 +283,8 @@ test "with no ready line, a file that's put back counts in a burst that begins w
 }
 
 test "a copy that may be loading is reloaded at once, and a quick rewrite is nothing to it" {
-  with_project(unbuilt_program.replace("restart = *.c", "reload = *.c"), (edit session) => {
+  with_project(sources_for(unbuilt_program.replace("restart = *.c", "reload = *.c")), () => {
+    var session = starting()
     _ = session.after(100ms)
     write_file("a.c", "first")
     expect session.after(1s) == ["unchanged (a.c)"]
@@ -304,18 +294,17 @@ test "a copy that may be loading is reloaded at once, and a quick rewrite is not
 }
 
 test "a file that's put back during a pause counts for a copy that was loading when the pause began" {
-  with_project(
-    unbuilt_program.replace("[a]", each("[a]", "[a]\nready = check")),
-    (edit session) => {
-      _ = session.after(100ms)
-      session.process.signal(:stop)
-      change_and_put_back("a.c")
-      wait(10s)
-      session.process.signal(:cont)
-      expect session.after(1m).filter(line => line != "a: ready" and line != "a: still not ready")
-        == restart_for("a.c")
-    },
-  )
+  config = unbuilt_program.replace("[a]", each("[a]", "[a]\nready = check"))
+  with_project(sources_for(config), () => {
+    var session = starting()
+    _ = session.after(100ms)
+    session.process.signal(:stop)
+    change_and_put_back("a.c")
+    wait(10s)
+    session.process.signal(:cont)
+    expect session.after(1m).filter(line => line != "a: ready" and line != "a: still not ready")
+      == restart_for("a.c")
+  })
 }
 
 fn make_folder_anew() {
@@ -324,7 +313,8 @@ fn make_folder_anew() {
 }
 
 test "a folder that's made anew in one go is nothing to a build" {
-  with_project(built_program, (edit session) => {
+  with_project(sources_for(built_program), () => {
+    var session = starting()
     _ = session.after(505ms)
     make_folder_anew()
     expect session.after(1m) == ["unchanged (gen/b.c)"] + built_once
@@ -393,7 +383,8 @@ test "however a build that passes rewrites its sources or puts them back, its pr
   habits: Habits,
   past: Past,
 ) {
-  with_project(stamped_program, (edit session) => {
+  with_project(sources_for(stamped_program), () => {
+    var session = starting()
     if past is :crashed { set_command("exec ./a", Script { code: 1 }) }
     _ = session.after(if past is :loading { 4s } else { 10s })
     if past is :failed {
@@ -414,7 +405,8 @@ test "nor can it be kept down by setting off the failed build of a program that 
   habits: Habits,
 ) {
   config = stamped_program.replace("[a]", "[a]\nneeds = other")
-  with_project("{config}\nbuild = make other\nrebuild = *.c", (edit session) => {
+  with_project(sources_for("{config}\nbuild = make other\nrebuild = *.c"), () => {
+    var session = starting()
     set_command("make other", Script {})
     set_command("exec ./a", Script { code: 1 })
     _ = session.after(1m)
@@ -430,7 +422,8 @@ fn refusal_of(files: Str) -> Text {
 }
 
 test "a build is done over once, and once more after a real change, even a lighter one" {
-  with_project(stamped_program, (edit session) => {
+  with_project(sources_for(stamped_program), () => {
+    var session = starting()
     _ = session.after(505ms)
     change_and_put_back("a.c")
     expect session.after(500ms) == built_again_for("a.c")[..3]
@@ -448,26 +441,26 @@ test "a build is done over once, and once more after a real change, even a light
 }
 
 test "a start is done over once, even by way of a reload that the copy dies of" {
-  with_project(
-    unbuilt_program.replace("restart = *.c", each("restart = *.c", "reload = *.c")),
-    (edit session) => {
-      _ = session.after(505ms)
-      change_and_put_back("a.c")
-      expect session.after(500ms).last() == "a: start (a.c)"
-      change_and_put_back("a.c")
-      expect session.after(500ms) == [refusal_of("a.c")]
+  config = unbuilt_program.replace("restart = *.c", each("restart = *.c", "reload = *.c"))
+  with_project(sources_for(config), () => {
+    var session = starting()
+    _ = session.after(505ms)
+    change_and_put_back("a.c")
+    expect session.after(500ms).last() == "a: start (a.c)"
+    change_and_put_back("a.c")
+    expect session.after(500ms) == [refusal_of("a.c")]
 
-      // A file that's never compared always counts.
-      for _ in 0..3 {
-        write_file("a.c", "")
-        expect session.after(500ms).last() == "a: start (a.c)"
-      }
-    },
-  )
+    // A file that's never compared always counts.
+    for _ in 0..3 {
+      write_file("a.c", "")
+      expect session.after(500ms).last() == "a: start (a.c)"
+    }
+  })
 }
 
 test "a reload that the copy outlives is no do-over" {
-  with_project(unbuilt_program.replace("[a]", "[a]\nreload = page"), (edit session) => {
+  with_project(sources_for(unbuilt_program.replace("[a]", "[a]\nreload = page")), () => {
+    var session = starting()
     set_command("exec ./a", stubborn_server)
     write_file("page", "first")
     _ = session.after(505ms)
@@ -482,11 +475,12 @@ test "a reload that the copy outlives is no do-over" {
 }
 
 test "each save that tries again allows one more do-over" {
-  with_project(built_program, (edit session) => {
+  with_project(sources_for(built_program), () => {
+    var session = starting()
     set_command(each("make", "exec ./a"), Script { steps: [:sleep(3s)], code: 1 })
     for _ in 0..3 {
       _ = session.after(1m)
-      Edit.touch.make(:top)
+      touch("a.c")
       expect session.after(500ms).first() == "plan: rebuild a"
       change_and_put_back("a.c")
       expect session.after(500ms).first() == "plan: rebuild a"

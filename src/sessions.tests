@@ -1,11 +1,15 @@
-// What the tests that run the real main on a simulated machine share.
+// Starts the real main on a simulated machine, and reads what it prints. Its commands are scripts.
 import exec { Script }
-import server/scenarios { HostProcess, read_file, start_command, wait, write_file }
+import server/scenarios { HostProcess, start_command, wait }
 
 pub const server = Script { steps: [:sleep(1000h)] }
 
 // It survives a reload, and takes its whole grace period to stop.
 pub const stubborn_server = Script { ..server, ignores_signals: true }
+
+pub fn ends_after(time: Duration, code: Int = 0) -> Script {
+  Script { steps: [:sleep(time)], code }
+}
 
 with scenarios
 
@@ -26,16 +30,24 @@ fn without_own_label(line: Str) -> Str {
   if line.starts_with("nudge ") and line.cut_text("| ") is (_, some(text)) { text } else { line }
 }
 
+// What's printed until all is at rest, less the lines about killing `a`, if it ignores SIGTERM.
+pub fn Session.until_rest(edit self) -> List<Text> {
+  @after(1m).filter(line => not line.starts_with("a: killed"))
+}
+
+pub fn starting(arguments: Str = "") -> Session { Session { process: start_command(arguments) } }
+
 // Returns once the programs are running.
 pub fn started(arguments: Str = "") -> Session {
-  var session = Session { process: start_command(arguments) }
+  var session = starting(arguments)
   _ = session.after(10s)
   session
 }
 
-// Gives each file bytes that it didn't have.
-pub fn save(paths: [Text]) {
-  for path in paths {
-    write_file(path, concat([read_file(path) else "", "edited\n"]))
-  }
+pub fn restart_for(files: Str) -> List<Text> {
+  ["plan: restart a", "a: stop ({files})", "a: start ({files})"]
+}
+
+pub fn rebuild_for(files: Str) -> List<Text> {
+  ["plan: rebuild a", "a: build ({files})", "a: built", "a: stop ({files})", "a: start ({files})"]
 }

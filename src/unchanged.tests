@@ -1,62 +1,24 @@
 // Files that are saved just as they were, on a simulated machine.
 import exec { Script }
 import file_details
-import io
-import sim
-import system
 import server/scenarios { remove_file, wait, write_file }
-import ./main as nudge
-import ./sessions { Session, save, server, set_command, started, stubborn_server }
+import ./edits { Meanwhile, change_and_put_back, save, top, touch }
+import ./projects { filled_project, with_project }
+import ./sessions { ends_after, rebuild_for, restart_for, set_command, started, stubborn_server }
 
 with scenarios
-
-const program_a = """
-  [a]
-  build = make
-  run = ./a
-  rebuild = *.c
-  restart = .env kick *.bin
-  reload = page
-  grace = 0s
-  """
-
-// `more` goes at the end of the config, and may have a program `b`.
-fn with_project(more: Str, scene: fn()) {
-  sim.set_max_delay(0ms)
-  config = "{program_a}\n{more}"
-  files: List<(Str, [u8])> = [
-    ("nudge.conf", config),
-    (".env", "A=1"),
-    ("a.c", "int a;"),
-    ("z.c", "int z;"),
-    ("page", "hello"),
-    ("gen", "generated"),
-    ("kick", ""),
-  ]
-  scenarios.run(nudge.main, autostart: false, files: files, () => {
-    set_build(passes: true)
-    set_command("exec ./a", stubborn_server)
-    set_command("exec ./b", server)
-    scene()
-  })
-}
-
-fn set_build(passes: Bool) {
-  set_command("make", Script { steps: [:sleep(1s)], code: if passes { 0 } else { 2 } })
-}
 
 // The ways to save a file and leave it as it was.
 type Resave = touch | rewrite | rename_copy | remove_and_write
 
 fn Resave.make(self, path: Str) {
-  top = io.Folder.open_to_edit(".")
-  bytes = top.read(path)
+  bytes = top().read(path)
   match self {
     :touch => touch(path)
     :rewrite => write_file(path, bytes)
     :rename_copy => {
       write_file("copy", bytes)
-      top.rename("copy", path)
+      top().rename("copy", path)
     }
     :remove_and_write => {
       remove_file(path)
@@ -65,26 +27,8 @@ fn Resave.make(self, path: Str) {
   }
 }
 
-fn touch(path: Str) {
-  top = io.Folder.open_to_edit(".")
-  file_details.set_metadata(top, path, modified: system.FileTime.of(Clock.now()))
-}
-
-// What's printed until all is at rest, less the lines about killing `a`, which ignores SIGTERM.
-fn Session.until_rest(edit self) -> List<Text> {
-  @after(1m).filter(line => not line.starts_with("a: killed"))
-}
-
-fn restart_for(files: Str) -> List<Text> {
-  ["plan: restart a", "a: stop ({files})", "a: start ({files})"]
-}
-
-fn rebuild_for(files: Str) -> List<Text> {
-  ["plan: rebuild a", "a: build ({files})", "a: built", "a: stop ({files})", "a: start ({files})"]
-}
-
 test "a file that's touched, rewritten, replaced or made anew with the same bytes causes nothing" {
-  with_project("", () => {
+  with_project(filled_project(), () => {
     var session = started()
     for way in Resave.all {
       way.make("a.c")
@@ -96,7 +40,7 @@ test "a file that's touched, rewritten, replaced or made anew with the same byte
 }
 
 test "a burst's other files cause just what they would alone" {
-  with_project("", () => {
+  with_project(filled_project(), () => {
     var session = started()
     for path in ["a.c", ".env"] { Resave.rewrite.make(path) }
     save(["page"])
@@ -106,13 +50,12 @@ test "a burst's other files cause just what they would alone" {
 }
 
 test "other bytes or permissions are a change, whatever the size and time, and so is a removal" {
-  with_project("", () => {
+  with_project(filled_project(), () => {
     var session = started()
-    top = io.Folder.open_to_edit(".")
-    before = top.stat(".env") else panic("it's there")
-    top.open_to_write(".env").write_at(0, "A=2")
-    file_details.set_metadata(top, ".env", modified: before.modified)
-    expect top.stat(".env") == before and session.until_rest() == restart_for(".env")
+    before = top().stat(".env") else panic("it's there")
+    top().open_to_write(".env").write_at(0, "A=2")
+    file_details.set_metadata(top(), ".env", modified: before.modified)
+    expect top().stat(".env") == before and session.until_rest() == restart_for(".env")
     write_file(".env", "A=1")
     expect session.until_rest() == restart_for(".env")
     write_file(".env", "A=1")
@@ -127,7 +70,7 @@ test "other bytes or permissions are a change, whatever the size and time, and s
 }
 
 test "switching branch and straight back is a storm that causes nothing" {
-  with_project("", () => {
+  with_project(filled_project(), () => {
     paths = List.filled_by(300, index => "{100 + index}.c")
     for path in paths { write_file(path, "main") }
     var session = started()
@@ -144,7 +87,7 @@ test "switching branch and straight back is a storm that causes nothing" {
 }
 
 test "any save starts a program that has ended by itself, and no other program" {
-  with_project("[b]\nrun = ./b\nrestart = .env", () => {
+  with_project(filled_project("[b]\nrun = ./b\nrestart = .env"), () => {
     set_command("exec ./a", Script { steps: [:sleep(20s)], code: each(0, 1) })
     var session = started()
     _ = session.until_rest()
@@ -157,9 +100,9 @@ test "any save starts a program that has ended by itself, and no other program" 
 }
 
 test "any save retries a failed build, and each of the burst's saves is named" {
-  with_project("", () => {
+  with_project(filled_project(), () => {
     var session = started()
-    set_build(passes: false)
+    set_command("make", ends_after(1s, 2))
     save(["z.c"])
     _ = session.until_rest()
     touch("z.c")
@@ -172,7 +115,7 @@ test "any save retries a failed build, and each of the burst's saves is named" {
 }
 
 test "an empty file, one of over 16 MiB, a pipe and one that can't be read always count" {
-  with_project("", () => {
+  with_project(filled_project(), () => {
     write_file("x.bin", List.filled(16_777_216, u8(1)))
     write_file("y.bin", List.filled(16_777_217, u8(1)))
     file_details.make_pipe("p.bin", 0o644)
@@ -189,7 +132,7 @@ test "an empty file, one of over 16 MiB, a pipe and one that can't be read alway
 }
 
 test "a build's output that's as it was leaves the program that uses it alone" {
-  with_project("[b]\nrun = ./b\nrestart = gen", () => {
+  with_project(filled_project("[b]\nrun = ./b\nrestart = gen"), () => {
     var session = started()
     save(["a.c"])
     expect session.after(1210ms) == rebuild_for("a.c")[..2]
@@ -199,7 +142,7 @@ test "a build's output that's as it was leaves the program that uses it alone" {
 }
 
 test "a save that changes nothing neither stops a build nor drops what's pending" {
-  with_project("", () => {
+  with_project(filled_project(), () => {
     var session = started()
     save(["a.c"])
     _ = session.after(500ms)
@@ -209,7 +152,7 @@ test "a save that changes nothing neither stops a build nor drops what's pending
 }
 
 test "a program that's only down until its needs are steady takes no unchanged file" {
-  with_project("needs = b\n[b]\nrun = ./b\nready = check b", () => {
+  with_project(filled_project("needs = b\n[b]\nrun = ./b\nready = check b"), () => {
     set_command("check b", Script { code: 1 })
     var session = started()
     for path in ["a.c", ".env"] { touch(path) }
@@ -219,39 +162,23 @@ test "a program that's only down until its needs are steady takes no unchanged f
   })
 }
 
-// The ways in which a file may be something else for 100 ms, before it's put back.
-type PutBack = other_bytes | emptied | removed
-
-fn PutBack.make(self, path: Str) {
-  top = io.Folder.open_to_edit(".")
-  bytes = top.read(path)
-  match self {
-    :other_bytes => write_file(path, "other")
-    :emptied => top.open_to_write(path).resize(0)
-    :removed => remove_file(path)
-  }
-
-  wait(100ms)
-  write_file(path, bytes)
-}
-
 test "a build that may have read a source before it was put back is begun again" {
-  with_project("", () => {
+  with_project(filled_project(), () => {
     var session = started()
     save(["a.c"])
     _ = session.after(each(500ms, 1200ms))  // The later burst outlasts the build.
-    way = each(PutBack.all)
-    for path in ["z.c", ".env"] { way.make(path) }
+    meanwhile = each(Meanwhile.all)
+    for path in ["z.c", ".env"] { change_and_put_back(path, meanwhile) }
     lines = session.until_rest().filter(line => line != "a: stop the outdated build (a.c, z.c)")
     expect lines == ["unchanged (.env)"] + rebuild_for("a.c, z.c")
 
-    way.make("z.c")
+    change_and_put_back("z.c", meanwhile)
     expect session.until_rest() == ["unchanged (z.c)"]
   })
 }
 
 test "saves in different bursts don't add up to a file that was put back" {
-  with_project("", () => {
+  with_project(filled_project(), () => {
     var session = started()
     save(["a.c"])
     for _ in 0..2 {
@@ -264,22 +191,22 @@ test "saves in different bursts don't add up to a file that was put back" {
 }
 
 test "a copy that may have read a file before it was put back, while getting ready, is restarted" {
-  with_project("[b]\nrun = ./b\nrestart = gen\nready = check b", () => {
+  with_project(filled_project("[b]\nrun = ./b\nrestart = gen\nready = check b"), () => {
     set_command("check b", Script { steps: [:sleep(1s)] })
     var session = started()
     save(["gen"])
     _ = session.after(each(500ms, 1200ms))  // It gets ready during the later burst.
-    PutBack.other_bytes.make("gen")
+    change_and_put_back("gen")
     expect session.until_rest().last_items(4)
       == ["plan: restart b", "b: stop (gen)", "b: start (gen)", "b: ready"]
 
-    PutBack.other_bytes.make("gen")
+    change_and_put_back("gen")
     expect session.until_rest() == ["unchanged (gen)"]
   })
 }
 
 test "a source that's put back while an outdated build is stopping isn't a cause of the next one" {
-  with_project("[b]\nrun = ./b\nbuild = make b\nrebuild = gen page", () => {
+  with_project(filled_project("[b]\nrun = ./b\nbuild = make b\nrebuild = gen page"), () => {
     set_command("make b", Script { steps: [:sleep(3s)], ignores_signals: true })
     var session = started()
     for _ in 0..2 {
@@ -287,7 +214,7 @@ test "a source that's put back while an outdated build is stopping isn't a cause
       _ = session.after(500ms)
     }
 
-    PutBack.other_bytes.make("page")
+    change_and_put_back("page")
     expect session.until_rest()[..2] == ["unchanged (page)", "b: build (gen)"]
   })
 }

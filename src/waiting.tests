@@ -1,37 +1,24 @@
 // Programs that wait to be ready, and for each other, on a simulated machine.
 import exec { Script }
-import sim
 import server/scenarios { start_command }
-import ./main as nudge
-import ./sessions { Session, save, server, set_command, started, stubborn_server }
+import ./edits { save }
+import ./projects { Project, program_names, with_project }
+import ./sessions { ends_after, server, set_command, started, starting, stubborn_server }
 
 with scenarios
 
-// Each program runs `./NAME`. Its `ready` line, if any, is `check NAME`, which passes after 1 s.
-fn with_config(config: Str, scene: fn()) {
-  sim.set_max_delay(0ms)  // These tests say exactly when each line is printed.
-  files: List<(Str, [u8])> = [("nudge.conf", config)]
-  scenarios.run(nudge.main, autostart: false, files: files, () => {
-    for line in config.lines() {
-      name = line.strip_prefix("[")?.strip_suffix("]") else continue
-      set_command("exec ./{name}", server)
-      set_command("check {name}", ends_after(1s))
-    }
-
-    scene()
-  })
+// A program's `ready` line, if any, is `check NAME`, which passes after 1 s.
+fn checked(config: Str) -> Project {
+  commands = program_names(config).map(name => ("check {name}", ends_after(1s)))
+  Project { config, commands, is_punctual: true }
 }
-
-fn ends_after(time: Duration, code: Int = 0) -> Script { Script { steps: [:sleep(time)], code } }
-
-fn starting() -> Session { Session { process: start_command("") } }
 
 fn times_run(line: Str) -> Int { Exec.calls.count(words => words.last() == line) }
 
-const one_program = "[a]\nrun = ./a\nready = check a\nreload = page\nrestart = .env\ngrace = 2s"
+const tried_program = "[a]\nrun = ./a\nready = check a\nreload = page\nrestart = .env\ngrace = 2s"
 
 test "a try is made again 100 ms after each failure, in silence, until one passes" {
-  with_config(one_program, () => {
+  with_project(checked(tried_program), () => {
     set_command("check a", Script { steps: [:stdout("no\n"), :sleep(400ms)], code: 1 })
     var session = starting()
     expect session.after(4999ms) == ["watching 0 files", "a: start (first run)"]
@@ -44,7 +31,7 @@ test "a try is made again 100 ms after each failure, in silence, until one passe
 
 test "a try that runs out of time is killed, and has failed" {
   (setting, timeout) = each(("", 5s), ("ready_timeout = 1s", 1s))
-  with_config("{one_program}\n{setting}", () => {
+  with_project(checked("{tried_program}\n{setting}"), () => {
     set_command("check a", stubborn_server)
     var session = starting()
     _ = session.after(timeout - 1ms)
@@ -58,7 +45,7 @@ test "a try that runs out of time is killed, and has failed" {
 }
 
 test "a reload waits until its program is ready, which it then stays" {
-  with_config(one_program, () => {
+  with_project(checked(tried_program), () => {
     set_command("exec ./a", stubborn_server)
     set_command("check a", ends_after(3s))
     var session = starting()
@@ -73,7 +60,7 @@ test "a reload waits until its program is ready, which it then stays" {
 }
 
 test "a restart covers a reload that's waiting, and the old copy's try counts for nothing" {
-  with_config(one_program, () => {
+  with_project(checked(tried_program), () => {
     set_command("check a", ends_after(3s))
     var session = starting()
     _ = session.after(500ms)
@@ -92,7 +79,7 @@ test "a restart covers a reload that's waiting, and the old copy's try counts fo
 }
 
 test "a try that outlasts SIGKILL and passes makes no later copy ready, and is waited for" {
-  with_config(one_program, () => {
+  with_project(checked(tried_program), () => {
     set_command("exec ./a", ends_after(1s))
     set_command("check a", ends_after(3s))
     Exec.signal.answer_next(:done)  // It's sent, and has no effect.
@@ -108,7 +95,7 @@ test "a try that outlasts SIGKILL and passes makes no later copy ready, and is w
 }
 
 test "a copy that's told to stop has its try killed, and gets no other" {
-  with_config(one_program, () => {
+  with_project(checked(tried_program), () => {
     set_command("exec ./a", stubborn_server)
     var session = starting()
     _ = session.after(500ms)
@@ -119,7 +106,7 @@ test "a copy that's told to stop has its try killed, and gets no other" {
 }
 
 test "a copy that ends while a reload waits is started for those files" {
-  with_config(one_program, () => {
+  with_project(checked(tried_program), () => {
     set_command("exec ./a", ends_after(900ms, 1))
     var session = starting()
     _ = session.after(500ms)
@@ -139,7 +126,7 @@ test "a copy that isn't ready says why, each 10 s from its start" {
     (Script { steps: [:stdout("dialing"), :sleep(1h)] }, 1s, " (timed out: dialing)"),
     (Script { steps: [:stdout("dialing"), :sleep(1h)] }, 1m, ""),
   )
-  with_config("{one_program}\nready_timeout = {timeout}", () => {
+  with_project(checked("{tried_program}\nready_timeout = {timeout}"), () => {
     set_command("check a", check)
     var session = starting()
     expect session.after(1ms) == ["watching 0 files", "a: start (first run)"]
@@ -151,7 +138,7 @@ test "a copy that isn't ready says why, each 10 s from its start" {
 }
 
 test "a new copy has its own 10 s, and isn't blamed for the last one's tries" {
-  with_config("{one_program}\nready_timeout = 1m", () => {
+  with_project(checked("{tried_program}\nready_timeout = 1m"), () => {
     set_command("check a", Script { steps: [:stdout("old"), :sleep(3s)], code: 1 })
     var session = starting()
     _ = session.after(5s)
@@ -175,22 +162,25 @@ test "bad needs or a bad ready_timeout are refused, and nothing is started" {
     "ready = true\nready_timeout = 0s",
     "ready_timeout = 1s",
   )
-  with_config(config_of([("a", settings), ("b", "needs = c"), ("c", "needs = a")]), () => {
-    expect start_command("").wait_for_exit(1s) == 2 and Exec.calls.is_empty()
-  })
+  with_project(
+    checked(config_of([("a", settings), ("b", "needs = c"), ("c", "needs = a")])),
+    () => {
+      expect start_command("").wait_for_exit(1s) == 2 and Exec.calls.is_empty()
+    },
+  )
 }
 
 test "without ready lines, each program starts once, right after those that it needs" {
   config =
     config_of([("a", "needs = b c\nneeds = b"), ("b", "needs = d"), ("c", "needs = d"), ("d", "")])
-  with_config(config, () => {
+  with_project(checked(config), () => {
     var session = starting()
     expect session.after(1m)[1..] == ["d", "b", "c", "a"].map(name => "{name}: start (first run)")
   })
 }
 
 test "a program that couldn't be started is waited for" {
-  with_config(config_of([("a", "needs = b"), ("b", "")]), () => {
+  with_project(checked(config_of([("a", "needs = b"), ("b", "")])), () => {
     set_command("exec ./b", Script { runnable: false })
     _ = started()
     expect times_run("exec ./a") == 0
@@ -225,7 +215,7 @@ fn restart_of(name: Str, files: Str) -> List<Text> {
 }
 
 test "the stack is started and restarted from the bottom up, and only for its own files" {
-  with_config(stack, () => {
+  with_project(checked(stack), () => {
     var session = starting()
     expect session.after(1m)[1..] == [
       "db: start (first run)",
@@ -255,7 +245,7 @@ test "the stack is started and restarted from the bottom up, and only for its ow
 }
 
 test "while a need is down, a reload goes ahead, and a restart waits and merges with later changes" {
-  with_config(stack, () => {
+  with_project(checked(stack), () => {
     set_command("exec ./web", stubborn_server)
     set_command("exec ./db", ends_after(20s, 1))
     var session = started()
@@ -277,7 +267,7 @@ test "while a need is down, a reload goes ahead, and a restart waits and merges 
 }
 
 test "a start waits for a need that became unsteady while the old copy was stopping" {
-  with_config(stack, () => {
+  with_project(checked(stack), () => {
     set_command("exec ./api", stubborn_server)
     var session = started()
     save(["api.src"])
@@ -294,7 +284,7 @@ test "a start waits for a need that became unsteady while the old copy was stopp
 }
 
 test "nothing that needs a program is started while that's never ready" {
-  with_config(stack, () => {
+  with_project(checked(stack), () => {
     set_command("check db", Script { steps: [:stdout("no socket\n")], code: 3 })
     var session = starting()
     expect session.after(25s)[4..] == ["db: still not ready (exit code 3: no socket)"; 2]
@@ -302,7 +292,7 @@ test "nothing that needs a program is started while that's never ready" {
 }
 
 test "tries go on during a storm, and what they release waits for its end" {
-  with_config(stack, () => {
+  with_project(checked(stack), () => {
     set_command("check db", Script { code: 1 })
     var session = starting()
     _ = session.after(500ms)
@@ -329,7 +319,7 @@ const generator_and_user = """
   """
 
 test "a program waits for the build of one that it needs, and is restarted once however that ends" {
-  with_config(generator_and_user, () => {
+  with_project(checked(generator_and_user), () => {
     set_command("make", ends_after(1s))
     var session = starting()
     expect session.after(1s)[1..] == ["a: build (first run)", "b: waiting for a (first run)"]
@@ -362,7 +352,7 @@ test "a program waits for the build of one that it needs, and is restarted once 
 }
 
 test "a build waits for no other program, but a start waits for a first build that has failed" {
-  with_config("{generator_and_user}\nbuild = make b", () => {
+  with_project(checked("{generator_and_user}\nbuild = make b"), () => {
     set_command("make", ends_after(1s, 2))
     set_command("make b", Script {})
     var session = starting()
@@ -380,7 +370,7 @@ test "a build waits for no other program, but a start waits for a first build th
 }
 
 test "a program without needs sorts its changes too" {
-  with_config(config_of([("a", "restart = gen schema")]), () => {
+  with_project(checked(config_of([("a", "restart = gen schema")])), () => {
     set_command("exec ./a", stubborn_server)
     var session = started()
     save(["schema"])
@@ -390,11 +380,13 @@ test "a program without needs sorts its changes too" {
   })
 }
 
-fn with_stubborn_stack(scene: fn()) {
-  with_config("{stack}\n[docs]\nrun = ./docs\ngrace = 4s", () => {
-    for name in ["web", "api", "db", "docs"] { set_command("exec ./{name}", stubborn_server) }
-    scene()
-  })
+fn stubborn_stack() -> Project {
+  var project = checked("{stack}\n[docs]\nrun = ./docs\ngrace = 4s")
+  for name in program_names(project.config) {
+    project.commands.push(("exec ./{name}", stubborn_server))
+  }
+
+  project
 }
 
 fn killed(name: Str) -> Text {
@@ -404,7 +396,7 @@ fn killed(name: Str) -> Text {
 fn times_told_to_stop() -> Int { Exec.signals.count(signal => signal is :term) }
 
 test "the stack is stopped from the top down, and each program gets its whole grace" {
-  with_stubborn_stack(() => {
+  with_project(stubborn_stack(), () => {
     var session = started()
     session.process.signal(:int)
     expect session.after(3999ms) == ["stopping everything"] and times_told_to_stop() == 2
@@ -416,7 +408,7 @@ test "the stack is stopped from the top down, and each program gets its whole gr
 }
 
 test "a program is stopped after one that needs it through another, which has already ended" {
-  with_stubborn_stack(() => {
+  with_project(stubborn_stack(), () => {
     set_command("exec ./api", ends_after(5s))
     var session = started()
     session.process.signal(:int)
@@ -426,7 +418,7 @@ test "a program is stopped after one that needs it through another, which has al
 }
 
 test "a runner that fails stops the stack in order too" {
-  with_stubborn_stack(() => {
+  with_project(stubborn_stack(), () => {
     var session = started()
     session.process.close_output()
     save(["page"])
@@ -440,7 +432,7 @@ test "a runner that fails stops the stack in order too" {
 }
 
 test "a needed program's build and try are stopped at once, and nothing that waits is begun" {
-  with_config("{stack}\nbuild = make\nrebuild = db.c", () => {
+  with_project(checked("{stack}\nbuild = make\nrebuild = db.c"), () => {
     set_command("exec ./web", stubborn_server)
     set_command("make", ends_after(3s))
     var session = started()
@@ -460,7 +452,7 @@ test "a needed program's build and try are stopped at once, and nothing that wai
 }
 
 test "a crash counts before it's reported, and doesn't have a wait printed twice" {
-  with_config(stack, () => {
+  with_project(checked(stack), () => {
     for name in ["db", "web"] { set_command("exec ./{name}", ends_after(20s, 1)) }
     var session = starting()
 
