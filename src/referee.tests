@@ -2,7 +2,7 @@
 // process will behave, and shares no code with the runner.
 
 // No action falls in the same instant as a save, since saves are a multiple of 50 ms apart and the
-// quiet times aren't. Ties have a test of their own in main.tests.
+// quiet times aren't. Ties have a test of their own in actions.tests.
 pub const three_programs = """
   settle = 193ms
   storm_files = 3

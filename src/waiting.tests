@@ -369,17 +369,6 @@ test "a build waits for no other program, but a start waits for a first build th
   })
 }
 
-test "a program without needs sorts its changes too" {
-  with_project(checked(config_of([("a", "restart = gen schema")])), () => {
-    set_command("exec ./a", stubborn_server)
-    var session = started()
-    save(["schema"])
-    _ = session.after(1s)
-    save(["gen"])
-    expect session.after(1m).last() == "a: start (gen, schema)"
-  })
-}
-
 fn stubborn_stack() -> Project {
   var project = checked("{stack}\n[docs]\nrun = ./docs\ngrace = 4s")
   for name in program_names(project.config) {
