@@ -204,7 +204,7 @@ test "a drawn pattern is refused just if it has a mistake" (pieces: Pieces, is_e
   for key in ["ignore", "reload", "restart", "rebuild"] { check_pattern(key, is_exception, pieces) }
 }
 
-test "so is each pattern of three pieces" {
+test "each pattern of three pieces is refused just if it has a mistake" {
   for first in Piece.all {
     for second in Piece.all {
       for third in Piece.all { check_pattern("restart", false, [first, second, third]) }

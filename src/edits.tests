@@ -19,6 +19,25 @@ pub fn touch(path: Str) {
   file_details.set_metadata(top(), path, modified: system.FileTime.of(Clock.now()))
 }
 
+// The ways to save a file and leave it as it was.
+pub type Resave = touch | rewrite | rename_copy | remove_and_write
+
+pub fn Resave.make(self, path: Str) {
+  bytes = top().read(path)
+  match self {
+    :touch => touch(path)
+    :rewrite => write_file(path, bytes)
+    :rename_copy => {
+      write_file("copy", bytes)
+      top().rename("copy", path)
+    }
+    :remove_and_write => {
+      remove_file(path)
+      write_file(path, bytes)
+    }
+  }
+}
+
 // What a file may be until it's put back.
 pub type Meanwhile = other_bytes | emptied | removed
 

@@ -2,7 +2,7 @@
 import file_details
 import system
 import server/scenarios
-import ./edits { save, top }
+import ./edits { save }
 import ./projects { one_program, with_project }
 import ./sessions { starting }
 

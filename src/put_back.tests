@@ -1,87 +1,20 @@
 // Files that end as they were, but may have been read meanwhile, on a simulated machine.
 import exec { Script }
-import file_details
-import server/scenarios { read_file, set_disk_fault, wait, write_file }
-import ./edits { change_and_put_back, save, top, touch }
-import ./projects { Project, with_project }
-import ./sessions {
-  Session, ends_after, restart_for, server, set_command, starting, stubborn_server,
+import server/scenarios { set_disk_fault, wait, write_file }
+import ./edits { Meanwhile, Resave, change_and_put_back, save, top, touch }
+import ./projects { filled_project, with_project }
+import ./sessions { Session, rebuild_for, restart_for, server, set_command, started, starting }
+import ./sources {
+  Edit, Source, built_again_for, built_program, make_folder_anew, sources_for, unbuilt_program,
 }
 
 with scenarios
-
-// It's built for 3 s. .slow is only there to be read, before any source.
-const built_program = """
-  [a]
-  build = make
-  run = ./a
-  rebuild = *.c
-
-  [other]
-  run = ./other
-  restart = /.slow
-  """
-
-const unbuilt_program = built_program.replace("build = make\n", "").replace("rebuild", "restart")
 
 // What may be reading the sources for the first 3 s, and the line that says that it has begun.
 table Reader | config: Text                                         | first_line: Str {
   build      | built_program                                        | "a: build ("
   loading    | unbuilt_program                                      | "a: start ("
   unready    | unbuilt_program.replace("[a]", "[a]\nready = check") | "a: start ("
-}
-
-// A file that the project has, or that only another branch has.
-table Source | path: Str   | is_there: Bool {
-  top        | "a.c"       | true
-  inner      | "gen/b.c"   | true
-  new        | "x.c"       | false
-  new_inner  | "extra/y.c" | false
-}
-
-fn sources_for(config: Str) -> Project {
-  var files: List<(Text, Text)> = [(".slow", "first")]
-  for source in Source.all {
-    if source.is_there { files.push((source.path, "first")) }
-  }
-
-  commands: List<(Text, Script)> = [("make", ends_after(3s)), ("check", ends_after(3s))]
-  Project { config, files, commands, is_punctual: true }
-}
-
-fn Source.mode(self) -> Int? { file_details.metadata_in(top(), @path)?.mode }
-
-fn Source.is_as_it_was(self) -> Bool {
-  if @is_there { read_file(@path) == "first" and @mode() == 0o644 } else { @mode() is none }
-}
-
-// It does no more than it has to, as git does.
-fn Source.put_back(self) {
-  if self is :inner and top().exists("away") {
-    top().remove_tree("gen")
-    top().rename("away", "gen")
-  }
-
-  if not @is_there { return top().remove_tree(@path.cut('/').0) }
-  if read_file(@path) != "first" { write_file(@path, "first") }
-  if @mode() != 0o644 { file_details.set_metadata(top(), @path, mode: 0o644) }
-}
-
-type Edit = write | rename_over | empty | remove | change_mode | touch | move_folder | put_back
-
-fn Edit.make(self, source: Source) {
-  path = source.path
-  if self is not :write | :put_back and source.mode() is none { return }
-  match self {
-    :write => write_file(path, "other")
-    :rename_over => top().save(path, "other")
-    :empty => top().open_to_write(path).resize(0)
-    :remove => top().remove(path)
-    :change_mode => file_details.set_metadata(top(), path, mode: 0o755)
-    :touch => touch(path)
-    :move_folder => if source is :inner and not top().exists("away") { top().rename("gen", "away") }
-    :put_back => source.put_back()
-  }
 }
 
 table Gap   | time: Duration {
@@ -158,22 +91,12 @@ test "however sources are changed and put back, and whatever holds the runner up
 }
 
 // Among drawn edits, one that's noticed can hide one that isn't.
-test "nor is anything that saw any one edit" {
+test "whichever one edit is made to a source that's then put back, nothing that saw it is left running" {
   first = (each(Edit.all), each(Source.all), Gap.just_over)
   check_edits(each(Reader.all), [first, (:touch, :new, :just_over)], each(Holdup.all), each(0, 1))
 }
 
 const built_once: List<Text> = ["a: built", "a: start (first run)"]
-
-fn built_again_for(files: Str) -> List<Text> {
-  [
-    "plan: rebuild a",
-    "a: stop the outdated build (first run, {files})",
-    "a: build (first run, {files})",
-    "a: built",
-    "a: start (first run, {files})",
-  ]
-}
 
 test "a source that comes and goes counts for a build, unless that's within 50 ms each time" {
   with_project(sources_for(built_program), () => {
@@ -307,11 +230,6 @@ test "a file that's put back during a pause counts for a copy that was loading w
   })
 }
 
-fn make_folder_anew() {
-  top().remove_tree("gen")
-  write_file("gen/b.c", "first")
-}
-
 test "a folder that's made anew in one go is nothing to a build" {
   with_project(sources_for(built_program), () => {
     var session = starting()
@@ -321,171 +239,59 @@ test "a folder that's made anew in one go is nothing to a build" {
   })
 }
 
-// What a build may do to its sources and leave them as they were.
-type Habit = format | generate_slowly | save_twice | use_scratch_source | remake_folder | lift_mode
+test "a build that may have read a source before it was put back is begun again" {
+  with_project(filled_project(), () => {
+    var session = started()
+    save(["a.c"])
+    _ = session.after(each(500ms, 1200ms))  // The later burst outlasts the build.
+    meanwhile = each(Meanwhile.all)
+    for path in ["z.c", ".env"] { change_and_put_back(path, meanwhile) }
+    lines = session.until_rest().filter(line => line != "a: stop the outdated build (a.c, z.c)")
+    expect lines == ["unchanged (.env)"] + rebuild_for("a.c, z.c")
 
-fn Habit.make(self) {
-  match self {
-    :format => top().save("a.c", "first")
-    :generate_slowly => change_and_put_back("a.c")
-    :save_twice => for _ in 0..2 { write_file("a.c", "first") }
-    :remake_folder => make_folder_anew()
-    :use_scratch_source | :lift_mode => {
-      if self is :lift_mode { Edit.change_mode.make(:top) } else { Edit.write.make(:new) }
-      wait(100ms)
-      for source in Source.all { source.put_back() }
-    }
-  }
-}
-
-// How far into a build it's done, in ticks. The last is in the build's final 100 ms.
-table Timing | ticks: Int {
-  at_once    | 1
-  halfway    | 15
-  at_the_end | 29
-}
-
-// `stamp` is when it really changes a file that only calls for a restart.
-type Habits { first: (Habit, Timing), second: (Habit, Timing)?, stamp: Timing? }
-
-// Acts as each build until `a` is started, and returns how many of its own there were.
-fn Habits.play(self, edit session: Session) -> Int {
-  var ages = Map<Text, Int>(), builds = 0
-  for _ in 0..1000 {
-    for line in session.after(100ms) {
-      (name, some(message)) = line.cut_text(": ") else continue
-      if name == "a" and message.starts_with("start") { return builds }
-      if message.starts_with("build (") {
-        ages[name] = 0
-        if name == "a" { builds += 1 }
-      } else if message.starts_with("buil") or message.starts_with("stop the outdated") {
-        _ = ages.swap_remove(name)
-      }
-    }
-
-    for _, edit age in ages {
-      age += 1
-      if @stamp?.ticks == age { save(["stamp"]) }
-      if @first.1.ticks == age { @first.0.make() }
-      if @second is some((habit, timing)) and timing.ticks == age { habit.make() }
-    }
-  }
-
-  panic("it's never started")
-}
-
-// How things stand when a source is edited.
-type Past = running | loading | crashed | failed
-
-const stamped_program = built_program.replace("[a]", "[a]\nrestart = stamp")
-
-test "however a build that passes rewrites its sources or puts them back, its program is soon started" (
-  habits: Habits,
-  past: Past,
-) {
-  with_project(sources_for(stamped_program), () => {
-    var session = starting()
-    if past is :crashed { set_command("exec ./a", Script { code: 1 }) }
-    _ = session.after(if past is :loading { 4s } else { 10s })
-    if past is :failed {
-      set_command("make", Script { code: 1 })
-      save(["z.c"])
-      _ = session.after(1s)
-    }
-
-    set_command("make", Script { steps: [:sleep(3s)] })
-    set_command("exec ./a", server)
-    save(["z.c"])
-    expect habits.play(edit session) <= if habits.stamp is none { 2 } else { 3 }
-    expect session.after(1m) == []
+    change_and_put_back("z.c", meanwhile)
+    expect session.until_rest() == ["unchanged (z.c)"]
   })
 }
 
-test "nor can it be kept down by setting off the failed build of a program that it needs" (
-  habits: Habits,
-) {
-  config = stamped_program.replace("[a]", "[a]\nneeds = other")
-  with_project(sources_for("{config}\nbuild = make other\nrebuild = *.c"), () => {
-    var session = starting()
-    set_command("make other", Script {})
-    set_command("exec ./a", Script { code: 1 })
-    _ = session.after(1m)
-    set_command("make other", Script { steps: [:sleep(3s)], code: 1 })
-    set_command("exec ./a", server)
-    save(["z.c"])
-    _ = habits.play(edit session)
-  })
-}
-
-fn refusal_of(files: Str) -> Text {
-  "a: not starting over again for files that were put back ({files})"
-}
-
-test "a build is done over once, and once more after a real change, even a lighter one" {
-  with_project(sources_for(stamped_program), () => {
-    var session = starting()
-    _ = session.after(505ms)
-    change_and_put_back("a.c")
-    expect session.after(500ms) == built_again_for("a.c")[..3]
-    for path in ["gen/b.c", "a.c"] { change_and_put_back(path) }
-    expect session.after(300ms) == [refusal_of("a.c, gen/b.c")]
-
-    save([each("stamp", "z.c")])
-    _ = session.after(500ms)
-    change_and_put_back("a.c")
-    expect session.after(500ms).any(line => line.starts_with("a: stop the outdated build"))
-    change_and_put_back("gen/b.c")
-    [refusal, _, start] = session.after(1m) else panic("it's built and started")
-    expect refusal == refusal_of("gen/b.c") and not start.contains("gen/b.c")
-  })
-}
-
-test "a start is done over once, even by way of a reload that the copy dies of" {
-  config = unbuilt_program.replace("restart = *.c", each("restart = *.c", "reload = *.c"))
-  with_project(sources_for(config), () => {
-    var session = starting()
-    _ = session.after(505ms)
-    change_and_put_back("a.c")
-    expect session.after(500ms).last() == "a: start (a.c)"
-    change_and_put_back("a.c")
-    expect session.after(500ms) == [refusal_of("a.c")]
-
-    // A file that's never compared always counts.
-    for _ in 0..3 {
-      write_file("a.c", "")
-      expect session.after(500ms).last() == "a: start (a.c)"
-    }
-  })
-}
-
-test "a reload that the copy outlives is no do-over" {
-  with_project(sources_for(unbuilt_program.replace("[a]", "[a]\nreload = page")), () => {
-    var session = starting()
-    set_command("exec ./a", stubborn_server)
-    write_file("page", "first")
-    _ = session.after(505ms)
+test "saves in different bursts don't add up to a file that was put back" {
+  with_project(filled_project(), () => {
+    var session = started()
+    save(["a.c"])
     for _ in 0..2 {
-      change_and_put_back("page")
-      expect session.after(500ms) == ["plan: reload a", "a: reload (page)"]
+      _ = session.after(300ms)
+      Resave.rewrite.make("a.c")
     }
 
-    change_and_put_back("a.c")
-    expect session.after(500ms) == restart_for("a.c")[..2]
+    expect session.until_rest() == ["unchanged (a.c)"] + rebuild_for("a.c")[2..]
   })
 }
 
-test "each save that tries again allows one more do-over" {
-  with_project(sources_for(built_program), () => {
-    var session = starting()
-    set_command(each("make", "exec ./a"), Script { steps: [:sleep(3s)], code: 1 })
-    for _ in 0..3 {
-      _ = session.after(1m)
-      touch("a.c")
-      expect session.after(500ms).first() == "plan: rebuild a"
-      change_and_put_back("a.c")
-      expect session.after(500ms).first() == "plan: rebuild a"
-      change_and_put_back("a.c")
-      expect session.after(500ms) == [refusal_of("a.c")]
+test "a copy that may have read a file before it was put back, while getting ready, is restarted" {
+  with_project(filled_project("[b]\nrun = ./b\nrestart = gen\nready = check b"), () => {
+    set_command("check b", Script { steps: [:sleep(1s)] })
+    var session = started()
+    save(["gen"])
+    _ = session.after(each(500ms, 1200ms))  // It gets ready during the later burst.
+    change_and_put_back("gen")
+    expect session.until_rest().last_items(4)
+      == ["plan: restart b", "b: stop (gen)", "b: start (gen)", "b: ready"]
+
+    change_and_put_back("gen")
+    expect session.until_rest() == ["unchanged (gen)"]
+  })
+}
+
+test "a source that's put back while an outdated build is stopping isn't a cause of the next one" {
+  with_project(filled_project("[b]\nrun = ./b\nbuild = make b\nrebuild = gen page"), () => {
+    set_command("make b", Script { steps: [:sleep(3s)], ignores_signals: true })
+    var session = started()
+    for _ in 0..2 {
+      save(["gen"])
+      _ = session.after(500ms)
     }
+
+    change_and_put_back("page")
+    expect session.until_rest()[..2] == ["unchanged (page)", "b: build (gen)"]
   })
 }

@@ -83,7 +83,7 @@ test "when events are lost, the changes are found by looking" {
     == ["src/a.c", "src/new.c", "src/lib/b.c"]
 }
 
-test "when events are lost, so is no change of mode, or write that keeps the size and time" {
+test "lost events hide no change of mode, and no write that keeps the size and time" {
   check_changes([
     (:write(:source), :ends_burst),
     (each(Edit.change_mode(:source), :copy_over(:source)), :loses_events),

@@ -2,30 +2,11 @@
 import exec { Script }
 import file_details
 import server/scenarios { remove_file, wait, write_file }
-import ./edits { Meanwhile, change_and_put_back, save, top, touch }
+import ./edits { Resave, save, top, touch }
 import ./projects { filled_project, with_project }
 import ./sessions { ends_after, rebuild_for, restart_for, set_command, started, stubborn_server }
 
 with scenarios
-
-// The ways to save a file and leave it as it was.
-type Resave = touch | rewrite | rename_copy | remove_and_write
-
-fn Resave.make(self, path: Str) {
-  bytes = top().read(path)
-  match self {
-    :touch => touch(path)
-    :rewrite => write_file(path, bytes)
-    :rename_copy => {
-      write_file("copy", bytes)
-      top().rename("copy", path)
-    }
-    :remove_and_write => {
-      remove_file(path)
-      write_file(path, bytes)
-    }
-  }
-}
 
 test "a file that's touched, rewritten, replaced or made anew with the same bytes causes nothing" {
   with_project(filled_project(), () => {
@@ -159,62 +140,5 @@ test "a program that's only down until its needs are steady takes no unchanged f
     set_command("check b", Script {})
     expect session.until_rest().filter(line => not line.starts_with("b: "))
       == ["unchanged (.env, a.c)", "a: start (first run)"]
-  })
-}
-
-test "a build that may have read a source before it was put back is begun again" {
-  with_project(filled_project(), () => {
-    var session = started()
-    save(["a.c"])
-    _ = session.after(each(500ms, 1200ms))  // The later burst outlasts the build.
-    meanwhile = each(Meanwhile.all)
-    for path in ["z.c", ".env"] { change_and_put_back(path, meanwhile) }
-    lines = session.until_rest().filter(line => line != "a: stop the outdated build (a.c, z.c)")
-    expect lines == ["unchanged (.env)"] + rebuild_for("a.c, z.c")
-
-    change_and_put_back("z.c", meanwhile)
-    expect session.until_rest() == ["unchanged (z.c)"]
-  })
-}
-
-test "saves in different bursts don't add up to a file that was put back" {
-  with_project(filled_project(), () => {
-    var session = started()
-    save(["a.c"])
-    for _ in 0..2 {
-      _ = session.after(300ms)
-      Resave.rewrite.make("a.c")
-    }
-
-    expect session.until_rest() == ["unchanged (a.c)"] + rebuild_for("a.c")[2..]
-  })
-}
-
-test "a copy that may have read a file before it was put back, while getting ready, is restarted" {
-  with_project(filled_project("[b]\nrun = ./b\nrestart = gen\nready = check b"), () => {
-    set_command("check b", Script { steps: [:sleep(1s)] })
-    var session = started()
-    save(["gen"])
-    _ = session.after(each(500ms, 1200ms))  // It gets ready during the later burst.
-    change_and_put_back("gen")
-    expect session.until_rest().last_items(4)
-      == ["plan: restart b", "b: stop (gen)", "b: start (gen)", "b: ready"]
-
-    change_and_put_back("gen")
-    expect session.until_rest() == ["unchanged (gen)"]
-  })
-}
-
-test "a source that's put back while an outdated build is stopping isn't a cause of the next one" {
-  with_project(filled_project("[b]\nrun = ./b\nbuild = make b\nrebuild = gen page"), () => {
-    set_command("make b", Script { steps: [:sleep(3s)], ignores_signals: true })
-    var session = started()
-    for _ in 0..2 {
-      save(["gen"])
-      _ = session.after(500ms)
-    }
-
-    change_and_put_back("page")
-    expect session.until_rest()[..2] == ["unchanged (page)", "b: build (gen)"]
   })
 }
