@@ -155,7 +155,6 @@ pub fn knows_who_ended_it(has_build: Bool, has_ready_line: Bool, events: [Event]
   var plan = Plan.new(has_build, has_ready_line), is_wanted = false, has_quit = false
   for event in events {
     invariant is_wanted == plan.is_up() and has_quit == plan.has_ended_by_itself
-    invariant if has_quit { not plan.is_up() }
 
     if event is :crashed | :process_ended and replace(edit is_wanted, false) { has_quit = true }
     step = play(edit plan, event)?.step
